@@ -1,0 +1,92 @@
+// Splits each competitor's overall counts into subgroups, by one grouping column.
+import ./sheet { Record }
+import ./tally { Tally }
+
+// One competitor's results. `parts` has a tally for each subgroup, even one they never tried.
+pub type Scorecard {
+  pub readonly name: Text,
+  pub readonly overall: Tally,
+  pub readonly parts: List<Tally>,
+}
+  claim @parts.sum(part => part.successes) == @overall.successes
+  claim @parts.sum(part => part.attempts) == @overall.attempts
+
+pub type Split { pub readonly subgroups: List<Text>, pub readonly cards: List<Scorecard> }
+  claim every card in @cards { card.parts.size == @subgroups.size }
+
+// Whether a tally is just the total of these records.
+spec fn is_total(tally: Tally, records: [Record]) -> Bool {
+  tally.successes == records.sum(record => record.tally.successes)
+    and tally.attempts == records.sum(record => record.tally.attempts)
+}
+
+// Whether each count on a card is the total of the records that belong there.
+spec fn is_faithful(card: Scorecard, records: [Record], column: Size, subgroups: [Text]) -> Bool {
+  is_total(card.overall, records.filter(r => r.competitor == card.name))
+    and card.parts.size == subgroups.size
+    and every at, subgroup in subgroups {
+      is_total(
+        card.parts[at],
+        records.filter(r => r.competitor == card.name and r.subgroup(column) == subgroup),
+      )
+    }
+}
+
+spec fn are_distinct(names: [Text]) -> Bool {
+  every later in 0..names.size {
+    every earlier in 0..later { names[earlier] != names[later] }
+  }
+}
+
+// Competitors and subgroups are in the order that the records first mention them.
+pub fn split(records: [Record], column: Size) -> Split {
+  claim every record in records {
+    any card in result.cards { card.name == record.competitor }
+  }
+
+  claim every card in result.cards { is_faithful(card, records, column, result.subgroups) }
+
+  subgroups = distinct(records.map(record => Text(record.subgroup(column))))
+  competitors = distinct(records.map(record => record.competitor))
+  cards = competitors.map(name => scorecard(name, records, column, subgroups))
+  Split { subgroups, cards }
+}
+
+fn scorecard(name: Str, records: [Record], column: Size, subgroups: [Text]) -> Scorecard {
+  proved require are_distinct(subgroups)
+  proved require every record in records { subgroups.has(record.subgroup(column)) }
+  claim result.name == name and is_faithful(result, records, column, subgroups)
+
+  var overall = Tally {}, parts = List.filled(subgroups.size, Tally {})
+  for done, record in records {
+    invariant parts.size == subgroups.size
+    invariant parts.sum(part => part.successes) == overall.successes
+    invariant parts.sum(part => part.attempts) == overall.attempts
+    invariant is_total(overall, records[..done].filter(r => r.competitor == name))
+    invariant every at, subgroup in subgroups {
+      is_total(
+        parts[at],
+        records[..done].filter(r => r.competitor == name and r.subgroup(column) == subgroup),
+      )
+    }
+
+    if record.competitor != name { continue }
+    at = subgroups.find(record.subgroup(column)) else panic("every subgroup is listed")
+    parts[at] = parts[at].plus(record.tally)
+    overall = overall.plus(record.tally)
+  }
+
+  Scorecard { name, overall, parts }
+}
+
+fn distinct(names: [Text]) -> List<Text> {
+  claim are_distinct(result)
+  claim every name in names { result.has(name) }
+
+  var found = List<Text>()
+  for name in names {
+    if not found.has(name) { found.push(name) }
+  }
+
+  found
+}

@@ -1,0 +1,30 @@
+// Counts of successes and attempts, and how two of them compare.
+
+// How one success rate stands against another.
+pub type Order = ahead | behind | tied | unknown
+
+pub data Tally { successes: Size = 0, attempts: Size = 0 } where successes <= attempts
+
+// With no attempts there's no rate at all, which is different from a rate of zero.
+pub fn Tally.is_empty(self) -> Bool { @attempts == 0 }
+
+pub fn Tally.plus(self, other: Tally) -> Tally {
+  Tally { successes: @successes + other.successes, attempts: @attempts + other.attempts }
+}
+
+// Says that a/b > c/d without dividing. It's false if either tally is empty.
+pub spec fn beats(first: Tally, second: Tally) -> Bool {
+  first.successes * second.attempts > second.successes * first.attempts
+}
+
+// The rates are cross-multiplied, so rounding can neither make a tie nor break one.
+pub fn Tally.against(self, other: Tally) -> Order {
+  claim (result == :unknown) == (@attempts == 0 or other.attempts == 0)
+  claim (result == :ahead) == beats(self, other)
+  claim (result == :behind) == beats(other, self)
+
+  if @is_empty() or other.is_empty() { return :unknown }
+  ours = i128(@successes) * i128(other.attempts)
+  theirs = i128(other.successes) * i128(@attempts)
+  if ours > theirs { :ahead } else if ours < theirs { :behind } else { :tied }
+}
