@@ -28,3 +28,8 @@ pub fn Tally.against(self, other: Tally) -> Order {
   theirs = i128(other.successes) * i128(@attempts)
   if ours > theirs { :ahead } else if ours < theirs { :behind } else { :tied }
 }
+
+// The rate from 0 to 1, for drawing. No ranking or verdict is decided by it.
+pub fn Tally.rough_rate(self) -> F64? {
+  if @is_empty() { none } else { F64(@successes) / F64(@attempts) }
+}

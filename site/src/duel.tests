@@ -1,0 +1,50 @@
+import ./sheet { Record }
+import ./split { record, split }
+
+// Makes a split from a list of (successes, attempts) for each competitor.
+pub fn split_of(counts: List<List<(Size, Size)>>) -> Split {
+  var records = List<Record>()
+  for who, row in counts {
+    for at, (successes, attempts) in row {
+      records.push(record("player {who}", ["group {at}"], successes, attempts))
+    }
+  }
+
+  split(records, 0)
+}
+
+fn judge(first: List<(Size, Size)>, second: List<(Size, Size)>) -> Duel {
+  duel(split_of([first, second]), 0, 1)
+}
+
+test "the leader is found whichever way round the pair is given" {
+  expect judge([(80, 100), (1, 10)], [(9, 10), (20, 100)])
+    == Duel { leader: 0, rival: 1, verdict: :full, shared: 2, opposed: 2, tied: 0 }
+  expect judge([(9, 10), (20, 100)], [(80, 100), (1, 10)])
+    == Duel { leader: 1, rival: 0, verdict: :full, shared: 2, opposed: 2, tied: 0 }
+}
+
+test "one tied subgroup is enough to stop a full reversal" {
+  expect judge([(80, 100), (2, 10)], [(9, 10), (20, 100)])
+    == Duel { leader: 0, rival: 1, verdict: :partial, shared: 2, opposed: 1, tied: 1 }
+}
+
+test "an empty subgroup neither makes a reversal nor spoils one" {
+  // If the leader's empty subgroup counted as a failure, the rival would seem to win it.
+  expect judge([(8, 10), (0, 0)], [(7, 10), (1, 10)])
+    == Duel { leader: 0, rival: 1, verdict: :holds, shared: 1, opposed: 0, tied: 0 }
+  expect judge([(80, 100), (1, 10), (5, 5)], [(9, 10), (20, 100), (0, 0)]).verdict == :full
+}
+
+expect judge([(8, 10), (0, 0)], [(0, 0), (1, 10)]).verdict == :nothing_shared
+expect judge([(0, 0)], [(1, 10)]).verdict == :unknown
+expect judge([(6, 8), (0, 2)], [(2, 2), (4, 8)]).verdict == :level
+
+test "the search prefers a full reversal to a wider lead that holds" {
+  found = split_of([[(0, 10), (0, 10)], [(9, 10), (20, 100)], [(80, 100), (1, 10)]])
+  expect strongest_duel(found)
+    == Duel { leader: 2, rival: 1, verdict: :full, shared: 2, opposed: 2, tied: 0 }
+  expect count_reversals(found) == 1
+}
+
+expect strongest_duel(split_of([[(1, 2)]])) is none
