@@ -11,6 +11,9 @@ pub type Scorecard {
   claim @parts.sum(part => part.successes) == @overall.successes
   claim @parts.sum(part => part.attempts) == @overall.attempts
 
+// Whether they never tried this subgroup, though they did try others.
+pub fn Scorecard.lacks(self, at: Int) -> Bool { @parts[at].is_empty() and not @overall.is_empty() }
+
 pub type Split { pub readonly subgroups: List<Text>, pub readonly cards: List<Scorecard> }
   claim every card in @cards { card.parts.size == @subgroups.size }
 

@@ -1,0 +1,127 @@
+// Moves each competitor from the mix of subgroups that they faced to one that everyone shares.
+import big { Integer }
+import ./duel { reverses }
+import ./rate { Rate, exceeds, rate_of }
+import ./split { Scorecard, Split }
+import ./tally { Tally, beats }
+
+// How far the slider has gone, from each competitor's own mix at 0 to the same mix at 100.
+pub const last_step = 100
+pub type Step = Int where 0 <= it <= last_step
+
+// Each subgroup's weight in the same mix, which is everyone's attempts there. A subgroup that
+// somebody never tried has none, since it would take a guess at how they'd have done. A competitor
+// with no attempts anywhere has no rate to adjust, and doesn't hold the others back.
+pub fn same_mix(split: Split) -> List<Int> {
+  claim result.size == split.subgroups.size
+  claim every at, weight in result {
+    weight == 0
+      or every card in split.cards { card.parts[at].attempts > 0 or card.overall.attempts == 0 }
+  }
+
+  List.filled_by(split.subgroups.size, at => pooled_weight(split.cards, at))
+}
+
+fn pooled_weight(cards: [Scorecard], at: Int) -> Int {
+  if cards.any(card => card.lacks(at)) { 0 } else { cards.sum(card => card.parts[at].attempts) }
+}
+
+// The rate that someone would have on a mix with these weights. It's unknown if the mix is empty,
+// or has a subgroup that they never tried.
+pub fn rate_on(parts: [Tally], weights: [Int]) -> Rate? {
+  require parts.size == weights.size
+  claim (result is not none)
+    == (weights.any(weight => weight > 0)
+      and every at, weight in weights { weight <= 0 or parts[at].attempts > 0 })
+  claim if result is some(rate) {
+    rate.top.value() == sum_top(parts, weights, parts.size)
+      and rate.bottom.value()
+        == sum_bottom(parts, weights, parts.size) * total_weight(weights, parts.size)
+  }
+
+  var top = Integer.from_int(0), bottom = Integer.from_int(1), total = 0
+  for at, weight in weights {
+    invariant top.value() == sum_top(parts, weights, at)
+    invariant bottom.value() == sum_bottom(parts, weights, at) and bottom.value() > 0
+    invariant total == total_weight(weights, at)
+    invariant (total > 0) == any earlier in 0..at { weights[earlier] > 0 }
+
+    if weight <= 0 { continue }
+    part = parts[at]
+    if part.is_empty() { return none }
+    top = top.mul_int(part.attempts).add(bottom.mul_int(part.successes).mul_int(weight))
+    bottom = bottom.mul_int(part.attempts)
+    total += weight
+  }
+
+  if total == 0 { none } else { Rate(top, bottom.mul_int(total)) }
+}
+
+// The rate partway from `own` to `same`. Each subgroup's share moves in a straight line, so the
+// rate does too.
+pub fn blend(own: Rate, same: Rate, step: Step) -> Rate {
+  claim if step == 0 { not exceeds(result, own) and not exceeds(own, result) }
+  claim if step == last_step { not exceeds(result, same) and not exceeds(same, result) }
+
+  top = own.top.mul(same.bottom)
+    .mul_int(last_step - step)
+    .add(same.top.mul(own.bottom).mul_int(step))
+  Rate(top, own.bottom.mul(same.bottom).mul_int(last_step))
+}
+
+// Weight × successes / attempts, added up over the first `count` subgroups, is sum_top /
+// sum_bottom.
+spec fn sum_top(parts: [Tally], weights: [Int], count: Int) -> Int {
+  require count <= parts.size and count <= weights.size
+
+  if count <= 0 { return 0 }
+  at = count - 1
+  if weights[at] <= 0 { return sum_top(parts, weights, at) }
+  sum_top(parts, weights, at) * parts[at].attempts
+    + sum_bottom(parts, weights, at) * parts[at].successes * weights[at]
+}
+
+spec fn sum_bottom(parts: [Tally], weights: [Int], count: Int) -> Int {
+  require count <= parts.size and count <= weights.size
+
+  if count <= 0 { return 1 }
+  at = count - 1
+  if weights[at] <= 0 { return sum_bottom(parts, weights, at) }
+  sum_bottom(parts, weights, at) * parts[at].attempts
+}
+
+spec fn total_weight(weights: [Int], count: Int) -> Int {
+  require count <= weights.size
+  claim result >= 0
+
+  if count <= 0 {
+    0
+  } else {
+    total_weight(weights, count - 1) + max(weights[count - 1], 0)
+  }
+}
+
+// The page's promise: once a fully reversed pair have the same mix, the rival is ahead.
+pub proof fn same_mix_uncovers_reversal(leader: Scorecard, rival: Scorecard, weights: [Int]) {
+  require reverses(leader, rival) and weights.size == leader.parts.size
+  claim if rate_on(leader.parts, weights) is some(leaders)
+      and rate_on(rival.parts, weights) is some(rivals) {
+    exceeds(rivals, leaders)
+  }
+
+  if every at, weight in weights { weight <= 0 or beats(rival.parts[at], leader.parts[at]) } {
+    better_parts_sum_higher(rival.parts, leader.parts, weights, weights.size)
+  }
+}
+
+proof fn better_parts_sum_higher(better: [Tally], worse: [Tally], weights: [Int], count: Int) {
+  require better.size == worse.size == weights.size and 0 <= count <= weights.size
+  require every at, weight in weights { weight <= 0 or beats(better[at], worse[at]) }
+
+  spec gap = sum_top(better, weights, count) * sum_bottom(worse, weights, count)
+    - sum_top(worse, weights, count) * sum_bottom(better, weights, count)
+  claim sum_bottom(better, weights, count) > 0 and sum_bottom(worse, weights, count) > 0
+  claim gap >= 0 and (gap > 0 or total_weight(weights, count) == 0)
+
+  if count > 0 { better_parts_sum_higher(better, worse, weights, count - 1) }
+}

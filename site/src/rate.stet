@@ -1,0 +1,48 @@
+// Success rates as exact fractions. An average over several subgroups has the product of their
+// attempts for its denominator, which soon outgrows an Int.
+import big { Integer }
+import ./tally { Tally }
+
+pub type Rate { pub readonly top: Integer, pub readonly bottom: Integer }
+  claim @bottom.value() > 0
+
+pub fn Rate.new(take top: Integer, take bottom: Integer) -> Rate {
+  proved require bottom.value() > 0
+
+  Rate { top, bottom }
+}
+
+pub fn rate_of(tally: Tally) -> Rate? {
+  claim (result is none) == (tally.attempts == 0)
+  claim if result is some(rate) {
+    rate.top.value() == tally.successes and rate.bottom.value() == tally.attempts
+  }
+
+  if tally.is_empty() { return none }
+  Rate(Integer.from_int(tally.successes), Integer.from_int(tally.attempts))
+}
+
+pub spec fn exceeds(first: Rate, second: Rate) -> Bool {
+  first.top.value() * second.bottom.value() > second.top.value() * first.bottom.value()
+}
+
+pub fn Rate.is_above(self, other: Rate) -> Bool {
+  claim result == exceeds(self, other)
+
+  @top.mul(other.bottom).compare(other.top.mul(@bottom)) > 0
+}
+
+// The nearest float, for drawing.
+pub fn Rate.rough(self) -> F64 {
+  @top.divide_to_float(@bottom) else panic("a rate is between 0 and 1")
+}
+
+// Such as "62.5%", rounded half up.
+pub fn Rate.percent(self, decimals: Int = 1) -> Text {
+  require 1 <= decimals <= 12
+
+  scale = 10.pow(decimals)
+  units = @top.mul_int(100 * scale).div_rounded(@bottom, :half_up)?.to_int()
+    else panic("a rate is between 0 and 1")
+  "{units / scale}.{(units % scale).zero_pad(decimals)}%"
+}

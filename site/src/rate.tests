@@ -1,0 +1,13 @@
+import ./tally { tally }
+
+pub fn fraction(successes: Size, attempts: Size) -> Rate {
+  rate_of(tally(successes, attempts)) else panic("there are no attempts")
+}
+
+expect rate_of(tally(0, 0)) is none
+expect fraction(2, 3).percent() == "66.7%"
+expect fraction(1, 16).percent() == "6.3%"
+expect fraction(0, 7).percent() == "0.0%"
+expect fraction(7, 7).percent() == "100.0%"
+expect fraction(1001, 100_000).percent(decimals: 3) == "1.001%"
+expect fraction(1, 4).rough() == 0.25
