@@ -1,8 +1,12 @@
-// The records that a teacher has entered.
+// The records that a teacher has entered, and the changes that can be made to them.
+import json { Json }
+import unicode
+import ./refusal { Refusal, max_attempts, max_columns, max_competitors, max_records }
 import ./tally { Tally }
 
 // So many attempts by one competitor. `groups` has a label for each of the sheet's columns.
-pub data Record { key id: Int, competitor: Text, groups: List<Text>, tally: Tally }
+pub data Record { key id: Int = 0, competitor: Text, groups: List<Text>, tally: Tally }
+pub Record is Json
 
 // A record with no label still has to be counted somewhere, so those form a subgroup too.
 pub const unlabeled = "(blank)"
@@ -10,4 +14,121 @@ pub const unlabeled = "(blank)"
 pub fn Record.subgroup(self, column: Size) -> Str {
   label = @groups.get(column) else return unlabeled
   if label.is_empty() { unlabeled } else { label }
+}
+
+// `role` is what a competitor is called, such as "Baker". `columns` names the grouping columns.
+pub type Sheet {
+  pub readonly role: Text = "Competitor",
+  pub readonly columns: List<Text> = ["Task"],
+  pub readonly records: List<Record> = [],
+  next_id: Int = 1,
+}
+  claim 1 <= @columns.size <= max_columns
+  claim every record in @records { record.groups.size == @columns.size }
+
+pub Sheet is Json
+
+pub fn Sheet.blank() -> Sheet { Sheet {} }
+
+pub fn Sheet.with_headings(role: Str, columns: [Text]) -> Sheet {
+  [first, ..] = columns else fail Refusal.no_column
+  var sheet = Sheet { columns: [heading(first, [])] }
+  sheet.rename_role(role)
+  for name in columns[1..] { sheet.add_column(name) }
+  sheet
+}
+
+// Gives each record a new id, and adds either all of them or none.
+pub fn Sheet.add(edit self, records: [Record]) {
+  claim if fails { identical(self, old self) }
+
+  var spellings = Spellings.of(@records), all = copy @records
+  for at, record in records {
+    all.push(Record { ..spellings.tidy(record), id: @next_id + at })
+  }
+
+  check_records(all, @columns.size)
+  @records = all
+  @next_id += records.size
+}
+
+// Replaces the records that have these ids, either all of them or none.
+pub fn Sheet.update(edit self, changed: [Record]) {
+  claim if fails { identical(self, old self) }
+
+  by_id = Map.of(changed, record => (record.id, record))
+  var spellings = Spellings.of(@records.filter(record => not by_id.has(record.id)))
+  var all = copy @records
+  for edit record in all {
+    if by_id.get(record.id) is some(replacement) { record = spellings.tidy(replacement) }
+  }
+
+  check_records(all, @columns.size)
+  @records = all
+}
+
+pub fn Sheet.remove(edit self, id: Int) { @records.retain(record => record.id != id) }
+
+pub fn Sheet.rename_role(edit self, name: Str) { @role = heading(name, []) }
+
+pub fn Sheet.add_column(edit self, name: Str) {
+  if @columns.size == max_columns { fail Refusal.too_many_columns }
+  @columns.push(heading(name, copy @columns))
+  for edit record in @records { record.groups.push("") }
+}
+
+pub fn Sheet.rename_column(edit self, before: Str, name: Str) {
+  at = @columns.find(before) else return
+  @columns[at] = heading(name, @columns.filter(other => other != before))
+}
+
+pub fn Sheet.remove_column(edit self, name: Str) {
+  at = @columns.find(name) else return
+  if @columns.size == 1 { fail Refusal.no_column }
+  _ = @columns.remove(at)
+  for edit record in @records { _ = record.groups.remove(at) }
+}
+
+fn heading(typed: Str, others: [Text]) -> Text {
+  name = unicode.trim(typed)
+  if name.is_empty() { fail Refusal.no_heading }
+  if others.any(other => unicode.name_key(other) == unicode.name_key(name)) {
+    fail Refusal.heading_taken(name)
+  }
+
+  name
+}
+
+fn check_records(records: [Record], column_count: Size) {
+  claim if succeeds {
+    every record in records { record.groups.size == column_count }
+  }
+
+  if records.size > max_records { fail Refusal.too_many_records }
+  if records.any(record => record.groups.size != column_count) { fail Refusal.wrong_width }
+  if records.any(record => record.competitor.is_empty()) { fail Refusal.no_competitor }
+  if records.any(record => record.tally.attempts > max_attempts) { fail Refusal.too_many_attempts }
+  if Set.of(records.map(record => record.competitor)).size > max_competitors {
+    fail Refusal.too_many_competitors
+  }
+}
+
+// The first spelling of each name and label, so that "ada " doesn't become a rival to "Ada". The
+// key has the column that it's in, or none for a competitor.
+type Spellings { first: Map<(Size?, Text), Text> = Map() }
+
+fn Spellings.of(records: [Record]) -> Spellings {
+  var spellings = Spellings {}
+  for record in records { _ = spellings.tidy(record) }
+  spellings
+}
+
+fn Spellings.tidy(edit self, record: Record) -> Record {
+  var groups = List<Text>()
+  for column, label in record.groups { groups.push(@spell(column, label)) }
+  Record { ..record, competitor: @spell(none, record.competitor), groups }
+}
+
+fn Spellings.spell(edit self, column: Size?, typed: Str) -> Text {
+  @first.get_or_insert((column, unicode.name_key(typed)), unicode.trim(typed))
 }

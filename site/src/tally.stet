@@ -1,9 +1,29 @@
 // Counts of successes and attempts, and how two of them compare.
+import json { Json }
+import unicode
+import ./refusal { Refusal, max_attempts }
 
 // How one success rate stands against another.
 pub type Order = ahead | behind | tied | unknown
 
 pub data Tally { successes: Size = 0, attempts: Size = 0 } where successes <= attempts
+pub Tally is Json
+
+// Reads the two counts as someone typed them.
+pub fn Tally.parse(typed_successes: Str, typed_attempts: Str) -> Tally {
+  (successes, attempts) = (parse_count(typed_successes), parse_count(typed_attempts))
+  if successes > attempts { fail Refusal.more_successes_than_attempts }
+  Tally { successes, attempts }
+}
+
+// A spreadsheet may have put commas between the thousands, but "1,5" isn't fifteen.
+fn parse_count(typed: Str) -> Size {
+  text = unicode.trim(typed)
+  count = text.replace(",", "").to_int() else fail Refusal.not_a_count(text)
+  if count < 0 or (text.has(',') and text != count.with_commas()) { fail Refusal.not_a_count(text) }
+  if count > max_attempts { fail Refusal.too_many_attempts }
+  count
+}
 
 // With no attempts there's no rate at all, which is different from a rate of zero.
 pub fn Tally.is_empty(self) -> Bool { @attempts == 0 }
