@@ -1,0 +1,136 @@
+// Reads and writes a sheet as CSV, or as the cells that a spreadsheet copies.
+//
+// The first row has the headings. Each other row has a competitor, their groups, and then either
+// successes and attempts, or a yes or no for a single attempt.
+import csv
+import unicode
+import ./refusal { Refusal }
+import ./sheet { Record, Sheet }
+import ./tally { Tally }
+
+// This tells Excel that a file is UTF-8.
+const byte_order_mark = "\u{feff}"
+
+pub data Unreadable { message: Text }
+
+// `number` counts from 1, as a spreadsheet's rows do.
+data Row { number: Int, cells: List<Text> }
+
+pub fn read(file: Str) -> Sheet {
+  text = file.strip_prefix(byte_order_mark) else file
+  read_with(text, csv.guess_separator(text)) catch problem {
+    // Labels that are full of semicolons can mislead the guess, even in a file that we wrote.
+    read_with(text, ',') catch _ { fail problem }
+  }
+}
+
+fn read_with(text: Str, separator: csv.Separator) -> Sheet {
+  rows = filled_rows(text, separator)
+  [header, _, ..] = rows
+    else fail Unreadable { message: "There has to be a row of headings, and at least one record." }
+  if header.is_record() {
+    fail Unreadable { message: "The first row has to be the columns’ headings." }
+  }
+
+  has_counts = ends_in_counts(header, rows[1..])
+  groups_end = header.cells.size - if has_counts { 2 } else { 1 }
+  if groups_end < 2 { fail Unreadable { message: Refusal.no_column.message() } }
+
+  var records = List<Record>()
+  for row in rows[1..] {
+    records.push(read_record(row, header.cells.size, groups_end) catch refusal {
+      fail Unreadable { message: "Row {row.number}: {refusal.message()}" }
+    })
+  }
+
+  build(
+    header.cells[..groups_end],
+    if has_counts { records } else { pooled(records) },
+  ) catch refusal {
+    fail Unreadable { message: refusal.message() }
+  }
+}
+
+fn filled_rows(text: Str, separator: csv.Separator) -> List<Row> {
+  repaired = csv.repair(text, separator, csv.Leniency { quotes: :allow_bare })
+  all = csv.reader_with_blank_lines(repaired, separator).read_all() catch e {
+    fail Unreadable { message: "Line {e.line}: {e.kind.message()}." }
+  }
+
+  var rows = List<Row>()
+  for at, cells in all {
+    if cells.all(cell => cell.is_blank()) { continue }
+    rows.push(Row { number: at + 1, cells: cells.map(cell => csv.unescape_formula(cell)) })
+  }
+
+  rows
+}
+
+fn Row.last_cell(self) -> Str { @cells[@cells.size - 1] }
+
+fn Row.is_record(self) -> Bool {
+  outcome(@last_cell()) is not none or @last_cell().trim().to_int() is not none
+}
+
+// A column of nothing but 1 and 0 could be outcomes or attempts, so there its heading decides.
+fn ends_in_counts(header: Row, rows: [Row]) -> Bool {
+  if unicode.name_key(header.last_cell()) is "attempts" | "tries" | "trials" | "total" {
+    return true
+  }
+
+  outcome(rows[0].last_cell()) is none
+    or rows.any(row => row.last_cell().trim().to_int() is some(2..))
+}
+
+fn outcome(cell: Str) -> Bool? {
+  match unicode.name_key(cell) {
+    "yes" | "y" | "true" | "1" => true
+    "no" | "n" | "false" | "0" => false
+    else => none
+  }
+}
+
+fn read_record(row: Row, width: Size, groups_end: Int) -> Record {
+  if row.cells.size != width { fail Refusal.wrong_width }
+  if unicode.trim(row.cells[0]).is_empty() { fail Refusal.no_competitor }
+  tally = match row.cells[groups_end..] {
+    [successes, attempts] => Tally.parse(successes, attempts)
+    else => single_attempt(row.cells[groups_end])
+  }
+
+  Record { competitor: row.cells[0], groups: row.cells[1..groups_end], tally }
+}
+
+fn single_attempt(cell: Str) -> Tally {
+  is_success = outcome(cell) else fail Refusal.not_an_outcome(cell.trim())
+  Tally { successes: if is_success { 1 } else { 0 }, attempts: 1 }
+}
+
+// Makes one record of all the attempts that have the same competitor and groups.
+fn pooled(records: [Record]) -> List<Record> {
+  var totals = Map<(Text, List<Text>), Tally>()
+  for record in records {
+    edit total = totals.get_or_insert((record.competitor, copy record.groups), Tally {})
+    total = total.plus(record.tally)
+  }
+
+  totals.map(((competitor, groups), tally) => Record { competitor, groups, tally })
+}
+
+fn build(headings: [Text], records: [Record]) -> Sheet {
+  var sheet = Sheet.with_headings(headings[0], headings[1..])
+  sheet.add(records)
+  sheet
+}
+
+pub fn write(sheet: Sheet) -> Text {
+  var out = csv.Writer.for_people(',')
+  out.write_row([sheet.role] + sheet.columns + ["Successes", "Attempts"])
+  for record in sheet.records {
+    out.write_row(
+      [record.competitor] + record.groups + ["{record.tally.successes}", "{record.tally.attempts}"]
+    )
+  }
+
+  byte_order_mark + out.take_text()
+}

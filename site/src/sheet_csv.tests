@@ -1,0 +1,58 @@
+fn lines(text: Str) -> List<Text> {
+  read(text).records
+    .map(r => "{r.competitor} {r.groups.join(" ")} {r.tally.successes}/{r.tally.attempts}")
+}
+
+fn problem(text: Str) -> Text {
+  _ = read(text) catch e { return e.message }
+  "none"
+}
+
+test "cells that were copied from a spreadsheet are read, and blank rows are skipped" {
+  text = "Pupil\tTopic\tTerm\tRight\tAsked\nAl\tSums\tFall\t1,200\t1,500\n\t\t\t\t\nal \tShapes\tFall\t0\t0\n"
+  expect read(text).role == "Pupil" and read(text).columns == ["Topic", "Term"]
+  expect lines(text) == ["Al Sums Fall 1200/1500", "Al Shapes Fall 0/0"]
+}
+
+test "single attempts are counted up" {
+  expect lines("Who,Shot,Scored\nAl,Near,yes\nAl,Far,No\nAl,Near,0\nAl,Near,1\n")
+    == ["Al Near 2/3", "Al Far 0/1"]
+}
+
+test "a first record of one attempt isn't mistaken for an outcome" {
+  expect lines("Who,Shot,Scored,Attempts\nAl,Near,1,1\n") == ["Al Near 1/1"]
+  expect lines("Who,Shot,Scored,Thrown\nAl,Near,1,1\nAl,Far,2,5\n") == ["Al Near 1/1", "Al Far 2/5"]
+}
+
+test "a mistake is reported with its row" {
+  expect problem("Who,Shot,Hits,Tries\n\nAl,Near,7,5")
+    == "Row 3: There can’t be more successes than attempts."
+  expect problem("Who,Shot,Hits,Tries\nAl,Near,2,5\nAl,2,5")
+    == "Row 3: Each record needs one cell for each column."
+  expect problem("Who,Shot,Hits,Tries\n,Near,2,5")
+    == "Row 2: Each record needs a competitor’s name."
+  expect problem("Who,Shot,Scored\nAl,Near,yes\nAl,Far,maybe")
+    == "Row 3: “maybe” isn’t a yes or a no."
+  expect problem("Who,Shot,Hits,Tries\nAl,\"Near,2,5") == "Line 2: a quote isn't closed."
+}
+
+test "a table needs headings, a record and a grouping column" {
+  expect problem("") == "There has to be a row of headings, and at least one record."
+  expect problem("Al,Near,2,5\nBo,Far,1,5") == "The first row has to be the columns’ headings."
+  expect problem("Who,Hits,Tries\nAl,2,5") == "There has to be at least one grouping column."
+}
+
+test "no text makes the reader panic" (text: Text) { _ = problem(text) }
+
+test "what's written reads back the same" (label: Text, name: Text, successes: u8, failures: u8) {
+  var sheet = Sheet.with_headings("=Who", ["Shot; or \"throw\""])
+  tally = Tally { successes, attempts: Int(successes) + failures }
+  sheet.add([Record { competitor: "-{name}", groups: [label], tally }])
+  expect read(write(sheet)) == sheet
+}
+
+test "semicolons in a label aren't taken for separators" {
+  var sheet = Sheet.with_headings("Who", ["Shot; or throw"])
+  sheet.add([Record { competitor: "=Al", groups: [";\n;"], tally: Tally {} }])
+  expect read(write(sheet)) == sheet
+}
