@@ -3,13 +3,13 @@ import ./split { Scorecard, Split }
 import ./tally { beats }
 
 // What the subgroups say about the overall order of two competitors.
-pub table Verdict | strength: Int {
-  unknown         | 0  // One of them has made no attempts at all.
-  nothing_shared  | 1  // There's no subgroup that both have tried.
-  level           | 2  // They tie overall, so there's no order to reverse.
-  holds           | 3  // No shared subgroup opposes the overall order.
-  partial         | 4  // Some do, but not all.
-  full            | 5
+pub table Verdict | strength: Int | label: Str {
+  unknown         | 0             | "Unknown"         // One of them has made no attempts at all.
+  nothing_shared  | 1             | "Nothing shared"  // There's no subgroup that both have tried.
+  level           | 2             | "Level overall"
+  holds           | 3             | "No reversal"  // No shared subgroup opposes the overall order.
+  partial         | 4             | "Partly reversed"  // Some do, but not all.
+  full            | 5             | "Full reversal"
 }
 
 // `leader` and `rival` are positions among a split's cards. The leader is never behind overall.

@@ -1,0 +1,70 @@
+// Says in words what a study found.
+import unicode
+import ./duel { Duel }
+import ./study { Study }
+import ./tally { Tally }
+
+// `label` names the verdict in a few words, and `detail` gives the numbers behind the headline.
+pub data Announcement { label: Text, headline: Text, detail: Text }
+
+pub fn announce(study: Study) -> Announcement {
+  pair = study.duel else return Announcement {
+    label: "Nothing to compare yet",
+    headline: "A rainbow needs at least two competitors.",
+    detail: "Add records below, or import them from a spreadsheet.",
+  }
+
+  Announcement {
+    label: pair.verdict.label,
+    headline: headline(study, pair),
+    detail: detail(study, pair),
+  }
+}
+
+fn headline(study: Study, pair: Duel) -> Text {
+  (leader, rival) = (study.split.cards[pair.leader], study.split.cards[pair.rival])
+  kind = in_a_sentence(study.column)
+  ahead = "{leader.name} did better overall"
+  match pair.verdict {
+    :unknown => "There are no attempts by {if leader.overall.is_empty() { leader.name } else { rival.name }}, so there’s no order to reverse."
+    :level =>
+      "{leader.name} and {rival.name} did equally well overall, so there’s no order to reverse."
+    :nothing_shared => "{ahead}, but has no {kind} in common with {rival.name}."
+    :holds => "{ahead}, and splitting by {kind} never puts {rival.name} ahead."
+    :partial => "{ahead}, but {rival.name} did better in {pair.opposed} of the {pair.shared} subgroups that they share."
+    :full if pair.shared == 1 =>
+      "{ahead}, yet {rival.name} did better for the only {kind} that both tried."
+    :full if pair.shared < study.split.subgroups.size =>
+      "{ahead}, yet {rival.name} did better for every {kind} that both tried."
+    :full => "{ahead}, yet {rival.name} did better for every {kind}."
+  }
+}
+
+fn detail(study: Study, pair: Duel) -> Text {
+  (leader, rival) = (study.split.cards[pair.leader], study.split.cards[pair.rival])
+  var text = "{leader.name}: {counts(leader.overall)}. {rival.name}: {counts(rival.overall)}."
+  if pair.tied > 0 {
+    text.add(" They tied in {pair.tied.with_noun("subgroup", "subgroups")}.")
+  }
+
+  unshared = study.split.subgroups.size - pair.shared
+  if unshared > 0 {
+    text.add(
+      " {unshared.with_noun("subgroup is", "subgroups are")} unknown for at least one of them, and counted neither way."
+    )
+  }
+
+  text
+}
+
+// Such as "19 of 20".
+pub fn counts(tally: Tally) -> Text {
+  if tally.is_empty() { return "no attempts" }
+  "{tally.successes.with_commas()} of {tally.attempts.with_commas()}"
+}
+
+// "Stone size" loses its capital, but a heading such as "ZIP code" is left as it is.
+pub fn in_a_sentence(heading: Str) -> Text {
+  lower = unicode.lower(heading)
+  if heading.chars.list()[1..] == lower.chars.list()[1..] { lower } else { heading }
+}

@@ -1,0 +1,35 @@
+import ./sheet_csv
+import ./study { study_of }
+
+fn said(rows: Str) -> Text {
+  found = announce(study_of(sheet_csv.read("Baker,Loaf,Good,Attempts\n" + rows.replace(" ", "\n"))))
+  "{found.label}. {found.headline} {found.detail}"
+}
+
+expect said("Al,Bun,80,100 Al,Rye,1,10 Bo,Bun,9,10 Bo,Rye,20,100")
+  == "Full reversal. Al did better overall, yet Bo did better for every loaf. Al: 81 of 110. Bo: 29 of 110."
+
+expect said("Al,Bun,80,100 Al,Rye,1,10 Bo,Bun,9,10 Bo,Rye,20,100 Bo,Pita,0,1")
+  == "Full reversal. Al did better overall, yet Bo did better for every loaf that both tried. Al: 81 of 110. Bo: 29 of 111. 1 subgroup is unknown for at least one of them, and counted neither way."
+
+expect said("Al,Bun,8,10 Bo,Bun,9,10 Bo,Rye,0,10").starts_with(
+  "Full reversal. Al did better overall, yet Bo did better for the only loaf that both tried."
+)
+
+expect said("Al,Bun,80,100 Al,Rye,2,10 Bo,Bun,9,10 Bo,Rye,20,100")
+  == "Partly reversed. Al did better overall, but Bo did better in 1 of the 2 subgroups that they share. Al: 82 of 110. Bo: 29 of 110. They tied in 1 subgroup."
+
+expect said("Al,Bun,1,10 Bo,Bun,9,10")
+  == "No reversal. Bo did better overall, and splitting by loaf never puts Al ahead. Bo: 9 of 10. Al: 1 of 10."
+
+expect said("Al,Bun,1,2 Bo,Bun,2,4")
+  .starts_with("Level overall. Al and Bo did equally well overall,")
+
+expect said("Al,Bun,2,2 Bo,Rye,2,4")
+  .starts_with("Nothing shared. Al did better overall, but has no loaf in common with Bo.")
+
+expect said("Al,Bun,2,2 Bo,Bun,0,0").starts_with("Unknown. There are no attempts by Bo,")
+expect said("Al,Bun,2,2").starts_with("Nothing to compare yet.")
+
+expect ["Stone size", "ZIP code", "Été"].map(heading => in_a_sentence(heading))
+  == ["stone size", "ZIP code", "été"]
