@@ -105,3 +105,6 @@ pub fn Study.crossing(self) -> Step? {
 pub fn Study.tallies_in(self, subgroup: Size) -> List<Tally> {
   @split.cards.map(card => card.parts[subgroup])
 }
+
+// Whether this competitor is one of the pair that the verdict is about.
+pub fn Study.is_compared(self, who: Size) -> Bool { @duel?.leader == who or @duel?.rival == who }

@@ -1,0 +1,38 @@
+.board {
+  padding: 0.8rem 0.9rem;
+  border-radius: 14px;
+  background: var(--glass);
+}
+
+h3 { margin: 0 0 0.6rem; font-size: 1.1rem }
+
+ol { display: grid; gap: 0.6rem; margin: 0; padding: 0; list-style: none }
+
+li {
+  display: grid;
+  grid-template-columns: auto minmax(0, 1fr) auto;
+  align-items: center;
+  gap: 0.25rem 0.45rem;
+  margin: 0;
+}
+
+.place {
+  min-width: 1.4rem;
+  border-radius: 1rem;
+  background: var(--tone);
+  color: var(--stripe-ink);
+  font-size: 0.75rem;
+  font-weight: 700;
+  line-height: 1.4rem;
+  text-align: center;
+}
+
+.name { line-height: 1.15; overflow-wrap: anywhere }
+.percent { font-variant-numeric: tabular-nums }
+
+.unknown {
+  color: var(--muted-foreground);
+
+  .place { outline: 1px dashed; outline-offset: -1px; background: none; color: inherit }
+  .percent { font-style: italic; font-weight: 400 }
+}

@@ -1,0 +1,77 @@
+import test_tabs { BrowserTab, css, open_tab, wait }
+import ./app { adjusted, recorded, slider }
+
+with test_tabs
+
+// Reads the drawing: the stripes' colors from the outside in, at its left foot and at its right.
+pub fn feet(tab: BrowserTab, tones: [Int]) -> (List<Int>, List<Int>) {
+  (tones.sorted_by(tone => ends(tab, tone).0), tones.sorted_by(tone => -ends(tab, tone).1))
+}
+
+fn ends(tab: BrowserTab, tone: Int) -> (F64, F64) {
+  points = (tab.attribute(css(".stripe.tone-{tone} .band"), "d") else "").words()
+    .list()
+    .map(word => Text(word))
+
+  // The outline goes out along the stripe's outer edge, and comes back along its inner one.
+  (x_of(points[0]), x_of(points[points.size / 2 - 1]))
+}
+
+fn x_of(point: Str) -> F64 {
+  point[1..].cut(',').0.to_float() else panic("that's a point")
+}
+
+test "the slider turns the right foot of the rainbow inside out" {
+  tab = open_tab("/")
+  tones = [0, 2, 5, 8, 11]
+  expect feet(tab, tones) == ([0, 2, 5, 8, 11], [0, 2, 5, 8, 11])
+
+  tab.type(slider, "100")
+  expect feet(tab, tones) == ([0, 2, 5, 8, 11], [11, 8, 5, 2, 0])
+  expect adjusted(tab)
+    == ["1 Elsa 67.9%", "2 Dev 64.1%", "3 Cleo 59.6%", "4 Bruno 56.9%", "5 Ada 50.6%"]
+  expect recorded(tab)[0] == "1 Ada 68.0%"
+}
+
+test "partway along, the drawing and the ranking agree" {
+  tab = open_tab("/")
+  tab.type(slider, "45")
+  expect tab.texts(css(".adjusted h3")) == ["45% of the way"]
+  expect adjusted(tab)
+    == ["1 Bruno 61.77%", "2 Ada 60.19%", "3 Elsa 58.70%", "4 Dev 58.34%", "5 Cleo 58.26%"]
+  expect feet(tab, [0, 2, 5, 8, 11]).1 == [2, 0, 11, 8, 5]
+}
+
+test "the sparkle appears when Elsa passes Ada" {
+  tab = open_tab("/")
+  tab.type(slider, "49")
+  expect tab.count(css(".sparkle")) == 0
+  tab.type(slider, "50")
+  expect tab.count(css(".sparkle")) == 1
+}
+
+test "the button glides the slider to its end and back" {
+  tab = open_tab("/")
+  tab.click("Even out the mix")
+  wait(5s)
+  expect tab.value(slider) == "100"
+  tab.click("Back to the start")
+  wait(5s)
+  expect tab.value(slider) == "0"
+}
+
+test "a glide stops at Pause, or when the slider is taken" {
+  tab = open_tab("/")
+  tab.click("Even out the mix")
+  wait(1s)
+  tab.click("Pause")
+  paused = tab.value(slider)
+  wait(1s)
+  expect tab.value(slider) == paused and paused is "24" | "25"
+
+  tab.click("Even out the mix")
+  wait(1s)
+  tab.type(slider, "10")
+  wait(1s)
+  expect tab.value(slider) == "10" and tab.is_visible("Even out the mix")
+}
