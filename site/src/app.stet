@@ -1,4 +1,5 @@
 // The Reversing Rainbow, a page about Simpson's paradox.
+import widgets/tooltips
 import ./examples { Example }
 import ./stage { Stage }
 import ./study { Choice, study }
@@ -22,4 +23,5 @@ view Page() {
       <Stage study={@shown}/>
     </section>
   </main>
+  <tooltips.Tooltips/>
 }

@@ -36,3 +36,27 @@ li {
   .place { outline: 1px dashed; outline-offset: -1px; background: none; color: inherit }
   .percent { font-style: italic; font-weight: 400 }
 }
+
+.mix-bar {
+  display: flex;
+  grid-column: 1 / -1;
+  height: 0.55rem;
+  overflow: hidden;
+  border-radius: 0.2rem;
+
+  span { box-shadow: inset -1px 0 var(--background) }
+}
+
+/* Harder subgroups are stormier. */
+.shade {
+  background: color-mix(in oklab, light-dark(#262450, #5a5794) var(--shade), light-dark(#cdd3ea, #eef0ff));
+}
+
+.mix-key {
+  display: flex;
+  flex-wrap: wrap;
+  justify-content: center;
+  gap: 0.1rem 0.8rem;
+
+  i { display: inline-block; width: 0.7rem; height: 0.7rem; margin-inline-end: 0.3rem; border-radius: 0.2rem }
+}

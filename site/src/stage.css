@@ -2,9 +2,10 @@
   display: grid;
   grid-template:
     "recorded arch adjusted" auto
-    ". slider ." auto / 13.5rem minmax(0, 1fr) 13.5rem;
+    "recorded slider adjusted" auto
+    "notes notes notes" auto / 13.5rem minmax(0, 1fr) 13.5rem;
   align-items: end;
-  gap: 0.9rem 2rem;
+  gap: 0.6rem 2rem;
   margin-top: 1rem;
 }
 
@@ -37,12 +38,22 @@
   input { flex: 1; min-width: 0; height: 2rem; cursor: grab }
 }
 
+.notes {
+  display: grid;
+  grid-area: notes;
+  gap: 0.3rem;
+  font-size: 0.875rem;
+  text-align: center;
+  overflow-wrap: anywhere;
+}
+
 @media (max-width: 62rem) {
   .stage {
     grid-template:
       "arch arch" auto
       "slider slider" auto
-      "recorded adjusted" auto / minmax(0, 1fr) minmax(0, 1fr);
+      "recorded adjusted" auto
+    "notes notes" auto / minmax(0, 1fr) minmax(0, 1fr);
     gap: 0.75rem;
     align-items: start;
   }

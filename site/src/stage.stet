@@ -1,15 +1,18 @@
 // The big rainbow, with a ranking at each foot and the slider that evens out the mix.
 import icons { Icon }
 import ./big_rainbow { BigRainbow }
-import ./board { Board }
+import ./board { Board, MixKey }
 import ./mix { Step, last_step }
+import ./shares { easiest_first }
 import ./study { Study }
+import ./wording { mix_note }
 
 const glide_ms_per_step = 40.0
 
 pub view Stage(study: Study) {
   var slider: Step = 0
   live step: Step = if study.can_mix() { @slider } else { 0 }
+  live shades = easiest_first(study)
 
   // Moves the slider to its end, or back to the start if it's there already.
   action glide() {
@@ -28,7 +31,7 @@ pub view Stage(study: Study) {
   }
 
   <div class="stage">
-    <Board class="recorded" title="As recorded" study={study} step={0}/>
+    <Board class="recorded" title="As recorded" study={study} shades={@shades} step={0}/>
     <div class="arch">
       <BigRainbow study={study} step={@step}/>
       <button
@@ -45,7 +48,7 @@ pub view Stage(study: Study) {
         }
       </button>
     </div>
-    <Board class="adjusted" title={title_at(@step)} study={study} step={@step}/>
+    <Board class="adjusted" title={title_at(@step)} study={study} shades={@shades} step={@step}/>
     <div class="slider">
       <span>"Own mix"</span>
       <input
@@ -62,6 +65,10 @@ pub view Stage(study: Study) {
         }
       />
       <span>"Same mix"</span>
+    </div>
+    <div class="notes">
+      <p class="mix-note">{mix_note(study)}</p>
+      if not @shades.is_empty() { <MixKey study={study} shades={@shades}/> }
     </div>
   </div>
 }

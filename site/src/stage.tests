@@ -44,6 +44,10 @@ test "partway along, the drawing and the ranking agree" {
 
 test "the sparkle appears when Elsa passes Ada" {
   tab = open_tab("/")
+  expect tab.has_text(
+    css(".mix-note"),
+    "By 50% of the way to the same mix, Elsa will have passed Ada.",
+  )
   tab.type(slider, "49")
   expect tab.count(css(".sparkle")) == 0
   tab.type(slider, "50")
@@ -74,4 +78,35 @@ test "a glide stops at Pause, or when the slider is taken" {
   tab.type(slider, "10")
   wait(1s)
   expect tab.value(slider) == "10" and tab.is_visible("Even out the mix")
+}
+
+fn bar(tab: BrowserTab, board: Str, tone: Int) -> List<Text> {
+  spans = ".{board} .tone-{tone} .mix-bar span"
+  List.filled_by(
+    tab.count(css(spans)),
+    at => tab.attribute(css("{spans}:nth-child({at + 1})"), "aria-label") else "",
+  )
+}
+
+test "the bars start at each baker's own mix, and end up all the same" {
+  tab = open_tab("/")
+  tab.type(slider, "100")
+  expect bar(tab, "recorded", 0) == [
+    "Buns: 73% of the mix",
+    "Baguette: 13% of the mix",
+    "Rye: 7% of the mix",
+    "Sourdough: 7% of the mix",
+  ]
+
+  // Of all 760 loaves, 250 were buns, 150 baguettes, 160 rye and 200 sourdough.
+  for tone in [0, 11] {
+    expect bar(tab, "adjusted", tone) == [
+      "Buns: 33% of the mix",
+      "Baguette: 20% of the mix",
+      "Rye: 21% of the mix",
+      "Sourdough: 26% of the mix",
+    ]
+  }
+
+  expect tab.texts(css(".mix-key span")) == ["Buns", "Baguette", "Rye", "Sourdough"]
 }

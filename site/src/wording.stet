@@ -57,6 +57,39 @@ fn detail(study: Study, pair: Duel) -> Text {
   text
 }
 
+// Says what the slider will do, and what it has to leave out.
+pub fn mix_note(study: Study) -> Text {
+  if study.runners.all(runner => runner.own is none) { return "" }
+  if not study.can_mix() {
+    return "There’s no {in_a_sentence(study.column)} that everyone tried, so they can’t be given the same mix."
+  }
+
+  var text = "The best rate is the outermost stripe."
+  if study.duel is some(pair) and study.crossing() is some(step) {
+    (leader, rival) = (study.runners[pair.leader], study.runners[pair.rival])
+    text.add(" By {step}% of the way to the same mix, {rival.name} will have passed {leader.name}.")
+  }
+
+  var left_out = List<Text>()
+  for at, name in study.split.subgroups {
+    if study.mix[at] == 0 { left_out.push(name) }
+  }
+
+  if not left_out.is_empty() {
+    text.add(" The same mix leaves out {listed(left_out)}, which not everyone tried.")
+  }
+
+  text
+}
+
+fn listed(names: [Text]) -> Text {
+  match names {
+    [only] => only
+    [first, second] => "{first} and {second}"
+    else => "{names.size} subgroups"
+  }
+}
+
 // Such as "19 of 20".
 pub fn counts(tally: Tally) -> Text {
   if tally.is_empty() { return "no attempts" }

@@ -33,3 +33,13 @@ expect said("Al,Bun,2,2").starts_with("Nothing to compare yet.")
 
 expect ["Stone size", "ZIP code", "Été"].map(heading => in_a_sentence(heading))
   == ["stone size", "ZIP code", "été"]
+
+fn note(rows: Str) -> Text {
+  mix_note(study_of(sheet_csv.read("Baker,Loaf,Good,Attempts\n" + rows.replace(" ", "\n"))))
+}
+
+expect note("Al,Bun,2,2 Bo,Rye,2,4")
+  == "There’s no loaf that everyone tried, so they can’t be given the same mix."
+
+expect note("Al,Bun,2,2 Bo,Bun,1,2 Bo,Rye,2,4")
+  == "The best rate is the outermost stripe. The same mix leaves out Rye, which not everyone tried."
