@@ -83,3 +83,37 @@ h2, h3 { font-family: var(--font-heading) }
 }
 
 .verdict-detail { overflow-wrap: anywhere }
+
+/* A line of any ranking */
+
+.place {
+  min-width: 1.4rem;
+  border-radius: 1rem;
+  background: var(--tone);
+  color: var(--stripe-ink);
+  font-size: 0.75rem;
+  font-weight: 700;
+  line-height: 1.4rem;
+  text-align: center;
+}
+
+.name { line-height: 1.15; overflow-wrap: anywhere }
+.percent { font-variant-numeric: tabular-nums }
+
+.unknown {
+  color: var(--muted-foreground);
+
+  .place { outline: 1px dashed; outline-offset: -1px; background: none; color: inherit }
+  .percent { font-style: italic; font-weight: 400 }
+}
+
+/* The parts under the sky */
+
+.part {
+  display: grid;
+  grid-template-columns: minmax(0, 1fr);
+  gap: 1rem;
+  padding: 2.25rem var(--gutter) 0.5rem;
+
+  h2 { font-size: 1.6rem; overflow-wrap: anywhere }
+}

@@ -3,6 +3,7 @@ import widgets/tooltips
 import ./examples { Example }
 import ./stage { Stage }
 import ./study { Choice, study }
+import ./subgroups { Subgroups }
 import ./survey { survey }
 import ./wording { announce }
 
@@ -22,6 +23,7 @@ view Page() {
       </div>
       <Stage study={@shown}/>
     </section>
+    <Subgroups study={@shown}/>
   </main>
   <tooltips.Tooltips/>
 }

@@ -16,27 +16,6 @@ li {
   margin: 0;
 }
 
-.place {
-  min-width: 1.4rem;
-  border-radius: 1rem;
-  background: var(--tone);
-  color: var(--stripe-ink);
-  font-size: 0.75rem;
-  font-weight: 700;
-  line-height: 1.4rem;
-  text-align: center;
-}
-
-.name { line-height: 1.15; overflow-wrap: anywhere }
-.percent { font-variant-numeric: tabular-nums }
-
-.unknown {
-  color: var(--muted-foreground);
-
-  .place { outline: 1px dashed; outline-offset: -1px; background: none; color: inherit }
-  .percent { font-style: italic; font-weight: 400 }
-}
-
 .mix-bar {
   display: flex;
   grid-column: 1 / -1;

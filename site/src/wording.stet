@@ -57,6 +57,25 @@ fn detail(study: Study, pair: Duel) -> Text {
   text
 }
 
+// What one subgroup says about the pair who are being compared.
+pub data Remark { text: Text, opposes: Bool = false }
+
+pub fn remark_on(study: Study, subgroup: Size) -> Remark? {
+  pair = try study.duel
+  (leader, rival) = (study.split.cards[pair.leader], study.split.cards[pair.rival])
+  has_order = leader.overall.against(rival.overall) == :ahead
+  match leader.parts[subgroup].against(rival.parts[subgroup]) {
+    :behind if has_order => Remark {
+      text: "Reversed: {rival.name} above {leader.name}",
+      opposes: true,
+    }
+    :behind => Remark { text: "{rival.name} above {leader.name}" }
+    :ahead => Remark { text: "{leader.name} above {rival.name}" }
+    :tied => Remark { text: "{leader.name} level with {rival.name}" }
+    :unknown => Remark { text: "Can’t compare {leader.name} with {rival.name}" }
+  }
+}
+
 // Says what the slider will do, and what it has to leave out.
 pub fn mix_note(study: Study) -> Text {
   if study.runners.all(runner => runner.own is none) { return "" }

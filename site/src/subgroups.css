@@ -1,0 +1,47 @@
+.cards {
+  display: grid;
+  grid-template-columns: repeat(auto-fill, minmax(min(14rem, 100%), 1fr));
+  gap: 0.75rem;
+}
+
+.small-rainbow {
+  display: flex;
+  flex-direction: column;
+  gap: 0.7rem;
+  padding: 0.9rem;
+  border: 1px solid var(--border);
+  border-radius: 14px;
+}
+
+.overall { border-color: transparent; background: linear-gradient(var(--sky-top), var(--sky-low)) }
+
+h3 { font-size: 1.15rem; text-align: center; overflow-wrap: anywhere }
+
+svg { width: min(100%, 14rem); margin-inline: auto; fill: none }
+.track { stroke: var(--tone); opacity: 0.3 }
+.filled { stroke: var(--tone) }
+.dotted { stroke: var(--muted-foreground); stroke-width: 2; stroke-dasharray: 0.1 6; stroke-linecap: round }
+
+ol { display: grid; gap: 0.3rem; margin: 0; padding: 0; list-style: none; font-size: 0.875rem }
+
+li {
+  display: grid;
+  grid-template-columns: auto minmax(0, 1fr) auto auto;
+  align-items: center;
+  gap: 0.4rem;
+  margin: 0;
+}
+
+.remark {
+  margin-top: auto;
+  padding: 0.3rem 0.5rem;
+  border-radius: 0.5rem;
+  background: var(--muted);
+  font-size: 0.8rem;
+  text-align: center;
+  overflow-wrap: anywhere;
+}
+
+.opposes { background: light-dark(#efe4fc, #3a2a5c); font-weight: 650 }
+
+button { justify-self: center }
