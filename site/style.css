@@ -117,3 +117,5 @@ h2, h3 { font-family: var(--font-heading) }
 
   h2 { font-size: 1.6rem; overflow-wrap: anywhere }
 }
+
+.ledger tr:has(.total) { --row-background: var(--muted) }

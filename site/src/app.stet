@@ -1,6 +1,7 @@
 // The Reversing Rainbow, a page about Simpson's paradox.
 import widgets/tooltips
 import ./examples { Example }
+import ./ledger { Ledger }
 import ./stage { Stage }
 import ./study { Choice, study }
 import ./subgroups { Subgroups }
@@ -24,6 +25,7 @@ view Page() {
       <Stage study={@shown}/>
     </section>
     <Subgroups study={@shown}/>
+    <Ledger study={@shown}/>
   </main>
   <tooltips.Tooltips/>
 }

@@ -56,6 +56,7 @@ test "the sparkle appears when Elsa passes Ada" {
 
 test "the button glides the slider to its end and back" {
   tab = open_tab("/")
+  tab.set_frame_rate(4)
   tab.click("Even out the mix")
   wait(5s)
   expect tab.value(slider) == "100"

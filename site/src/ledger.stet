@@ -1,0 +1,57 @@
+// A table that shows the subgroups' counts adding up to the overall ones.
+import fields
+import extra/data_table
+import ./study { Study }
+import ./wording { counts }
+
+// `cells` has the counts of each competitor in turn.
+data Line { id: Int, name: Text, cells: List<Text>, is_total: Bool = false }
+Line is fields.Fields
+
+fn lines(study: Study) -> List<Line> {
+  var found = List<Line>()
+  for at, name in study.split.subgroups {
+    found.push(Line { id: at, name, cells: study.tallies_in(at).map(tally => counts(tally)) })
+  }
+
+  totals = study.split.cards.map(card => counts(card.overall))
+  found.push(Line { id: -1, name: "Overall", cells: totals, is_total: true })
+  found
+}
+
+// A competitor's column has their position for its field.
+fn columns(study: Study) -> List<data_table.Column> {
+  var found: List<data_table.Column> = [data_table.column("name", study.column, sortable: false)]
+  for who, card in study.split.cards {
+    found.push(
+      data_table.column("{who}", card.name, sortable: false, numeric: true, has_data: false)
+    )
+  }
+
+  found
+}
+
+pub view Ledger(study: Study) {
+  live table = data_table.table(lines(study), line => "{line.id}", columns(study), is_paged: false)
+
+  <section class="part ledger">
+    <hgroup>
+      <h2>"It all adds up"</h2>
+      <p>
+        "Nothing is hidden or counted twice. Each overall count is exactly the sum of those above it."
+      </p>
+    </hgroup>
+    <data_table.Table
+      table={@table}
+      label="Successes and attempts"
+      cards={false}
+      class="pin-first"
+      style.max-height="30rem"
+    >
+      view cell(line, field) {
+        text = if field.to_int() is some(who) { line.cells.get(who) else "" } else { line.name }
+        if line.is_total { <b class="total">{text}</b> } else { {text} }
+      }
+    </data_table.Table>
+  </section>
+}
