@@ -21,14 +21,13 @@ test "competitors who tie lie side by side" {
 test "a better rate is never drawn inside a worse one" (
   percents: [(Percent, Percent); 4],
   step: Percent,
-  looseness: Percent,
 ) {
   lanes = lanes_of(percents)
-  (mix, loose) = (F64(step) / 100.0, F64(looseness) / 100.0)
+  mix = F64(step) / 100.0
   for a, better in lanes.courses {
     for b, worse in lanes.courses {
       if better.rate(mix) > worse.rate(mix) + 1e-9 {
-        expect lanes.lane(a, mix, looseness: loose) < lanes.lane(b, mix, looseness: loose)
+        expect lanes.lane(a, mix) < lanes.lane(b, mix)
       }
     }
   }
