@@ -1,5 +1,6 @@
 // The Reversing Rainbow, a page about Simpson's paradox.
 import widgets/tooltips
+import ./chooser { Chooser }
 import ./examples { Example }
 import ./ledger { Ledger }
 import ./stage { Stage }
@@ -9,9 +10,10 @@ import ./survey { survey }
 import ./wording { announce }
 
 view Page() {
+  var choice = Choice {}
   live sheet = Example.bakers.original()
   live findings = survey(@sheet)
-  live shown = study(@sheet, @findings, Choice {})
+  live shown = study(@sheet, @findings, @choice)
   live said = announce(@shown)
 
   <header class="masthead"><h1>"The Reversing Rainbow"</h1></header>
@@ -24,6 +26,7 @@ view Page() {
       </div>
       <Stage study={@shown}/>
     </section>
+    <Chooser findings={@findings} study={@shown} choice={edit @choice}/>
     <Subgroups study={@shown}/>
     <Ledger study={@shown}/>
   </main>

@@ -108,3 +108,9 @@ pub fn Study.tallies_in(self, subgroup: Size) -> List<Tally> {
 
 // Whether this competitor is one of the pair that the verdict is about.
 pub fn Study.is_compared(self, who: Size) -> Bool { @duel?.leader == who or @duel?.rival == who }
+
+// The leader's name, and then the rival's.
+pub fn Study.compared_names(self) -> (Text, Text)? {
+  pair = try @duel
+  (@runners[pair.leader].name, @runners[pair.rival].name)
+}

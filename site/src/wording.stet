@@ -2,6 +2,7 @@
 import unicode
 import ./duel { Duel }
 import ./study { Study }
+import ./survey { Finding }
 import ./tally { Tally }
 
 // `label` names the verdict in a few words, and `detail` gives the numbers behind the headline.
@@ -55,6 +56,15 @@ fn detail(study: Study, pair: Duel) -> Text {
   }
 
   text
+}
+
+// What the search found in one column, among all the pairs.
+pub fn summary(finding: Finding) -> Text {
+  if finding.reversals > 0 and finding.split.cards.size > 2 {
+    return finding.reversals.with_noun("pair reverses", "pairs reverse")
+  }
+
+  finding.verdict().label
 }
 
 // What one subgroup says about the pair who are being compared.
