@@ -39,6 +39,18 @@
   background: var(--sky-top);
 
   h1 { margin: 0; font-size: 1.3rem }
+  nav { display: flex; flex-wrap: wrap; gap: 0.15rem }
+
+  a {
+    padding: 0.3rem 0.75rem;
+    border-radius: 1rem;
+    color: inherit;
+    font-size: 0.9rem;
+    text-decoration: none;
+
+    &:hover { background: var(--glass) }
+    &[aria-current] { background: var(--foreground); color: var(--background) }
+  }
 }
 
 main { padding: 0 }
@@ -119,3 +131,14 @@ h2, h3 { font-family: var(--font-heading) }
 }
 
 .ledger tr:has(.total) { --row-background: var(--muted) }
+
+.explanation {
+  display: grid;
+  grid-template-columns: repeat(auto-fit, minmax(min(18rem, 100%), 1fr));
+  gap: 1.5rem 3rem;
+  margin-top: 2.5rem;
+  padding: 2.25rem var(--gutter) 3rem;
+  background: linear-gradient(var(--sky-low), var(--sky-top));
+
+  h2 { margin-bottom: 0.4rem; font-size: 1.25rem }
+}

@@ -1,34 +1,86 @@
 // The Reversing Rainbow, a page about Simpson's paradox.
+import router
 import widgets/tooltips
 import ./chooser { Chooser }
 import ./examples { Example }
 import ./ledger { Ledger }
 import ./stage { Stage }
-import ./study { Choice, study }
+import ./study { Choice, Study, study }
 import ./subgroups { Subgroups }
 import ./survey { survey }
 import ./wording { announce }
 
 view Page() {
+  live example = Example.from_name(router.query("records") else "") else Example.bakers
+
+  <header class="masthead">
+    <h1>"The Reversing Rainbow"</h1>
+    <nav aria-label="Sets of records">
+      for it in Example.all {
+        <a href="?records={it.name}" aria-current={if it == @example { "page" }}>
+          {it.title}
+        </a>
+      }
+    </nav>
+  </header>
+
+  // The key starts the slider and the choices afresh for each set of records.
+  <Workbench key={@example.name} example={@example}/>
+  <Explanation/>
+  <tooltips.Tooltips/>
+}
+
+view Workbench(example: Example) {
   var choice = Choice {}
-  live sheet = Example.bakers.original()
+  live sheet = example.original()
   live findings = survey(@sheet)
   live shown = study(@sheet, @findings, @choice)
-  live said = announce(@shown)
 
-  <header class="masthead"><h1>"The Reversing Rainbow"</h1></header>
   <main>
     <section class="sky" aria-label="The overall ranking">
-      <div class="verdict" role="status">
-        <p class="verdict-label" data-verdict={@shown.duel?.verdict}>{@said.label}</p>
-        <h2>{@said.headline}</h2>
-        <p class="verdict-detail">{@said.detail}</p>
-      </div>
+      <Verdict study={@shown} about={example.about}/>
       <Stage study={@shown}/>
     </section>
     <Chooser findings={@findings} study={@shown} choice={edit @choice}/>
     <Subgroups study={@shown}/>
     <Ledger study={@shown}/>
   </main>
-  <tooltips.Tooltips/>
+}
+
+view Verdict(study: Study, about: Str) {
+  live said = announce(study)
+
+  <div class="verdict" role="status">
+    <p class="verdict-label" data-verdict={study.duel?.verdict}>{@said.label}</p>
+    <h2>{@said.headline}</h2>
+    <p class="verdict-detail"><span class="about">{about}</span>" "<span>{@said.detail}</span></p>
+  </div>
+}
+
+view Explanation() {
+  <footer class="explanation">
+    <section>
+      <h2>"How can that be?"</h2>
+      <p>
+        "An overall rate blends two things: how well someone did, and how easy their tasks were. "
+        "Give the weaker baker mostly buns and the stronger one mostly sourdough, and the weaker can come out on top. "
+        "This is known as Simpson’s paradox."
+      </p>
+    </section>
+    <section>
+      <h2>"What the slider does"</h2>
+      <p>
+        "It leaves everyone’s rate in each subgroup alone, and changes only how much each subgroup counts. "
+        "At the far end, everyone has the mix that the whole field faced, in the subgroups that all of them tried."
+      </p>
+    </section>
+    <section>
+      <h2>"Which order is right?"</h2>
+      <p>
+        "The counts can’t say. If the tasks were dealt out unevenly, the subgroups are the fairer test. "
+        "If someone’s own skill decided which subgroup a case fell in, the overall rate may be. "
+        "And in a small subgroup, a lead can be luck."
+      </p>
+    </section>
+  </footer>
 }

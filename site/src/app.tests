@@ -18,3 +18,27 @@ test "the page opens on the bakers' reversal" {
     == ["1 Ada 68.0%", "2 Bruno 65.8%", "3 Cleo 57.1%", "4 Dev 53.6%", "5 Elsa 51.2%"]
   expect adjusted(tab) == recorded(tab)
 }
+
+test "each example has an address, and starts with the slider at rest" {
+  tab = open_tab("/")
+  tab.type(slider, "100")
+  tab.click("Kidney stones")
+  expect headline(tab)
+    == "Keyhole surgery did better overall, yet Open surgery did better for every stone size."
+  expect tab.value(slider) == "0" and tab.address().ends_with("?records=kidney")
+
+  tab.back()
+  expect recorded(tab)[0] == "1 Ada 68.0%"
+}
+
+test "four departments out of six aren't announced as a full reversal" {
+  tab = open_tab("/?records=berkeley")
+  expect tab.texts(css(".verdict-label")) == ["Partly reversed"]
+  expect headline(tab)
+    == "Men did better overall, but Women did better in 4 of the 6 subgroups that they share."
+  expect tab.count(css(".remark.opposes")) == 4
+}
+
+test "an address that names no example opens the first" {
+  expect recorded(open_tab("/?records=nonsense"))[0] == "1 Ada 68.0%"
+}

@@ -28,3 +28,15 @@ test "the best stripe is outermost, and each is filled as far as its rate" {
   expect tab.attribute(elsa, "d") == "M6,100 A94,94 0 0 1 194,100"
   expect tab.attribute(ada, "d") == "M54,100 A46,46 0 0 1 146,100"
 }
+
+test "seeds that were never sown are unknown, and those that all failed are 0%" {
+  tab = open_tab("/?records=gardeners")
+  expect card(tab, "Orchid") == [
+    "1 Ivo 2 of 20 10.0%",
+    "2 Jo 0 of 10 0.0%",
+    "? Hana no attempts unknown",
+    "Can’t compare Hana with Ivo",
+  ]
+  expect tab.count(css("[aria-label=Orchid] .tone-0 .dotted")) == 1
+  expect tab.count(css("[aria-label=Orchid] .filled")) == 2
+}
