@@ -4,6 +4,8 @@ import widgets/tooltips
 import ./chooser { Chooser }
 import ./examples { Example }
 import ./ledger { Ledger }
+import ./notebook { notebook }
+import ./records { Records }
 import ./stage { Stage }
 import ./study { Choice, Study, study }
 import ./subgroups { Subgroups }
@@ -32,18 +34,22 @@ view Page() {
 
 view Workbench(example: Example) {
   var choice = Choice {}
-  live sheet = example.original()
-  live findings = survey(@sheet)
-  live shown = study(@sheet, @findings, @choice)
+  live book = notebook(example)
+  live findings = survey(@book.sheet)
+  live shown = study(@book.sheet, @findings, @choice)
+  live has_records = not @book.sheet.records.is_empty()
 
   <main>
     <section class="sky" aria-label="The overall ranking">
-      <Verdict study={@shown} about={example.about}/>
-      <Stage study={@shown}/>
+      <Verdict study={@shown} about={example.caption(@book.is_edited)}/>
+      if @has_records { <Stage study={@shown}/> }
     </section>
-    <Chooser findings={@findings} study={@shown} choice={edit @choice}/>
-    <Subgroups study={@shown}/>
-    <Ledger study={@shown}/>
+    if @has_records {
+      <Chooser findings={@findings} study={@shown} choice={edit @choice}/>
+      <Subgroups study={@shown}/>
+      <Ledger study={@shown}/>
+    }
+    <Records book={@book} example={example}/>
   </main>
 }
 

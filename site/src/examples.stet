@@ -30,3 +30,8 @@ pub fn Example.original(self) -> Sheet {
 
   sheet_csv.read(text) catch _ { panic("an example can't be read") }
 }
+
+// Once they've been edited, the records can't be credited to their source.
+pub fn Example.caption(self, is_edited: Bool) -> Text {
+  if is_edited and self != :mine { "Your edited copy of “{@title}”." } else { @about }
+}

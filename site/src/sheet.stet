@@ -38,6 +38,11 @@ pub fn Sheet.with_headings(role: Str, columns: [Text]) -> Sheet {
   sheet
 }
 
+// Whether two sheets look the same to a person, whatever ids they've used up.
+pub fn Sheet.reads_like(self, other: Sheet) -> Bool {
+  @role == other.role and @columns == other.columns and @records == other.records
+}
+
 // Gives each record a new id, and adds either all of them or none.
 pub fn Sheet.add(edit self, records: [Record]) {
   claim if fails { identical(self, old self) }

@@ -1,0 +1,28 @@
+// The part of the page where records are entered and changed.
+import icons { Icon }
+import ./examples { Example }
+import ./notebook { notebook }
+import ./record_form { RecordForm }
+
+pub view Records(book: notebook, example: Example) {
+  <section class="part" id="records">
+    <header>
+      <hgroup>
+        <h2>"The records"</h2>
+        <p>"Change anything, and the rainbows follow. It’s all saved in this browser."</p>
+      </hgroup>
+      <div class="row">
+        <button class="ghost" disabled={not book.can_undo} on.click={book.undo()}>
+          <Icon name={icons.undo_2}/>"Undo"
+        </button>
+        <button class="ghost" disabled={not book.can_redo} on.click={book.redo()}>
+          <Icon name={icons.redo_2}/>"Redo"
+        </button>
+        <button class="ghost" disabled={not book.is_edited} on.click={book.restore()}>
+          if example == :mine { "Clear all" } else { "Restore the example" }
+        </button>
+      </div>
+    </header>
+    <RecordForm book={book}/>
+  </section>
+}

@@ -1,0 +1,107 @@
+import test_tabs { BrowserTab, css, open_tab, role }
+import ./app { adjusted, headline, recorded, slider }
+
+with test_tabs
+
+// Adds a record to "My records", whose only grouping column is Task.
+pub fn add(tab: BrowserTab, competitor: Str, task: Str, successes: Str, attempts: Str) {
+  tab.type(role(:field, "Competitor"), competitor)
+  tab.type(role(:field, "Task"), task)
+  tab.type(role(:field, "Successes"), successes)
+  tab.type(role(:field, "Attempts"), attempts)
+  tab.click("Add record")
+}
+
+pub fn open_mine() -> BrowserTab { open_tab("/?records=mine") }
+
+test "a teacher starts from nothing, and the page finds the reversal in what they enter" {
+  tab = open_mine()
+  expect headline(tab) == "A rainbow needs at least two competitors."
+  add(tab, "Al", "Easy", "8", "10")
+  expect recorded(tab) == ["1 Al 80.0%"]
+  add(tab, "Bo", "Hard", "3", "10")
+  expect tab.is_disabled(slider) and tab.is_disabled("Even out the mix")
+
+  add(tab, "al ", "hard", "0", "2")
+  add(tab, "Bo", "Easy", "2", "2")
+  expect headline(tab) == "Al did better overall, yet Bo did better for every task."
+  tab.type(slider, "100")
+  expect adjusted(tab) == ["1 Bo 65.0%", "2 Al 40.0%"]
+
+  tab.reload()
+  expect recorded(tab) == ["1 Al 66.7%", "2 Bo 41.7%"]
+}
+
+test "a mistake is explained, and what was typed is kept" {
+  tab = open_mine()
+  add(tab, "Al", "Easy", "11", "10")
+  expect tab.is_visible("There can’t be more successes than attempts.")
+  expect tab.value(role(:field, "Successes")) == "11"
+  add(tab, " ", "Easy", "1", "10")
+  expect tab.is_visible("Each record needs a competitor’s name.")
+  expect recorded(tab).is_empty() and tab.is_disabled("Undo")
+}
+
+test "pressing Add twice adds the record once" {
+  tab = open_mine()
+  add(tab, "Al", "Easy", "1", "2")
+  tab.click("Add record")
+  expect tab.is_visible("Each record needs its successes and its attempts.")
+  expect tab.texts(css(".ledger .total")) == ["Overall", "1 of 2"]
+}
+
+test "someone with no attempts is unknown, and has no stripe" {
+  tab = open_mine()
+  add(tab, "Al", "Easy", "0", "0")
+  add(tab, "Bo", "Easy", "0", "4")
+  tab.type(slider, "100")
+  expect adjusted(tab) == ["1 Bo 0.0%", "? Al unknown"]
+  expect tab.count(css(".stripe")) == 1
+}
+
+test "the slider goes back to the start if the same mix becomes impossible" {
+  tab = open_mine()
+  add(tab, "Al", "Easy", "1", "2")
+  tab.type(slider, "100")
+  add(tab, "Bo", "Hard", "1", "4")
+  expect tab.value(slider) == "0" and adjusted(tab) == ["1 Al 50.0%", "2 Bo 25.0%"]
+}
+
+test "clearing the records can be undone and redone" {
+  tab = open_mine()
+  add(tab, "Al", "Easy", "1", "2")
+  tab.click("Clear all")
+  expect recorded(tab).is_empty()
+  tab.click("Undo")
+  expect recorded(tab) == ["1 Al 50.0%"]
+  tab.click("Redo")
+  expect recorded(tab).is_empty()
+}
+
+test "each set of records keeps its own edits and its own Undo" {
+  tab = open_mine()
+  add(tab, "Al", "Easy", "1", "2")
+  tab.click("Airlines")
+  expect recorded(tab) == ["1 America West 89.1%", "2 Alaska 86.7%"] and tab.is_disabled("Undo")
+  tab.click("My records")
+  expect recorded(tab) == ["1 Al 50.0%"]
+}
+
+test "two tabs share the records, and one can't undo the other's work" {
+  (first, second) = (open_mine(), open_mine())
+  add(first, "Al", "Easy", "1", "2")
+  add(second, "Bo", "Easy", "1", "4")
+  expect recorded(first) == ["1 Al 50.0%", "2 Bo 25.0%"]
+  expect first.is_disabled("Undo") and not second.is_disabled("Undo")
+}
+
+test "saved text that isn't a valid sheet is set aside" {
+  tab = open_mine()
+  tab.store(
+    :local,
+    "records-mine",
+    `{"role":"Who","columns":["Task"],"records":[{"id":1,"competitor":"Al","groups":[],"tally":{"successes":1,"attempts":2}}],"next_id":2}`,
+  )
+  tab.reload()
+  expect headline(tab) == "A rainbow needs at least two competitors."
+}
