@@ -1,5 +1,6 @@
 // The Reversing Rainbow, a page about Simpson's paradox.
 import router
+import widgets/toasts
 import widgets/tooltips
 import ./chooser { Chooser }
 import ./examples { Example }
@@ -29,6 +30,7 @@ view Page() {
   // The key starts the slider and the choices afresh for each set of records.
   <Workbench key={@example.name} example={@example}/>
   <Explanation/>
+  <toasts.ToastList/>
   <tooltips.Tooltips/>
 }
 

@@ -3,13 +3,16 @@ import icons { Icon }
 import ./examples { Example }
 import ./notebook { notebook }
 import ./record_form { RecordForm }
+import ./record_grid { RecordGrid }
 
 pub view Records(book: notebook, example: Example) {
   <section class="part" id="records">
     <header>
       <hgroup>
         <h2>"The records"</h2>
-        <p>"Change anything, and the rainbows follow. It’s all saved in this browser."</p>
+        <p>
+          "Double-click a cell to change it, and the rainbows follow. It’s all saved in this browser."
+        </p>
       </hgroup>
       <div class="row">
         <button class="ghost" disabled={not book.can_undo} on.click={book.undo()}>
@@ -24,5 +27,6 @@ pub view Records(book: notebook, example: Example) {
       </div>
     </header>
     <RecordForm book={book}/>
+    if not book.sheet.records.is_empty() { <RecordGrid book={book}/> }
   </section>
 }

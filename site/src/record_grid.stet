@@ -1,0 +1,109 @@
+// The records as a spreadsheet, to edit in place.
+import fields
+import icons { Icon }
+import extra/data_table
+import extra/data_table/grid
+import widgets/toasts
+import ./notebook { notebook }
+import ./refusal { max_attempts }
+import ./sheet { Record, Sheet }
+import ./tally { Tally }
+
+type Count = Int where 0 <= it <= max_attempts, "must be from 0 to 1,000,000,000"
+
+// The grid edits a row's fields by name, so there's one for each column that a sheet can have.
+data Row {
+  id: Int,
+  competitor: Text,
+  group_0: Text,
+  group_1: Text,
+  group_2: Text,
+  group_3: Text,
+  group_4: Text,
+  group_5: Text,
+  successes: Count,
+  attempts: Count,
+} where successes <= attempts, "There can’t be more successes than attempts."
+
+Row is fields.Fields
+
+fn row_of(record: Record) -> Row {
+  Row {
+    id: record.id,
+    competitor: record.competitor,
+    group_0: record.groups.get(0) else "",
+    group_1: record.groups.get(1) else "",
+    group_2: record.groups.get(2) else "",
+    group_3: record.groups.get(3) else "",
+    group_4: record.groups.get(4) else "",
+    group_5: record.groups.get(5) else "",
+    successes: record.tally.successes,
+    attempts: record.tally.attempts,
+  }
+}
+
+fn Row.record(self, column_count: Size) -> Record {
+  groups = [@group_0, @group_1, @group_2, @group_3, @group_4, @group_5]
+  Record {
+    id: @id,
+    competitor: @competitor,
+    groups: groups[..column_count],
+    tally: Tally { successes: @successes, attempts: @attempts },
+  }
+}
+
+fn columns(sheet: Sheet) -> List<data_table.Column> {
+  var found: List<data_table.Column> = [data_table.column("competitor", sheet.role)]
+  for at, name in sheet.columns { found.push(data_table.column("group_{at}", name)) }
+  found.push(data_table.column("successes", "Successes", numeric: true))
+  found.push(data_table.column("attempts", "Attempts", numeric: true))
+  found.push(data_table.actions_column("Remove"))
+  found
+}
+
+pub view RecordGrid(book: notebook) {
+  live table = data_table.table(
+    book.sheet.records.map(record => row_of(record)),
+    row => "{row.id}",
+    columns(book.sheet),
+    is_paged: false,
+  )
+  live cursor = grid.cursor(
+    @table,
+    can_edit: (_, field) => field != "actions",
+    on.edit: save(value),
+    on.open: remove(value.id),
+  )
+
+  fn save(edits: [grid.Edit<Row>]) {
+    changed = edits.map(it => it.after.record(book.sheet.columns.size))
+    if book.change(sheet => sheet.update(changed)) is some(problem) {
+      toasts.show(problem, kind: :error)
+    }
+  }
+
+  fn remove(id: Int) { _ = book.change(sheet => sheet.remove(id)) }
+
+  <grid.Grid
+    table={@table}
+    cursor={@cursor}
+    label="Records"
+    class="record-grid"
+    style.max-height="26rem"
+  >
+    view cell(row, field) {
+      if field == "actions" {
+        <button
+          class="ghost icon small"
+          tabindex="-1"
+          aria-label="Remove record {row.id}"
+          on.click={remove(row.id)}
+        >
+          <Icon name={icons.trash_2}/>
+        </button>
+      } else {
+        {@table.cell_text(row, field)}
+      }
+    }
+  </grid.Grid>
+}

@@ -1,0 +1,65 @@
+import test_tabs { BrowserTab, css, open_tab }
+import ./app { headline, recorded }
+
+with test_tabs
+
+fn retype(tab: BrowserTab, before: Str, after: Str) {
+  tab.double_click(css(".record-grid td", text: before))
+  tab.type(css(".record-grid input"), after)
+  tab.press("enter")
+}
+
+fn open_kidney() -> BrowserTab { open_tab("/?records=kidney") }
+
+test "editing one count can undo the reversal, and the source is no longer credited" {
+  tab = open_kidney()
+  retype(tab, "55", "70")
+  expect recorded(tab) == ["1 Keyhole surgery 86.9%", "2 Open surgery 78.0%"]
+  expect tab.texts(css(".verdict-label")) == ["Partly reversed"]
+  expect tab.texts(css(".about")) == ["Your edited copy of “Kidney stones”."]
+
+  tab.click("Restore the example")
+  expect tab.texts(css(".verdict-label")) == ["Full reversal"]
+  expect tab.has_text(css(".about"), "Charig")
+}
+
+test "an edit that makes no sense is refused" {
+  tab = open_kidney()
+  retype(tab, "81", "88")
+  expect tab.is_visible("There can’t be more successes than attempts.")
+  tab.press("escape")
+
+  tab.click(css(".record-grid tr:has([aria-label='Remove record 1']) td:first-child"))
+  tab.press("delete")
+  expect tab.has_text(css("body"), "Each record needs a competitor’s name.")
+  expect tab.is_disabled("Undo")
+}
+
+test "a block that's pasted is one step to undo" {
+  tab = open_kidney()
+  tab.click(css(".record-grid td", text: "81"))
+  tab.paste(css(".record-grid [role=grid]"), "100\t100\n50\t100")
+  expect recorded(tab)[1] == "2 Open surgery 75.0%"
+  tab.click("Undo")
+  expect recorded(tab)[1] == "2 Open surgery 78.0%" and tab.is_disabled("Undo")
+}
+
+test "removing a record leaves its subgroup unknown, even when the grid is sorted" {
+  tab = open_kidney()
+  tab.click(css(".record-grid th button", text: "Attempts"))
+  tab.click("Remove record 1")
+  expect tab.texts(css(".ledger td:nth-child(2)")) == ["192 of 263", "no attempts", "192 of 263"]
+  expect headline(tab)
+    == "Keyhole surgery did better overall, yet Open surgery did better for the only stone size that both tried."
+}
+
+test "a click doesn't move the cell from under the pointer" {
+  tab = open_tab("/")
+  tab.scroll_by(css(".record-grid"), 0, each(0, 100))
+  cell = css(".record-grid tr:has([aria-label='Remove record 7']) td:nth-child(5)")
+  tab.hover(cell)
+  before = tab.bounding_box(cell)
+  tab.pointer_down()
+  tab.pointer_up()
+  expect tab.bounding_box(cell) == before
+}
