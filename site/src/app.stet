@@ -16,7 +16,7 @@ import ./wording { announce }
 view Page() {
   live example = Example.from_name(router.query("records") else "") else Example.bakers
 
-  <header class="masthead">
+  <header class="masthead" id="top">
     <h1>"The Reversing Rainbow"</h1>
     <nav aria-label="Sets of records">
       for it in Example.all {

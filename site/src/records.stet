@@ -1,41 +1,62 @@
 // The part of the page where records are entered and changed.
+import browser
 import icons { Icon }
 import ./columns_dialog { ColumnsDialog }
 import ./examples { Example }
+import ./import_dialog { ImportDialog }
 import ./notebook { notebook }
 import ./record_form { RecordForm }
 import ./record_grid { RecordGrid }
+import ./sheet_csv
+
+type Dialog = columns | importing
 
 pub view Records(book: notebook, example: Example) {
-  var is_editing_columns = false
+  var dialog: Dialog? = none
+  live is_empty = book.sheet.records.is_empty()
 
-  <section class="part" id="records">
+  fn download() {
+    Files.download(File([sheet_csv.write(book.sheet)], "{example.title}.csv"))
+  }
+
+  <section class="part">
     <header>
       <hgroup>
         <h2>"The records"</h2>
         <p>
-          "Double-click a cell to change it, and the rainbows follow. It’s all saved in this browser."
+          if @is_empty {
+            "Each record says how often one competitor succeeded at one kind of task."
+          } else {
+            "Double-click a cell to change it. It’s all saved in this browser."
+          }
         </p>
       </hgroup>
       <div class="row">
-        <button class="ghost" disabled={not book.can_undo} on.click={book.undo()}>
-          <Icon name={icons.undo_2}/>"Undo"
+        <HistoryButtons book={book} example={example}/>
+        <button on.click={@dialog = :columns}><Icon name={icons.columns_3}/>"Columns"</button>
+        <button disabled={@is_empty} on.click={download()}>
+          <Icon name={icons.download}/>"Download"
         </button>
-        <button class="ghost" disabled={not book.can_redo} on.click={book.redo()}>
-          <Icon name={icons.redo_2}/>"Redo"
-        </button>
-        <button class="ghost" disabled={not book.is_edited} on.click={book.restore()}>
-          if example == :mine { "Clear all" } else { "Restore the example" }
-        </button>
-        <button on.click={@is_editing_columns = true}>
-          <Icon name={icons.columns_3}/>"Columns"
-        </button>
+        if example == :mine {
+          <button on.click={@dialog = :importing}><Icon name={icons.upload}/>"Import"</button>
+        }
       </div>
     </header>
     <RecordForm book={book}/>
-    if not book.sheet.records.is_empty() { <RecordGrid book={book}/> }
-    if @is_editing_columns {
-      <ColumnsDialog book={book} on.close={@is_editing_columns = false}/>
-    }
+    if not @is_empty { <RecordGrid book={book}/> }
+    if @dialog == :columns { <ColumnsDialog book={book} on.close={@dialog = none}/> }
+    if @dialog == :importing { <ImportDialog book={book} on.close={@dialog = none}/> }
   </section>
+}
+
+view HistoryButtons(book: notebook, example: Example) {
+  <button class="ghost" disabled={not book.can_undo} on.click={book.undo()}>
+    <Icon name={icons.undo_2}/>"Undo"
+  </button>
+  <button class="ghost" disabled={not book.can_redo} on.click={book.redo()}>
+    <Icon name={icons.redo_2}/>"Redo"
+  </button>
+  <button class="ghost" disabled={not book.is_edited} on.click={book.restore()}>
+    if example == :mine { "Clear all" } else { "Restore the example" }
+  </button>
 }

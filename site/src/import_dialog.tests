@@ -1,0 +1,56 @@
+import test_tabs { BrowserTab, css, open_tab }
+import ./app { headline, recorded }
+import ./records { add, open_mine }
+
+with test_tabs
+
+const box = "Cells from a spreadsheet, or CSV"
+const batting = "Batter\tYear\tHits\tAt bats\nJeter\t1995\t12\t48\nJeter\t1996\t183\t582\nJustice\t1995\t104\t411\nJustice\t1996\t45\t140\n"
+
+pub fn import_text(tab: BrowserTab, text: Str) {
+  tab.click("Import")
+  tab.type(box, text)
+  tab.click("Look for a reversal")
+}
+
+test "pasted cells replace the records, and Undo brings them back" {
+  tab = open_mine()
+  add(tab, "Al", "Easy", "1", "2")
+  import_text(tab, batting)
+  expect headline(tab) == "Jeter did better overall, yet Justice did better for every year."
+  expect recorded(tab) == ["1 Jeter 31.0%", "2 Justice 27.0%"]
+  expect tab.bounding_box(css(".verdict")).y >= 0.0
+
+  tab.click("Undo")
+  expect recorded(tab) == ["1 Al 50.0%"]
+}
+
+test "a bad row is pointed out, and nothing is imported" {
+  tab = open_mine()
+  import_text(tab, batting.replace("183", "783"))
+  expect tab.is_visible("Row 3: There can’t be more successes than attempts.")
+  tab.click("Cancel")
+  expect recorded(tab).is_empty() and tab.is_disabled("Undo")
+}
+
+test "a downloaded file can be dropped back in" {
+  tab = open_tab("/?records=airlines")
+  tab.click("Download")
+  file = tab.downloads()[0]
+  expect file.name == "Airlines.csv"
+
+  tab.click("My records")
+  tab.click("Import")
+  tab.add_file("flights.csv", "text/csv", file.body)
+  tab.drop_files(box, ["flights.csv"])
+  tab.click("Look for a reversal")
+  expect recorded(tab) == ["1 America West 89.1%", "2 Alaska 86.7%"]
+}
+
+test "a file that isn't text is turned down" {
+  tab = open_mine()
+  tab.click("Import")
+  tab.add_file("marks.xlsx", "application/zip", [0x50, 0x4b, 0xff, 0xfe])
+  tab.drop_files(box, ["marks.xlsx"])
+  expect tab.has_text(css("dialog"), "That file isn’t UTF-8 text.")
+}
