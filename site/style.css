@@ -94,7 +94,16 @@ h2, h3 { font-family: var(--font-heading) }
   }
 }
 
-.verdict-detail { overflow-wrap: anywhere }
+.verdict-detail { max-width: 62rem; text-wrap: balance; overflow-wrap: anywhere }
+
+.empty-sky {
+  display: block;
+  width: min(100%, 24rem);
+  margin: 1.25rem auto 0;
+  fill: none;
+
+  path { stroke: var(--tone); stroke-width: 3.5; stroke-dasharray: 0.1 7; stroke-linecap: round }
+}
 
 /* A line of any ranking */
 

@@ -44,14 +44,14 @@ view Workbench(example: Example) {
   <main>
     <section class="sky" aria-label="The overall ranking">
       <Verdict study={@shown} about={example.caption(@book.is_edited)}/>
-      if @has_records { <Stage study={@shown}/> }
+      if @has_records { <Stage study={@shown}/> } else { <EmptySky/> }
     </section>
     if @has_records {
       <Chooser findings={@findings} study={@shown} choice={edit @choice}/>
       <Subgroups study={@shown}/>
       <Ledger study={@shown}/>
     }
-    <Records book={@book} example={example}/>
+    <Records book={@book} example={example} study={@shown}/>
   </main>
 }
 
@@ -63,6 +63,16 @@ view Verdict(study: Study, about: Str) {
     <h2>{@said.headline}</h2>
     <p class="verdict-detail"><span class="about">{about}</span>" "<span>{@said.detail}</span></p>
   </div>
+}
+
+// The outline of a rainbow that has no records to color it yet.
+view EmptySky() {
+  <svg class="empty-sky" viewBox="0 0 200 100" aria-hidden="true">
+    for lane, tone in [0, 2, 5, 8, 11] key lane {
+      radius = 96 - lane * 10
+      <path class="tone-{tone}" d="M{100 - radius},98 A{radius},{radius} 0 0 1 {100 + radius},98"/>
+    }
+  </svg>
 }
 
 view Explanation() {

@@ -42,3 +42,9 @@ test "four departments out of six aren't announced as a full reversal" {
 test "an address that names no example opens the first" {
   expect recorded(open_tab("/?records=nonsense"))[0] == "1 Ada 68.0%"
 }
+
+test "every set of records fits a phone" {
+  tab = open_tab("/?records={each("bakers", "airlines", "mine")}")
+  tab.resize(360, 740)
+  expect not tab.overflows_horizontally(css("html"))
+}

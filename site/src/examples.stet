@@ -8,7 +8,7 @@ pub table Example | title: Str      | about: Str {
   airlines        | "Airlines"      | "Flights that arrived on time at five airports in June 1991, from Barnett, 1994."
   berkeley        | "Admissions"    | "Applicants admitted to Berkeley’s six largest graduate departments in 1973."
   gardeners       | "Gardeners"     | "Three made-up gardeners. A success is a seed that sprouted, and Hana sowed no orchids."
-  mine            | "My records"    | "Your own records, which stay in this browser."
+  mine            | "My records"    | "Your own records, typed in or imported, stay in this browser."
 }
 
 const bakers_csv: Str = embed "examples/bakers.csv"

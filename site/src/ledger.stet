@@ -2,6 +2,7 @@
 import fields
 import extra/data_table
 import ./study { Study }
+import ./tally { Tally }
 import ./wording { counts }
 
 // `cells` has the counts of each competitor in turn.
@@ -11,12 +12,16 @@ Line is fields.Fields
 fn lines(study: Study) -> List<Line> {
   var found = List<Line>()
   for at, name in study.split.subgroups {
-    found.push(Line { id: at, name, cells: study.tallies_in(at).map(tally => counts(tally)) })
+    found.push(Line { id: at, name, cells: study.tallies_in(at).map(tally => cell_text(tally)) })
   }
 
-  totals = study.split.cards.map(card => counts(card.overall))
+  totals = study.split.cards.map(card => cell_text(card.overall))
   found.push(Line { id: -1, name: "Overall", cells: totals, is_total: true })
   found
+}
+
+fn cell_text(tally: Tally) -> Text {
+  if tally.is_empty() { "unknown (0 tried)" } else { counts(tally) }
 }
 
 // A competitor's column has their position for its field.

@@ -16,6 +16,7 @@ test "editing one count can undo the reversal, and the source is no longer credi
   retype(tab, "55", "70")
   expect recorded(tab) == ["1 Keyhole surgery 86.9%", "2 Open surgery 78.0%"]
   expect tab.texts(css(".verdict-label")) == ["Partly reversed"]
+  expect tab.has_text(css(".so-far"), "Open surgery did better in 1 of the 2 subgroups")
   expect tab.texts(css(".about")) == ["Your edited copy of “Kidney stones”."]
 
   tab.click("Restore the example")
@@ -48,7 +49,8 @@ test "removing a record leaves its subgroup unknown, even when the grid is sorte
   tab = open_kidney()
   tab.click(css(".record-grid th button", text: "Attempts"))
   tab.click("Remove record 1")
-  expect tab.texts(css(".ledger td:nth-child(2)")) == ["192 of 263", "no attempts", "192 of 263"]
+  expect tab.texts(css(".ledger td:nth-child(2)"))
+    == ["192 of 263", "unknown (0 tried)", "192 of 263"]
   expect headline(tab)
     == "Keyhole surgery did better overall, yet Open surgery did better for the only stone size that both tried."
 }

@@ -7,3 +7,9 @@ header {
 }
 
 .row { --gap: 0.35rem }
+
+.so-far {
+  font-family: var(--font-heading);
+  font-size: 1.1rem;
+  overflow-wrap: anywhere;
+}

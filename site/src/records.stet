@@ -8,10 +8,12 @@ import ./notebook { notebook }
 import ./record_form { RecordForm }
 import ./record_grid { RecordGrid }
 import ./sheet_csv
+import ./study { Study }
+import ./wording { announce }
 
 type Dialog = columns | importing
 
-pub view Records(book: notebook, example: Example) {
+pub view Records(book: notebook, example: Example, study: Study) {
   var dialog: Dialog? = none
   live is_empty = book.sheet.records.is_empty()
 
@@ -43,7 +45,11 @@ pub view Records(book: notebook, example: Example) {
       </div>
     </header>
     <RecordForm book={book}/>
-    if not @is_empty { <RecordGrid book={book}/> }
+    if not @is_empty {
+      <RecordGrid book={book}/>
+      // The rainbow is out of sight from here, so the verdict is repeated.
+      <p class="so-far">{announce(study).headline}" "<a href="#top">"See the rainbow"</a></p>
+    }
     if @dialog == :columns { <ColumnsDialog book={book} on.close={@dialog = none}/> }
     if @dialog == :importing { <ImportDialog book={book} on.close={@dialog = none}/> }
   </section>

@@ -35,7 +35,7 @@
   font-weight: 600;
   white-space: nowrap;
 
-  input { flex: 1; min-width: 0; height: 2rem; cursor: grab }
+  input { flex: 1; min-width: 0; height: 2rem; overflow: visible; cursor: grab }
 }
 
 .notes {
@@ -44,6 +44,7 @@
   gap: 0.3rem;
   font-size: 0.875rem;
   text-align: center;
+  text-wrap: balance;
   overflow-wrap: anywhere;
 }
 

@@ -99,6 +99,11 @@ test "the bars start at each baker's own mix, and end up all the same" {
     "Sourdough: 7% of the mix",
   ]
 
+  expect tab.has_text(
+    css(".mix-note"),
+    "“Buns” made up 73% of the attempts for Ada, and 12% for Elsa.",
+  )
+
   // Of all 760 loaves, 250 were buns, 150 baguettes, 160 rye and 200 sourdough.
   for tone in [0, 11] {
     expect bar(tab, "adjusted", tone) == [

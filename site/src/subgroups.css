@@ -1,6 +1,6 @@
 .cards {
   display: grid;
-  grid-template-columns: repeat(auto-fill, minmax(min(14rem, 100%), 1fr));
+  grid-template-columns: repeat(auto-fit, minmax(min(14rem, 100%), 1fr));
   gap: 0.75rem;
 }
 
@@ -9,15 +9,16 @@
   flex-direction: column;
   gap: 0.7rem;
   padding: 0.9rem;
+  max-width: 30rem;
   border: 1px solid var(--border);
   border-radius: 14px;
 }
 
-.overall { border-color: transparent; background: linear-gradient(var(--sky-top), var(--sky-low)) }
+.overall { border-color: transparent; background: linear-gradient(var(--sky-top), var(--sky-low)) border-box }
 
 h3 { font-size: 1.15rem; text-align: center; overflow-wrap: anywhere }
 
-svg { width: min(100%, 14rem); margin-inline: auto; fill: none }
+svg { width: min(100%, 17rem); margin-inline: auto; fill: none }
 .track { stroke: var(--tone); opacity: 0.3 }
 .filled { stroke: var(--tone) }
 .dotted { stroke: var(--muted-foreground); stroke-width: 2; stroke-dasharray: 0.1 6; stroke-linecap: round }
@@ -26,11 +27,14 @@ ol { display: grid; gap: 0.3rem; margin: 0; padding: 0; list-style: none; font-s
 
 li {
   display: grid;
-  grid-template-columns: auto minmax(0, 1fr) auto auto;
+  grid-template-columns: auto minmax(0, 1fr) auto;
   align-items: center;
   gap: 0.4rem;
   margin: 0;
 }
+
+.who { display: flex; flex-wrap: wrap; align-items: baseline; justify-content: space-between; gap: 0 0.4rem }
+small { color: var(--muted-foreground); font-size: 0.8rem; line-height: 1.2 }
 
 .remark {
   margin-top: auto;
@@ -45,3 +49,9 @@ li {
 .opposes { background: light-dark(#efe4fc, #3a2a5c); font-weight: 650 }
 
 button { justify-self: center }
+
+@media (max-width: 36rem) {
+  .cards { grid-template-columns: repeat(2, minmax(0, 1fr)); gap: 0.5rem }
+  .small-rainbow { padding: 0.6rem }
+  .who { flex-direction: column }
+}

@@ -64,8 +64,10 @@ view SmallRainbow(title: Str, study: Study, tallies: [Tally], remark: Remark?, .
         runner = study.runners[standing.who]
         <li class="tone-{runner.tone}" class.unknown={standing.place is none}>
           <span class="place">{standing.place_text()}</span>
-          <span class="name">{runner.name}</span>
-          <small>{counts(tallies[standing.who])}</small>
+          <div class="who">
+            <span class="name">{runner.name}</span>
+            <small>{counts(tallies[standing.who])}</small>
+          </div>
           <b class="percent">{standing.percent}</b>
         </li>
       }

@@ -1,6 +1,7 @@
 // Says in words what a study found.
 import unicode
 import ./duel { Duel }
+import ./shares { shares }
 import ./study { Study }
 import ./survey { Finding }
 import ./tally { Tally }
@@ -12,7 +13,7 @@ pub fn announce(study: Study) -> Announcement {
   pair = study.duel else return Announcement {
     label: "Nothing to compare yet",
     headline: "A rainbow needs at least two competitors.",
-    detail: "Add records below, or import them from a spreadsheet.",
+    detail: "Add some records below.",
   }
 
   Announcement {
@@ -96,6 +97,7 @@ pub fn mix_note(study: Study) -> Text {
   var text = "The best rate is the outermost stripe."
   if study.duel is some(pair) and study.crossing() is some(step) {
     (leader, rival) = (study.runners[pair.leader], study.runners[pair.rival])
+    text.add(" {imbalance(study, pair)}")
     text.add(" By {step}% of the way to the same mix, {rival.name} will have passed {leader.name}.")
   }
 
@@ -109,6 +111,15 @@ pub fn mix_note(study: Study) -> Text {
   }
 
   text
+}
+
+// Points to the subgroup where the leader's mix most outweighs the rival's.
+fn imbalance(study: Study, pair: Duel) -> Text {
+  (leaders, rivals) = (shares(study, pair.leader, 0), shares(study, pair.rival, 0))
+  at = List.filled_by(leaders.size, at => at).max_by(at => leaders[at] - rivals[at])
+    else panic("there are subgroups")
+  (leader, rival) = (study.runners[pair.leader].name, study.runners[pair.rival].name)
+  "“{study.split.subgroups[at]}” made up {leaders[at].to_fixed(0)}% of the attempts for {leader}, and {rivals[at].to_fixed(0)}% for {rival}."
 }
 
 fn listed(names: [Text]) -> Text {
