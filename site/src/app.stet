@@ -48,7 +48,7 @@ view Workbench(example: Example) {
     </section>
     if @has_records {
       <Chooser findings={@findings} study={@shown} choice={edit @choice}/>
-      <Subgroups study={@shown}/>
+      <Subgroups key={@shown.column} study={@shown}/>
       <Ledger study={@shown}/>
     }
     <Records book={@book} example={example} study={@shown}/>

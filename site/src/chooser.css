@@ -31,3 +31,9 @@
 
 select { width: auto; max-width: 9rem; background-color: var(--background) }
 label { margin-inline-start: 0.5rem }
+
+@media (max-width: 36rem) {
+  b { flex-basis: 100% }
+  .column { padding-inline: 0.6rem }
+  label { margin-inline-start: 0 }
+}

@@ -9,7 +9,7 @@ const batting = "Batter\tYear\tHits\tAt bats\nJeter\t1995\t12\t48\nJeter\t1996\t
 
 pub fn import_text(tab: BrowserTab, text: Str) {
   tab.click("Import")
-  tab.type(box, text)
+  tab.paste(box, text)
   tab.click("Look for a reversal")
 }
 

@@ -1,7 +1,7 @@
 .stage {
   display: grid;
   grid-template:
-    "recorded arch adjusted" auto
+    "recorded arch adjusted" 1fr
     "recorded slider adjusted" auto
     "notes notes notes" auto / 13.5rem minmax(0, 1fr) 13.5rem;
   align-items: end;
@@ -35,7 +35,7 @@
   font-weight: 600;
   white-space: nowrap;
 
-  input { flex: 1; min-width: 0; height: 2rem; overflow: visible; cursor: grab }
+  input { flex: 1; min-width: 0; height: 2rem; padding-inline: 0.3rem; cursor: grab }
 }
 
 .notes {

@@ -91,7 +91,13 @@ pub fn remark_on(study: Study, subgroup: Size) -> Remark? {
 pub fn mix_note(study: Study) -> Text {
   if study.runners.all(runner => runner.own is none) { return "" }
   if not study.can_mix() {
-    return "There’s no {in_a_sentence(study.column)} that everyone tried, so they can’t be given the same mix."
+    hint = if (study.duel?.shared else 0) > 0 {
+      " Turn on “Only these two” to even out the pair’s."
+    } else {
+      ""
+    }
+
+    return "There’s no {in_a_sentence(study.column)} that everyone tried, so they can’t be given the same mix.{hint}"
   }
 
   var text = "The best rate is the outermost stripe."

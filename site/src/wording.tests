@@ -43,3 +43,6 @@ expect note("Al,Bun,2,2 Bo,Rye,2,4")
 
 expect note("Al,Bun,2,2 Bo,Bun,1,2 Bo,Rye,2,4")
   == "The best rate is the outermost stripe. The same mix leaves out Rye, which not everyone tried."
+
+expect note("Al,Bun,2,2 Bo,Bun,1,2 Cy,Rye,2,4")
+  .ends_with("Turn on “Only these two” to even out the pair’s.")
