@@ -32,6 +32,12 @@ fn read_with(text: Str, separator: csv.Separator) -> Sheet {
     fail Unreadable { message: "The first row has to be the columns’ headings." }
   }
 
+  if header.counts_failures() {
+    fail Unreadable {
+      message: "The last column has to count all the attempts, and not just the failures.",
+    }
+  }
+
   has_counts = ends_in_counts(header, rows[1..])
   groups_end = header.cells.size - if has_counts { 2 } else { 1 }
   if groups_end < 2 { fail Unreadable { message: Refusal.no_column.message() } }
@@ -70,6 +76,12 @@ fn Row.last_cell(self) -> Str { @cells[@cells.size - 1] }
 
 fn Row.is_record(self) -> Bool {
   outcome(@last_cell()) is not none or @last_cell().trim().to_int() is not none
+}
+
+// Failures that were read as attempts would give wrong rates that look right.
+fn Row.counts_failures(self) -> Bool {
+  unicode.name_key(@last_cell()) is "failures" | "failed" | "misses" | "missed" | "losses" | "lost"
+    | "wrong"
 }
 
 // A column of nothing but 1 and 0 could be outcomes or attempts, so there its heading decides.

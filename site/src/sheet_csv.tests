@@ -56,3 +56,6 @@ test "semicolons in a label aren't taken for separators" {
   sheet.add([Record { competitor: "=Al", groups: [";\n;"], tally: Tally {} }])
   expect read(write(sheet)) == sheet
 }
+
+expect problem("Who,Shot,Hits,Misses\nAl,Near,2,5")
+  == "The last column has to count all the attempts, and not just the failures."
