@@ -123,5 +123,38 @@ proof fn better_parts_sum_higher(better: [Tally], worse: [Tally], weights: [Int]
   claim sum_bottom(better, weights, count) > 0 and sum_bottom(worse, weights, count) > 0
   claim gap >= 0 and (gap > 0 or total_weight(weights, count) == 0)
 
-  if count > 0 { better_parts_sum_higher(better, worse, weights, count - 1) }
+  if count > 0 {
+    at = count - 1
+    better_parts_sum_higher(better, worse, weights, at)
+    if weights[at] > 0 {
+      adding_keeps_the_lead(
+        (sum_top(better, weights, at), sum_bottom(better, weights, at)),
+        (sum_top(worse, weights, at), sum_bottom(worse, weights, at)),
+        better[at],
+        worse[at],
+        weights[at],
+      )
+    }
+  }
+}
+
+// If one fraction is at least another, it's strictly more once each has had a rate added, and the
+// first got the better one.
+proof fn adding_keeps_the_lead(
+  high: (Int, Int),
+  low: (Int, Int),
+  better: Tally,
+  worse: Tally,
+  weight: Int,
+) {
+  require high.1 > 0 and low.1 > 0 and high.0 * low.1 >= low.0 * high.1
+  require weight > 0 and beats(better, worse)
+  claim better.attempts > 0 and worse.attempts > 0
+  claim (high.0 * better.attempts + high.1 * better.successes * weight) * (low.1 * worse.attempts)
+    > (low.0 * worse.attempts + low.1 * worse.successes * weight) * (high.1 * better.attempts)
+
+  prove (high.0 * low.1 - low.0 * high.1) * (better.attempts * worse.attempts) >= 0
+  prove (better.successes * worse.attempts - worse.successes * better.attempts)
+      * (high.1 * low.1 * weight)
+    > 0
 }
