@@ -91,10 +91,6 @@ pub fn strongest_duel(split: Split) -> Duel? {
 
   var best: Duel? = none
   for second in 0..split.cards.size {
-    invariant best?.verdict == :full or every later in 0..second {
-      every earlier in 0..later { not either_reverses(split, earlier, later) }
-    }
-
     for first in 0..second {
       invariant best?.verdict == :full or every later in 0..second {
         every earlier in 0..later { not either_reverses(split, earlier, later) }

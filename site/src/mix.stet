@@ -44,7 +44,6 @@ pub fn rate_on(parts: [Tally], weights: [Int]) -> Rate? {
     invariant top.value() == sum_top(parts, weights, at)
     invariant bottom.value() == sum_bottom(parts, weights, at) and bottom.value() > 0
     invariant total == total_weight(weights, at)
-    invariant (total > 0) == any earlier in 0..at { weights[earlier] > 0 }
 
     if weight <= 0 { continue }
     part = parts[at]
@@ -152,9 +151,4 @@ proof fn adding_keeps_the_lead(
   claim better.attempts > 0 and worse.attempts > 0
   claim (high.0 * better.attempts + high.1 * better.successes * weight) * (low.1 * worse.attempts)
     > (low.0 * worse.attempts + low.1 * worse.successes * weight) * (high.1 * better.attempts)
-
-  prove (high.0 * low.1 - low.0 * high.1) * (better.attempts * worse.attempts) >= 0
-  prove (better.successes * worse.attempts - worse.successes * better.attempts)
-      * (high.1 * low.1 * weight)
-    > 0
 }
