@@ -1,5 +1,6 @@
 import test_tabs { BrowserTab, css, open_tab }
 import ./app { headline, recorded }
+import ./refusal { max_columns }
 
 with test_tabs
 
@@ -64,4 +65,10 @@ test "a click doesn't move the cell from under the pointer" {
   tab.pointer_down()
   tab.pointer_up()
   expect tab.bounding_box(cell) == before
+}
+
+test "a row has room for every column that a sheet can have" {
+  groups = List.filled_by(max_columns, at => "label {at}")
+  record = Record { id: 7, competitor: "Al", groups, tally: Tally { successes: 1, attempts: 2 } }
+  expect row_of(record).record(max_columns) == record
 }

@@ -116,3 +116,22 @@ test "the bars start at each baker's own mix, and end up all the same" {
 
   expect tab.texts(css(".mix-key span")) == ["Buns", "Baguette", "Rye", "Sourdough"]
 }
+
+test "a bar's parts are as wide as their shares, and shaded as the key says" {
+  tab = open_tab("/")
+  whole = tab.bounding_box(css(".recorded .tone-0 .mix-bar")).width
+  buns = css(".recorded .tone-0 .mix-bar span:first-child")
+  expect (tab.bounding_box(buns).width / whole).is_near(110.0 / 150.0, 0.005)
+  for it in [buns, css(".mix-key span:first-of-type i")] {
+    expect (tab.attribute(it, "style") else "").contains("--shade: 0%")
+  }
+}
+
+test "each stripe carries its own baker's name at both feet" {
+  tab = open_tab("/")
+  tab.type(slider, "100")
+  for (tone, name) in [(0, "Ada"), (5, "Cleo"), (11, "Elsa")] {
+    id = tab.attribute(css(".stripe.tone-{tone} .spine"), "id") else ""
+    expect tab.texts(css(".names [href='#{id}']")) == [name, name]
+  }
+}

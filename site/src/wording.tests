@@ -1,8 +1,13 @@
 import ./sheet_csv
 import ./study { study_of }
 
+// The rows are separated by spaces.
+fn bakery(rows: Str) -> Study {
+  study_of(sheet_csv.read("Baker,Loaf,Good,Attempts\n" + rows.replace(" ", "\n")))
+}
+
 fn said(rows: Str) -> Text {
-  found = announce(study_of(sheet_csv.read("Baker,Loaf,Good,Attempts\n" + rows.replace(" ", "\n"))))
+  found = announce(bakery(rows))
   "{found.label}. {found.headline} {found.detail}"
 }
 
@@ -34,9 +39,7 @@ expect said("Al,Bun,2,2").starts_with("Nothing to compare yet.")
 expect ["Stone size", "ZIP code", "Été"].map(heading => in_a_sentence(heading))
   == ["stone size", "ZIP code", "été"]
 
-fn note(rows: Str) -> Text {
-  mix_note(study_of(sheet_csv.read("Baker,Loaf,Good,Attempts\n" + rows.replace(" ", "\n"))))
-}
+fn note(rows: Str) -> Text { mix_note(bakery(rows)) }
 
 expect note("Al,Bun,2,2 Bo,Rye,2,4")
   == "There’s no loaf that everyone tried, so they can’t be given the same mix."
@@ -46,3 +49,14 @@ expect note("Al,Bun,2,2 Bo,Bun,1,2 Bo,Rye,2,4")
 
 expect note("Al,Bun,2,2 Bo,Bun,1,2 Cy,Rye,2,4")
   .ends_with("Turn on “Only these two” to even out the pair’s.")
+
+fn remarks(rows: Str) -> List<Text> {
+  found = bakery(rows)
+  List.filled_by(found.split.subgroups.size, at => remark_on(found, at)?.text else "")
+}
+
+test "a subgroup is called reversed only if it opposes an overall order" {
+  expect remarks("Al,Bun,9,9 Al,Rye,1,4 Al,Pita,1,2 Bo,Bun,1,9 Bo,Rye,2,4 Bo,Pita,2,4")
+    == ["Al above Bo", "Reversed: Bo above Al", "Al level with Bo"]
+  expect remarks("Al,Bun,2,2 Al,Rye,0,2 Bo,Bun,0,2 Bo,Rye,2,2") == ["Al above Bo", "Bo above Al"]
+}
