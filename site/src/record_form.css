@@ -11,6 +11,6 @@ form {
 
 label { flex: 2 1 8rem; min-width: 0; overflow-wrap: anywhere }
 .count { flex: 1 1 5.5rem }
-input { width: 100%; background: var(--background) }
+form :global(input) { width: 100%; background: var(--background) }
 .danger { flex-basis: 100% }
 button { align-self: end }

@@ -1,4 +1,6 @@
 // The form that adds a record.
+import text_search
+import widgets/combobox
 import ./notebook { notebook }
 import ./sheet { Record }
 import ./tally { Tally }
@@ -32,22 +34,21 @@ pub view RecordForm(book: notebook) {
   }
 
   <form aria-label="Add a record" on.submit={add()}>
-    <label>
-      {book.sheet.role}
-      <input id="new-competitor" list="competitors" autocomplete="off" value={edit @competitor}/>
-    </label>
-    <Suggestions id="competitors" names={book.sheet.records.map(record => record.competitor)}/>
+    <NameField
+      id="new-competitor"
+      label={book.sheet.role}
+      text={@competitor}
+      used={book.sheet.records.map(record => record.competitor)}
+      on.write={@competitor = value}
+    />
     for at, column in book.sheet.columns key column {
-      <label>
-        {column}
-        <input
-          list="labels-{at}"
-          autocomplete="off"
-          value={@labels.get(column) else ""}
-          on.input={@labels[column] = value}
-        />
-      </label>
-      <Suggestions id="labels-{at}" names={book.sheet.records.map(record => record.groups[at])}/>
+      <NameField
+        id="new-label-{at}"
+        label={column}
+        text={@labels.get(column) else ""}
+        used={book.sheet.records.map(record => record.groups[at])}
+        on.write={@labels[column] = value}
+      />
     }
     <label class="count">
       "Successes" <input inputmode="numeric" autocomplete="off" value={edit @successes}/>
@@ -61,10 +62,31 @@ pub view RecordForm(book: notebook) {
   </form>
 }
 
-view Suggestions(names: [Text], ...datalist) {
-  <datalist ...>
-    for name in Set.of(names) {
-      if not name.is_empty() { <option value={name}></option> }
-    }
-  </datalist>
+const most_suggestions = 12
+
+// A field that takes any text, and suggests the names that are already in its column.
+view NameField(id: HtmlName, label: Str, text: Str, used: [Text], on.write: Text) {
+  <label>
+    {label}
+    <combobox.Combobox
+      id={id}
+      text={text}
+      options={suggestions(used, text)}
+      on.input={on.write(value)}
+      on.pick={on.write(value)}
+    >
+      view row(name) { {name} }
+    </combobox.Combobox>
+  </label>
+}
+
+fn suggestions(used: [Text], typed: Str) -> List<Text> {
+  var found = List<Text>()
+  for name in Set.of(used) {
+    if name.is_empty() or name == typed or not text_search.contains(name, typed) { continue }
+    found.push(name)
+    if found.size == most_suggestions { break }
+  }
+
+  found
 }

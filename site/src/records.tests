@@ -105,3 +105,11 @@ test "saved text that isn't a valid sheet is set aside" {
   tab.reload()
   expect headline(tab) == "A rainbow needs at least two competitors."
 }
+
+test "a name that's already in the records is suggested" {
+  tab = open_tab("/")
+  tab.type(role(:field, "Loaf"), "dou")
+  expect tab.texts(css("[role=option]")) == ["Sourdough"]
+  tab.click(css("[role=option]"))
+  expect tab.value(role(:field, "Loaf")) == "Sourdough"
+}
