@@ -1,6 +1,6 @@
 .cards {
   display: grid;
-  grid-template-columns: repeat(auto-fit, minmax(min(14rem, 100%), 1fr));
+  grid-template-columns: repeat(auto-fit, minmax(min(10.5rem, 100%), 1fr));
   gap: 0.75rem;
 }
 
@@ -33,7 +33,7 @@ li {
   margin: 0;
 }
 
-.who { display: flex; flex-wrap: wrap; align-items: baseline; justify-content: space-between; gap: 0 0.4rem }
+.who { display: grid }
 small { color: var(--muted-foreground); font-size: 0.8rem; line-height: 1.2 }
 
 .remark {
@@ -53,5 +53,4 @@ button { justify-self: center }
 @media (max-width: 36rem) {
   .cards { grid-template-columns: repeat(2, minmax(0, 1fr)); gap: 0.5rem }
   .small-rainbow { padding: 0.6rem }
-  .who { flex-direction: column }
 }
