@@ -12,6 +12,12 @@ pub Record is Json
 pub const unlabeled = "(blank)"
 
 pub fn Record.subgroup(self, column: Size) -> Str {
+  claim if column < @groups.size and @groups[column] != "" {
+    result == @groups[column]
+  } else {
+    result == "(blank)"
+  }
+
   label = @groups.get(column) else return unlabeled
   if label.is_empty() { unlabeled } else { label }
 }

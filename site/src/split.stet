@@ -17,6 +17,10 @@ pub fn Scorecard.lacks(self, at: Int) -> Bool { @parts[at].is_empty() and not @o
 pub type Split { pub readonly subgroups: List<Text>, pub readonly cards: List<Scorecard> }
   claim every card in @cards { card.parts.size == @subgroups.size }
 
+  // Nobody has two cards, and no subgroup is listed twice.
+  claim @cards.all_distinct(card => card.name)
+  claim are_distinct(@subgroups)
+
 // Whether a tally is just the total of these records.
 spec fn is_total(tally: Tally, records: [Record]) -> Bool {
   tally.successes == records.sum(record => record.tally.successes)
@@ -41,13 +45,26 @@ spec fn are_distinct(names: [Text]) -> Bool {
   }
 }
 
+pub spec fn Split.has_card(self, name: Str) -> Bool {
+  any card in @cards { card.name == name }
+}
+
+// Whether the cards and subgroups are just those that the records mention, with the right counts.
+pub spec fn is_split_of(split: Split, records: [Record], column: Size) -> Bool {
+  (every record in records { split.has_card(record.competitor) })
+    and (every card in split.cards {
+      any record in records { record.competitor == card.name }
+    })
+    and (every record in records { split.subgroups.has(record.subgroup(column)) })
+    and (every name in split.subgroups {
+      any record in records { record.subgroup(column) == name }
+    })
+    and every card in split.cards { is_faithful(card, records, column, split.subgroups) }
+}
+
 // Competitors and subgroups are in the order that the records first mention them.
 pub fn split(records: [Record], column: Size) -> Split {
-  claim every record in records {
-    any card in result.cards { card.name == record.competitor }
-  }
-
-  claim every card in result.cards { is_faithful(card, records, column, result.subgroups) }
+  claim is_split_of(result, records, column)
 
   subgroups = distinct(records.map(record => Text(record.subgroup(column))))
   competitors = distinct(records.map(record => record.competitor))
@@ -85,6 +102,7 @@ fn scorecard(name: Str, records: [Record], column: Size, subgroups: [Text]) -> S
 fn distinct(names: [Text]) -> List<Text> {
   claim are_distinct(result)
   claim every name in names { result.has(name) }
+  claim every name in result { names.has(name) }
 
   var found = List<Text>()
   for name in names {
