@@ -1,6 +1,6 @@
 // Judges two competitors against each other, and searches a split for the most reversed pair.
 import ./split { Scorecard, Split }
-import ./tally { beats }
+import ./tally { Tally, beats }
 
 // What the subgroups say about the overall order of two competitors.
 pub table Verdict | strength: Int | label: Str {
@@ -30,13 +30,53 @@ pub spec fn reverses(leader: Scorecard, rival: Scorecard) -> Bool {
     }
 }
 
+// Whether the pair's verdict, and the counts that are quoted with it, are true of their cards.
+pub spec fn is_judged(split: Split, pair: Duel) -> Bool {
+  if pair.leader >= split.cards.size or pair.rival >= split.cards.size { return false }
+  (leader, rival) = (split.cards[pair.leader], split.cards[pair.rival])
+  pair.leader != pair.rival
+    and not beats(rival.overall, leader.overall)
+    and (pair.verdict == :full) == reverses(leader, rival)
+    and (pair.shared, pair.opposed, pair.tied) == counts_in(leader, rival, leader.parts.size)
+    and fits_verdict(pair, leader.overall, rival.overall)
+}
+
+// The shared, opposed and tied subgroups among the first `count`.
+spec fn counts_in(leader: Scorecard, rival: Scorecard, count: Int) -> (Int, Int, Int) {
+  require count <= leader.parts.size and count <= rival.parts.size
+
+  (
+    range_list(0, count).count(at => is_shared(leader, rival, at)),
+    range_list(0, count).count(at => beats(rival.parts[at], leader.parts[at])),
+    range_list(0, count).count(at => is_level(leader.parts[at], rival.parts[at])),
+  )
+}
+
+spec fn is_level(first: Tally, second: Tally) -> Bool {
+  first.attempts > 0
+    and second.attempts > 0
+    and not beats(first, second)
+    and not beats(second, first)
+}
+
+// What each verdict tells the reader, given the overall counts.
+spec fn fits_verdict(pair: Duel, leader: Tally, rival: Tally) -> Bool {
+  match pair.verdict {
+    :unknown => leader.attempts == 0 or rival.attempts == 0
+    :level => is_level(leader, rival)
+    :nothing_shared => beats(leader, rival) and pair.shared == 0
+    :holds => beats(leader, rival) and 0 == pair.opposed < pair.shared
+    :partial => beats(leader, rival) and 0 < pair.opposed < pair.shared
+    :full => beats(leader, rival) and 0 < pair.opposed == pair.shared
+  }
+}
+
 // The two may be given in either order.
 pub fn duel(split: Split, first: Size, second: Size) -> Duel {
-  require first < split.cards.size and second < split.cards.size
+  require first < split.cards.size and second < split.cards.size and first != second
   claim (result.leader, result.rival) == (first, second)
     or (result.leader, result.rival) == (second, first)
-  claim not beats(split.cards[result.rival].overall, split.cards[result.leader].overall)
-  claim (result.verdict == :full) == reverses(split.cards[result.leader], split.cards[result.rival])
+  claim is_judged(split, result)
 
   is_behind = split.cards[first].overall.against(split.cards[second].overall) == :behind
   (leader, rival) = if is_behind { (second, first) } else { (first, second) }
@@ -57,6 +97,7 @@ pub fn duel(split: Split, first: Size, second: Size) -> Duel {
 fn count_subgroups(leader: Scorecard, rival: Scorecard) -> (Int, Int, Int) {
   proved require leader.parts.size == rival.parts.size
   claim (result.0 > 0) == any at in 0..leader.parts.size { is_shared(leader, rival, at) }
+  claim result == counts_in(leader, rival, leader.parts.size)
   claim 0 <= result.1 <= result.0
   claim (result.1 == result.0) == every at in 0..leader.parts.size {
     if is_shared(leader, rival, at) { beats(rival.parts[at], leader.parts[at]) }
@@ -64,6 +105,10 @@ fn count_subgroups(leader: Scorecard, rival: Scorecard) -> (Int, Int, Int) {
 
   var shared = 0, opposed = 0, tied = 0
   for at, part in leader.parts {
+    invariant (opposed == shared) == every done in 0..at {
+      if is_shared(leader, rival, done) { beats(rival.parts[done], leader.parts[done]) }
+    }
+
     order = part.against(rival.parts[at])
     if order != :unknown { shared += 1 }
     if order == :behind { opposed += 1 }
@@ -76,11 +121,7 @@ fn count_subgroups(leader: Scorecard, rival: Scorecard) -> (Int, Int, Int) {
 // Of all the pairs, the one that comes closest to a full reversal.
 pub fn strongest_duel(split: Split) -> Duel? {
   claim (result is none) == (split.cards.size < 2)
-  claim if result is some(found) {
-    found.leader < split.cards.size
-      and found.rival < split.cards.size
-      and (found.verdict == :full) == reverses(split.cards[found.leader], split.cards[found.rival])
-  }
+  claim if result is some(found) { is_judged(split, found) }
 
   // If any pair reverses, the search finds one that does.
   claim every leader in split.cards {
@@ -131,12 +172,28 @@ fn lead(split: Split, pair: Duel) -> F64 {
 
 // How many pairs of competitors reverse fully.
 pub fn count_reversals(split: Split) -> Int {
+  claim result == reversals_among(split, split.cards.size)
+
   var count = 0
   for second in 0..split.cards.size {
+    invariant count == reversals_among(split, second)
+
     for first in 0..second {
+      invariant count
+        == reversals_among(split, second)
+          + range_list(0, first).count(earlier => either_reverses(split, earlier, second))
+
       if duel(split, first, second).verdict == :full { count += 1 }
     }
   }
 
   count
+}
+
+// The pairs that reverse among the first `count` cards.
+pub spec fn reversals_among(split: Split, count: Int) -> Int {
+  require count <= split.cards.size
+
+  range_list(0, count)
+    .sum(second => range_list(0, second).count(first => either_reverses(split, first, second)))
 }
