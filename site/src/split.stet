@@ -39,6 +39,18 @@ spec fn is_faithful(card: Scorecard, records: [Record], column: Size, subgroups:
     }
 }
 
+// Whether a card is faithful, and has a subgroup for each of its competitor's records.
+pub spec fn is_true_to(
+  card: Scorecard,
+  records: [Record],
+  column: Size,
+  subgroups: [Text],
+) -> Bool {
+  is_faithful(card, records, column, subgroups) and every record in records {
+    if record.competitor == card.name { subgroups.has(record.subgroup(column)) }
+  }
+}
+
 spec fn are_distinct(names: [Text]) -> Bool {
   every later in 0..names.size {
     every earlier in 0..later { names[earlier] != names[later] }

@@ -1,27 +1,49 @@
 // Looks for a reversal in every grouping column.
-import ./duel { Duel, Verdict, count_reversals, strongest_duel }
-import ./sheet { Sheet }
-import ./split { Split, split }
+import ./duel { Duel, Verdict, count_reversals, is_judged, reversals_among, strongest_duel }
+import ./reversal { has_full_reversal, split_reverses_with_records }
+import ./sheet { Record, Sheet }
+import ./split { Split, is_split_of, split }
 
 // What one column showed. `reversals` counts the pairs that reverse fully.
 pub data Finding { key column: Text, split: Split, strongest: Duel?, reversals: Int }
 
 pub fn Finding.verdict(self) -> Verdict { @strongest?.verdict else :unknown }
 
-// There's a finding for each of the sheet's columns, in order.
-pub fn survey(sheet: Sheet) -> List<Finding> {
-  var findings = List<Finding>()
-  for at, column in sheet.columns {
-    found = split(sheet.records, at)
-    findings.push(Finding {
-      column,
-      strongest: strongest_duel(found),
-      reversals: count_reversals(found),
-      split: found,
-    })
-  }
+// Whether a finding is what there is to find in this column of the records.
+pub spec fn is_finding_of(finding: Finding, records: [Record], column: Size) -> Bool {
+  is_split_of(finding.split, records, column)
+    and (finding.strongest is none) == (finding.split.cards.size < 2)
+    and (if finding.strongest is some(pair) { is_judged(finding.split, pair) })
+    and (finding.verdict() == :full) == has_full_reversal(records, column)
+    and finding.reversals == reversals_among(finding.split, finding.split.cards.size)
+}
 
+// There's a finding for each of the sheet's columns, in order.
+pub spec fn is_survey_of(findings: [Finding], sheet: Sheet) -> Bool {
+  findings.size == sheet.columns.size and every at, finding in findings {
+    finding.column == sheet.columns[at] and is_finding_of(finding, sheet.records, at)
+  }
+}
+
+pub fn survey(sheet: Sheet) -> List<Finding> {
+  claim is_survey_of(result, sheet)
+
+  var findings = List<Finding>()
+  for at, column in sheet.columns { findings.push(search(sheet.records, at, column)) }
   findings
+}
+
+fn search(records: [Record], column: Size, heading: Str) -> Finding {
+  claim result.column == heading and is_finding_of(result, records, column)
+
+  found = split(records, column)
+  proof split_reverses_with_records(found, records, column)
+  Finding {
+    column: heading,
+    strongest: strongest_duel(found),
+    reversals: count_reversals(found),
+    split: found,
+  }
 }
 
 // The position of the column to show if the teacher hasn't chosen one.
