@@ -13,13 +13,34 @@ pub type Step = Int where 0 <= it <= last_step
 // somebody never tried has none, since it would take a guess at how they'd have done. A competitor
 // with no attempts anywhere has no rate to adjust, and doesn't hold the others back.
 pub fn same_mix(split: Split) -> List<Int> {
-  claim result.size == split.subgroups.size
-  claim every at, weight in result {
-    weight == 0
-      or every card in split.cards { card.parts[at].attempts > 0 or card.overall.attempts == 0 }
-  }
+  claim is_same_mix(result, split)
 
   List.filled_by(split.subgroups.size, at => pooled_weight(split.cards, at))
+}
+
+pub spec fn is_same_mix(weights: [Int], split: Split) -> Bool {
+  weights.size == split.subgroups.size and every at, weight in weights {
+    weight
+      == if everyone_tried(split, at) {
+        split.cards.sum(card => card.parts[at].attempts)
+      } else {
+        0
+      }
+  }
+}
+
+// Somebody tried this subgroup, and so did everyone who tried anything.
+pub spec fn everyone_tried(split: Split, at: Int) -> Bool {
+  require 0 <= at < split.subgroups.size
+
+  (any card in split.cards { card.parts[at].attempts > 0 })
+    and every card in split.cards { card.parts[at].attempts > 0 or card.overall.attempts == 0 }
+}
+
+// The same mix leaves out no subgroup that it could have had, and takes in none that needs a guess.
+pub proof fn same_mix_has_what_everyone_tried(split: Split, weights: [Int]) {
+  require is_same_mix(weights, split)
+  claim every at, weight in weights { (weight > 0) == everyone_tried(split, at) }
 }
 
 fn pooled_weight(cards: [Scorecard], at: Int) -> Int {
@@ -30,14 +51,7 @@ fn pooled_weight(cards: [Scorecard], at: Int) -> Int {
 // or has a subgroup that they never tried.
 pub fn rate_on(parts: [Tally], weights: [Int]) -> Rate? {
   require parts.size == weights.size
-  claim (result is not none)
-    == (weights.any(weight => weight > 0)
-      and every at, weight in weights { weight <= 0 or parts[at].attempts > 0 })
-  claim if result is some(rate) {
-    rate.top.value() == sum_top(parts, weights, parts.size)
-      and rate.bottom.value()
-        == sum_bottom(parts, weights, parts.size) * total_weight(weights, parts.size)
-  }
+  claim is_rate_on(result, parts, weights)
 
   var top = Integer.from_int(0), bottom = Integer.from_int(1), total = 0
   for at, weight in weights {
@@ -56,9 +70,22 @@ pub fn rate_on(parts: [Tally], weights: [Int]) -> Rate? {
   if total == 0 { none } else { Rate(top, bottom.mul_int(total)) }
 }
 
+pub spec fn is_rate_on(found: Rate?, parts: [Tally], weights: [Int]) -> Bool {
+  parts.size == weights.size
+    and (found is not none)
+      == (weights.any(weight => weight > 0)
+        and every at, weight in weights { weight <= 0 or parts[at].attempts > 0 })
+    and if found is some(rate) {
+      rate.top.value() == sum_top(parts, weights, parts.size)
+        and rate.bottom.value()
+          == sum_bottom(parts, weights, parts.size) * total_weight(weights, parts.size)
+    }
+}
+
 // The rate partway from `own` to `same`. Each subgroup's share moves in a straight line, so the
 // rate does too.
 pub fn blend(own: Rate, same: Rate, step: Step) -> Rate {
+  claim is_blend(result, own, same, step)
   claim if step == 0 { not exceeds(result, own) and not exceeds(own, result) }
   claim if step == last_step { not exceeds(result, same) and not exceeds(same, result) }
 
@@ -66,6 +93,14 @@ pub fn blend(own: Rate, same: Rate, step: Step) -> Rate {
     .mul_int(last_step - step)
     .add(same.top.mul(own.bottom).mul_int(step))
   Rate(top, own.bottom.mul(same.bottom).mul_int(last_step))
+}
+
+// Says that rate = (own × (100 - step) + same × step) / 100.
+pub spec fn is_blend(rate: Rate, own: Rate, same: Rate, step: Step) -> Bool {
+  rate.top.value()
+      == own.top.value() * same.bottom.value() * (100 - step)
+        + same.top.value() * own.bottom.value() * step
+    and rate.bottom.value() == own.bottom.value() * same.bottom.value() * 100
 }
 
 // Weight × successes / attempts, added up over the first `count` subgroups, is sum_top /
@@ -100,17 +135,31 @@ spec fn total_weight(weights: [Int], count: Int) -> Int {
   }
 }
 
-// The page's promise: once a fully reversed pair have the same mix, the rival is ahead.
-pub proof fn same_mix_uncovers_reversal(leader: Scorecard, rival: Scorecard, weights: [Int]) {
-  require reverses(leader, rival) and weights.size == leader.parts.size
-  claim if rate_on(leader.parts, weights) is some(leaders)
-      and rate_on(rival.parts, weights) is some(rivals) {
-    exceeds(rivals, leaders)
-  }
+// If there's a subgroup that everyone tried, nobody loses their rate by moving to the same mix.
+pub proof fn same_mix_rates_everyone(split: Split, weights: [Int], who: Size, rate: Rate?) {
+  require is_same_mix(weights, split) and who < split.cards.size
+  require is_rate_on(rate, split.cards[who].parts, weights)
+  claim (rate is not none)
+    == (split.cards[who].overall.attempts > 0
+      and any at in 0..weights.size { everyone_tried(split, at) })
 
-  if every at, weight in weights { weight <= 0 or beats(rival.parts[at], leader.parts[at]) } {
-    better_parts_sum_higher(rival.parts, leader.parts, weights, weights.size)
-  }
+  same_mix_has_what_everyone_tried(split, weights)
+}
+
+// The page's promise: once a fully reversed pair have the same mix, the rival is ahead. They both
+// have a rate on it by `same_mix_rates_everyone`.
+pub proof fn same_mix_uncovers_reversal(
+  leader: Scorecard,
+  rival: Scorecard,
+  weights: [Int],
+  leaders: Rate,
+  rivals: Rate,
+) {
+  require reverses(leader, rival)
+  require is_rate_on(leaders, leader.parts, weights) and is_rate_on(rivals, rival.parts, weights)
+  claim exceeds(rivals, leaders)
+
+  better_parts_sum_higher(rival.parts, leader.parts, weights, weights.size)
 }
 
 proof fn better_parts_sum_higher(better: [Tally], worse: [Tally], weights: [Int], count: Int) {
