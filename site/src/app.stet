@@ -37,8 +37,8 @@ view Page() {
 view Workbench(example: Example) {
   var choice = Choice {}
   live book = notebook(example)
-  live findings = survey(@book.sheet)
-  live shown = study(@book.sheet, @findings, @choice)
+  live surveyed = survey(@book.sheet)
+  live shown = study(@surveyed, @choice)
   live has_records = not @book.sheet.records.is_empty()
 
   <main>
@@ -47,7 +47,7 @@ view Workbench(example: Example) {
       if @has_records { <Stage study={@shown}/> } else { <EmptySky/> }
     </section>
     if @has_records {
-      <Chooser findings={@findings} study={@shown} choice={edit @choice}/>
+      <Chooser findings={@surveyed.findings} study={@shown} choice={edit @choice}/>
       <Subgroups key={@shown.column} study={@shown}/>
       <Ledger study={@shown}/>
     }

@@ -13,13 +13,17 @@ pub fn Rate.new(take top: Integer, take bottom: Integer) -> Rate {
 }
 
 pub fn rate_of(tally: Tally) -> Rate? {
-  claim (result is none) == (tally.attempts == 0)
-  claim if result is some(rate) {
-    rate.top.value() == tally.successes and rate.bottom.value() == tally.attempts
-  }
+  claim is_rate_of(result, tally)
 
   if tally.is_empty() { return none }
   Rate(Integer.from_int(tally.successes), Integer.from_int(tally.attempts))
+}
+
+pub spec fn is_rate_of(found: Rate?, tally: Tally) -> Bool {
+  (found is none) == (tally.attempts == 0)
+    and if found is some(rate) {
+      rate.top.value() == tally.successes and rate.bottom.value() == tally.attempts
+    }
 }
 
 pub spec fn exceeds(first: Rate, second: Rate) -> Bool {

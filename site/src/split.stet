@@ -84,6 +84,68 @@ pub fn split(records: [Record], column: Size) -> Split {
   Split { subgroups, cards }
 }
 
+// Splits just two competitors' records. Leaving the others out changes none of their counts.
+pub fn split_pair(records: [Record], column: Size, first: Str, second: Str) -> Split {
+  claim every card in result.cards { card.name == first or card.name == second }
+  claim every record in records {
+    if record.competitor == first or record.competitor == second {
+      result.has_card(record.competitor)
+    }
+  }
+
+  claim every card in result.cards { is_true_to(card, records, column, result.subgroups) }
+
+  theirs = records.filter(record => record.competitor == first or record.competitor == second)
+  found = split(theirs, column)
+  prove every card in found.cards { is_true_to(card, records, column, found.subgroups) } by {
+    others_change_no_count(card, records, column, found.subgroups, first, second)
+  }
+
+  found
+}
+
+proof fn others_change_no_count(
+  card: Scorecard,
+  records: [Record],
+  column: Size,
+  subgroups: [Text],
+  first: Str,
+  second: Str,
+) {
+  spec theirs = records.filter(record => record.competitor == first or record.competitor == second)
+
+  require card.name == first or card.name == second
+  require is_faithful(card, theirs, column, subgroups)
+
+  claim is_faithful(card, records, column, subgroups)
+
+  filter_twice(
+    records,
+    r => r.competitor == first or r.competitor == second,
+    r => r.competitor == card.name,
+  )
+  prove every at, subgroup in subgroups {
+    is_total(
+      card.parts[at],
+      records.filter(r => r.competitor == card.name and r.subgroup(column) == subgroup),
+    )
+  } by {
+    filter_twice(
+      records,
+      r => r.competitor == first or r.competitor == second,
+      r => r.competitor == card.name and r.subgroup(column) == subgroup,
+    )
+  }
+}
+
+proof fn filter_twice(records: [Record], wide: fn(Record) -> Bool, narrow: fn(Record) -> Bool) {
+  require every record in records {
+    if narrow(record) { wide(record) }
+  }
+
+  claim identical(records.filter(wide).filter(narrow), records.filter(narrow))
+}
+
 fn scorecard(name: Str, records: [Record], column: Size, subgroups: [Text]) -> Scorecard {
   proved require are_distinct(subgroups)
   proved require every record in records { subgroups.has(record.subgroup(column)) }

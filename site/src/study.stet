@@ -1,11 +1,12 @@
 // Everything that the page shows about one sheet, split one way.
-import ./duel { Duel, duel }
-import ./mix { Step, blend, last_step, rate_on, same_mix }
+import ./duel { Duel, duel, is_judged }
+import ./mix { Step, blend, is_rate_on, is_same_mix, last_step, rate_on, same_mix }
 import ./ranking { Standing, ranking }
-import ./rate { Rate, rate_of }
-import ./sheet { Sheet }
-import ./split { Split, split }
-import ./survey { Finding, most_telling }
+import ./rate { Rate, is_rate_of, rate_of }
+import ./reversal { cards_reverse_with_records, has_full_reversal, is_full_reversal }
+import ./sheet { Record }
+import ./split { Scorecard, Split, is_split_of, is_true_to, split_pair }
+import ./survey { Finding, Survey, is_finding_of, most_telling }
 import ./tally { Tally }
 
 // What the teacher has chosen to look at. The page chooses whatever is none, or is no longer in the
@@ -19,26 +20,95 @@ pub data Runner { name: Text, tone: Int, own: Rate?, same: Rate? }
 const last_tone = 11
 
 // `runners` is in the order of the split's cards, and `mix` in that of its subgroups.
-pub data Study {
-  column: Text,
-  split: Split,
-  duel: Duel?,
-  runners: List<Runner>,
-  mix: List<Int>,
-  is_pair_only: Bool,
+pub type Study {
+  pub readonly column: Text,
+  pub readonly split: Split,
+  pub readonly duel: Duel?,
+  pub readonly runners: List<Runner>,
+  pub readonly mix: List<Int>,
+  pub readonly is_pair_only: Bool,
+}
+  // The verdict, the mix and the rates all come from the very cards that are shown.
+  claim (@duel is none) == (@split.cards.size < 2)
+  claim if @duel is some(pair) { is_judged(@split, pair) }
+  claim is_same_mix(@mix, @split)
+  claim @runners.size == @split.cards.size
+  claim every who, runner in @runners { is_runner_of(runner, @split.cards[who], @mix) }
+
+spec fn is_runner_of(runner: Runner, card: Scorecard, mix: [Int]) -> Bool {
+  runner.name == card.name
+    and is_rate_of(runner.own, card.overall)
+    and is_rate_on(runner.same, card.parts, mix)
 }
 
-pub fn study(sheet: Sheet, findings: [Finding], choice: Choice) -> Study {
-  at = findings.find_where(finding => finding.column == choice.column) else most_telling(findings)
-  finding = findings[at]
+// Whether the counts and the verdict are true of all the records, split by this column, and are
+// about the pair that was chosen. If none was, no full reversal in the column is missed.
+pub spec fn is_study_of(study: Study, records: [Record], column: Size, choice: Choice) -> Bool {
+  (every card in study.split.cards { is_true_to(card, records, column, study.split.subgroups) })
+    and (study.is_pair_only or is_split_of(study.split, records, column))
+    and (if study.duel is some(pair) {
+      (pair.verdict == :full) == is_full_reversal(
+        records,
+        column,
+        study.split.cards[pair.leader].name,
+        study.split.cards[pair.rival].name,
+      )
+    })
+    and if choice.pair is some((first, second)) and is_pair_in(records, first, second) {
+      study.duel is some(pair)
+        and is_between(study.split, pair, first, second)
+        and study.is_pair_only == choice.is_pair_only
+        and if study.is_pair_only {
+          every card in study.split.cards { card.name == first or card.name == second }
+        }
+    } else {
+      not study.is_pair_only
+        and (study.duel?.verdict == :full) == has_full_reversal(records, column)
+    }
+}
+
+pub spec fn is_pair_in(records: [Record], first: Str, second: Str) -> Bool {
+  first != second
+    and (any record in records { record.competitor == first })
+    and any record in records { record.competitor == second }
+}
+
+spec fn is_between(split: Split, pair: Duel, first: Str, second: Str) -> Bool {
+  require pair.leader < split.cards.size and pair.rival < split.cards.size
+
+  (leader, rival) = (split.cards[pair.leader].name, split.cards[pair.rival].name)
+  (leader == first and rival == second) or (leader == second and rival == first)
+}
+
+pub fn study(survey: Survey, choice: Choice) -> Study {
+  spec sheet = survey.sheet
+  claim any at, column in sheet.columns {
+    result.column == column and is_study_of(result, sheet.records, at, choice)
+  }
+
+  claim if choice.column is some(column) and sheet.columns.has(column) { result.column == column }
+
+  // Left to itself, the page shows a full reversal if any column has one.
+  claim if choice.column is none and choice.pair is none {
+    every at in 0..sheet.columns.size {
+      if has_full_reversal(sheet.records, at) { result.duel?.verdict == :full }
+    }
+  }
+
+  at = survey.findings.find_where(finding => finding.column == choice.column)
+    else most_telling(survey.findings)
+  study_column(survey.sheet.records, at, survey.findings[at], choice)
+}
+
+fn study_column(records: [Record], column: Size, finding: Finding, choice: Choice) -> Study {
+  proved require is_finding_of(finding, records, column)
+  claim result.column == finding.column and is_study_of(result, records, column, choice)
+
   chosen = chosen_duel(finding.split, choice)
   is_pair_only = choice.is_pair_only and chosen is not none
 
   shown = if is_pair_only and choice.pair is some((first, second)) {
-    split(
-      sheet.records.filter(record => record.competitor == first or record.competitor == second),
-      at,
-    )
+    split_pair(records, column, first, second)
   } else {
     copy finding.split
   }
@@ -53,10 +123,29 @@ pub fn study(sheet: Sheet, findings: [Finding], choice: Choice) -> Study {
   })
 
   pair = if chosen is none { finding.strongest } else { chosen_duel(shown, choice) }
+  if pair is some(it) {
+    proof cards_reverse_with_records(
+      shown.cards[it.leader],
+      shown.cards[it.rival],
+      records,
+      column,
+      shown.subgroups,
+    )
+  }
+
   Study { column: finding.column, split: shown, duel: pair, runners, mix, is_pair_only }
 }
 
 fn chosen_duel(among: Split, choice: Choice) -> Duel? {
+  claim if choice.pair is some((first, second))
+      and first != second
+      and among.has_card(first)
+      and among.has_card(second) {
+    result is some(pair) and is_judged(among, pair) and is_between(among, pair, first, second)
+  } else {
+    result is none
+  }
+
   (first, second) = try choice.pair
   if first == second { return none }
   duel(

@@ -1,9 +1,8 @@
 import ./examples { Example }
+import ./sheet { Sheet }
 import ./survey { survey }
 
-pub fn study_of(sheet: Sheet, choice: Choice = Choice {}) -> Study {
-  study(sheet, survey(sheet), choice)
-}
+pub fn study_of(sheet: Sheet, choice: Choice = Choice {}) -> Study { study(survey(sheet), choice) }
 
 fn names_at(found: Study, step: Step) -> List<Text> {
   found.ranking_at(step).map(standing => "{found.runners[standing.who].name} {standing.percent}")

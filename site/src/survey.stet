@@ -18,19 +18,20 @@ pub spec fn is_finding_of(finding: Finding, records: [Record], column: Size) -> 
     and finding.reversals == reversals_among(finding.split, finding.split.cards.size)
 }
 
-// There's a finding for each of the sheet's columns, in order.
-pub spec fn is_survey_of(findings: [Finding], sheet: Sheet) -> Bool {
-  findings.size == sheet.columns.size and every at, finding in findings {
-    finding.column == sheet.columns[at] and is_finding_of(finding, sheet.records, at)
+// There's a finding for each of the sheet's columns, in order. They're kept with their sheet, so
+// that they can't be used with another.
+pub type Survey { pub readonly sheet: Sheet, pub readonly findings: List<Finding> }
+  claim @findings.size == @sheet.columns.size
+  claim every at, finding in @findings {
+    finding.column == @sheet.columns[at] and is_finding_of(finding, @sheet.records, at)
   }
-}
 
-pub fn survey(sheet: Sheet) -> List<Finding> {
-  claim is_survey_of(result, sheet)
+pub fn survey(sheet: Sheet) -> Survey {
+  claim identical(result.sheet, sheet)
 
   var findings = List<Finding>()
   for at, column in sheet.columns { findings.push(search(sheet.records, at, column)) }
-  findings
+  Survey { sheet, findings }
 }
 
 fn search(records: [Record], column: Size, heading: Str) -> Finding {
