@@ -1,15 +1,28 @@
 // Says in words what a study found.
 import unicode
 import ./duel { Duel }
+import ./reversal { has_full_reversal, is_full_reversal }
 import ./shares { shares }
-import ./study { Study }
-import ./survey { Finding }
-import ./tally { Tally }
+import ./sheet { Sheet }
+import ./study { Choice, Study, study }
+import ./survey { Finding, survey }
+import ./tally { Tally, beats }
 
 // `label` names the verdict in a few words, and `detail` gives the numbers behind the headline.
 pub data Announcement { label: Text, headline: Text, detail: Text }
 
 pub fn announce(study: Study) -> Announcement {
+  claim (result.label == "Full reversal") == (study.duel?.verdict == :full)
+  claim if study.duel is some(pair) and pair.verdict == :full {
+    result.headline == reversal_headline(
+      study.runners[pair.leader].name,
+      study.runners[pair.rival].name,
+      in_a_sentence(study.column),
+      pair.shared,
+      study.split.subgroups.size,
+    )
+  }
+
   pair = study.duel else return Announcement {
     label: "Nothing to compare yet",
     headline: "A rainbow needs at least two competitors.",
@@ -20,6 +33,49 @@ pub fn announce(study: Study) -> Announcement {
     label: pair.verdict.label,
     headline: headline(study, pair),
     detail: detail(study, pair),
+  }
+}
+
+// It only says "every loaf", with nothing after it, if the pair share all of the subgroups.
+spec fn reversal_headline(leader: Str, rival: Str, kind: Str, shared: Int, subgroups: Int) -> [u8] {
+  start = "{leader} did better overall, yet {rival} did better for ".bytes
+  if shared == 1 { return start + "the only {kind} that both tried.".bytes }
+  start
+    + if shared == subgroups {
+      "every {kind}.".bytes
+    } else {
+      "every {kind} that both tried.".bytes
+    }
+}
+
+// From the sheet to the words: whatever has been chosen, "Full reversal" is true of the records,
+// for the two competitors and the column that the headline names.
+pub proof fn an_announced_reversal_is_real(sheet: Sheet, choice: Choice) {
+  claim if survey(sheet) returns surveyed
+      and study(surveyed, choice) returns shown
+      and announce(shown) returns said
+      and said.label == "Full reversal" {
+    shown.duel is some(pair) and any at, column in sheet.columns {
+      (leader, rival) = (shown.runners[pair.leader].name, shown.runners[pair.rival].name)
+      is_full_reversal(sheet.records, at, leader, rival)
+        and said.headline == reversal_headline(
+          leader,
+          rival,
+          in_a_sentence(column),
+          pair.shared,
+          shown.split.subgroups.size,
+        )
+    }
+  }
+}
+
+// And until something is chosen, a full reversal in any column is announced.
+pub proof fn a_real_reversal_is_announced(sheet: Sheet, column: Size) {
+  require column < sheet.columns.size and has_full_reversal(sheet.records, column)
+  claim if survey(sheet) returns surveyed
+      and study(surveyed, Choice {}) returns shown
+      and announce(shown) returns said {
+    said.label == "Full reversal"
   }
 }
 
@@ -72,6 +128,15 @@ pub fn summary(finding: Finding) -> Text {
 pub data Remark { text: Text, opposes: Bool = false }
 
 pub fn remark_on(study: Study, subgroup: Size) -> Remark? {
+  require subgroup < study.split.subgroups.size
+  claim (result is none) == (study.duel is none)
+  claim if result is some(remark) and study.duel is some(pair) {
+    (leader, rival) = (study.split.cards[pair.leader], study.split.cards[pair.rival])
+    remark.opposes
+      == (beats(leader.overall, rival.overall)
+        and beats(rival.parts[subgroup], leader.parts[subgroup]))
+  }
+
   pair = try study.duel
   (leader, rival) = (study.split.cards[pair.leader], study.split.cards[pair.rival])
   has_order = leader.overall.against(rival.overall) == :ahead
@@ -144,6 +209,8 @@ pub fn counts(tally: Tally) -> Text {
 
 // "Stone size" loses its capital, but a heading such as "ZIP code" is left as it is.
 pub fn in_a_sentence(heading: Str) -> Text {
+  claim result == heading or result == unicode.lower(heading)
+
   lower = unicode.lower(heading)
   if heading.chars.list()[1..] == lower.chars.list()[1..] { lower } else { heading }
 }
