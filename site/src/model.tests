@@ -1,7 +1,10 @@
 // Checks the whole path from records to verdict against a slow model that's written from the brief.
+import ./mix { Step }
 import ./sheet { Record, Sheet }
-import ./study { Choice, study_of }
+import ./study { Choice, Study, study_of }
+import ./survey { survey }
 import ./tally { Tally }
+import ./wording { announce, summary }
 
 type Player = ann | bob | cy
 type Label = easy | fair | hard
@@ -57,7 +60,7 @@ test "a full reversal is announced just when the model has one" (entries: List<E
 }
 
 // Random records seldom reverse, so this starts from some that do and disturbs them.
-test "and also when the records are close to reversing" (extra: Entry, more: Entry?) {
+fn close_to_reversing(extra: Entry, more: Entry?) -> List<Entry> {
   var entries: List<Entry> = [
     Entry { player: :ann, first: :easy, second: :easy, hits: 6, misses: 2 },
     Entry { player: :ann, first: :easy, second: :hard, hits: 0, misses: 2 },
@@ -66,5 +69,206 @@ test "and also when the records are close to reversing" (extra: Entry, more: Ent
     extra,
   ]
   if more is some(entry) { entries.push(entry) }
-  check(entries)
+  entries
+}
+
+test "and also when the records are close to reversing" (extra: Entry, more: Entry?) {
+  check(close_to_reversing(extra, more))
+}
+
+const headings: List<Text> = ["First", "Second"]
+
+fn Entry.label(self, column: Int) -> Label { [@first, @second][column] }
+
+fn players_in(entries: [Entry]) -> List<Player> {
+  Player.all.filter(player => entries.any(entry => entry.player == player))
+}
+
+// The rival's lead in each subgroup that both tried.
+fn gaps(entries: [Entry], column: Int, leader: Player, rival: Player) -> List<F64> {
+  Label.all.filter_map(label => {
+    inside = entries.filter(entry => entry.label(column) == label)
+    some((try rate(inside, rival)) - (try rate(inside, leader)))
+  })
+}
+
+// These go from the least like a reversal to the most.
+const verdicts: List<Text> = [
+  "Unknown", "Nothing shared", "Level overall", "No reversal", "Partly reversed", "Full reversal",
+]
+
+fn verdict_on(entries: [Entry], column: Int, first: Player, second: Player) -> Text {
+  (some(a), some(b)) = (rate(entries, first), rate(entries, second)) else return "Unknown"
+  if a == b { return "Level overall" }
+  if a < b { return verdict_on(entries, column, second, first) }
+  shared = gaps(entries, column, first, second)
+  if shared.is_empty() { return "Nothing shared" }
+  if is_reversed(entries, column, first, second) { return "Full reversal" }
+  if shared.any(gap => gap > 0.0) { "Partly reversed" } else { "No reversal" }
+}
+
+fn strongest_verdict(entries: [Entry], columns: [Int]) -> Text {
+  var found = List<Text>()
+  for column in columns {
+    for a in players_in(entries) {
+      for b in players_in(entries) {
+        if a != b { found.push(verdict_on(entries, column, a, b)) }
+      }
+    }
+  }
+
+  verdicts.last_where(verdict => found.has(verdict)) else "Nothing to compare yet"
+}
+
+fn counts_of(entries: [Entry], player: Player) -> Text {
+  own = entries.filter(entry => entry.player == player)
+  attempts = own.sum(entry => entry.hits + entry.misses)
+  if attempts == 0 { return "{player.name}: no attempts." }
+  "{player.name}: {own.sum(entry => entry.hits).with_commas()} of {attempts.with_commas()}."
+}
+
+// `entries` has just the records of those who are shown.
+fn check_words(found: Study, entries: [Entry], column: Int, leader: Player, rival: Player) {
+  said = announce(found)
+  expect said.label == verdict_on(entries, column, leader, rival)
+  if (rate(entries, leader), rate(entries, rival)) is (some(a), some(b)) { expect a >= b }
+
+  shared = gaps(entries, column, leader, rival)
+  unshared = Set.of(entries.map(entry => entry.label(column))).size - shared.size
+  kind = ["first", "second"][column]
+  ahead = "{leader.name} did better overall,"
+  idle = if rate(entries, leader) is none { leader } else { rival }
+  expect said.headline == match said.label {
+    "Unknown" => "There are no attempts by {idle.name}, so there’s no order to reverse."
+    "Level overall" =>
+      "{leader.name} and {rival.name} did equally well overall, so there’s no order to reverse."
+    "Nothing shared" => "{ahead} but has no {kind} in common with {rival.name}."
+    "No reversal" => "{ahead} and splitting by {kind} never puts {rival.name} ahead."
+    "Partly reversed" => "{ahead} but {rival.name} did better in {shared.count(gap => gap > 0.0)} of the {shared.size} subgroups that they share."
+    _ if shared.size == 1 =>
+      "{ahead} yet {rival.name} did better for the only {kind} that both tried."
+    _ if unshared > 0 => "{ahead} yet {rival.name} did better for every {kind} that both tried."
+    else => "{ahead} yet {rival.name} did better for every {kind}."
+  }
+
+  var detail = "{counts_of(entries, leader)} {counts_of(entries, rival)}"
+  tied = shared.count(gap => gap == 0.0)
+  if tied > 0 {
+    detail.add(" They tied in {tied} subgroup{if tied > 1 { "s" } else { "" }}.")
+  }
+
+  if unshared > 0 {
+    detail.add(" {unshared} {if unshared > 1 { "subgroups are" } else { "subgroup is" }}")
+    detail.add(" unknown for at least one of them, and counted neither way.")
+  }
+
+  expect said.detail == detail
+}
+
+// The same mix is all the attempts in the subgroups that everyone tried.
+fn rate_on_same_mix(entries: [Entry], column: Int, player: Player) -> F64? {
+  active = Player.all.filter(other => rate(entries, other) is not none)
+  var successes = 0.0, attempts = 0
+  for label in Label.all {
+    inside = entries.filter(entry => entry.label(column) == label)
+    if active.any(other => rate(inside, other) is none) { continue }
+    weight = inside.sum(entry => entry.hits + entry.misses)
+    successes += F64(weight) * try rate(inside, player)
+    attempts += weight
+  }
+
+  if attempts == 0 { none } else { successes / F64(attempts) }
+}
+
+fn check_rates(found: Study, entries: [Entry], column: Int, step: Step) {
+  expect found.runners.map(runner => runner.name).sorted()
+    == players_in(entries).map(player => Text(player.name))
+  for runner in found.runners {
+    player = player_named(runner.name)
+    expect runner.rate_at(0)?.rough() == rate(entries, player)
+    if (rate(entries, player), rate_on_same_mix(entries, column, player))
+        is (some(own), some(same)) {
+      expected = own + (same - own) * F64(step) / 100.0
+      expect (runner.rate_at(step)?.rough() else -1.0).is_near(expected, 1e-12)
+    } else {
+      expect runner.same is none
+    }
+  }
+}
+
+fn player_named(name: Str) -> Player { Player.from_name(name) else panic("that's a player") }
+
+// A chosen pair may be one player twice, or have someone with no records.
+fn check_choice(
+  entries: [Entry],
+  chosen_column: Int?,
+  pair: (Player, Player)?,
+  is_pair_only: Bool,
+  step: Step,
+) {
+  found = study_of(sheet_of(entries), Choice {
+    column: chosen_column.map(at => headings[at]),
+    pair: pair.map(((a, b)) => (Text(a.name), Text(b.name))),
+    is_pair_only,
+  })
+
+  column = headings.find(found.column) else panic("that's a heading")
+  if chosen_column is some(at) { expect column == at }
+  chosen = players_in(entries).filter(player => player == pair?.0 or player == pair?.1)
+  is_narrowed = is_pair_only and chosen.size == 2
+  expect found.is_pair_only == is_narrowed
+  shown = entries.filter(entry => not is_narrowed or chosen.has(entry.player))
+  check_rates(found, shown, column, step)
+
+  if chosen.size < 2 {
+    columns: List<Int> = if chosen_column is none { [0, 1] } else { [column] }
+    expect announce(found).label == strongest_verdict(entries, columns)
+  }
+
+  names = found.compared_names() else return
+  (leader, rival) = (player_named(names.0), player_named(names.1))
+  if chosen.size == 2 {
+    expect chosen == [leader, rival] or chosen == [rival, leader]
+  }
+
+  check_words(found, shown, column, leader, rival)
+}
+
+fn check_every_choice(entries: [Entry], pair: (Player, Player), step: Step) {
+  columns: List<Int?> = [none, 0, 1]
+  for column in columns {
+    for is_pair_only in [false, true] {
+      check_choice(entries, column, none, is_pair_only, step)
+      check_choice(entries, column, pair, is_pair_only, step)
+    }
+  }
+}
+
+test "the words and rates are the model's, for any column, any pair, and only those two" (
+  entries: List<Entry>,
+  pair: (Player, Player),
+  step: Step,
+) {
+  check_every_choice(entries, pair, step)
+}
+
+test "and for any choice when the records are close to reversing" (
+  extra: Entry,
+  more: Entry?,
+  pair: (Player, Player),
+  step: Step,
+) {
+  check_every_choice(close_to_reversing(extra, more), pair, step)
+}
+
+test "each column's button says what the model finds there" (extra: Entry, more: Entry?) {
+  entries = close_to_reversing(extra, more)
+  for column, finding in survey(sheet_of(entries)).findings {
+    reversals = Player.all.sum(a => Player.all.count(b => is_reversed(entries, column, a, b)))
+    expect summary(finding) == match reversals {
+      1 if players_in(entries).size > 2 => "1 pair reverses"
+      2.. => "{reversals} pairs reverse"
+      else => strongest_verdict(entries, [column])
+    }
+  }
 }
