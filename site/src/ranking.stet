@@ -7,15 +7,92 @@ pub data Standing { key who: Size, place: Int?, is_tied: Bool, percent: Text }
 
 // The best comes first. Those whose rate is unknown are listed after the rest.
 pub fn ranking(rates: [Rate?]) -> List<Standing> {
+  claim is_ranking_of(result, rates)
+
   places = places_of(rates)
   percents = distinct_percents(rates, places)
   var standings = List<Standing>()
   for who, place in places {
+    invariant standings.size == who
+    invariant every at, standing in standings {
+      standing.who == at and standing.place == places[at]
+    }
+
     is_tied = place is not none and places.count(other => other == place) > 1
     standings.push(Standing { who, place, is_tied, percent: percents[who] })
   }
 
-  standings.sorted_by(standing => standing.place else Int.max_value())
+  prove every first, higher in rates {
+    every second, lower in rates {
+      if goes_before(higher, lower) {
+        (places[first] else Int.max_value()) < (places[second] else Int.max_value())
+      }
+    }
+  } by {
+    if higher is some(a) and lower is some(b) { fewer_are_above_the_higher(rates, first, a, b) }
+  }
+
+  sorted = standings.sorted_by(standing => standing.place else Int.max_value())
+  prove sorted.all_distinct(standing => standing.who)
+  prove every standing in sorted {
+    standing.who < rates.size and standing.place == places[standing.who]
+  }
+
+  prove every standing in sorted { is_place_of(standing.place, rates[standing.who], rates) }
+  prove every later in 0..sorted.size {
+    every earlier in 0..later {
+      (places[sorted[earlier].who] else Int.max_value())
+        <= (places[sorted[later].who] else Int.max_value())
+    }
+  }
+
+  sorted
+}
+
+// Everyone is listed once, with their place, and nobody is listed after someone that they beat.
+pub spec fn is_ranking_of(standings: [Standing], rates: [Rate?]) -> Bool {
+  standings.size == rates.size
+    and standings.all_distinct(standing => standing.who)
+    and (every standing in standings {
+      standing.who < rates.size and is_place_of(standing.place, rates[standing.who], rates)
+    })
+    and every later in 0..standings.size {
+      every earlier in 0..later {
+        not goes_before(rates[standings[later].who], rates[standings[earlier].who])
+      }
+    }
+}
+
+// A higher rate goes before a lower one, and a known rate before an unknown one.
+pub spec fn goes_before(first: Rate?, second: Rate?) -> Bool {
+  first is some(higher) and if second is some(lower) { exceeds(higher, lower) }
+}
+
+// A place is 1 more than the number of known rates that are higher.
+spec fn is_place_of(place: Int?, rate: Rate?, rates: [Rate?]) -> Bool {
+  own = rate else return place is none
+  place == 1 + count_above(own, rates)
+}
+
+spec fn count_above(own: Rate, rates: [Rate?]) -> Int {
+  rates.count(other => other is some(known) and exceeds(known, own))
+}
+
+proof fn fewer_are_above_the_higher(rates: [Rate?], at: Int, higher: Rate, lower: Rate) {
+  require 0 <= at < rates.size and identical(rates[at], some(higher))
+  claim if exceeds(higher, lower) { count_above(higher, rates) < count_above(lower, rates) }
+
+  if exceeds(higher, lower) {
+    prove every other in rates {
+      if other is some(known) and exceeds(known, higher) { exceeds(known, lower) }
+    } by {
+      if other is some(known) { exceeding_carries_over(known, higher, lower) }
+    }
+  }
+}
+
+proof fn exceeding_carries_over(first: Rate, second: Rate, third: Rate) {
+  claim if exceeds(first, second) and exceeds(second, third) { exceeds(first, third) }
 }
 
 // Such as "2", or "2=" if the place is shared.
@@ -26,14 +103,7 @@ pub fn Standing.place_text(self) -> Text {
 
 fn places_of(rates: [Rate?]) -> List<Int?> {
   claim result.size == rates.size
-  claim every who, rate in rates { (result[who] is none) == (rate is none) }
-
-  // A place is 1 more than the number of known rates that are higher.
-  claim every who, rate in rates {
-    if rate is some(own) {
-      result[who] == 1 + rates.count(other => other is some(known) and exceeds(known, own))
-    }
-  }
+  claim every who, rate in rates { is_place_of(result[who], rate, rates) }
 
   rates.map(rate => place_among(rate, rates))
 }

@@ -1,8 +1,11 @@
 // Everything that the page shows about one sheet, split one way.
 import ./duel { Duel, duel, is_judged }
-import ./mix { Step, blend, is_rate_on, is_same_mix, last_step, rate_on, same_mix }
-import ./ranking { Standing, ranking }
-import ./rate { Rate, is_rate_of, rate_of }
+import ./mix {
+  Step, blend, everyone_tried, is_blend, is_rate_on, is_same_mix, last_step, rate_on, same_mix,
+  same_mix_has_what_everyone_tried, same_mix_rates_everyone, same_mix_uncovers_reversal,
+}
+import ./ranking { Standing, is_ranking_of, ranking }
+import ./rate { Rate, exceeds, is_rate_of, rate_of }
 import ./reversal { cards_reverse_with_records, has_full_reversal, is_full_reversal }
 import ./sheet { Record }
 import ./split { Scorecard, Split, is_split_of, is_true_to, split_pair }
@@ -168,13 +171,59 @@ fn tones_by_name(everyone: Split) -> Map<Text, Int> {
 }
 
 pub fn Runner.rate_at(self, step: Step) -> Rate? {
+  claim if step == 0 {
+    identical(result, @own)
+  } else if @own is some(own) and @same is some(same) {
+    result is some(rate) and is_blend(rate, own, same, step)
+  } else {
+    result is none
+  }
+
   if step == 0 { @own } else { blend(try @own, try @same, step) }
 }
 
 // Whether there's a subgroup that everyone tried, from which to make the same mix.
-pub fn Study.can_mix(self) -> Bool { @mix.any(weight => weight > 0) }
+pub fn Study.can_mix(self) -> Bool {
+  claim result == any at in 0..@split.subgroups.size { everyone_tried(@split, at) }
+
+  // So moving the slider never makes anyone's rate unknown.
+  claim if result {
+    every runner in @runners { (runner.same is none) == (runner.own is none) }
+  }
+
+  proof same_mix_has_what_everyone_tried(@split, @mix)
+  prove every who, runner in @runners {
+    if @mix.any(weight => weight > 0) { (runner.same is none) == (runner.own is none) }
+  } by {
+    same_mix_rates_everyone(@split, @mix, who, runner.same)
+  }
+
+  @mix.any(weight => weight > 0)
+}
+
+// The page's promise: if the slider can move, a fully reversed pair have swapped by its far end.
+pub proof fn a_full_reversal_swaps_on_the_same_mix(study: Study, pair: Duel) {
+  require study.duel == pair and pair.verdict == :full and study.can_mix()
+
+  spec leader = study.runners[pair.leader]
+  spec rival = study.runners[pair.rival]
+  claim leader.own is some(leaders) and rival.own is some(rivals) and exceeds(leaders, rivals)
+  claim leader.same is some(leaders) and rival.same is some(rivals) and exceeds(rivals, leaders)
+
+  if leader.same is some(leaders) and rival.same is some(rivals) {
+    same_mix_uncovers_reversal(
+      study.split.cards[pair.leader],
+      study.split.cards[pair.rival],
+      study.mix,
+      leaders,
+      rivals,
+    )
+  }
+}
 
 pub fn Study.ranking_at(self, step: Step) -> List<Standing> {
+  claim is_ranking_of(result, @runners.map(runner => runner.rate_at(step)))
+
   ranking(@runners.map(runner => runner.rate_at(step)))
 }
 
