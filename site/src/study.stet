@@ -4,7 +4,7 @@ import ./mix {
   Step, blend, everyone_tried, is_blend, is_rate_on, is_same_mix, last_step, rate_on, same_mix,
   same_mix_has_what_everyone_tried, same_mix_rates_everyone, same_mix_uncovers_reversal,
 }
-import ./ranking { Standing, is_ranking_of, ranking }
+import ./ranking { Standing, goes_before, is_ranking_of, ranking }
 import ./rate { Rate, exceeds, is_rate_of, rate_of }
 import ./reversal { cards_reverse_with_records, has_full_reversal, is_full_reversal }
 import ./sheet { Record }
@@ -229,6 +229,13 @@ pub fn Study.ranking_at(self, step: Step) -> List<Standing> {
 
 // The first step at which the rival is ahead of the overall leader.
 pub fn Study.crossing(self) -> Step? {
+  claim if result is some(step) {
+    @duel is some(pair)
+      and goes_before(@runners[pair.leader].own, @runners[pair.rival].own)
+      and @has_passed(pair, step)
+      and every earlier in 1..step { not @has_passed(pair, earlier) }
+  }
+
   pair = try @duel
   (leader, rival) = (@runners[pair.leader], @runners[pair.rival])
   if not (try leader.own).is_above(try rival.own) { return none }
@@ -237,6 +244,14 @@ pub fn Study.crossing(self) -> Step? {
   }
 
   none
+}
+
+spec fn Study.has_passed(self, pair: Duel, step: Step) -> Bool {
+  require pair.leader < @runners.size and pair.rival < @runners.size
+
+  @runners[pair.rival].rate_at(step) is some(rivals)
+    and @runners[pair.leader].rate_at(step) is some(leaders)
+    and exceeds(rivals, leaders)
 }
 
 // Each competitor's tally in one subgroup.
