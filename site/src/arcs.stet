@@ -4,6 +4,8 @@
 // stripe glides from its lane at one foot to its lane at the other, so two stripes cross if they've
 // changed places, and not otherwise.
 import ./lanes { Course, Lanes }
+import ./mix { Step, last_step }
+import ./ranking { best_first, is_best_first }
 import ./study { Runner }
 
 pub const width = 800.0
@@ -21,43 +23,70 @@ pub data Point { x: F64, y: F64 }
 // `is_crowded` says that another stripe overlaps this one at the right foot.
 pub data Stripe { key who: Size, outline: Text, spine: Text, is_crowded: Bool }
 
-// Only those with a known rate get a stripe, and `who` lists them.
-pub type Rainbow { who: List<Size>, lanes: Lanes }
+// `left` has the runners at the left foot, from the outside in. Exact rates decide the order at
+// both feet, as they do in the lists. `lanes` uses floats, and only decides the spacing.
+pub type Rainbow { runners: List<Runner>, left: List<Size>, lanes: Lanes }
+  claim is_foot(@left, @runners) and is_best_first(@left, @runners.map(runner => runner.own))
+
+// Each runner with a known rate has one stripe, and the others have none.
+spec fn is_foot(order: [Size], runners: [Runner]) -> Bool {
+  order.all_distinct(who => who)
+    and (every who in order { who < runners.size })
+    and every who, runner in runners { order.has(who) == (runner.own is not none) }
+}
 
 pub fn Rainbow.new(runners: [Runner]) -> Rainbow {
-  var who = List<Size>(), courses = List<Course>()
-  for at, runner in runners {
+  claim identical(result.runners[..], runners)
+
+  var known = List<Size>(), courses = List<Course>()
+  for who, runner in runners {
+    invariant is_foot(known, runners[..who])
+
     own = runner.own?.rough() else continue
-    who.push(at)
+    known.push(who)
     courses.push(Course { own, same: runner.same?.rough() else own })
   }
 
-  Rainbow { who, lanes: Lanes(courses) }
+  // Those who start level lie in the order that they'll end in, so that they don't cross.
+  by_end = best_first(known, runners.map(runner => runner.same))
+  left = best_first(by_end, runners.map(runner => runner.own))
+  Rainbow { runners, left, lanes: Lanes(courses) }
+}
+
+// The runners at the right foot, from the outside in. Any who are level there haven't crossed.
+fn Rainbow.right(self, step: Step) -> List<Size> {
+  claim is_foot(result, @runners)
+    and is_best_first(result, @runners.map(runner => runner.rate_at(step)))
+
+  best_first(@left, @runners.map(runner => runner.rate_at(step)))
 }
 
 pub fn Rainbow.stripe_width(self) -> F64 {
-  min(widest_stripe, widest_band / F64(max(@who.size, 1)))
+  min(widest_stripe, widest_band / F64(max(@left.size, 1)))
 }
 
-// One stripe's lane at each foot.
-data Sweep { left: F64, right: F64 }
+// One stripe's lane at each foot. `rank` counts the stripes that are outside it at the right foot.
+pub data Sweep { who: Size, left: F64, right: F64, rank: Size }
 
-// `slider` is from 0 to 1.
-fn Rainbow.sweep(self, at: Size, slider: F64) -> Sweep {
-  Sweep { left: @lanes.lane(at, 0.0), right: @lanes.lane(at, slider) }
+pub fn Rainbow.sweeps(self, step: Step) -> List<Sweep> {
+  order = @right(step)
+  lanes = @lanes.outside_in(F64(step) / F64(last_step))
+  List.filled_by(@left.size, at => {
+    rank = order.find(@left[at]) else panic("a stripe has two feet")
+    Sweep { who: @left[at], left: F64(at), right: lanes[rank], rank }
+  })
 }
 
-pub fn Rainbow.stripes(self, slider: F64) -> List<Stripe> {
-  sweeps = List.filled_by(@who.size, at => @sweep(at, slider))
+pub fn Rainbow.stripes(self, sweeps: [Sweep]) -> List<Stripe> {
   twist = twist_of(sweeps)
-  List.filled_by(@who.size, at => {
-    outer = @curve(sweeps[at], 0.5, twist)
-    inner = @curve(sweeps[at], -0.5, twist)
+  sweeps.sorted_by(sweep => sweep.who).map(sweep => {
+    outer = @curve(sweep, 0.5, twist)
+    inner = @curve(sweep, -0.5, twist)
     Stripe {
-      who: @who[at],
+      who: sweep.who,
       outline: path_through(outer + inner.reversed()) + " Z",
-      spine: path_through(@curve(sweeps[at], 0.0, twist)),
-      is_crowded: sweeps.count(other => (other.right - sweeps[at].right).abs() < 0.75) > 1,
+      spine: path_through(@curve(sweep, 0.0, twist)),
+      is_crowded: sweeps.count(other => (other.right - sweep.right).abs() < 0.75) > 1,
     }
   })
 }
@@ -79,10 +108,11 @@ fn Rainbow.curve(self, sweep: Sweep, offset: F64, twist: F64) -> List<Point> {
 }
 
 // Where two competitors' stripes cross, if the slider has gone that far.
-pub fn Rainbow.crossing(self, first: Size, second: Size, slider: F64) -> Point? {
-  (a, b) = (@sweep(try @who.find(first), slider), @sweep(try @who.find(second), slider))
+pub fn Rainbow.crossing(self, sweeps: [Sweep], first: Size, second: Size) -> Point? {
+  a = try sweeps.first_where(sweep => sweep.who == first)
+  b = try sweeps.first_where(sweep => sweep.who == second)
+  if (a.left < b.left) == (a.rank < b.rank) { return none }
   (left_gap, right_gap) = (a.left - b.left, a.right - b.right)
-  if left_gap * right_gap >= 0.0 { return none }
   along = along_for(left_gap / (left_gap - right_gap))
   point_at(along, @radius(a, along))
 }

@@ -1,15 +1,15 @@
 // Draws the overall ranking as one rainbow, with the best rate outermost.
 import ./arcs { Point, Rainbow }
-import ./mix { Step, last_step }
+import ./mix { Step }
 import ./study { Study }
 
 pub view BigRainbow(study: Study, step: Step) {
   live rainbow = Rainbow(study.runners)
-  live slider = F64(step) / F64(last_step)
+  live sweeps = @rainbow.sweeps(step)
   live thickness = @rainbow.stripe_width()
 
   // The pair who are being compared go last, so that they pass in front of the others.
-  live stripes = @rainbow.stripes(@slider).sorted_by(stripe => study.is_compared(stripe.who))
+  live stripes = @rainbow.stripes(@sweeps).sorted_by(stripe => study.is_compared(stripe.who))
 
   <svg
     class="big-rainbow"
@@ -37,7 +37,7 @@ pub view BigRainbow(study: Study, step: Step) {
       }
     </g>
     if study.duel is some(pair)
-        and @rainbow.crossing(pair.leader, pair.rival, @slider) is some(point) {
+        and @rainbow.crossing(@sweeps, pair.leader, pair.rival) is some(point) {
       <Sparkle at={point}/>
     }
     <Cloud left={4.0} span={@thickness * F64(@stripes.size)}/>

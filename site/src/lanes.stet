@@ -17,8 +17,7 @@ pub fn Lanes.new(take courses: List<Course>) -> Lanes {
   Lanes { courses, own_gap, same_gap }
 }
 
-// Stripes with equal rates would hide each other. A nudge that's too small to change any other
-// order lays them side by side.
+// Stripes with equal rates would hide each other. A tiny nudge lays them side by side.
 fn separate_ties(edit courses: List<Course>) {
   var best_first = List.filled_by(courses.size, at => at)
   best_first.sort_by(at => (-courses[at].own, -courses[at].same))
@@ -35,9 +34,15 @@ fn smallest_gap(rates: [F64]) -> F64 {
   smallest
 }
 
-// How many stripes lie outside this one, where one that's just passing counts in part. `mix` is
-// from 0 to 1, and at each end the answer is a whole number.
-pub fn Lanes.lane(self, at: Size, mix: F64) -> F64 {
+// The lanes that are taken when `mix` is from 0 to 1. It doesn't say whose they are, since floats
+// can't put close rates in order. Nobody is passing at the ends, so there they're whole numbers.
+pub fn Lanes.outside_in(self, mix: F64) -> List<F64> {
+  if mix == 0.0 or mix == 1.0 { return List.filled_by(@courses.size, at => F64(at)) }
+  List.filled_by(@courses.size, at => @lane(at, mix)).sorted()
+}
+
+// How many stripes lie outside this one, where one that's just passing counts in part.
+fn Lanes.lane(self, at: Size, mix: F64) -> F64 {
   // Rates that differ by this much are clear of each other. It's the same for every pair, which is
   // why a better rate never ends up inside a worse one.
   clear_gap = 0.5 * (@own_gap * (1.0 - mix) + @same_gap * mix)

@@ -22,16 +22,6 @@ pub fn ranking(rates: [Rate?]) -> List<Standing> {
     standings.push(Standing { who, place, is_tied, percent: percents[who] })
   }
 
-  prove every first, higher in rates {
-    every second, lower in rates {
-      if goes_before(higher, lower) {
-        (places[first] else Int.max_value()) < (places[second] else Int.max_value())
-      }
-    }
-  } by {
-    if higher is some(a) and lower is some(b) { fewer_are_above_the_higher(rates, first, a, b) }
-  }
-
   sorted = standings.sorted_by(standing => standing.place else Int.max_value())
   prove sorted.all_distinct(standing => standing.who)
   prove every standing in sorted {
@@ -61,6 +51,21 @@ pub spec fn is_ranking_of(standings: [Standing], rates: [Rate?]) -> Bool {
         not goes_before(rates[standings[later].who], rates[standings[earlier].who])
       }
     }
+}
+
+// Sorts positions in `rates`, with the best first. Those that tie stay in the order that they had.
+pub fn best_first(positions: [Size], rates: [Rate?]) -> List<Size> {
+  proved require every who in positions { who < rates.size }
+  claim is_permutation(result, positions) and is_best_first(result, rates)
+
+  places = places_of(rates)
+  positions.sorted_by(who => places[who] else Int.max_value())
+}
+
+pub spec fn is_best_first(order: [Size], rates: [Rate?]) -> Bool {
+  (every who in order { who < rates.size }) and every later in 0..order.size {
+    every earlier in 0..later { not goes_before(rates[order[later]], rates[order[earlier]]) }
+  }
 }
 
 // A higher rate goes before a lower one, and a known rate before an unknown one.
@@ -104,8 +109,26 @@ pub fn Standing.place_text(self) -> Text {
 fn places_of(rates: [Rate?]) -> List<Int?> {
   claim result.size == rates.size
   claim every who, rate in rates { is_place_of(result[who], rate, rates) }
+  claim every first, higher in rates {
+    every second, lower in rates {
+      if goes_before(higher, lower) {
+        (result[first] else Int.max_value()) < (result[second] else Int.max_value())
+      }
+    }
+  }
 
-  rates.map(rate => place_among(rate, rates))
+  places = rates.map(rate => place_among(rate, rates))
+  prove every first, higher in rates {
+    every second, lower in rates {
+      if goes_before(higher, lower) {
+        (places[first] else Int.max_value()) < (places[second] else Int.max_value())
+      }
+    }
+  } by {
+    if higher is some(a) and lower is some(b) { fewer_are_above_the_higher(rates, first, a, b) }
+  }
+
+  places
 }
 
 fn place_among(rate: Rate?, rates: [Rate?]) -> Int? {
