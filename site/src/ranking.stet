@@ -58,8 +58,39 @@ pub fn best_first(positions: [Size], rates: [Rate?]) -> List<Size> {
   proved require every who in positions { who < rates.size }
   claim is_permutation(result, positions) and is_best_first(result, rates)
 
-  places = places_of(rates)
-  positions.sorted_by(who => places[who] else Int.max_value())
+  // This runs at each move of the slider, on an order that's often nearly right. So an insertion
+  // sort compares far fewer rates than `places_of` would.
+  var sorted = List<Size>()
+  for done, who in positions {
+    invariant is_permutation(sorted, positions[..done]) and is_best_first(sorted, rates)
+
+    var at = sorted.size
+    while at > 0 and is_before(rates[who], rates[sorted[at - 1]]) {
+      invariant 0 <= at <= sorted.size
+      invariant every passed in at..sorted.size { goes_before(rates[who], rates[sorted[passed]]) }
+
+      at -= 1
+    }
+
+    prove every earlier in 0..at { not goes_before(rates[who], rates[sorted[earlier]]) } by {
+      order_is_consistent(rates[who], rates[sorted[at - 1]], rates[sorted[earlier]])
+    }
+
+    sorted.insert(at, who)
+  }
+
+  sorted
+}
+
+fn is_before(first: Rate?, second: Rate?) -> Bool {
+  claim result == goes_before(first, second)
+
+  higher = first else return false
+  higher.is_above(second else return true)
+}
+
+proof fn order_is_consistent(a: Rate?, b: Rate?, c: Rate?) {
+  claim if goes_before(a, c) { goes_before(a, b) or goes_before(b, c) }
 }
 
 pub spec fn is_best_first(order: [Size], rates: [Rate?]) -> Bool {
