@@ -51,7 +51,21 @@ pub fn Sheet.reads_like(self, other: Sheet) -> Bool {
 
 // Gives each record a new id, and adds either all of them or none.
 pub fn Sheet.add(edit self, records: [Record]) {
+  spec before = old @records
   claim if fails { identical(self, old self) }
+  claim @role == old @role and @columns == old @columns
+  claim if succeeds {
+    @records.size == before.size + records.size
+      and @records[..before.size] == before
+      and every at, given in records { is_kept_as(@records[before.size + at], given) }
+  }
+
+  // Records that fit are only ever refused for their competitors' names.
+  claim if before.size + records.size <= max_records
+      and (every record in before { fits(record, @columns.size) })
+      and every record in records { fits(record, @columns.size) } {
+    succeeds or fails :no_competitor or fails :too_many_competitors
+  }
 
   var spellings = Spellings.of(@records), all = copy @records
   for at, record in records {
@@ -66,6 +80,16 @@ pub fn Sheet.add(edit self, records: [Record]) {
 // Replaces the records that have these ids, either all of them or none.
 pub fn Sheet.update(edit self, changed: [Record]) {
   claim if fails { identical(self, old self) }
+  claim @role == old @role and @columns == old @columns and @records.size == old @records.size
+  claim if succeeds {
+    every at, before in old @records { is_updated(@records[at], before, changed) }
+  }
+
+  claim if old @records.size <= max_records
+      and (every record in old @records { fits(record, @columns.size) })
+      and every record in changed { fits(record, @columns.size) } {
+    succeeds or fails :no_competitor or fails :too_many_competitors
+  }
 
   by_id = Map.of(changed, record => (record.id, record))
   var spellings = Spellings.of(@records.filter(record => not by_id.has(record.id)))
@@ -78,7 +102,36 @@ pub fn Sheet.update(edit self, changed: [Record]) {
   @records = all
 }
 
-pub fn Sheet.remove(edit self, id: Int) { @records.retain(record => record.id != id) }
+spec fn is_updated(after: Record, before: Record, changed: [Record]) -> Bool {
+  if every given in changed { given.id != before.id } { return after == before }
+  after.id == before.id
+    and any given in changed { given.id == before.id and is_kept_as(after, given) }
+}
+
+// Whether a record has the counts that were given, under the same name and labels.
+pub spec fn is_kept_as(kept: Record, given: Record) -> Bool {
+  kept.tally == given.tally
+    and is_spelling_of(kept.competitor, unicode.name_key(given.competitor))
+    and kept.groups.size == given.groups.size
+    and every at, label in given.groups { is_spelling_of(kept.groups[at], unicode.name_key(label)) }
+}
+
+spec fn is_spelling_of(spelling: Str, key: Str) -> Bool {
+  any typed: Text {
+    unicode.name_key(typed) == key and unicode.trim(typed) == spelling
+  }
+}
+
+spec fn fits(record: Record, column_count: Size) -> Bool {
+  record.groups.size == column_count and record.tally.attempts <= max_attempts
+}
+
+pub fn Sheet.remove(edit self, id: Int) {
+  claim @records == (old @records).filter(record => record.id != id)
+  claim @role == old @role and @columns == old @columns
+
+  @records.retain(record => record.id != id)
+}
 
 pub fn Sheet.rename_role(edit self, name: Str) { @role = heading(name, []) }
 
@@ -111,8 +164,11 @@ fn heading(typed: Str, others: [Text]) -> Text {
 }
 
 fn check_records(records: [Record], column_count: Size) {
-  claim if succeeds {
-    every record in records { record.groups.size == column_count }
+  spec is_in_bounds = records.size <= max_records
+    and every record in records { fits(record, column_count) }
+  claim if succeeds { is_in_bounds }
+  claim if is_in_bounds {
+    succeeds or fails :no_competitor or fails :too_many_competitors
   }
 
   if records.size > max_records { fail Refusal.too_many_records }
@@ -127,6 +183,7 @@ fn check_records(records: [Record], column_count: Size) {
 // The first spelling of each name and label, so that "ada " doesn't become a rival to "Ada". The
 // key has the column that it's in, or none for a competitor.
 type Spellings { first: Map<(Size?, Text), Text> = Map() }
+  claim every key, spelling in @first { is_spelling_of(spelling, key.1) }
 
 fn Spellings.of(records: [Record]) -> Spellings {
   var spellings = Spellings {}
@@ -135,11 +192,15 @@ fn Spellings.of(records: [Record]) -> Spellings {
 }
 
 fn Spellings.tidy(edit self, record: Record) -> Record {
+  claim result.id == record.id and is_kept_as(result, record)
+
   var groups = List<Text>()
   for column, label in record.groups { groups.push(@spell(column, label)) }
   Record { ..record, competitor: @spell(none, record.competitor), groups }
 }
 
 fn Spellings.spell(edit self, column: Size?, typed: Str) -> Text {
+  claim is_spelling_of(result, unicode.name_key(typed))
+
   @first.get_or_insert((column, unicode.name_key(typed)), unicode.trim(typed))
 }
