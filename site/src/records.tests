@@ -106,6 +106,37 @@ test "saved text that isn't a valid sheet is set aside" {
   expect headline(tab) == "A rainbow needs at least two competitors."
 }
 
+fn open_saved(columns: Str, second_id: Int, attempts: Int) -> BrowserTab {
+  al = `{"id":1,"competitor":"Al","groups":["a","b"],"tally":{"successes":1,"attempts":2}}`
+  bo = `{"id":ID,"competitor":"Bo","groups":["a","b"],"tally":{"successes":1,"attempts":TRIES}}`
+    .replace("ID", "{second_id}")
+    .replace("TRIES", "{attempts}")
+  tab = open_mine()
+  tab.store(
+    :local,
+    "records-mine",
+    "\{\"role\":\"Who\",\"columns\":{columns},\"records\":[{al},{bo}],\"next_id\":4}",
+  )
+  tab.reload()
+  tab
+}
+
+test "a saved sheet is read back" {
+  expect recorded(open_saved(`["Task","Day"]`, 3, 4)) == ["1 Al 50.0%", "2 Bo 25.0%"]
+}
+
+test "but not if its names or ids clash, or it's over a limit" {
+  (columns, second_id, attempts) = each(
+    (`["Task","Task"]`, 3, 4),
+    (`["","Day"]`, 3, 4),
+    (`["Task","Day"]`, 1, 4),
+    (`["Task","Day"]`, 4, 4),
+    (`["Task","Day"]`, 3, 1_000_000_001),
+  )
+  expect headline(open_saved(columns, second_id, attempts))
+    == "A rainbow needs at least two competitors."
+}
+
 test "a name that's already in the records is suggested" {
   tab = open_tab("/")
   tab.type(role(:field, "Loaf"), "dou")

@@ -31,6 +31,18 @@ pub type Sheet {
 }
   claim 1 <= @columns.size <= max_columns
   claim every record in @records { record.groups.size == @columns.size }
+  claim @records.size <= max_records
+  claim every record in @records { record.tally.attempts <= max_attempts }
+
+  // A column is chosen by its name, so each has its own.
+  // allow(slow-guard): there are only a few columns.
+  claim every at, column in @columns {
+    column != "" and every earlier in 0..at { @columns[earlier] != column }
+  }
+
+  // A record is edited and removed by its id, so each has its own.
+  claim every at in 1..@records.size { @records[at - 1].id < @records[at].id }
+  claim every record in @records { record.id < @next_id }
 
 pub Sheet is Json
 
@@ -62,7 +74,6 @@ pub fn Sheet.add(edit self, records: [Record]) {
 
   // Records that fit are only ever refused for their competitors' names.
   claim if before.size + records.size <= max_records
-      and (every record in before { fits(record, @columns.size) })
       and every record in records { fits(record, @columns.size) } {
     succeeds or fails :no_competitor or fails :too_many_competitors
   }
@@ -85,9 +96,7 @@ pub fn Sheet.update(edit self, changed: [Record]) {
     every at, before in old @records { is_updated(@records[at], before, changed) }
   }
 
-  claim if old @records.size <= max_records
-      and (every record in old @records { fits(record, @columns.size) })
-      and every record in changed { fits(record, @columns.size) } {
+  claim if every record in changed { fits(record, @columns.size) } {
     succeeds or fails :no_competitor or fails :too_many_competitors
   }
 
@@ -130,30 +139,73 @@ pub fn Sheet.remove(edit self, id: Int) {
   claim @records == (old @records).filter(record => record.id != id)
   claim @role == old @role and @columns == old @columns
 
+  prove every later, record in @records {
+    every earlier in 0..later { @records[earlier].id < record.id }
+  }
+
   @records.retain(record => record.id != id)
 }
 
-pub fn Sheet.rename_role(edit self, name: Str) { @role = heading(name, []) }
+pub fn Sheet.rename_role(edit self, name: Str) {
+  claim @records == old @records and @columns == old @columns
+
+  @role = heading(name, [])
+}
 
 pub fn Sheet.add_column(edit self, name: Str) {
+  claim if fails { identical(self, old self) }
+  claim if succeeds {
+    @columns == old @columns + [unicode.trim(name)]
+      and @records.size == old @records.size
+      and every at, before in old @records {
+        is_relabeled(@records[at], before, before.groups + [""])
+      }
+  }
+
   if @columns.size == max_columns { fail Refusal.too_many_columns }
   @columns.push(heading(name, copy @columns))
   for edit record in @records { record.groups.push("") }
 }
 
 pub fn Sheet.rename_column(edit self, before: Str, name: Str) {
+  claim @records == old @records and @columns.size == old @columns.size
+  claim every at, column in old @columns {
+    @columns[at] == if succeeds and column == before { unicode.trim(name) } else { column }
+  }
+
   at = @columns.find(before) else return
   @columns[at] = heading(name, @columns.filter(other => other != before))
 }
 
 pub fn Sheet.remove_column(edit self, name: Str) {
+  claim fails == (old @columns == [name])
+  claim if fails or not (old @columns).has(name) { identical(self, old self) }
+  claim if succeeds and (old @columns).find(name) is some(gone) {
+    @columns == (old @columns).without(gone)
+      and @records.size == old @records.size
+      and every at, before in old @records {
+        is_relabeled(@records[at], before, before.groups.without(gone))
+      }
+  }
+
   at = @columns.find(name) else return
   if @columns.size == 1 { fail Refusal.no_column }
   _ = @columns.remove(at)
   for edit record in @records { _ = record.groups.remove(at) }
 }
 
+spec fn is_relabeled(after: Record, before: Record, groups: [Text]) -> Bool {
+  after.id == before.id
+    and after.competitor == before.competitor
+    and after.tally == before.tally
+    and after.groups == groups
+}
+
 fn heading(typed: Str, others: [Text]) -> Text {
+  claim if succeeds {
+    result == unicode.trim(typed) and result != "" and not others.has(result)
+  }
+
   name = unicode.trim(typed)
   if name.is_empty() { fail Refusal.no_heading }
   if others.any(other => unicode.name_key(other) == unicode.name_key(name)) {

@@ -55,3 +55,65 @@ test "a sheet can be filled to each limit, and no further" {
 }
 
 expect bakery().add([record(" ", ["Rye", "Gas"], 1, 2)]) fails Refusal.no_competitor
+
+test "an edit can't bring in one competitor too many" {
+  var sheet = Sheet.blank()
+  sheet.add(List.filled_by(13, at => record("player {at % 12}", ["x"], 1, 2)))
+  expect sheet.update([
+    Record { ..sheet.records[12], competitor: "one more" },
+  ]) fails Refusal.too_many_competitors
+  sheet.update([Record { ..sheet.records[11], competitor: "a stand-in" }])
+  expect sheet.records[11].competitor == "a stand-in"
+}
+
+table Typed | text: Str | meaning: Str {
+  ada       | "Ada"     | "ada"
+  padded    | " ada "   | "ada"
+  shouted   | "ADA"     | "ada"
+  bo        | "Bo"      | "bo"
+  blank     | " "       | ""
+}
+
+type Id = Int where 1 <= it <= 4
+type Change = add(List<(Typed, Typed)>) | update(Id, Typed, Typed) | remove(Id)
+type Changes = List<Change> where it.size <= 12
+
+test "only a blank name is refused, and nobody ends up with two spellings" (changes: Changes) {
+  var sheet = Sheet.blank(), model = List<(Int, Text, Text)>(), next_id = 1
+  for change in changes {
+    match change {
+      :add(typed) => {
+        pairs = typed[..min(typed.size, 3)]
+        records = pairs.map(((name, label)) => record(name.text, [label.text], 1, 2))
+        if pairs.any(pair => pair.0 == :blank) {
+          expect sheet.add(records) fails Refusal.no_competitor
+        } else {
+          sheet.add(records)
+          for (name, label) in pairs {
+            model.push((next_id, name.meaning, label.meaning))
+            next_id += 1
+          }
+        }
+      }
+      :update(id, name, label) => {
+        changed = Record { ..record(name.text, [label.text], 1, 2), id }
+        at = model.find_where(row => row.0 == id) else continue
+        if name == :blank {
+          expect sheet.update([changed]) fails Refusal.no_competitor
+        } else {
+          sheet.update([changed])
+          model[at] = (id, name.meaning, label.meaning)
+        }
+      }
+      :remove(id) => {
+        sheet.remove(id)
+        model.retain(row => row.0 != id)
+      }
+    }
+
+    expect sheet.records.map(r => (r.id, r.competitor.lower_ascii(), r.groups[0].lower_ascii()))
+      == model
+    expect Set.of(sheet.records.map(r => r.competitor)).size == Set.of(model.map(row => row.1)).size
+    expect Set.of(sheet.records.map(r => r.groups[0])).size == Set.of(model.map(row => row.2)).size
+  }
+}
