@@ -49,6 +49,8 @@ pub Sheet is Json
 pub fn Sheet.blank() -> Sheet { Sheet {} }
 
 pub fn Sheet.with_headings(role: Str, columns: [Text]) -> Sheet {
+  claim if succeeds { result.records.is_empty() }
+
   [first, ..] = columns else fail Refusal.no_column
   var sheet = Sheet { columns: [heading(first, [])] }
   sheet.rename_role(role)

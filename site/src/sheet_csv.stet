@@ -5,7 +5,8 @@
 import csv
 import unicode
 import ./refusal { Refusal }
-import ./sheet { Record, Sheet }
+import ./sheet { Record, Sheet, is_kept_as }
+import ./split { is_total }
 import ./tally { Tally }
 
 // This tells Excel that a file is UTF-8.
@@ -120,16 +121,74 @@ fn single_attempt(cell: Str) -> Tally {
 
 // Makes one record of all the attempts that have the same competitor and groups.
 fn pooled(records: [Record]) -> List<Record> {
+  claim result.sum(r => r.tally.successes) == records.sum(r => r.tally.successes)
+  claim result.sum(r => r.tally.attempts) == records.sum(r => r.tally.attempts)
+  claim result.all_distinct(r => (r.competitor, r.groups))
+  claim every record in records {
+    any pool in result {
+      pool.competitor == record.competitor and pool.groups == record.groups
+    }
+  }
+
+  claim every pool in result {
+    is_total(pool.tally, rows_of(records, pool.competitor, pool.groups))
+  }
+
   var totals = Map<(Text, List<Text>), Tally>()
-  for record in records {
+  for done, record in records {
+    invariant totals.values().sum(t => t.successes) == records[..done].sum(r => r.tally.successes)
+    invariant totals.values().sum(t => t.attempts) == records[..done].sum(r => r.tally.attempts)
+    invariant every earlier in records[..done] { totals.has((earlier.competitor, earlier.groups)) }
+    invariant every key, sum in totals { is_total(sum, rows_of(records[..done], key.0, key.1)) }
+
+    prove if not totals.has((record.competitor, record.groups)) {
+      rows_of(records[..done], record.competitor, record.groups).size == 0
+    }
+
+    prove every key, _ in totals {
+      rows_of(records[..done + 1], key.0, key.1)
+        == rows_of(records[..done], key.0, key.1)
+          + if key == (record.competitor, record.groups) { [record] } else { [] }
+    }
+
+    spec before = totals
     edit total = totals.get_or_insert((record.competitor, copy record.groups), Tally {})
+    prove is_total(total, rows_of(records[..done], record.competitor, record.groups))
     total = total.plus(record.tally)
+    prove is_total(total, rows_of(records[..done + 1], record.competitor, record.groups))
+    prove every key, sum in totals {
+      key == (record.competitor, record.groups) or before.get(key) == sum
+    }
+
+    prove every key, sum in totals {
+      key == (record.competitor, record.groups)
+        or is_total(sum, rows_of(records[..done], key.0, key.1))
+    }
+
+    prove every key, sum in totals {
+      key == (record.competitor, record.groups)
+        or is_total(sum, rows_of(records[..done + 1], key.0, key.1))
+    }
+
+    prove every key, sum in totals {
+      key != (record.competitor, record.groups)
+        or is_total(sum, rows_of(records[..done + 1], key.0, key.1))
+    }
   }
 
   totals.map(((competitor, groups), tally) => Record { competitor, groups, tally })
 }
 
+spec fn rows_of(records: [Record], competitor: Str, groups: [Text]) -> [Record] {
+  records.filter(r => r.competitor == competitor and r.groups == groups)
+}
+
 fn build(headings: [Text], records: [Record]) -> Sheet {
+  claim if succeeds {
+    result.records.size == records.size
+      and every at, given in records { is_kept_as(result.records[at], given) }
+  }
+
   var sheet = Sheet.with_headings(headings[0], headings[1..])
   sheet.add(records)
   sheet

@@ -59,3 +59,49 @@ test "semicolons in a label aren't taken for separators" {
 
 expect problem("Who,Shot,Hits,Misses\nAl,Near,2,5")
   == "The last column has to count all the attempts, and not just the failures."
+
+table Shooter | typed: Str | meaning: Str {
+  al          | "Al"       | "al"
+  shouted     | "AL "      | "al"
+  bo          | "Bo"       | "bo"
+}
+
+table Answer | typed: Str | is_yes: Bool {
+  yes        | "yes"      | true
+  y          | " Y"       | true
+  truth      | "TRUE"     | true
+  one        | "1"        | true
+  no         | "No"       | false
+  n          | "n"        | false
+  untruth    | "false"    | false
+  zero       | "0"        | false
+}
+
+data Shot { shooter: Shooter, is_far: Bool, is_windy: Bool, answer: Answer }
+
+test "an import of yes and no keeps each competitor's totals in each group" (
+  first: Shot,
+  rest: List<Shot>,
+) {
+  shots = [first] + rest
+  rows = shots.map(it => "{it.shooter.typed},{it.is_far},{it.is_windy},{it.answer.typed}")
+  sheet = read("Who,Far,Windy,Scored\n" + rows.join("\n"))
+  expect sheet.records.sum(record => record.tally.attempts) == shots.size
+  for shot in shots {
+    alike = shots.filter(
+      it => (it.shooter.meaning, it.is_far, it.is_windy)
+        == (shot.shooter.meaning, shot.is_far, shot.is_windy)
+    )
+    kept = sheet.records.filter(
+      record => record.competitor.lower_ascii() == shot.shooter.meaning
+        and record.groups == ["{shot.is_far}", "{shot.is_windy}"]
+    )
+    expect kept.sum(record => record.tally.attempts) == alike.size
+    expect kept.sum(record => record.tally.successes) == alike.count(it => it.answer.is_yes)
+  }
+}
+
+test "single attempts count against the limit on records only once they're pooled" {
+  expect lines("Who,Shot,Scored\n" + "Al,Near,yes\nAl,Near,no\nAl,Near,no\n".repeat(400))
+    == ["Al Near 400/1200"]
+}

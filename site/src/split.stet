@@ -22,7 +22,7 @@ pub type Split { pub readonly subgroups: List<Text>, pub readonly cards: List<Sc
   claim are_distinct(@subgroups)
 
 // Whether a tally is just the total of these records.
-spec fn is_total(tally: Tally, records: [Record]) -> Bool {
+pub spec fn is_total(tally: Tally, records: [Record]) -> Bool {
   tally.successes == records.sum(record => record.tally.successes)
     and tally.attempts == records.sum(record => record.tally.attempts)
 }
