@@ -142,8 +142,6 @@ pub proof fn same_mix_rates_everyone(split: Split, weights: [Int], who: Size, ra
   claim (rate is not none)
     == (split.cards[who].overall.attempts > 0
       and any at in 0..weights.size { everyone_tried(split, at) })
-
-  same_mix_has_what_everyone_tried(split, weights)
 }
 
 // The page's promise: once a fully reversed pair have the same mix, the rival is ahead. They both

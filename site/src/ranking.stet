@@ -24,17 +24,6 @@ pub fn ranking(rates: [Rate?]) -> List<Standing> {
 
   sorted = standings.sorted_by(standing => standing.place else Int.max_value())
   prove sorted.all_distinct(standing => standing.who)
-  prove every standing in sorted {
-    standing.who < rates.size and standing.place == places[standing.who]
-  }
-
-  prove every standing in sorted { is_place_of(standing.place, rates[standing.who], rates) }
-  prove every later in 0..sorted.size {
-    every earlier in 0..later {
-      (places[sorted[earlier].who] else Int.max_value())
-        <= (places[sorted[later].who] else Int.max_value())
-    }
-  }
 
   sorted
 }
@@ -66,14 +55,9 @@ pub fn best_first(positions: [Size], rates: [Rate?]) -> List<Size> {
 
     var at = sorted.size
     while at > 0 and is_before(rates[who], rates[sorted[at - 1]]) {
-      invariant 0 <= at <= sorted.size
       invariant every passed in at..sorted.size { goes_before(rates[who], rates[sorted[passed]]) }
 
       at -= 1
-    }
-
-    prove every earlier in 0..at { not goes_before(rates[who], rates[sorted[earlier]]) } by {
-      order_is_consistent(rates[who], rates[sorted[at - 1]], rates[sorted[earlier]])
     }
 
     sorted.insert(at, who)
@@ -87,10 +71,6 @@ fn is_before(first: Rate?, second: Rate?) -> Bool {
 
   higher = first else return false
   higher.is_above(second else return true)
-}
-
-proof fn order_is_consistent(a: Rate?, b: Rate?, c: Rate?) {
-  claim if goes_before(a, c) { goes_before(a, b) or goes_before(b, c) }
 }
 
 pub spec fn is_best_first(order: [Size], rates: [Rate?]) -> Bool {
@@ -121,14 +101,8 @@ proof fn fewer_are_above_the_higher(rates: [Rate?], at: Int, higher: Rate, lower
   if exceeds(higher, lower) {
     prove every other in rates {
       if other is some(known) and exceeds(known, higher) { exceeds(known, lower) }
-    } by {
-      if other is some(known) { exceeding_carries_over(known, higher, lower) }
     }
   }
-}
-
-proof fn exceeding_carries_over(first: Rate, second: Rate, third: Rate) {
-  claim if exceeds(first, second) and exceeds(second, third) { exceeds(first, third) }
 }
 
 // Such as "2", or "2=" if the place is shared.

@@ -104,8 +104,6 @@ pub proof fn cards_reverse_with_records(
     if both_tried(records, column, record.subgroup(column), leader.name, rival.name) {
       subgroups.has(record.subgroup(column))
     }
-  } by {
-    attempts_have_a_record(records, column, record.subgroup(column), leader.name)
   }
 }
 

@@ -119,11 +119,6 @@ proof fn others_change_no_count(
 
   claim is_faithful(card, records, column, subgroups)
 
-  filter_twice(
-    records,
-    r => r.competitor == first or r.competitor == second,
-    r => r.competitor == card.name,
-  )
   prove every at, subgroup in subgroups {
     is_total(
       card.parts[at],

@@ -191,7 +191,6 @@ pub fn Study.can_mix(self) -> Bool {
     every runner in @runners { (runner.same is none) == (runner.own is none) }
   }
 
-  proof same_mix_has_what_everyone_tried(@split, @mix)
   prove every who, runner in @runners {
     if @mix.any(weight => weight > 0) { (runner.same is none) == (runner.own is none) }
   } by {
