@@ -150,6 +150,7 @@ pub fn Sheet.remove(edit self, id: Int) {
 
 pub fn Sheet.rename_role(edit self, name: Str) {
   claim @records == old @records and @columns == old @columns
+  claim @role == if succeeds { unicode.trim(name) } else { old @role }
 
   @role = heading(name, [])
 }

@@ -131,7 +131,8 @@ fn pooled(records: [Record]) -> List<Record> {
   }
 
   claim every pool in result {
-    is_total(pool.tally, rows_of(records, pool.competitor, pool.groups))
+    rows = rows_of(records, pool.competitor, pool.groups)
+    rows.size > 0 and is_total(pool.tally, rows)
   }
 
   var totals = Map<(Text, List<Text>), Tally>()
@@ -139,41 +140,13 @@ fn pooled(records: [Record]) -> List<Record> {
     invariant totals.values().sum(t => t.successes) == records[..done].sum(r => r.tally.successes)
     invariant totals.values().sum(t => t.attempts) == records[..done].sum(r => r.tally.attempts)
     invariant every earlier in records[..done] { totals.has((earlier.competitor, earlier.groups)) }
-    invariant every key, sum in totals { is_total(sum, rows_of(records[..done], key.0, key.1)) }
-
-    prove if not totals.has((record.competitor, record.groups)) {
-      rows_of(records[..done], record.competitor, record.groups).size == 0
+    invariant every key, _ in totals { rows_of(records[..done], key.0, key.1).size > 0 }
+    invariant every key: (Text, List<Text>) {
+      is_total(totals.get(key) else Tally {}, rows_of(records[..done], key.0, key.1))
     }
 
-    prove every key, _ in totals {
-      rows_of(records[..done + 1], key.0, key.1)
-        == rows_of(records[..done], key.0, key.1)
-          + if key == (record.competitor, record.groups) { [record] } else { [] }
-    }
-
-    spec before = totals
     edit total = totals.get_or_insert((record.competitor, copy record.groups), Tally {})
-    prove is_total(total, rows_of(records[..done], record.competitor, record.groups))
     total = total.plus(record.tally)
-    prove is_total(total, rows_of(records[..done + 1], record.competitor, record.groups))
-    prove every key, sum in totals {
-      key == (record.competitor, record.groups) or before.get(key) == sum
-    }
-
-    prove every key, sum in totals {
-      key == (record.competitor, record.groups)
-        or is_total(sum, rows_of(records[..done], key.0, key.1))
-    }
-
-    prove every key, sum in totals {
-      key == (record.competitor, record.groups)
-        or is_total(sum, rows_of(records[..done + 1], key.0, key.1))
-    }
-
-    prove every key, sum in totals {
-      key != (record.competitor, record.groups)
-        or is_total(sum, rows_of(records[..done + 1], key.0, key.1))
-    }
   }
 
   totals.map(((competitor, groups), tally) => Record { competitor, groups, tally })

@@ -13,11 +13,13 @@ pub data Announcement { label: Text, headline: Text, detail: Text }
 
 pub fn announce(study: Study) -> Announcement {
   claim (result.label == "Full reversal") == (study.duel?.verdict == :full)
-  claim if study.duel is some(pair) and pair.verdict == :full {
+  claim if study.duel is some(pair)
+      and pair.verdict == :full
+      and in_a_sentence(study.column) returns kind {
     result.headline == reversal_headline(
       study.runners[pair.leader].name,
       study.runners[pair.rival].name,
-      in_a_sentence(study.column),
+      kind,
       pair.shared,
       study.split.subgroups.size,
     )
@@ -54,17 +56,14 @@ pub proof fn an_announced_reversal_is_real(sheet: Sheet, choice: Choice) {
   claim if survey(sheet) returns surveyed
       and study(surveyed, choice) returns shown
       and announce(shown) returns said
+      and in_a_sentence(shown.column) returns kind
       and said.label == "Full reversal" {
     shown.duel is some(pair) and any at, column in sheet.columns {
       (leader, rival) = (shown.runners[pair.leader].name, shown.runners[pair.rival].name)
-      is_full_reversal(sheet.records, at, leader, rival)
-        and said.headline == reversal_headline(
-          leader,
-          rival,
-          in_a_sentence(column),
-          pair.shared,
-          shown.split.subgroups.size,
-        )
+      column == shown.column
+        and is_full_reversal(sheet.records, at, leader, rival)
+        and said.headline
+          == reversal_headline(leader, rival, kind, pair.shared, shown.split.subgroups.size)
     }
   }
 }
