@@ -105,3 +105,15 @@ test "single attempts count against the limit on records only once they're poole
   expect lines("Who,Shot,Scored\n" + "Al,Near,yes\nAl,Near,no\nAl,Near,no\n".repeat(400))
     == ["Al Near 400/1200"]
 }
+
+test "an import that's over a limit says which" {
+  head = "Who,Shot,Hits,Tries\n"
+  expect problem(head + "Al,Near,1,1000000000") == "none"
+  expect problem(head + "Al,Near,1,1000000001")
+    == "Row 2: A record can have up to 1,000,000,000 attempts."
+  expect problem(head + "Al,Near,1,2\n".repeat(1001)) == "There’s room for 1,000 records."
+  expect problem(head + List.filled_by(13, at => "player {at},Near,1,2").join("\n"))
+    == "A rainbow has room for 12 competitors."
+  expect problem("Who,A,B,C,D,E,F,G,Hits,Tries\nAl,a,b,c,d,e,f,g,1,2")
+    == "There’s room for 6 grouping columns."
+}
