@@ -22,7 +22,7 @@ It's written in Stet, whose pages are experimental. It has only been tried in Ch
 Where the brief is silent, the page does this:
 
 - The same mix is everyone's attempts pooled, over the subgroups that all of them tried. The page says what that leaves out, and turns the slider off if nothing is left. Someone with no attempts at all has no stripe, and doesn't count as one of "all". **Only these two** makes the mix from just the pair's records.
-- Stripes show order, and not the size of a lead. Only the big rainbow's feet carry data: the ranking as recorded on the left, and at the slider's mix on the right. Equal rates lie side by side, and share a place in the lists.
+- Stripes show order, and not the size of a lead. Only the big rainbow's feet carry data: the ranking as recorded on the left, and at the slider's mix on the right. Equal rates share a place in the lists, and lie side by side. Partway along the slider, stripes that are passing each other overlap.
 - Names and labels that differ only in capitals or surrounding spaces take the spelling that's already there.
 - A sheet holds up to 12 competitors, 6 grouping columns and 1,000 records, each of up to a billion attempts.
 - An import needs a row of headings. Then come the competitor, the groups, and either successes and attempts or a yes or no. It replaces your records, and Undo brings them back until you reload, open another set or change them in another tab.
@@ -30,23 +30,47 @@ Where the brief is silent, the page does this:
 
 ## What's proved
 
-For all records:
+These hold for all records and every choice of column and pair. They're about calls that return, so none of them rules out a panic, and they stop at the values that are handed to the views.
 
-- Each competitor's subgroup counts add up to their overall counts, each of those counts is the total of just the records that belong there, and no competitor is left out (split.stet).
-- A pair is judged fully reversed exactly when rule 2 says so. Rates are compared exactly, and a comparison is unknown exactly when one side has no attempts (duel.stet, tally.stet).
-- If any pair in a column reverses fully, the search of that column returns one that does. If any column's search returned one, the column that the page picks has one (duel.stet, survey.stet).
-- A competitor has no place exactly when their rate is unknown. Otherwise their place is one more than the number of higher rates (rate.stet, ranking.stet).
-- The same mix gives no weight to a subgroup that someone with attempts elsewhere never tried. A rate on a mix is the exact weighted average, and is unknown if the mix is empty or needs an empty subgroup. If a fully reversed pair both have a rate on one mix, the rival's is higher (mix.stet).
-- A blend of two rates starts at the first and ends at the second (mix.stet).
-- Adding or editing records changes nothing if it's refused, and every record has one label for each column (sheet.stet).
+**The verdict**
+
+- "Full reversal" is true of the sheet's records, by rule 2, for the two competitors and the column that its headline names. reversal.stet states that rule from the records alone (wording.stet).
+- Until something is chosen, a full reversal in any column is announced. A column or a pair that's chosen is the one that's shown, as long as it's in the sheet. "Full reversal" is then announced exactly when that pair reverse or, if no pair was chosen, when any pair in the column do (study.stet, survey.stet).
+- Every other verdict is true of the pair's counts, and so are their numbers of shared, opposed and tied subgroups, and each column's number of pairs that reverse. A subgroup is marked as opposing exactly when it does. The sentences that say these things are only tested (duel.stet, wording.stet).
+- Rates are compared exactly, and a comparison is unknown exactly when one side has no attempts (tally.stet, rate.stet).
+
+**The counts**
+
+- Each competitor's subgroup counts add up to their overall counts, and each of those counts is the total of just the records that belong there, with a blank label in "(blank)" (split.stet).
+- Each competitor and subgroup in the records is listed once, and no others are. **Only these two** lists just the pair, and changes none of their counts (split.stet, study.stet).
+
+**The mix and the rankings**
+
+- A subgroup's weight in the same mix is everyone's attempts there if they all tried it, and otherwise nothing. A rate on that mix is the exact weighted average, and moves there in a straight line from the recorded rate (mix.stet, study.stet).
+- The same mix is possible exactly when there's a subgroup that everyone tried. Then everyone with attempts has a rate on it, and a fully reversed pair have swapped places (study.stet).
+- If a step is given at which a pair cross, it's the first at which the rival is ahead. That one is given whenever a fully reversed pair can cross is only tested (study.stet).
+- A ranking lists everyone once, with the best first and the unknown last. A competitor has no place exactly when their rate is unknown. Otherwise their place is one more than the number of higher rates (ranking.stet).
+- The order for each foot of the big rainbow has everyone with a known rate once, and never puts a higher rate inside a lower one. It uses the same exact rates as the list beside it. Turning that order into curves is only tested (arcs.stet).
+
+**Changes to the records**
+
+- Adding or editing records changes nothing if it's refused. If it's accepted, those records have the counts that were given, their names and labels differ at most in spelling, and the other records are left alone. Records that have the right number of labels, and are within the limits on records and attempts, can only be refused for their competitors' names (sheet.stet).
+- Removing a record removes just that one. Adding, renaming or removing a column changes no count, no competitor and no other column's labels (sheet.stet).
+- No two records have the same id, and no two columns have exactly the same name. Every record has one label for each column, and a sheet keeps within its limits on columns, records and attempts (sheet.stet).
+- Pooling an import's yes and no rows keeps the totals for each competitor and set of labels, and the imported sheet has those counts. Reading the rows is only tested (sheet_csv.stet).
+
+## What's checked as the page runs
+
+- A saved sheet is set aside when it's read, if it breaks the rules above on ids, columns and limits, or has more successes than attempts.
+- The limit of 12 competitors, and that each has a name, are checked whenever records are added or edited.
 
 ## What's only tested
 
-- The code that joins those rules together (study.stet, and the loop in survey.stet). model.tests compares its verdict with a slow model, on generated records.
-- The size of each weight in the same mix, the rates partway along the slider, and the step at which a pair cross.
-- The other verdicts, the counts that are quoted with them, the order of the lists, the rounding and all the wording.
-- Putting blank labels in "(blank)", tidying names, the limits, reading and writing CSV, saving and Undo.
-- Everything that's drawn. Page tests read back the rankings, stripes, bars and tables, and compare them with answers that were worked out separately.
+- The words of the other verdicts, the line of counts under a headline, and that the page picks the strongest verdict when there's no full reversal. model.tests compares these with a slow model, on generated records and choices.
+- Which of several equal verdicts is shown, the marks for shared places, the colors, the rounding and the rest of the wording.
+- The stripes' curves, which use floats. arcs.tests compares their feet and crossings with the two lists, on generated records whose rates can be too close for a float to tell apart.
+- Which spelling a name takes, when a name or a new heading is refused, reading typed counts, reading and writing CSV, saving and Undo.
+- The views: what the form, the grid and the controls pass to the rules, and everything that's drawn. Page tests read back the rankings, stripes, bars and tables, and compare them with answers that were worked out separately.
 
 The three real examples were typed in without their sources to hand, so check them against those before you quote them.
 
@@ -56,7 +80,7 @@ It's all in site/src.
 
 | | |
 |-|-|
-| The rules | tally, rate, sheet, refusal, split, duel, survey, mix, ranking |
+| The rules | tally, rate, sheet, refusal, split, duel, reversal, survey, mix, ranking |
 | What's shown, as plain values | study, shares, lanes, arcs, wording |
 | Records in and out | sheet_csv, examples, notebook |
 | Views | app, stage, big_rainbow, board, chooser, subgroups, ledger, records, record_form, record_grid, columns_dialog, import_dialog |
