@@ -124,21 +124,7 @@ proof fn others_change_no_count(
       card.parts[at],
       records.filter(r => r.competitor == card.name and r.subgroup(column) == subgroup),
     )
-  } by {
-    filter_twice(
-      records,
-      r => r.competitor == first or r.competitor == second,
-      r => r.competitor == card.name and r.subgroup(column) == subgroup,
-    )
   }
-}
-
-proof fn filter_twice(records: [Record], wide: fn(Record) -> Bool, narrow: fn(Record) -> Bool) {
-  require every record in records {
-    if narrow(record) { wide(record) }
-  }
-
-  claim identical(records.filter(wide).filter(narrow), records.filter(narrow))
 }
 
 fn scorecard(name: Str, records: [Record], column: Size, subgroups: [Text]) -> Scorecard {
