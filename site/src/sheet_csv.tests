@@ -117,3 +117,29 @@ test "an import that's over a limit says which" {
   expect problem("Who,A,B,C,D,E,F,G,Hits,Tries\nAl,a,b,c,d,e,f,g,1,2")
     == "There’s room for 6 grouping columns."
 }
+
+const unclear = "The last column could be attempts, or a yes or no. Head it “Attempts”, or write yes and no in it."
+const only_failures = "The last column has to count all the attempts, and not just the failures."
+
+test "an empty subgroup isn't taken for a failure because no count is over 1" {
+  expect problem("Baker,Loaf,Good,Baked\nAl,Bun,0,1\nAl,Rye,0,0") == unclear
+}
+
+test "counts that are the wrong way round aren't taken for a label and an outcome" {
+  expect problem("Who,Shot,Attempts,Successes\nAl,Near,5,1\nAl,Far,4,0")
+    == "Row 2: There can’t be more successes than attempts."
+}
+
+test "failures aren't taken for attempts" {
+  heading = each("Incorrect", "Fails", "Number of failures", "Failed attempts")
+  expect problem("Who,Shot,Correct,{heading}\nAl,Near,2,5") == only_failures
+}
+
+test "a count with a comma shows that the last column has attempts" {
+  expect lines("Who\tShot\tHits\tThrown\nAl\tNear\t1\t1\nAl\tFar\t900\t1,200")
+    == ["Al Near 1/1", "Al Far 900/1200"]
+}
+
+test "a slip in the first yes or no is pointed out" {
+  expect problem("Who,Shot,Scored\nAl,Near,yse\nAl,Far,no") == "Row 2: “yse” isn’t a yes or a no."
+}
