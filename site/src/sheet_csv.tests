@@ -143,3 +143,57 @@ test "a count with a comma shows that the last column has attempts" {
 test "a slip in the first yes or no is pointed out" {
   expect problem("Who,Shot,Scored\nAl,Near,yse\nAl,Far,no") == "Row 2: “yse” isn’t a yes or a no."
 }
+
+// Most of these could also be a yes or a no, or look different with a comma.
+table Amount | number: Size {
+  zero       | 0
+  one        | 1
+  few        | 5
+  many       | 1200
+}
+
+data Score { shooter: Shooter, hits: Amount, misses: Amount }
+
+fn Score.tally(self) -> Tally {
+  Tally { successes: @hits.number, attempts: @hits.number + @misses.number }
+}
+
+// `counts` gives the last two cells of a row.
+fn table_of(scores: [Score], headings: Str, counts: fn(Tally) -> (Size, Size)) -> Text {
+  var text = "Who\tShot\t{headings}\n"
+  for score in scores {
+    (first, second) = counts(score.tally())
+    text.add("{score.shooter.typed}\tNear\t{first.with_commas()}\t{second.with_commas()}\n")
+  }
+
+  text
+}
+
+fn tallies(text: Str) -> List<Tally> { read(text).records.map(record => record.tally) }
+
+test "a table of counts is read as those counts, unless it could be yes and no" (
+  first: Score,
+  rest: List<Score>,
+) {
+  scores = [first] + rest
+  heading = each("Attempts", " TRIES", "Thrown", "Hits and misses")
+  text = table_of(scores, "Hits\t{heading}", it => (it.successes, it.attempts))
+  if heading is "Attempts" | " TRIES" or scores.any(score => score.tally().attempts > 1) {
+    expect tallies(text) == scores.map(score => score.tally())
+  } else {
+    expect problem(text) == unclear
+  }
+}
+
+test "a table whose headings give another layout is never read as other counts" (
+  first: Score,
+  rest: List<Score>,
+) {
+  scores = [first] + rest
+  text = match each("Attempts\tHits", "Hits\tMisses", "Hits\tNo. of errors") {
+    "Attempts\tHits" => table_of(scores, "Attempts\tHits", it => (it.attempts, it.successes))
+    headings => table_of(scores, headings, it => (it.successes, it.attempts - it.successes))
+  }
+
+  expect problem(text) != "none" or tallies(text) == scores.map(score => score.tally())
+}
