@@ -79,20 +79,52 @@ fn Row.is_record(self) -> Bool {
   outcome(@last_cell()) is not none or @last_cell().trim().to_int() is not none
 }
 
-// Failures that were read as attempts would give wrong rates that look right.
+const failure_words: List<Text> = [
+  "errors", "fail", "failed", "fails", "failure", "failures", "incorrect", "losses", "lost",
+  "missed", "misses", "mistakes", "unsuccessful", "wrong",
+]
+
+// Failures that were read as attempts would give wrong rates that look right. A heading such as
+// "Hits and misses" is for both.
 fn Row.counts_failures(self) -> Bool {
-  unicode.name_key(@last_cell()) is "failures" | "failed" | "misses" | "missed" | "losses" | "lost"
-    | "wrong"
+  heading = unicode.name_key(@last_cell())
+  words = heading.words().list()
+  words.any(word => failure_words.has(word))
+    and not words.any(word => word is "and" | "or" | "+" | "&")
 }
 
-// A column of nothing but 1 and 0 could be outcomes or attempts, so there its heading decides.
+fn names_attempts(heading: Str) -> Bool {
+  unicode.name_key(heading) is "attempts" | "tries" | "trials" | "total"
+}
+
+// Whether the rows end in successes and attempts, and not in a yes or no. A wrong guess would give
+// wrong rates that look right, so this fails if they could be either.
 fn ends_in_counts(header: Row, rows: [Row]) -> Bool {
-  if unicode.name_key(header.last_cell()) is "attempts" | "tries" | "trials" | "total" {
-    return true
+  if names_attempts(header.last_cell()) { return true }
+  for row in rows {
+    cell = unicode.trim(row.last_cell())
+    if cell is "0" | "1" { continue }
+    if outcome(cell) is not none { return false }
+    if has_digit(cell) { return true }
   }
 
-  outcome(rows[0].last_cell()) is none
-    or rows.any(row => row.last_cell().trim().to_int() is some(2..))
+  // These are counts, though they're the wrong way round.
+  if header.cells is [.., heading, _] and names_attempts(heading) { return true }
+  if rows.all(row => row.ends_in_tally()) {
+    fail Unreadable {
+      message: "The last column could be attempts, or a yes or no. Head it “Attempts”, or write yes and no in it.",
+    }
+  }
+
+  false
+}
+
+fn has_digit(cell: Str) -> Bool { cell.bytes.any(byte => byte.is_digit()) }
+
+fn Row.ends_in_tally(self) -> Bool {
+  [_, .., successes, attempts] = @cells else return false
+  _ = Tally.parse(successes, attempts) catch _ { return false }
+  true
 }
 
 fn outcome(cell: Str) -> Bool? {
