@@ -197,3 +197,14 @@ test "a table whose headings give another layout is never read as other counts" 
 
   expect problem(text) != "none" or tallies(text) == scores.map(score => score.tally())
 }
+
+const no_headings = "The first row has to be the columns’ headings."
+
+test "a first record isn't taken for the headings" {
+  counts = each("900\t1,200", "3\t4.0", "3\tfour", "\t")
+  expect problem("Al\tNear\t{counts}\nAl\tFar\t9\t12\nBo\tFar\t9\t12") == no_headings
+}
+
+test "attempts can be headed N" {
+  expect lines("Who,Shot,Hits,N\nAl,Near,2,5") == ["Al Near 2/5"]
+}
