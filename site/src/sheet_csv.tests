@@ -208,3 +208,18 @@ test "a first record isn't taken for the headings" {
 test "attempts can be headed N" {
   expect lines("Who,Shot,Hits,N\nAl,Near,2,5") == ["Al Near 2/5"]
 }
+
+test "whatever its records are, a table is refused without its headings" (
+  first: Score,
+  second: Score,
+  rest: List<Score>,
+) {
+  text = table_of([first, second] + rest, "Hits\tAttempts", it => (it.successes, it.attempts))
+  expect problem(text) == "none"
+  expect problem(text.lines()[1..].join("\n")) == no_headings
+}
+
+test "and so is a table of yes and no" (first: Shot, second: Shot, rest: List<Shot>) {
+  rows = ([first, second] + rest).map(it => "{it.shooter.typed},{it.is_far},{it.answer.typed}")
+  expect problem(rows.join("\n")) == no_headings
+}
