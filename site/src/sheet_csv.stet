@@ -17,6 +17,9 @@ pub data Unreadable { message: Text }
 // `number` counts from 1, as a spreadsheet's rows do.
 data Row { number: Int, cells: List<Text> }
 
+// What a table's rows end in: successes and attempts, a yes or no, or what could be either.
+type Ending = counts | outcome | unclear
+
 pub fn read(file: Str) -> Sheet {
   text = file.strip_prefix(byte_order_mark) else file
   read_with(text, csv.guess_separator(text)) catch problem {
@@ -29,7 +32,8 @@ fn read_with(text: Str, separator: csv.Separator) -> Sheet {
   rows = filled_rows(text, separator)
   [header, _, ..] = rows
     else fail Unreadable { message: "There has to be a row of headings, and at least one record." }
-  if header.is_record() {
+  ending = ending_of(header, rows[1..])
+  if header.is_record(ending) {
     fail Unreadable { message: "The first row has to be the columns’ headings." }
   }
 
@@ -39,7 +43,14 @@ fn read_with(text: Str, separator: csv.Separator) -> Sheet {
     }
   }
 
-  has_counts = ends_in_counts(header, rows[1..])
+  // A wrong guess would give wrong rates that look right.
+  if ending == :unclear {
+    fail Unreadable {
+      message: "The last column could be attempts, or a yes or no. Head it “Attempts”, or write yes and no in it.",
+    }
+  }
+
+  has_counts = ending == :counts
   groups_end = header.cells.size - if has_counts { 2 } else { 1 }
   if groups_end < 2 { fail Unreadable { message: Refusal.no_column.message() } }
 
@@ -75,8 +86,18 @@ fn filled_rows(text: Str, separator: csv.Separator) -> List<Row> {
 
 fn Row.last_cell(self) -> Str { @cells[@cells.size - 1] }
 
-fn Row.is_record(self) -> Bool {
-  outcome(@last_cell()) is not none or @last_cell().trim().to_int() is not none
+// A record that was taken for the headings would be lost, so one with a slip in it counts too.
+fn Row.is_record(self, ending: Ending) -> Bool {
+  if @last_cell().is_blank() or is_number(@last_cell()) { return true }
+  if ending != :counts and outcome(@last_cell()) is not none { return true }
+  ending != :outcome and @cells is [.., successes, _] and is_number(successes)
+}
+
+// It needn't be a valid count.
+fn is_number(cell: Str) -> Bool {
+  bytes = unicode.trim(cell).bytes
+  bytes.any(byte => byte.is_digit())
+    and bytes.all(byte => byte is '0'..='9' | ',' | '.' | ' ' | '+' | '-')
 }
 
 const failure_words: List<Text> = [
@@ -97,29 +118,19 @@ fn names_attempts(heading: Str) -> Bool {
   unicode.name_key(heading) is "attempts" | "tries" | "trials" | "total"
 }
 
-// Whether the rows end in successes and attempts, and not in a yes or no. A wrong guess would give
-// wrong rates that look right, so this fails if they could be either.
-fn ends_in_counts(header: Row, rows: [Row]) -> Bool {
-  if names_attempts(header.last_cell()) { return true }
+fn ending_of(header: Row, rows: [Row]) -> Ending {
+  if names_attempts(header.last_cell()) { return :counts }
   for row in rows {
     cell = unicode.trim(row.last_cell())
     if cell is "0" | "1" { continue }
-    if outcome(cell) is not none { return false }
-    if has_digit(cell) { return true }
+    if outcome(cell) is not none { return :outcome }
+    if is_number(cell) { return :counts }
   }
 
   // These are counts, though they're the wrong way round.
-  if header.cells is [.., heading, _] and names_attempts(heading) { return true }
-  if rows.all(row => row.ends_in_tally()) {
-    fail Unreadable {
-      message: "The last column could be attempts, or a yes or no. Head it “Attempts”, or write yes and no in it.",
-    }
-  }
-
-  false
+  if header.cells is [.., heading, _] and names_attempts(heading) { return :counts }
+  if rows.all(row => row.ends_in_tally()) { :unclear } else { :outcome }
 }
-
-fn has_digit(cell: Str) -> Bool { cell.bytes.any(byte => byte.is_digit()) }
 
 fn Row.ends_in_tally(self) -> Bool {
   [_, .., successes, attempts] = @cells else return false
