@@ -1,5 +1,7 @@
 import test_tabs { BrowserTab, css, open_tab }
 import ./app { headline, recorded }
+import ./import_dialog { import_text }
+import ./records { add, open_mine }
 import ./refusal { max_columns }
 
 with test_tabs
@@ -71,4 +73,37 @@ test "a row has room for every column that a sheet can have" {
   groups = List.filled_by(max_columns, at => "label {at}")
   record = Record { id: 7, competitor: "Al", groups, tally: Tally { successes: 1, attempts: 2 } }
   expect row_of(record).record(max_columns) == record
+}
+
+pub fn rows(tab: BrowserTab) -> List<Text> { tab.texts(css(".record-grid tbody tr")) }
+
+const out_of_date = "The records were changed in another tab, so this change wasn’t made."
+
+test "an edit that's under way doesn't put back a count that another tab has changed" {
+  (slow, quick) = (open_kidney(), open_kidney())
+  slow.double_click(css(".record-grid td", text: "81"))
+  slow.type(css(".record-grid input"), "70")
+  retype(quick, "87", "99")
+  slow.press("enter")
+  expect rows(slow)[0] == "Open surgery Small 81 99" and slow.is_visible(out_of_date)
+}
+
+test "nor does it overwrite a record that another tab has imported" {
+  (slow, quick) = (open_mine(), open_mine())
+  add(slow, "Al", "Easy", "1", "2")
+  slow.double_click(css(".record-grid td", text: "2"))
+  slow.type(css(".record-grid input"), "70")
+  import_text(quick, "Who,Day,Hits,Tries\nCy,Monday,80,100")
+  slow.press("enter")
+  expect rows(slow) == ["Cy Monday 80 100"]
+}
+
+test "nor does it shift the labels when another tab has removed a column" {
+  (slow, quick) = (open_tab("/"), open_tab("/"))
+  slow.double_click(css(".record-grid tr:has([aria-label='Remove record 1']) td:first-child"))
+  slow.type(css(".record-grid input"), "Zed")
+  quick.click("Columns")
+  quick.click("Remove the column Oven")
+  slow.press("enter")
+  expect rows(slow)[0] == "Ada Buns Sunday 42 55"
 }

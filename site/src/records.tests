@@ -95,6 +95,15 @@ test "two tabs share the records, and one can't undo the other's work" {
   expect first.is_disabled("Undo") and not second.is_disabled("Undo")
 }
 
+test "a tab that slept through another's change can't undo it either" {
+  tab = open_mine()
+  add(tab, "Al", "Easy", "1", "2")
+  newer = (tab.stored(:local, "records-mine") else "").replace("Al", "Zed")
+  tab.store(:local, "records-mine", newer, is_heard: false)
+  tab.click("Undo")
+  expect recorded(tab) == ["1 Zed 50.0%"]
+}
+
 test "saved text that isn't a valid sheet is set aside" {
   tab = open_mine()
   tab.store(
