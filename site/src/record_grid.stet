@@ -6,7 +6,7 @@ import extra/data_table/grid
 import widgets/toasts
 import ./notebook { notebook }
 import ./refusal { max_attempts }
-import ./sheet { Record, Sheet }
+import ./sheet { Edit, Record, Sheet }
 import ./tally { Tally }
 
 type Count = Int where 0 <= it <= max_attempts, "must be from 0 to 1,000,000,000"
@@ -76,8 +76,9 @@ pub view RecordGrid(book: notebook) {
   )
 
   fn save(edits: [grid.Edit<Row>]) {
-    changed = edits.map(it => it.after.record(book.sheet.columns.size))
-    if book.change(sheet => sheet.update(changed)) is some(problem) {
+    width = book.sheet.columns.size
+    made = edits.map(it => Edit { seen: it.before.record(width), changed: it.after.record(width) })
+    if book.change(sheet => sheet.update(made)) is some(problem) {
       toasts.show(problem, kind: :error)
     }
   }

@@ -1,7 +1,7 @@
 import test_tabs { BrowserTab, css, open_tab }
 import ./app { headline, recorded }
 import ./import_dialog { import_text }
-import ./records { add, open_mine }
+import ./records { add, open_mine, out_of_date }
 import ./refusal { max_columns }
 
 with test_tabs
@@ -76,8 +76,6 @@ test "a row has room for every column that a sheet can have" {
 }
 
 pub fn rows(tab: BrowserTab) -> List<Text> { tab.texts(css(".record-grid tbody tr")) }
-
-const out_of_date = "The records were changed in another tab, so this change wasn’t made."
 
 test "an edit that's under way doesn't put back a count that another tab has changed" {
   (slow, quick) = (open_kidney(), open_kidney())

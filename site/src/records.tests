@@ -1,5 +1,6 @@
 import test_tabs { BrowserTab, css, open_tab, role }
 import ./app { adjusted, headline, recorded, slider }
+import ./import_dialog { import_text }
 
 with test_tabs
 
@@ -102,6 +103,50 @@ test "a tab that slept through another's change can't undo it either" {
   tab.store(:local, "records-mine", newer, is_heard: false)
   tab.click("Undo")
   expect recorded(tab) == ["1 Zed 50.0%"]
+}
+
+pub const out_of_date = "The records were changed in another tab, so this change wasn’t made."
+
+type Control = undo | redo | clear | remove | add | rename | import_text
+
+fn use_control(tab: BrowserTab, control: Control) {
+  match control {
+    :undo => tab.click("Undo")
+    :redo => tab.click("Redo")
+    :clear => tab.click("Clear all")
+    :remove => tab.click("Remove record 1")
+    :add => add(tab, "Cy", "Easy", "1", "2")
+    :rename => {
+      tab.click("Columns")
+      tab.type("Name of column 1", "Sum")
+      tab.press("enter")
+    }
+    :import_text => import_text(tab, "Who,Day,Hits,Tries\nCy,Monday,80,100")
+  }
+}
+
+test "no control changes records that its tab hasn't shown" {
+  tab = open_mine()
+  add(tab, "Al", "Easy", "1", "2")
+  add(tab, "Bo", "Easy", "1", "2")
+  tab.click("Undo")
+  newer = (tab.stored(:local, "records-mine") else "").replace("Al", "Zed")
+  tab.store(:local, "records-mine", newer, is_heard: false)
+
+  use_control(tab, Control.all[each(0..Control.all.size)])
+  expect tab.stored(:local, "records-mine") == newer
+  expect recorded(tab) == ["1 Zed 50.0%"] and tab.has_text(css("body"), out_of_date)
+}
+
+test "a save that fails isn't mistaken for another tab's change" {
+  tab = open_mine()
+  add(tab, "Al", "Easy", "1", "2")
+  tab.set_storage_full(true)
+  add(tab, "Bo", "Easy", "1", "4")
+  add(tab, "Cy", "Easy", "1", "5")
+  expect recorded(tab) == ["1 Al 50.0%", "2 Bo 25.0%", "3 Cy 20.0%"]
+  tab.click("Undo")
+  expect recorded(tab) == ["1 Al 50.0%", "2 Bo 25.0%"]
 }
 
 test "saved text that isn't a valid sheet is set aside" {

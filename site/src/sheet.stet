@@ -90,19 +90,27 @@ pub fn Sheet.add(edit self, records: [Record]) {
   @next_id += records.size
 }
 
-// Replaces the records that have these ids, either all of them or none.
-pub fn Sheet.update(edit self, changed: [Record]) {
+// A record as someone saw it, and what they made of it.
+pub data Edit { seen: Record, changed: Record } where seen.id == changed.id
+
+// Makes either all of the edits or none.
+pub fn Sheet.update(edit self, edits: [Edit]) {
   claim if fails { identical(self, old self) }
   claim @role == old @role and @columns == old @columns and @records.size == old @records.size
   claim if succeeds {
-    every at, before in old @records { is_updated(@records[at], before, changed) }
+    every at, before in old @records { is_updated(@records[at], before, edits) }
   }
 
-  claim if every record in changed { fits(record, @columns.size) } {
+  // Nobody overwrites a record that they haven't seen as it is now.
+  claim every at, before in old @records {
+    @records[at] == before or any it in edits { it.seen == before }
+  }
+
+  claim if every it in edits { (old @records).has(it.seen) and fits(it.changed, @columns.size) } {
     succeeds or fails :no_competitor or fails :too_many_competitors
   }
 
-  by_id = Map.of(changed, record => (record.id, record))
+  by_id = Map.of(edits, it => (it.changed.id, it.changed))
   var spellings = Spellings.of(@records.filter(record => not by_id.has(record.id)))
   var all = copy @records
   for edit record in all {
@@ -113,10 +121,10 @@ pub fn Sheet.update(edit self, changed: [Record]) {
   @records = all
 }
 
-spec fn is_updated(after: Record, before: Record, changed: [Record]) -> Bool {
-  if every given in changed { given.id != before.id } { return after == before }
+spec fn is_updated(after: Record, before: Record, edits: [Edit]) -> Bool {
+  if every it in edits { it.changed.id != before.id } { return after == before }
   after.id == before.id
-    and any given in changed { given.id == before.id and is_kept_as(after, given) }
+    and any it in edits { it.changed.id == before.id and is_kept_as(after, it.changed) }
 }
 
 // Whether a record has the counts that were given, under the same name and labels.

@@ -6,6 +6,10 @@ fn bakery() -> Sheet {
   sheet
 }
 
+fn renaming(seen: Record, competitor: Str) -> Edit {
+  Edit { seen, changed: Record { ..seen, competitor } }
+}
+
 test "a name or label takes the spelling that's already in its column" {
   var sheet = bakery()
   sheet.add([record(" ada", ["RYE ", "rye"], 0, 1)])
@@ -14,7 +18,7 @@ test "a name or label takes the spelling that's already in its column" {
 
 test "a name can be respelled by changing every record that has it" {
   var sheet = bakery()
-  sheet.update([Record { ..sheet.records[1], competitor: "BO" }])
+  sheet.update([renaming(sheet.records[1], "BO")])
   expect sheet.records.map(record => record.competitor) == ["Ada", "BO"]
 }
 
@@ -23,7 +27,7 @@ test "a removed record's id isn't used again, and editing it does nothing" {
   removed = sheet.records[1]
   sheet.remove(removed.id)
   sheet.add([record("Cy", ["Bun", "Gas"], 1, 1)])
-  sheet.update([removed])
+  sheet.update([renaming(removed, "Di")])
   expect sheet.records.map(record => (record.id, record.competitor)) == [(1, "Ada"), (3, "Cy")]
 }
 
@@ -59,10 +63,8 @@ expect bakery().add([record(" ", ["Rye", "Gas"], 1, 2)]) fails Refusal.no_compet
 test "an edit can't bring in one competitor too many" {
   var sheet = Sheet.blank()
   sheet.add(List.filled_by(13, at => record("player {at % 12}", ["x"], 1, 2)))
-  expect sheet.update([
-    Record { ..sheet.records[12], competitor: "one more" },
-  ]) fails Refusal.too_many_competitors
-  sheet.update([Record { ..sheet.records[11], competitor: "a stand-in" }])
+  expect sheet.update([renaming(sheet.records[12], "one more")]) fails Refusal.too_many_competitors
+  sheet.update([renaming(sheet.records[11], "a stand-in")])
   expect sheet.records[11].competitor == "a stand-in"
 }
 
@@ -98,10 +100,11 @@ test "only a blank name is refused, and nobody ends up with two spellings" (chan
       :update(id, name, label) => {
         changed = Record { ..record(name.text, [label.text], 1, 2), id }
         at = model.find_where(row => row.0 == id) else continue
+        made = Edit { seen: sheet.records[at], changed }
         if name == :blank {
-          expect sheet.update([changed]) fails Refusal.no_competitor
+          expect sheet.update([made]) fails Refusal.no_competitor
         } else {
-          sheet.update([changed])
+          sheet.update([made])
           model[at] = (id, name.meaning, label.meaning)
         }
       }
