@@ -1,12 +1,13 @@
 // Adds, renames and removes the columns that records can be grouped by.
 import icons { Icon }
 import widgets/dialog
-import widgets/toasts
-import ./notebook { notebook }
+import ./notebook { notebook, report }
 
 pub view ColumnsDialog(book: notebook, on.close) {
   var new_name = ""
 
+  // A name is saved as its field loses the focus, which may be to Done. A toast doesn't move that
+  // button from under the pointer, and can still be read once the dialog has gone.
   fn rename_role(name: Text) { report(book.change(sheet => sheet.rename_role(name))) }
 
   fn rename(column: Text, name: Text) {
@@ -64,10 +65,4 @@ pub view ColumnsDialog(book: notebook, on.close) {
       <button class="primary done" on.click={finish()}>"Done"</button>
     </div>
   </dialog.Dialog>
-}
-
-// A name is saved as its field loses the focus, which may be to Done. A toast doesn't move that
-// button from under the pointer, and can still be read once the dialog has gone.
-fn report(problem: Text?) {
-  if problem is some(message) { toasts.show(message, kind: :error) }
 }

@@ -22,7 +22,8 @@ pub view ImportDialog(book: notebook, on.close) {
       return
     }
 
-    book.replace_with(sheet)
+    @problem = book.replace_with(sheet)
+    if @problem is not none { return }
     on.close()
     Window.scroll_to("top")
   }

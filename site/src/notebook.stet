@@ -1,6 +1,7 @@
 // Keeps one set of records in the browser, with its Undo and Redo.
 import storage
 import extra/undo
+import widgets/toasts
 import ./examples { Example }
 import ./refusal { Refusal }
 import ./sheet { Sheet }
@@ -20,29 +21,41 @@ pub helper notebook(example: Example) {
 
   // Makes a change as one step. If it's refused, nothing changes, and this returns the reason.
   pub fn change(make_change: pure fn(edit Sheet) fails Refusal) -> Text? {
-    before = @saved.change(sheet => {
-      was = copy sheet
+    before = copy @sheet
+    problem = save(make_change)
+    if problem is none and before != @sheet { @history.record(before) }
+    problem
+  }
+
+  pub fn replace_with(next: Sheet) -> Text? { change(sheet => sheet = next) }
+
+  pub fn restore() -> Text? { replace_with(copy @original) }
+
+  pub fn undo() -> Text? {
+    var earlier = copy @sheet
+    if @history.undo(edit earlier) { save(sheet => sheet = copy earlier) } else { none }
+  }
+
+  pub fn redo() -> Text? {
+    var later = copy @sheet
+    if @history.redo(edit later) { save(sheet => sheet = copy later) } else { none }
+  }
+
+  // A tab that was frozen can miss another's change. It then catches up, and changes nothing.
+  fn save(make_change: pure fn(edit Sheet) fails Refusal) -> Text? {
+    shown = copy @sheet
+    @saved.change(sheet => {
+      if sheet != shown { fail Refusal.out_of_date }
       make_change(edit sheet)
-      was
     }) catch refusal {
       return refusal.message()
     }
 
-    if before != @sheet { @history.record(before) }
     none
   }
+}
 
-  pub fn replace_with(next: Sheet) { _ = change(sheet => sheet = next) }
-
-  pub fn restore() { replace_with(copy @original) }
-
-  pub fn undo() {
-    var earlier = copy @sheet
-    if @history.undo(edit earlier) { @saved.set(earlier) }
-  }
-
-  pub fn redo() {
-    var later = copy @sheet
-    if @history.redo(edit later) { @saved.set(later) }
-  }
+// Says why a change was refused, where there's no form to say it in.
+pub fn report(problem: Text?) {
+  if problem is some(message) { toasts.show(message, kind: :error) }
 }

@@ -3,8 +3,7 @@ import fields
 import icons { Icon }
 import extra/data_table
 import extra/data_table/grid
-import widgets/toasts
-import ./notebook { notebook }
+import ./notebook { notebook, report }
 import ./refusal { max_attempts }
 import ./sheet { Edit, Record, Sheet }
 import ./tally { Tally }
@@ -78,12 +77,10 @@ pub view RecordGrid(book: notebook) {
   fn save(edits: [grid.Edit<Row>]) {
     width = book.sheet.columns.size
     made = edits.map(it => Edit { seen: it.before.record(width), changed: it.after.record(width) })
-    if book.change(sheet => sheet.update(made)) is some(problem) {
-      toasts.show(problem, kind: :error)
-    }
+    report(book.change(sheet => sheet.update(made)))
   }
 
-  fn remove(id: Int) { _ = book.change(sheet => sheet.remove(id)) }
+  fn remove(id: Int) { report(book.change(sheet => sheet.remove(id))) }
 
   <grid.Grid
     table={@table}

@@ -4,7 +4,7 @@ import icons { Icon }
 import ./columns_dialog { ColumnsDialog }
 import ./examples { Example }
 import ./import_dialog { ImportDialog }
-import ./notebook { notebook }
+import ./notebook { notebook, report }
 import ./record_form { RecordForm }
 import ./record_grid { RecordGrid }
 import ./sheet_csv
@@ -56,13 +56,13 @@ pub view Records(book: notebook, example: Example, study: Study) {
 }
 
 view HistoryButtons(book: notebook, example: Example) {
-  <button class="ghost" disabled={not book.can_undo} on.click={book.undo()}>
+  <button class="ghost" disabled={not book.can_undo} on.click={report(book.undo())}>
     <Icon name={icons.undo_2}/>"Undo"
   </button>
-  <button class="ghost" disabled={not book.can_redo} on.click={book.redo()}>
+  <button class="ghost" disabled={not book.can_redo} on.click={report(book.redo())}>
     <Icon name={icons.redo_2}/>"Redo"
   </button>
-  <button class="ghost" disabled={not book.is_edited} on.click={book.restore()}>
+  <button class="ghost" disabled={not book.is_edited} on.click={report(book.restore())}>
     if example == :mine { "Clear all" } else { "Restore the example" }
   </button>
 }

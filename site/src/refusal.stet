@@ -19,6 +19,7 @@ pub type Refusal =
   | no_heading
   | heading_taken(Text)
   | wrong_width
+  | out_of_date
 
 pub fn Refusal.message(self) -> Text {
   match self {
@@ -35,5 +36,6 @@ pub fn Refusal.message(self) -> Text {
     :no_heading => "Each column needs a name."
     :heading_taken(name) => "There’s already a column called “{name}”."
     :wrong_width => "Each record needs one cell for each column."
+    :out_of_date => "The records were changed in another tab, so this change wasn’t made."
   }
 }

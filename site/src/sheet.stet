@@ -106,10 +106,13 @@ pub fn Sheet.update(edit self, edits: [Edit]) {
     @records[at] == before or any it in edits { it.seen == before }
   }
 
-  claim if every it in edits { (old @records).has(it.seen) and fits(it.changed, @columns.size) } {
+  claim if every it in edits {
+    (old @records).has(it.seen) and fits(it.changed, @columns.size)
+  } {
     succeeds or fails :no_competitor or fails :too_many_competitors
   }
 
+  if edits.any(it => not @records.has(it.seen)) { fail Refusal.out_of_date }
   by_id = Map.of(edits, it => (it.changed.id, it.changed))
   var spellings = Spellings.of(@records.filter(record => not by_id.has(record.id)))
   var all = copy @records

@@ -22,12 +22,12 @@ test "a name can be respelled by changing every record that has it" {
   expect sheet.records.map(record => record.competitor) == ["Ada", "BO"]
 }
 
-test "a removed record's id isn't used again, and editing it does nothing" {
+test "a removed record's id isn't used again, and it can't be edited" {
   var sheet = bakery()
   removed = sheet.records[1]
   sheet.remove(removed.id)
   sheet.add([record("Cy", ["Bun", "Gas"], 1, 1)])
-  sheet.update([renaming(removed, "Di")])
+  expect sheet.update([renaming(removed, "Di")]) fails Refusal.out_of_date
   expect sheet.records.map(record => (record.id, record.competitor)) == [(1, "Ada"), (3, "Cy")]
 }
 
