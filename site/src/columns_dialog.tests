@@ -45,3 +45,13 @@ test "removing the chosen column falls back to another, and the form keeps its l
   tab.click("Undo")
   expect headline(tab) == "Ada did better overall, yet Elsa did better for every loaf."
 }
+
+test "a double click on Remove removes just that column" {
+  tab = open_tab("/")
+  tab.click("Columns")
+
+  // The dialog shrinks, which brings the next column's button to the foot of this one.
+  tab.point_at("Remove the column Oven", 15.0, 28.0)
+  tab.double_click("Remove the column Oven")
+  expect tab.texts(css(".column span")) == ["Loaf", "Day"]
+}

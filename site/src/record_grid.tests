@@ -58,6 +58,22 @@ test "removing a record leaves its subgroup unknown, even when the grid is sorte
     == "Keyhole surgery did better overall, yet Open surgery did better for the only stone size that both tried."
 }
 
+test "a double click on Remove removes just that record" {
+  tab = open_kidney()
+  tab.double_click("Remove record 1")
+  expect tab.count(css(".record-grid tbody tr")) == 3
+}
+
+test "and so does holding Enter down" {
+  tab = open_kidney()
+  tab.click(css(".record-grid td", text: "87"))
+  tab.press("right")
+  tab.key_down("enter")
+  tab.key_repeat("enter")
+  tab.key_up("enter")
+  expect tab.count(css(".record-grid tbody tr")) == 3
+}
+
 test "a click doesn't move the cell from under the pointer" {
   tab = open_tab("/")
   tab.scroll_by(css(".record-grid"), 0, each(0, 100))
