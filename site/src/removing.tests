@@ -1,0 +1,50 @@
+// However a Remove button is pressed, one press removes the one thing that it's beside.
+import test_tabs { BrowserTab, css, open_tab }
+import ./record_grid { rows }
+
+with test_tabs
+
+type Press = click | double_click(down: F64) | key(Text) | held_key(Text)
+
+// `down` is how far down the button the pointer is, since things move once one has gone.
+const presses: List<Press> = [
+  :click, :double_click(0.1), :double_click(0.9), :key("enter"), :key("space"), :held_key("enter"),
+  :held_key("space"),
+]
+
+// The keys go wherever the focus already is.
+fn press(tab: BrowserTab, button: Str, how: Press) {
+  match how {
+    :click => tab.click(button)
+    :double_click(down) => {
+      box = tab.bounding_box(button)
+      tab.point_at(button, box.width / 2.0, box.height * down)
+      tab.double_click(button)
+    }
+    :key(name) => tab.press(name)
+    :held_key(name) => {
+      tab.key_down(name)
+      for _ in 0..3 { tab.key_repeat(name) }
+      tab.key_up(name)
+    }
+  }
+}
+
+test "one press removes one record" {
+  set_time_limit(120s)
+  tab = open_tab("/?records=airlines")
+  before = rows(tab)
+  tab.click(css(".record-grid td", text: "233"))
+  tab.press("right")
+  press(tab, "Remove record 2", presses[each(0..presses.size)])
+  expect rows(tab) == before.filter(row => row != "Alaska Phoenix 221 233")
+}
+
+test "one press removes one column" {
+  set_time_limit(120s)
+  tab = open_tab("/")
+  tab.click("Columns")
+  tab.focus("Remove the column Oven")
+  press(tab, "Remove the column Oven", presses[each(0..presses.size)])
+  expect tab.texts(css(".column span")) == ["Loaf", "Day"]
+}
