@@ -44,11 +44,12 @@ pub view ColumnsDialog(book: notebook, on.close) {
             value={column}
             on.change={rename(column, value)}
           />
+          // After the first half of a double click, this is the next column's button.
           <button
             class="ghost icon"
             aria-label="Remove the column {column}"
             disabled={book.sheet.columns.size == 1}
-            on.click={remove(column)}
+            on.click={if event.click_count < 2 { remove(column) }}
           >
             <Icon name={icons.trash_2}/>
           </button>

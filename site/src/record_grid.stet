@@ -61,6 +61,10 @@ fn columns(sheet: Sheet) -> List<data_table.Column> {
 }
 
 pub view RecordGrid(book: notebook) {
+  // The grid opens a Remove cell for a key, but also for its repeats and for a double click, which
+  // would take the next record too. So a record that's opened goes only when the key is let go.
+  var opened: Int? = none
+
   live table = data_table.table(
     book.sheet.records.map(record => row_of(record)),
     row => "{row.id}",
@@ -71,7 +75,7 @@ pub view RecordGrid(book: notebook) {
     @table,
     can_edit: (_, field) => field != "actions",
     on.edit: save(value),
-    on.open: remove(value.id),
+    on.open: @opened = value.id,
   )
 
   fn save(edits: [grid.Edit<Row>]) {
@@ -88,6 +92,9 @@ pub view RecordGrid(book: notebook) {
     label="Records"
     class="record-grid"
     style.max-height="26rem"
+    on.keyup={if @opened.take() is some(id) { remove(id) }}
+    on.focusout={@opened = none}
+    on.dblclick={@opened = none}
   >
     view cell(row, field) {
       if field == "actions" {

@@ -7,10 +7,13 @@ with test_tabs
 type Press = click | double_click(down: F64) | key(Text) | held_key(Text)
 
 // `down` is how far down the button the pointer is, since things move once one has gone.
-const presses: List<Press> = [
-  :click, :double_click(0.1), :double_click(0.9), :key("enter"), :key("space"), :held_key("enter"),
-  :held_key("space"),
-]
+fn any_press(other_key: Str) -> Press {
+  presses: List<Press> = [
+    :click, :double_click(0.1), :double_click(0.9), :key("enter"), :key(other_key),
+    :held_key("enter"), :held_key(other_key),
+  ]
+  presses[each(0..presses.size)]
+}
 
 // The keys go wherever the focus already is.
 fn press(tab: BrowserTab, button: Str, how: Press) {
@@ -36,7 +39,8 @@ test "one press removes one record" {
   before = rows(tab)
   tab.click(css(".record-grid td", text: "233"))
   tab.press("right")
-  press(tab, "Remove record 2", presses[each(0..presses.size)])
+  press(tab, "Remove record 2", any_press("f2"))
+  tab.press("left")
   expect rows(tab) == before.filter(row => row != "Alaska Phoenix 221 233")
 }
 
@@ -45,6 +49,6 @@ test "one press removes one column" {
   tab = open_tab("/")
   tab.click("Columns")
   tab.focus("Remove the column Oven")
-  press(tab, "Remove the column Oven", presses[each(0..presses.size)])
+  press(tab, "Remove the column Oven", any_press("space"))
   expect tab.texts(css(".column span")) == ["Loaf", "Day"]
 }
