@@ -39,3 +39,11 @@ test "a pair on their own are given the mix of just their own loaves" {
   tab.click("Only these two")
   expect tab.count(css(".stripe")) == 5
 }
+
+test "with only two competitors, the choice can still be handed back" {
+  tab = open_tab("/?records=kidney")
+  expect tab.is_disabled("Choose for me")
+  tab.click(css(".column"))
+  tab.click("Choose for me")
+  expect tab.is_disabled("Choose for me")
+}

@@ -54,3 +54,15 @@ test "a file that isn't text is turned down" {
   tab.drop_files(box, ["marks.xlsx"])
   expect tab.has_text(css("dialog"), "That file isn’t UTF-8 text.")
 }
+
+// It reverses by year, and not by park.
+const by_park = "Batter,Park,Year,Hits,At bats\nJeter,Home,1995,12,48\nJeter,Home,1996,183,582\nJustice,Home,1995,104,411\nJustice,Home,1996,45,140\n"
+const by_year = "Jeter did better overall, yet Justice did better for every year."
+
+test "an import is searched afresh, though a column was chosen for the records before it" {
+  tab = open_mine()
+  import_text(tab, "Batter,Park,Year,Hits,At bats\nAl,Home,2001,1,2\nBo,Home,2001,1,3")
+  tab.click(css(".column:first-of-type"))
+  import_text(tab, by_park)
+  expect headline(tab) == by_year
+}
