@@ -66,3 +66,18 @@ test "an import is searched afresh, though a column was chosen for the records b
   import_text(tab, by_park)
   expect headline(tab) == by_year
 }
+
+test "whatever was chosen, an import shows what a fresh page would" {
+  set_time_limit(120s)
+  tab = open_mine()
+  three = by_park + "Ruth,Home,1995,1,10\nRuth,Home,1996,1,10"
+  import_text(tab, three)
+  match each("column", "pair", "only") {
+    "column" => tab.click(css(".column:first-of-type"))
+    "pair" => tab.type("With", "Ruth")
+    else => tab.click("Only these two")
+  }
+
+  import_text(tab, three)
+  expect headline(tab) == by_year and recorded(tab).size == 3 and tab.is_disabled("Choose for me")
+}
