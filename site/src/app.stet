@@ -51,7 +51,7 @@ view Workbench(example: Example) {
       <Subgroups key={@shown.column} study={@shown}/>
       <Ledger study={@shown}/>
     }
-    <Records book={@book} example={example} study={@shown}/>
+    <Records book={@book} example={example} study={@shown} on.imported={@choice = Choice {}}/>
   </main>
 }
 

@@ -19,13 +19,18 @@ pub view Chooser(findings: [Finding], study: Study, edit choice: Choice) {
         </button>
       }
     </div>
-    if findings.first() is some(finding) and finding.split.cards.size > 2 {
-      <PairChooser
-        names={finding.split.cards.map(card => card.name)}
-        study={study}
-        choice={edit @choice}
-      />
-    }
+    <div class="group">
+      if findings.first() is some(finding) and finding.split.cards.size > 2 {
+        <PairChooser
+          names={finding.split.cards.map(card => card.name)}
+          study={study}
+          choice={edit @choice}
+        />
+      }
+      <button class="ghost" disabled={@choice == Choice {}} on.click={@choice = Choice {}}>
+        "Choose for me"
+      </button>
+    </div>
   </section>
 }
 
@@ -41,36 +46,31 @@ view PairChooser(names: [Text], study: Study, edit choice: Choice) {
     @choice = Choice { column: study.column, pair: (first, second), is_pair_only }
   }
 
-  <div class="group">
-    <b>"Compare"</b>
-    <NameSelect
-      aria-label="Compare"
-      names={names}
-      chosen={@pair.0}
-      taken={@pair.1}
-      on.choose={compare(value, @pair.1, study.is_pair_only)}
+  <b>"Compare"</b>
+  <NameSelect
+    aria-label="Compare"
+    names={names}
+    chosen={@pair.0}
+    taken={@pair.1}
+    on.choose={compare(value, @pair.1, study.is_pair_only)}
+  />
+  "with"
+  <NameSelect
+    aria-label="With"
+    names={names}
+    chosen={@pair.1}
+    taken={@pair.0}
+    on.choose={compare(@pair.0, value, study.is_pair_only)}
+  />
+  <label>
+    <input
+      type="checkbox"
+      role="switch"
+      checked={study.is_pair_only}
+      on.change={compare(@pair.0, @pair.1, checked)}
     />
-    "with"
-    <NameSelect
-      aria-label="With"
-      names={names}
-      chosen={@pair.1}
-      taken={@pair.0}
-      on.choose={compare(@pair.0, value, study.is_pair_only)}
-    />
-    <label>
-      <input
-        type="checkbox"
-        role="switch"
-        checked={study.is_pair_only}
-        on.change={compare(@pair.0, @pair.1, checked)}
-      />
-      "Only these two"
-    </label>
-    <button class="ghost" disabled={@choice == Choice {}} on.click={@choice = Choice {}}>
-      "Choose for me"
-    </button>
-  </div>
+    "Only these two"
+  </label>
 }
 
 view NameSelect(names: [Text], chosen: Text, taken: Text, on.choose: Text, ...select) {

@@ -12,7 +12,7 @@ const sample = """
 
 const max_file_bytes = 5_000_000
 
-pub view ImportDialog(book: notebook, on.close) {
+pub view ImportDialog(book: notebook, on.imported, on.close) {
   var text = ""
   var problem: Text? = none
 
@@ -24,6 +24,7 @@ pub view ImportDialog(book: notebook, on.close) {
 
     @problem = book.replace_with(sheet)
     if @problem is not none { return }
+    on.imported()
     on.close()
     Window.scroll_to("top")
   }

@@ -13,7 +13,7 @@ import ./wording { announce }
 
 type Dialog = columns | importing
 
-pub view Records(book: notebook, example: Example, study: Study) {
+pub view Records(book: notebook, example: Example, study: Study, on.imported) {
   var dialog: Dialog? = none
   live is_empty = book.sheet.records.is_empty()
 
@@ -51,7 +51,7 @@ pub view Records(book: notebook, example: Example, study: Study) {
       <p class="so-far">{announce(study).headline}" "<a href="#top">"See the rainbow"</a></p>
     }
     if @dialog == :columns { <ColumnsDialog book={book} on.close={@dialog = none}/> }
-    if @dialog == :importing { <ImportDialog book={book} on.close={@dialog = none}/> }
+    if @dialog == :importing { <ImportDialog book={book} on.imported={on.imported()} on.close={@dialog = none}/> }
   </section>
 }
 
