@@ -81,3 +81,14 @@ test "whatever was chosen, an import shows what a fresh page would" {
   import_text(tab, three)
   expect headline(tab) == by_year and recorded(tab).size == 3 and tab.is_disabled("Choose for me")
 }
+
+test "Undo still brings the records back after a look at an example" {
+  tab = open_mine()
+  add(tab, "Al", "Easy", "1", "2")
+  import_text(tab, batting)
+  tab.click("Airlines")
+  tab.click("My records")
+  expect tab.is_enabled("Undo")
+  tab.click("Undo")
+  expect recorded(tab) == ["1 Al 50.0%"]
+}

@@ -51,7 +51,9 @@ pub view Records(book: notebook, example: Example, study: Study, on.imported) {
       <p class="so-far">{announce(study).headline}" "<a href="#top">"See the rainbow"</a></p>
     }
     if @dialog == :columns { <ColumnsDialog book={book} on.close={@dialog = none}/> }
-    if @dialog == :importing { <ImportDialog book={book} on.imported={on.imported()} on.close={@dialog = none}/> }
+    if @dialog == :importing {
+      <ImportDialog book={book} on.imported={on.imported()} on.close={@dialog = none}/>
+    }
   </section>
 }
 
