@@ -138,6 +138,39 @@ test "no control changes records that its tab hasn't shown" {
   expect recorded(tab) == ["1 Zed 50.0%"] and tab.has_text(css("body"), out_of_date)
 }
 
+test "visiting another set of records changes nothing about this one, or its Undo and Redo" {
+  set_time_limit(120s)
+  (stays, leaves) = (open_tab("/?records=mine", browser: "other"), open_mine())
+  control = Control.all[each(0..Control.all.size)]
+  for tab in [stays, leaves] {
+    add(tab, "Al", "Easy", "1", "2")
+    add(tab, "Bo", "Easy", "1", "4")
+    tab.click("Undo")
+    use_control(tab, control)
+    tab.press("escape")
+  }
+
+  leaves.click("Airlines")
+  leaves.back()
+  for button in ["Redo", "Undo", "Undo"] {
+    expect leaves.is_enabled(button) == stays.is_enabled(button)
+    if stays.is_enabled(button) {
+      for tab in [stays, leaves] { tab.click(button) }
+    }
+
+    expect recorded(leaves) == recorded(stays)
+  }
+}
+
+test "but another tab's change in the meantime still ends its Undo" {
+  (first, second) = (open_mine(), open_mine())
+  add(first, "Al", "Easy", "1", "2")
+  first.click("Airlines")
+  add(second, "Bo", "Easy", "1", "4")
+  first.click("My records")
+  expect recorded(first) == ["1 Al 50.0%", "2 Bo 25.0%"] and first.is_disabled("Undo")
+}
+
 test "a save that fails isn't mistaken for another tab's change" {
   tab = open_mine()
   add(tab, "Al", "Easy", "1", "2")
