@@ -27,23 +27,28 @@ view Page() {
     </nav>
   </header>
 
-  // The key starts the slider and the choices afresh for each set of records.
-  <Workbench key={@example.name} example={@example}/>
+  for it in Example.all { <Shelf example={it} is_open={it == @example}/> }
   <Explanation/>
   <toasts.ToastList/>
   <tooltips.Tooltips/>
 }
 
-view Workbench(example: Example) {
-  var choice = Choice {}
+// A set of records keeps its Undo while another is open. Its slider and choices start afresh.
+view Shelf(example: Example, is_open: Bool) {
   live book = notebook(example)
-  live surveyed = survey(@book.sheet)
+
+  if is_open { <Workbench book={@book} example={example}/> }
+}
+
+view Workbench(book: notebook, example: Example) {
+  var choice = Choice {}
+  live surveyed = survey(book.sheet)
   live shown = study(@surveyed, @choice)
-  live has_records = not @book.sheet.records.is_empty()
+  live has_records = not book.sheet.records.is_empty()
 
   <main>
     <section class="sky" aria-label="The overall ranking">
-      <Verdict study={@shown} about={example.caption(@book.is_edited)}/>
+      <Verdict study={@shown} about={example.caption(book.is_edited)}/>
       if @has_records { <Stage study={@shown}/> } else { <EmptySky/> }
     </section>
     if @has_records {
@@ -51,7 +56,7 @@ view Workbench(example: Example) {
       <Subgroups key={@shown.column} study={@shown}/>
       <Ledger study={@shown}/>
     }
-    <Records book={@book} example={example} study={@shown} on.imported={@choice = Choice {}}/>
+    <Records book={book} example={example} study={@shown} on.imported={@choice = Choice {}}/>
   </main>
 }
 

@@ -58,7 +58,9 @@ pub view ImportDialog(book: notebook, on.imported, on.close) {
         </label>
         if @problem is some(message) { <p class="danger" role="alert">{message}</p> }
         if not book.sheet.records.is_empty() {
-          <p class="muted">"These will replace your records. Undo brings yours back."</p>
+          <p class="muted">
+            "These will replace your records. Undo brings yours back, until you reload or close this page."
+          </p>
         }
         <footer>
           <uploads.FileButton accept=".csv,.tsv,.txt" multiple={false} on.files={open(value)}>

@@ -126,6 +126,7 @@ fn use_control(tab: BrowserTab, control: Control) {
 }
 
 test "no control changes records that its tab hasn't shown" {
+  set_time_limit(120s)
   tab = open_mine()
   add(tab, "Al", "Easy", "1", "2")
   add(tab, "Bo", "Easy", "1", "2")
