@@ -121,3 +121,14 @@ test "nor does it shift the labels when another tab has removed a column" {
   slow.press("enter")
   expect rows(slow)[0] == "Ada Buns Sunday 42 55"
 }
+
+const whole_grid = ".record-grid [role=grid]"
+
+fn news(tab: BrowserTab) -> Text { tab.texts(css(".grid-news")).join("") }
+
+test "a paste that's refused isn't said to have changed anything" {
+  tab = open_kidney()
+  tab.click(css(".record-grid tr:has([aria-label='Remove record 1']) td:first-child"))
+  tab.paste(css(whole_grid), "Pills\tSmall\n\tLarge")
+  expect tab.is_disabled("Undo") and news(tab) == ""
+}
