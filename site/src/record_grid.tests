@@ -132,3 +132,22 @@ test "a paste that's refused isn't said to have changed anything" {
   tab.paste(css(whole_grid), "Pills\tSmall\n\tLarge")
   expect tab.is_disabled("Undo") and news(tab) == ""
 }
+
+test "the grid says that cells changed just when the records did" {
+  set_time_limit(120s)
+  tab = open_mine()
+  import_text(
+    tab,
+    "Who,Task,Hits,Tries\n" + List.filled_by(13, at => "p{at % 12},a,1,2").join("\n"),
+  )
+  tab.click(css(".record-grid tr:has([aria-label='Remove record 1']) td:first-child"))
+  for name in [" ", "p1", "p0", "one too many", "p2", " "] {
+    before = rows(tab)
+    tab.paste(css(whole_grid), name)
+    expect news(tab) == if rows(tab) == before { "" } else { "Changed 1 cell" }
+  }
+
+  // Other news still shows.
+  tab.paste(css(whole_grid), "p1\n".repeat(14))
+  expect news(tab) == "Nothing was pasted, since it doesn't fit here."
+}
