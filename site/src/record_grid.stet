@@ -64,6 +64,7 @@ pub view RecordGrid(book: notebook) {
   // The grid opens a Remove cell for a key, but also for its repeats and for a double click, which
   // would take the next record too. So a record that's opened goes only when the key is let go.
   var opened: Int? = none
+  var was_refused = false
 
   live table = data_table.table(
     book.sheet.records.map(record => row_of(record)),
@@ -81,7 +82,9 @@ pub view RecordGrid(book: notebook) {
   fn save(edits: [grid.Edit<Row>]) {
     width = book.sheet.columns.size
     made = edits.map(it => Edit { seen: it.before.record(width), changed: it.after.record(width) })
-    report(book.change(sheet => sheet.update(made)))
+    problem = book.change(sheet => sheet.update(made))
+    @was_refused = problem is not none
+    report(problem)
   }
 
   fn remove(id: Int) { report(book.change(sheet => sheet.remove(id))) }
@@ -91,6 +94,7 @@ pub view RecordGrid(book: notebook) {
     cursor={@cursor}
     label="Records"
     class="record-grid"
+    class.refused={@was_refused and @cursor.news.starts_with("Changed")}
     style.max-height="26rem"
     on.keyup={if @opened.take() is some(id) { remove(id) }}
     on.focusout={@opened = none}
