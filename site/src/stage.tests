@@ -1,4 +1,4 @@
-import test_tabs { BrowserTab, css, open_tab, wait }
+import test_tabs { BrowserTab, css, open_tab, role, wait }
 import ./app { adjusted, recorded, slider }
 import ./records { add, open_mine }
 
@@ -149,4 +149,14 @@ test "a reversal that's too slight for a float is still drawn" {
   tab.type(slider, "100")
   expect adjusted(tab) == ["1 Bo 100.000000%", "2 Al 100.000000%"]
   expect feet(tab, [0, 11]) == ([0, 11], [11, 0]) and tab.count(css(".sparkle")) == 1
+}
+
+test "a bar's shares can be read with the keyboard" {
+  tab = open_tab("/")
+  tab.press_in("My records", "tab")
+  wait(1s)
+  expect tab.texts(role(:tooltip)) == ["Buns: 73% of the mix"]
+  tab.press("right")
+  wait(1s)
+  expect tab.texts(role(:tooltip)) == ["Baguette: 13% of the mix"]
 }
