@@ -160,3 +160,29 @@ test "a bar's shares can be read with the keyboard" {
   wait(1s)
   expect tab.texts(role(:tooltip)) == ["Baguette: 13% of the mix"]
 }
+
+test "the keyboard reaches every tooltip, even once a subgroup has left the mix" {
+  set_time_limit(120s)
+  tab = open_tab("/?records=gardeners")
+  for step in ["0", "100"] {
+    tab.type(slider, step)
+    tab.focus("My records")
+    var reached = 0
+    while not tab.is_focused(slider) {
+      tab.press("tab")
+      if tab.count(css("[data-tip]:focus")) == 0 { continue }
+
+      // This goes to the start of the bar, and stops at its end, where the next visit begins.
+      for _ in 0..4 { tab.press("left") }
+      var tips = Set<Text>()
+      for _ in 0..4 {
+        tips.add(tab.attribute(css(":focus"), "data-tip") else "")
+        tab.press("right")
+      }
+
+      reached += tips.size
+    }
+
+    expect reached == tab.count(css("[data-tip]"))
+  }
+}
