@@ -24,6 +24,8 @@ li {
   border-radius: 0.2rem;
 
   span { box-shadow: inset -1px 0 var(--background) }
+  span:focus-visible { min-width: 0.4rem; outline: none; background: var(--primary) }
+  &:has(:focus-visible) { outline: 2px solid var(--primary); outline-offset: 2px }
 }
 
 /* Harder subgroups are stormier. */

@@ -1,4 +1,5 @@
 // A ranking of everyone at one step of the slider, with a bar for the mix that each one has.
+import page
 import ./mix { Step }
 import ./shares { Shade, shares }
 import ./study { Study }
@@ -20,21 +21,36 @@ pub view Board(title: Str, study: Study, shades: [Shade], step: Step, ...section
   </section>
 }
 
+// A bar is one stop for Tab, and the arrows move along it, so that each part's tooltip can be read.
 view MixBar(study: Study, shades: [Shade], percents: [F64]) {
-  <div class="mix-bar">
-    for it in shades {
-      percent = percents.get(it.subgroup) else continue
-      if percent > 0.0 {
-        label = "{study.split.subgroups[it.subgroup]}: {percent.to_fixed(0)}% of the mix"
-        <span
-          class="shade"
-          role="img"
-          aria-label={label}
-          data-tip={label}
-          style.flex-grow={percent}
-          style.--shade="{it.shade}%"
-        ></span>
-      }
+  var id = page.uuid()
+  var visited: Size = 0
+  live parts = shades.filter(it => (percents.get(it.subgroup) else 0.0) > 0.0)
+  live current = min(@visited, @parts.size - 1)
+
+  fn go_to(at: Int) {
+    if 0 <= at < @parts.size { Window.focus("share-{@id}-{at}") }
+  }
+
+  <div
+    class="mix-bar"
+    on.keydown.left.prevent={go_to(@current - 1)}
+    on.keydown.right.prevent={go_to(@current + 1)}
+  >
+    for at, it in @parts {
+      percent = percents[it.subgroup]
+      label = "{study.split.subgroups[it.subgroup]}: {percent.to_fixed(0)}% of the mix"
+      <span
+        id="share-{@id}-{at}"
+        class="shade"
+        role="img"
+        aria-label={label}
+        data-tip={label}
+        tabindex={if at == @current { 0 } else { -1 }}
+        on.focus={@visited = at}
+        style.flex-grow={percent}
+        style.--shade="{it.shade}%"
+      ></span>
     }
   </div>
 }
