@@ -194,6 +194,19 @@ test "saved text that isn't a valid sheet is set aside" {
   expect headline(tab) == "A rainbow needs at least two competitors."
 }
 
+test "the page says that saved text was set aside, and keeps it through the next save" {
+  text = each("", "\{\"role\":", "[1]", `{"columns":[]}`)
+  tab = open_mine()
+  tab.store(:local, "records-mine", text)
+  tab.reload()
+  expect tab.texts(css(".unreadable"))
+    == ["What was saved here couldn’t be read, so it has been set aside."]
+
+  add(tab, "Al", "Easy", "1", "2")
+  expect recorded(tab) == ["1 Al 50.0%"] and tab.count(css(".unreadable")) == 0
+  expect tab.stored(:local, "records-mine.unread") == text
+}
+
 fn open_saved(columns: Str, second_id: Int, attempts: Int) -> BrowserTab {
   al = `{"id":1,"competitor":"Al","groups":["a","b"],"tally":{"successes":1,"attempts":2}}`
   bo = `{"id":ID,"competitor":"Bo","groups":["a","b"],"tally":{"successes":1,"attempts":TRIES}}`
