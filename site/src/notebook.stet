@@ -15,6 +15,7 @@ pub helper notebook(example: Example) {
     storage.slot("records-{example.name}", @original, on.outside_change: @history.clear())
 
   pub live sheet = @saved.value
+  pub live is_unreadable = @saved.is_unreadable
   pub live is_edited = not @sheet.reads_like(@original)
   pub live can_undo = @history.can_undo()
   pub live can_redo = @history.can_redo()

@@ -44,6 +44,11 @@ pub view Records(book: notebook, example: Example, study: Study, on.imported) {
         }
       </div>
     </header>
+    if book.is_unreadable {
+      <p class="unreadable danger" role="alert">
+        "What was saved here couldn’t be read, so it has been set aside."
+      </p>
+    }
     <RecordForm book={book}/>
     if not @is_empty {
       <RecordGrid book={book}/>
