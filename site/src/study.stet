@@ -91,8 +91,10 @@ pub fn study(survey: Survey, choice: Choice) -> Study {
 
   claim if choice.column is some(column) and sheet.columns.has(column) { result.column == column }
 
-  // Left to itself, the page shows a full reversal if any column has one.
-  claim if choice.column is none and choice.pair is none {
+  // Left to itself, the page shows a full reversal if any column has one. So it does when what was
+  // chosen has since gone from the sheet.
+  claim if not (choice.column is some(column) and sheet.columns.has(column))
+      and not (choice.pair is some((first, second)) and is_pair_in(sheet.records, first, second)) {
     every at in 0..sheet.columns.size {
       if has_full_reversal(sheet.records, at) { result.duel?.verdict == :full }
     }
@@ -235,14 +237,42 @@ pub fn Study.crossing(self) -> Step? {
       and every earlier in 1..step { not @has_passed(pair, earlier) }
   }
 
+  claim if @duel?.verdict == :full and @can_mix() { result is not none }
+
   pair = try @duel
   (leader, rival) = (@runners[pair.leader], @runners[pair.rival])
+  spec must_cross = pair.verdict == :full and @can_mix()
+  prove if must_cross {
+    goes_before(rival.same, leader.same) and leader.same is not none
+  } by {
+    if must_cross { a_full_reversal_swaps_on_the_same_mix(self, pair) }
+  }
+
   if not (try leader.own).is_above(try rival.own) { return none }
   for step in 1..=last_step {
-    if (try rival.rate_at(step)).is_above(try leader.rate_at(step)) { return step }
+    invariant not must_cross or step <= last_step
+
+    (leaders, rivals) = (try leader.rate_at(step), try rival.rate_at(step))
+    if rivals.is_above(leaders) { return step }
+    prove not must_cross or step < last_step by {
+      if must_cross and step == last_step {
+        the_last_step_keeps_the_order(rival, leader, rivals, leaders)
+      }
+    }
   }
 
   none
+}
+
+proof fn the_last_step_keeps_the_order(better: Runner, worse: Runner, high: Rate, low: Rate) {
+  require better.own is some(own)
+    and better.same is some(same)
+    and is_blend(high, own, same, last_step)
+  require worse.own is some(own)
+    and worse.same is some(same)
+    and is_blend(low, own, same, last_step)
+  require better.same is some(first) and worse.same is some(second) and exceeds(first, second)
+  claim exceeds(high, low)
 }
 
 spec fn Study.has_passed(self, pair: Duel, step: Step) -> Bool {

@@ -116,6 +116,8 @@ fn detail(study: Study, pair: Duel) -> Text {
 
 // What the search found in one column, among all the pairs.
 pub fn summary(finding: Finding) -> Text {
+  claim if result == "Full reversal" { finding.verdict() == :full }
+
   if finding.reversals > 0 and finding.split.cards.size > 2 {
     return finding.reversals.with_noun("pair reverses", "pairs reverse")
   }
