@@ -17,7 +17,8 @@ pub view Subgroups(study: Study) {
     <hgroup>
       <h2>"A rainbow for each {in_a_sentence(study.column)}"</h2>
       <p>
-        "The easiest comes first. The best rate is outermost, and each stripe is filled as far as its rate."
+        "The easiest comes first, going by everyone’s attempts together. "
+        "The best rate is outermost, and each stripe is filled as far as its rate."
       </p>
     </hgroup>
     <div class="cards">
