@@ -13,6 +13,12 @@ There are five examples, all of which can be edited. Under **My records**, type 
 
 It's written in Stet, whose pages are experimental. It has only been tried in Chromium.
 
+## Questions for the owner
+
+- **Which subgroup is easiest?** The page goes by everyone's attempts together, which can fall for the paradox itself: rye can be called easier than buns though every baker did better with buns. The alternative is to average the competitors' own rates.
+- **Should saves outlast a crash?** A browser that's killed can lose its last minute of saves. Stet's `:unsent` area would keep them, but what's already saved would have to be moved there, and an older build wouldn't find it.
+- **Should Undo outlast a reload?** It doesn't, so after a reload an import or **Clear all** is final. The alternative is to save the sheet that was replaced.
+
 ## The rules
 
 1. Subgroup successes and attempts add up exactly to the overall counts. A record with no label is counted in a subgroup called "(blank)".
@@ -25,7 +31,10 @@ Where the brief is silent, the page does this:
 - Stripes show order, and not the size of a lead. Only the big rainbow's feet carry data: the ranking as recorded on the left, and at the slider's mix on the right. Equal rates share a place in the lists, and lie side by side. Partway along the slider, stripes that are passing each other overlap.
 - Names and labels that differ only in capitals or surrounding spaces take the spelling that's already there.
 - A sheet holds up to 12 competitors, 6 grouping columns and 1,000 records, each of up to a billion attempts.
-- An import needs a row of headings. Then come the competitor, the groups, and either successes and attempts or a yes or no. It replaces your records, and Undo brings them back until you reload, open another set or change them in another tab.
+- An import needs a row of headings. Then come the competitor, the groups, and either successes and attempts or a yes or no. It replaces your records and forgets what was chosen. Undo brings the records back until you reload or change them in another tab.
+- An import is refused if its 1s and 0s could be either counts or a yes or no, or if its last heading has an English word for failures. Other layouts can't be told from these two, so a last column of percentages, say, is read as attempts.
+- A count may have commas between its thousands in the form and in an import, but not in the grid.
+- A change is refused if another tab has changed the records since they were shown.
 - No test of significance is made, so a lead in a small subgroup may be luck.
 
 ## What's proved
@@ -35,7 +44,8 @@ These hold for all records and every choice of column and pair. They're about ca
 **The verdict**
 
 - "Full reversal" is true of the sheet's records, by rule 2, for the two competitors and the column that its headline names. reversal.stet states that rule from the records alone (wording.stet).
-- Until something is chosen, a full reversal in any column is announced. A column or a pair that's chosen is the one that's shown, as long as it's in the sheet. "Full reversal" is then announced exactly when that pair reverse or, if no pair was chosen, when any pair in the column do (study.stet, survey.stet).
+- Until something is chosen, a full reversal in any column is announced. If what was chosen has gone from the sheet, one is found again. A column or a pair that's chosen is the one that's shown, as long as it's in the sheet. "Full reversal" is then announced exactly when that pair reverse or, if no pair was chosen, when any pair in the column do (study.stet, survey.stet).
+- A column's button only says "Full reversal" if the column has one (wording.stet, survey.stet).
 - Every other verdict is true of the pair's counts, and so are their numbers of shared, opposed and tied subgroups, and each column's number of pairs that reverse. A subgroup is marked as opposing exactly when it does. The sentences that say these things are only tested (duel.stet, wording.stet).
 - Rates are compared exactly, and a comparison is unknown exactly when one side has no attempts (tally.stet, rate.stet).
 
@@ -48,21 +58,23 @@ These hold for all records and every choice of column and pair. They're about ca
 
 - A subgroup's weight in the same mix is everyone's attempts there if they all tried it, and otherwise nothing. A rate on that mix is the exact weighted average, and moves there in a straight line from the recorded rate (mix.stet, study.stet).
 - The same mix is possible exactly when there's a subgroup that everyone tried. Then everyone with attempts has a rate on it, and a fully reversed pair have swapped places (study.stet).
-- If a step is given at which a pair cross, it's the first at which the rival is ahead. That one is given whenever a fully reversed pair can cross is only tested (study.stet).
+- If a step is given at which a pair cross, it's the first at which the rival is ahead. One is given whenever a fully reversed pair can have the same mix (study.stet).
 - A ranking lists everyone once, with the best first and the unknown last. A competitor has no place exactly when their rate is unknown. Otherwise their place is one more than the number of higher rates (ranking.stet).
 - The order for each foot of the big rainbow has everyone with a known rate once, and never puts a higher rate inside a lower one. It uses the same exact rates as the list beside it. Turning that order into curves is only tested (arcs.stet).
 
 **Changes to the records**
 
-- Adding or editing records changes nothing if it's refused. If it's accepted, those records have the counts that were given, their names and labels differ at most in spelling, and the other records are left alone. Records that have the right number of labels, and are within the limits on records and attempts, can only be refused for their competitors' names (sheet.stet).
+- Adding or editing records changes nothing if it's refused. If it's accepted, those records have the counts that were given, their names and labels differ at most in spelling, and the other records are left alone. An edit never replaces a record that differs from the one that it says was seen (sheet.stet).
+- Records that are up to date, have the right number of labels, and are within the limits on records and attempts, can only be refused for their competitors' names. That good names are accepted is only tested (sheet.stet).
 - Removing a record removes just that one. Adding, renaming or removing a column changes no count, no competitor and no other column's labels (sheet.stet).
 - No two records have the same id, and no two columns have exactly the same name. Every record has one label for each column, and a sheet keeps within its limits on columns, records and attempts (sheet.stet).
-- Pooling an import's yes and no rows keeps the totals for each competitor and set of labels, and the imported sheet has those counts. Reading the rows is only tested (sheet_csv.stet).
+- Pooling an import's yes and no rows keeps the totals for each competitor and set of labels, and a sheet that's built from records has their counts. Reading the rows, telling what their last columns mean and passing them to those two steps are only tested (sheet_csv.stet).
 
 ## What's checked as the page runs
 
-- A saved sheet is set aside when it's read, if it breaks the rules above on ids, columns and limits, or has more successes than attempts.
+- A saved sheet is set aside when it's read, and the page says so, if it breaks the rules above on ids, columns and limits, or has more successes than attempts.
 - The limit of 12 competitors, and that each has a name, are checked whenever records are added or edited.
+- Each save checks that the tab was showing the newest records. Two tabs that save within a few milliseconds can still lose one change, since a browser has no lock on its storage.
 
 ## What's only tested
 
