@@ -1,4 +1,7 @@
 import test_tabs { BrowserTab, css, open_tab }
+import ./app { recorded }
+import ./import_dialog { import_text }
+import ./records { open_mine }
 
 with test_tabs
 
@@ -39,4 +42,36 @@ test "seeds that were never sown are unknown, and those that all failed are 0%" 
   ]
   expect tab.count(css("[aria-label=Orchid] .tone-0 .dotted")) == 1
   expect tab.count(css("[aria-label=Orchid] .filled")) == 2
+}
+
+fn titles(tab: BrowserTab) -> List<Text> { tab.texts(css(".small-rainbow h3")) }
+
+const two_bakers = "Al,Rye,80,100\nAl,Buns,9,10\nBo,Rye,2,10\nBo,Buns,30,100\n"
+
+test "buns are the easiest if both bakers did better with them" {
+  tab = open_mine()
+  import_text(tab, "Baker,Loaf,Good,Attempts\n{two_bakers}")
+  expect titles(tab) == ["Overall", "Buns", "Rye"]
+  expect tab.texts(css(".mix-key span")) == ["Buns", "Rye"]
+  expect tab.attribute(css(".recorded .tone-0 .mix-bar span:first-child"), "aria-label")
+    == "Buns: 9% of the mix"
+  expect tab.texts(css(".verdict-label")) == ["No reversal"]
+  expect recorded(tab) == ["1 Al 80.9%", "2 Bo 29.1%"]
+}
+
+test "a loaf's ease leaves out those who didn't try it, and one that nobody tried comes last" {
+  tab = open_mine()
+  import_text(tab, "Baker,Loaf,Good,Attempts\nAl,Soda,0,0\n{two_bakers}Al,Pitta,11,20")
+  expect titles(tab) == ["Overall", "Buns", "Pitta", "Rye", "Soda"]
+  expect tab.texts(css(".mix-key span")) == ["Buns", "Pitta", "Rye"]
+}
+
+test "each example opens with its easiest subgroup first" {
+  (example, order) = each(
+    ("kidney", "Small, Large"),
+    ("airlines", "Phoenix, San Diego, Los Angeles, Seattle, San Francisco"),
+    ("berkeley", "A, B, C, D, E, F"),
+    ("gardeners", "Radish, Carrot, Parsnip, Orchid"),
+  )
+  expect titles(open_tab("/?records={example}")).join(", ") == "Overall, {order}"
 }
