@@ -1,5 +1,6 @@
 // Checks the whole path from records to verdict against a slow model that's written from the brief.
 import ./mix { Step }
+import ./shares { easiest_first }
 import ./sheet { Record, Sheet }
 import ./study { Choice, Study, study_of }
 import ./survey { survey }
@@ -271,4 +272,48 @@ test "each column's button says what the model finds there" (extra: Entry, more:
       else => strongest_verdict(entries, [column])
     }
   }
+}
+
+// The plain average of the rates of those who tried a subgroup, as a fraction.
+fn ease(entries: [Entry], label: Label) -> (Int, Int)? {
+  var top = 0, bottom = 1, tried = 0
+  for player in Player.all {
+    own = entries.filter(entry => entry.player == player and entry.first == label)
+    attempts = own.sum(entry => entry.hits + entry.misses)
+    if attempts == 0 { continue }
+    top = top * attempts + own.sum(entry => entry.hits) * bottom
+    bottom *= attempts
+    tried += 1
+  }
+
+  if tried == 0 { none } else { (top, bottom * tried) }
+}
+
+fn check_order(entries: [Entry], pair: (Player, Player)?) {
+  found = study_of(sheet_of(entries), Choice {
+    column: "First",
+    pair: pair.map(((a, b)) => (Text(a.name), Text(b.name))),
+    is_pair_only: true,
+  })
+
+  shown = entries.filter(entry => found.runners.any(runner => runner.name == entry.player.name))
+  var expected = List<(Label, Int, Int)>()
+  for label in Set.of(entries.map(entry => entry.first)) {
+    (top, bottom) = ease(shown, label) else continue
+    as_easy = expected.count(((_, high, low)) => high * bottom >= top * low)
+    expected.insert(as_easy, (label, top, bottom))
+  }
+
+  expect easiest_first(found).map(it => found.split.subgroups[it.subgroup])
+    == expected.map(it => Text(it.0.name))
+}
+
+test "subgroups go by the average rate of those shown, and equal ones by the records' order" (
+  entries: List<Entry>,
+  pair: (Player, Player)?,
+) {
+  check_order(entries, pair)
+
+  // With so few attempts, averages are often equal.
+  check_order(entries.map(it => Entry { ..it, hits: it.hits % 2, misses: it.misses % 2 }), pair)
 }

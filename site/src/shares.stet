@@ -1,7 +1,7 @@
 // How much of each competitor's mix is in each subgroup, for the bars beside the rainbow.
 import ./mix { Step, last_step }
 import ./study { Study }
-import ./tally { Tally }
+import ./tally { Tally, beats }
 
 // `shade` is from 0 for the easiest subgroup to 100 for the hardest.
 pub data Shade { key subgroup: Size, shade: Int }
@@ -21,6 +21,24 @@ pub fn easiest_first(study: Study) -> List<Shade> {
     subgroup: tried[at].0,
     shade: at * 100 / max(tried.size - 1, 1),
   })
+}
+
+// If the same competitors tried two subgroups, and each did better at one, that one comes first.
+pub proof fn what_each_did_better_at_is_easier(study: Study, better: Size, worse: Size) {
+  require better < study.split.subgroups.size and worse < study.split.subgroups.size
+  require any card in study.split.cards { card.parts[better].attempts > 0 }
+  require every card in study.split.cards {
+    beats(card.parts[better], card.parts[worse])
+      or (card.parts[better].attempts == 0 and card.parts[worse].attempts == 0)
+  }
+
+  claim if easiest_first(study) returns shades {
+    every first, easier in shades {
+      every second, harder in shades {
+        if easier.subgroup == better and harder.subgroup == worse { first < second }
+      }
+    }
+  }
 }
 
 // Each subgroup's percentage of one competitor's mix. It's empty if they have no attempts.
