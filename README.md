@@ -13,12 +13,6 @@ There are five examples, all of which can be edited. Under **My records**, type 
 
 It's written in Stet, whose pages are experimental. It has only been tried in Chromium.
 
-## Questions for the owner
-
-- **Which subgroup is easiest?** The page goes by everyone's attempts together, which can fall for the paradox itself: rye can be called easier than buns though every baker did better with buns. The alternative is to average the competitors' own rates.
-- **Should saves outlast a crash?** A browser that's killed can lose its last minute of saves. Stet's `:unsent` area would keep them, but what's already saved would have to be moved there, and an older build wouldn't find it.
-- **Should Undo outlast a reload?** It doesn't, so after a reload an import or **Clear all** is final. The alternative is to save the sheet that was replaced.
-
 ## The rules
 
 1. Subgroup successes and attempts add up exactly to the overall counts. A record with no label is counted in a subgroup called "(blank)".
@@ -28,6 +22,7 @@ It's written in Stet, whose pages are experimental. It has only been tried in Ch
 Where the brief is silent, the page does this:
 
 - The same mix is everyone's attempts pooled, over the subgroups that all of them tried. The page says what that leaves out, and turns the slider off if nothing is left. Someone with no attempts at all has no stripe, and doesn't count as one of "all". **Only these two** makes the mix from just the pair's records.
+- A subgroup's ease is the plain average of the rates of the competitors shown who tried it. The small rainbows, the bars and their key go from the easiest to the hardest. Equal averages are in the order in which they first appear in the records, and a subgroup that nobody tried is the last small rainbow.
 - Stripes show order, and not the size of a lead. Only the big rainbow's feet carry data: the ranking as recorded on the left, and at the slider's mix on the right. Equal rates share a place in the lists, and lie side by side. Partway along the slider, stripes that are passing each other overlap.
 - Names and labels that differ only in capitals or surrounding spaces take the spelling that's already there.
 - A sheet holds up to 12 competitors, 6 grouping columns and 1,000 records, each of up to a billion attempts.
@@ -35,6 +30,12 @@ Where the brief is silent, the page does this:
 - An import is refused if its 1s and 0s could be either counts or a yes or no, or if its last heading has an English word for failures. Other layouts can't be told from these two, so a last column of percentages, say, is read as attempts.
 - A count may have commas between its thousands in the form and in an import, but not in the grid.
 - A change is refused if another tab has changed the records since they were shown.
+
+## Limits
+
+- The order of ease can mislead when different competitors tried different subgroups. One that only the strongest tried can look easy, even if they found it their hardest.
+- A browser that's killed can lose its last minute of saves.
+- Undo ends at a reload, so an import or **Clear all** is then final.
 - No test of significance is made, so a lead in a small subgroup may be luck.
 
 ## What's proved
@@ -61,6 +62,7 @@ These hold for all records and every choice of column and pair. They're about ca
 - If a step is given at which a pair cross, it's the first at which the rival is ahead. One is given whenever a fully reversed pair can have the same mix (study.stet).
 - A ranking lists everyone once, with the best first and the unknown last. A competitor has no place exactly when their rate is unknown. Otherwise their place is one more than the number of higher rates (ranking.stet).
 - The order for each foot of the big rainbow has everyone with a known rate once, and never puts a higher rate inside a lower one. It uses the same exact rates as the list beside it. Turning that order into curves is only tested (arcs.stet).
+- The order of ease has each subgroup that somebody tried once, and never puts a lower exact average before a higher one. So if the same competitors tried two subgroups, and each did better at the first, the first is the easier. Where equal and untried subgroups go is only tested (ease.stet).
 
 **Changes to the records**
 
@@ -93,7 +95,7 @@ It's all in site/src.
 | | |
 |-|-|
 | The rules | tally, rate, sheet, refusal, split, duel, reversal, survey, mix, ranking |
-| What's shown, as plain values | study, shares, lanes, arcs, wording |
+| What's shown, as plain values | study, ease, shares, lanes, arcs, wording |
 | Records in and out | sheet_csv, examples, notebook |
 | Views | app, stage, big_rainbow, board, chooser, subgroups, ledger, records, record_form, record_grid, columns_dialog, import_dialog |
 

@@ -1,7 +1,8 @@
 // A ranking of everyone at one step of the slider, with a bar for the mix that each one has.
 import page
+import ./ease { Shade }
 import ./mix { Step }
-import ./shares { Shade, shares }
+import ./shares { shares }
 import ./study { Study }
 
 pub view Board(title: Str, study: Study, shades: [Shade], step: Step, ...section) {

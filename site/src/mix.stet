@@ -157,7 +157,22 @@ pub proof fn same_mix_uncovers_reversal(
   require is_rate_on(leaders, leader.parts, weights) and is_rate_on(rivals, rival.parts, weights)
   claim exceeds(rivals, leaders)
 
-  better_parts_sum_higher(rival.parts, leader.parts, weights, weights.size)
+  better_parts_average_higher(rival.parts, leader.parts, weights, rivals, leaders)
+}
+
+// With the same weights, rates that are each better have the better average.
+pub proof fn better_parts_average_higher(
+  better: [Tally],
+  worse: [Tally],
+  weights: [Int],
+  high: Rate,
+  low: Rate,
+) {
+  require is_rate_on(high, better, weights) and is_rate_on(low, worse, weights)
+  require every at, weight in weights { weight <= 0 or beats(better[at], worse[at]) }
+  claim exceeds(high, low)
+
+  better_parts_sum_higher(better, worse, weights, weights.size)
 }
 
 proof fn better_parts_sum_higher(better: [Tally], worse: [Tally], weights: [Int], count: Int) {

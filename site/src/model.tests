@@ -1,6 +1,6 @@
 // Checks the whole path from records to verdict against a slow model that's written from the brief.
+import ./ease { easiest_first }
 import ./mix { Step }
-import ./shares { easiest_first }
 import ./sheet { Record, Sheet }
 import ./study { Choice, Study, study_of }
 import ./survey { survey }

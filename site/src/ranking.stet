@@ -66,7 +66,7 @@ pub fn best_first(positions: [Size], rates: [Rate?]) -> List<Size> {
   sorted
 }
 
-fn is_before(first: Rate?, second: Rate?) -> Bool {
+pub fn is_before(first: Rate?, second: Rate?) -> Bool {
   claim result == goes_before(first, second)
 
   higher = first else return false

@@ -2,8 +2,8 @@
 import icons { Icon }
 import ./big_rainbow { BigRainbow }
 import ./board { Board, MixKey }
+import ./ease { easiest_first }
 import ./mix { Step, last_step }
-import ./shares { easiest_first }
 import ./study { Study }
 import ./wording { mix_note }
 

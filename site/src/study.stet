@@ -23,9 +23,12 @@ pub data Runner { name: Text, tone: Int, own: Rate?, same: Rate? }
 const last_tone = 11
 
 // `runners` is in the order of the split's cards, and `mix` in that of its subgroups.
+// `recorded_order` has the subgroups' positions in the order that the whole sheet first mentions
+// them, which a split of just the pair's records may not keep.
 pub type Study {
   pub readonly column: Text,
   pub readonly split: Split,
+  pub readonly recorded_order: List<Size>,
   pub readonly duel: Duel?,
   pub readonly runners: List<Runner>,
   pub readonly mix: List<Int>,
@@ -37,6 +40,13 @@ pub type Study {
   claim is_same_mix(@mix, @split)
   claim @runners.size == @split.cards.size
   claim every who, runner in @runners { is_runner_of(runner, @split.cards[who], @mix) }
+  claim has_each_once(@recorded_order, @split.subgroups.size)
+
+pub spec fn has_each_once(positions: [Size], count: Size) -> Bool {
+  positions.all_distinct(at => at)
+    and (every at in positions { at < count })
+    and every at in 0..count { positions.has(at) }
+}
 
 spec fn is_runner_of(runner: Runner, card: Scorecard, mix: [Int]) -> Bool {
   runner.name == card.name
@@ -138,7 +148,25 @@ fn study_column(records: [Record], column: Size, finding: Finding, choice: Choic
     )
   }
 
-  Study { column: finding.column, split: shown, duel: pair, runners, mix, is_pair_only }
+  recorded_order = in_order_of(shown.subgroups, finding.split.subgroups)
+  Study {
+    column: finding.column,
+    split: shown,
+    recorded_order,
+    duel: pair,
+    runners,
+    mix,
+    is_pair_only,
+  }
+}
+
+// The positions in `names`, in the order that `all` has those names.
+fn in_order_of(names: [Text], all: [Text]) -> List<Size> {
+  claim has_each_once(result, names.size)
+
+  var places = Map<Text, Size>()
+  for place, name in all { places[name] = place }
+  List.filled_by(names.size, at => Size(at)).sorted_by(at => places[names[at]])
 }
 
 fn chosen_duel(among: Split, choice: Choice) -> Duel? {

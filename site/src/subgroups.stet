@@ -1,7 +1,7 @@
 // A small rainbow for each subgroup's ranking, beside one for the overall ranking.
+import ./ease { easiest_first }
 import ./ranking { Standing, ranking }
 import ./rate { rate_of }
-import ./shares { easiest_first }
 import ./study { Study }
 import ./tally { Tally }
 import ./wording { Remark, counts, in_a_sentence, remark_on }
@@ -17,7 +17,7 @@ pub view Subgroups(study: Study) {
     <hgroup>
       <h2>"A rainbow for each {in_a_sentence(study.column)}"</h2>
       <p>
-        "The easiest comes first, going by everyone’s attempts together. "
+        "The easiest comes first, going by the plain average of the rates of those who tried it. "
         "The best rate is outermost, and each stripe is filled as far as its rate."
       </p>
     </hgroup>
@@ -47,7 +47,7 @@ pub view Subgroups(study: Study) {
 // Subgroups that nobody tried come after the hardest.
 fn in_order(study: Study) -> List<Size> {
   var order = easiest_first(study).map(it => it.subgroup)
-  for subgroup in 0..study.split.subgroups.size {
+  for subgroup in study.recorded_order {
     if study.tallies_in(subgroup).all(tally => tally.is_empty()) { order.push(subgroup) }
   }
 
