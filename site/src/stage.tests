@@ -186,3 +186,21 @@ test "the keyboard reaches every tooltip, even once a subgroup has left the mix"
     expect reached == tab.count(css("[data-tip]"))
   }
 }
+
+test "as the operations cross, both stripes reach the cloud, and the sparkle is clear of it" {
+  tab = open_tab("/?records=kidney")
+  for step in [45, 46, 47] {
+    tab.type(slider, "{step}")
+    wait(1s)
+
+    // The stripes are 72 wide, so this is how much of the one behind can be seen.
+    keyhole_outside = ends(tab, 0).1 - ends(tab, 11).1
+    expect if step < 46 { keyhole_outside > 24.0 } else { keyhole_outside < -24.0 }
+
+    sparkles = tab.bounding_boxes(css(".sparkle"))
+    expect sparkles.size == if step < 46 { 0 } else { 1 }
+    for cloud in tab.bounding_boxes(css(".cloud")) {
+      expect sparkles.all(sparkle => not sparkle.overlaps(cloud))
+    }
+  }
+}
