@@ -1,6 +1,7 @@
 import ./mix { Step }
 import ./ranking { Standing }
 import ./rate { fraction }
+import ./refusal { max_competitors }
 import ./sheet { Sheet }
 import ./split { record }
 import ./study { Study, study_of }
@@ -130,4 +131,68 @@ test "a lead of a trillionth on the same mix is drawn as a reversal" {
   found = study_of(sheet)
   expect found.duel?.verdict == :full
   check_feet(found, 100)
+}
+
+// The highest puff of a cloud, and how far the sparkle reaches from its middle.
+const cloud_height = 25.0
+const sparkle_reach = 22.0
+
+// The radii of a stripe's inner and outer edges, so many points up from its right foot.
+fn edges_at(stripe: Stripe, from_foot: Size) -> (F64, F64) {
+  points = stripe.outline.words().list()
+  (radius_of(points[segments + 1 + from_foot]), radius_of(points[segments - from_foot]))
+}
+
+fn radius_of(point: Str) -> F64 {
+  [x, y] = point[1..].split(',').list().filter_map(it => it.to_float()) else panic("that's a point")
+  ((x - width / 2.0).powi(2) + (y - height).powi(2)).sqrt()
+}
+
+// The widest part of one stripe that would show if all the others were drawn over it.
+fn clear_width(edges: [(F64, F64)], own: Size) -> F64 {
+  var (inner, outer) = edges[own]
+  for other, (low, high) in edges {
+    if other == own { continue }
+    if low < edges[own].0 { inner = max(inner, high) } else { outer = min(outer, low) }
+  }
+
+  outer - inner
+}
+
+fn check_visible(runners: [Runner], step: Step) {
+  rainbow = Rainbow(runners)
+  sweeps = rainbow.sweeps(step)
+  stripes = rainbow.stripes(sweeps)
+
+  // The fourth point from the ground is above the cloud, even on the innermost stripe.
+  for from_foot in 0..4 {
+    edges = stripes.map(stripe => edges_at(stripe, from_foot))
+    for own in 0..edges.size {
+      expect clear_width(edges, own) > 0.2 * rainbow.stripe_width()
+    }
+  }
+
+  for first in 0..runners.size {
+    for second in 0..first {
+      point = rainbow.crossing(sweeps, first, second) else continue
+      expect point.y + sparkle_reach < height - cloud_height
+    }
+  }
+}
+
+type Tenths = Int where 0 <= it <= 10
+type Field = List<(Tenths, Tenths)> where it.size <= max_competitors
+
+test "every stripe shows down to the cloud, and every crossing is above it" (
+  field: Field,
+  step: Step,
+) {
+  // Many of these rates meet halfway.
+  for slider in [step, 49, 50, 51] {
+    check_visible(field.map(((own, same)) => runner(own * 10, same * 10)), slider)
+  }
+}
+
+test "even when twelve stripes all pass each other at once" {
+  check_visible(List.filled_by(max_competitors, at => runner(at * 9, 99 - at * 9)), each(0..=100))
 }
