@@ -23,7 +23,7 @@ Where the brief is silent, the page does this:
 
 - The same mix is everyone's attempts pooled, over the subgroups that all of them tried. The page says what that leaves out, and turns the slider off if nothing is left. Someone with no attempts at all has no stripe, and doesn't count as one of "all". **Only these two** makes the mix from just the pair's records.
 - A subgroup's ease is the plain average of the rates of the competitors shown who tried it. The small rainbows, the bars and their key go from the easiest to the hardest. Equal averages are in the order in which they first appear in the records, and a subgroup that nobody tried is the last small rainbow.
-- Stripes show order, and not the size of a lead. Only the big rainbow's feet carry data: the ranking as recorded on the left, and at the slider's mix on the right. Equal rates share a place in the lists, and lie side by side. Partway along the slider, stripes that are passing each other overlap.
+- Stripes show order, and not the size of a lead. Only the big rainbow's feet carry data: the ranking as recorded on the left, and at the slider's mix on the right. Equal rates share a place in the lists, and lie side by side. Partway along the slider, stripes that are passing each other overlap by up to a third, and then change sides. So both show down to the cloud, and they cross above it.
 - Names and labels that differ only in capitals or surrounding spaces take the spelling that's already there.
 - A sheet holds up to 12 competitors, 6 grouping columns and 1,000 records, each of up to a billion attempts.
 - An import needs a row of headings. Then come the competitor, the groups, and either successes and attempts or a yes or no. It replaces your records and forgets what was chosen. Undo brings the records back until you reload or change them in another tab.
@@ -82,7 +82,7 @@ These hold for all records and every choice of column and pair. They're about ca
 
 - The words of the other verdicts, the line of counts under a headline, and that the page picks the strongest verdict when there's no full reversal. model.tests compares these with a slow model, on generated records and choices.
 - Which of several equal verdicts is shown, the marks for shared places, the colors, the rounding and the rest of the wording.
-- The stripes' curves, which use floats. arcs.tests compares their feet and crossings with the two lists, on generated records whose rates can be too close for a float to tell apart.
+- The stripes' curves, which use floats. arcs.tests compares their feet and crossings with the two lists, on generated records whose rates can be too close for a float to tell apart. It also measures how much of each stripe shows at the right cloud, and that each crossing is above the clouds.
 - Which spelling a name takes, when a name or a new heading is refused, reading typed counts, reading and writing CSV, saving and Undo.
 - The views: what the form, the grid and the controls pass to the rules, and everything that's drawn. Page tests read back the rankings, stripes, bars and tables, and compare them with answers that were worked out separately.
 

@@ -1,6 +1,11 @@
-// Turns a ranking that jumps from one order to the next into lanes that change smoothly.
+// Turns a ranking that jumps from one order to the next into lanes that draw together as their
+// stripes pass.
 
 const quarter_turn = 1.5707963267948966
+
+// Stripes that are passing come no closer than this many lanes, and then change sides. So a third
+// of a stripe shows even between two others, and they cross well above the clouds.
+const closest = 2.0 / 3.0
 
 // One competitor's rate on their own mix, and on the same mix.
 pub data Course { own: F64, same: F64 }
@@ -38,7 +43,8 @@ fn smallest_gap(rates: [F64]) -> F64 {
 // can't put close rates in order. Nobody is passing at the ends, so there they're whole numbers.
 pub fn Lanes.outside_in(self, mix: F64) -> List<F64> {
   if mix == 0.0 or mix == 1.0 { return List.filled_by(@courses.size, at => F64(at)) }
-  List.filled_by(@courses.size, at => @lane(at, mix)).sorted()
+  smooth = List.filled_by(@courses.size, at => @lane(at, mix)).sorted()
+  List.filled_by(smooth.size, rank => closest * F64(rank) + (1.0 - closest) * smooth[rank])
 }
 
 // How many stripes lie outside this one, where one that's just passing counts in part.

@@ -197,10 +197,9 @@ test "as the operations cross, both stripes reach the cloud, and the sparkle is 
     keyhole_outside = ends(tab, 0).1 - ends(tab, 11).1
     expect if step < 46 { keyhole_outside > 24.0 } else { keyhole_outside < -24.0 }
 
-    sparkles = tab.bounding_boxes(css(".sparkle"))
-    expect sparkles.size == if step < 46 { 0 } else { 1 }
-    for cloud in tab.bounding_boxes(css(".cloud")) {
-      expect sparkles.all(sparkle => not sparkle.overlaps(cloud))
-    }
+    expect tab.count(css(".sparkle")) == if step < 46 { 0 } else { 1 }
+    if step < 46 { continue }
+    sparkle = tab.bounding_box(css(".sparkle"))
+    expect tab.bounding_boxes(css(".cloud")).all(cloud => not sparkle.overlaps(cloud))
   }
 }
