@@ -92,3 +92,12 @@ test "Undo still brings the records back after a look at an example" {
   tab.click("Undo")
   expect recorded(tab) == ["1 Al 50.0%"]
 }
+
+test "a spreadsheet's cells are read, though they have more commas than tabs" {
+  tab = open_mine()
+  import_text(
+    tab,
+    "Pupil (surname, first name)\tTopic (algebra, shape, number, data)\tSuccesses\tAttempts\nLee, Al\talgebra\t4\t8\nNg, Bo\talgebra\t5\t20",
+  )
+  expect recorded(tab) == ["1 Lee, Al 50.0%", "2 Ng, Bo 25.0%"]
+}
