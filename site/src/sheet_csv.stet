@@ -22,10 +22,34 @@ type Ending = counts | outcome | unclear
 
 pub fn read(file: Str) -> Sheet {
   text = file.strip_prefix(byte_order_mark) else file
+  if has_tab_in_headings(text) { return read_with(text, '\t') }
   read_with(text, csv.guess_separator(text)) catch problem {
     // Labels that are full of semicolons can mislead the guess, even in a file that we wrote.
     read_with(text, ',') catch _ { fail problem }
   }
+}
+
+// Whether the first row that isn't blank has a tab outside quotes. A quote only opens at the start
+// of a cell, so one that stands for inches hides nothing.
+fn has_tab_in_headings(text: Str) -> Bool {
+  var is_quoted = false, may_open = true, has_tab = false, is_blank = true
+  for byte in text.bytes {
+    if byte == '"' and (is_quoted or may_open) {
+      // A doubled quote closes, and then opens again.
+      (is_quoted, may_open) = (not is_quoted, true)
+    } else if is_quoted {
+      if not byte.is_space() { is_blank = false }
+    } else if byte is '\r' | '\n' {
+      if not is_blank { break }
+      (may_open, has_tab) = (true, false)
+    } else {
+      may_open = byte is ',' | ';' | '|' | '\t'
+      if byte == '\t' { has_tab = true }
+      if not may_open and not byte.is_space() { is_blank = false }
+    }
+  }
+
+  has_tab
 }
 
 fn read_with(text: Str, separator: csv.Separator) -> Sheet {
