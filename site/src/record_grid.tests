@@ -151,3 +151,17 @@ test "the grid says that cells changed just when the records did" {
   tab.paste(css(whole_grid), "p1\n".repeat(14))
   expect news(tab) == "Nothing was pasted, since it doesn't fit here."
 }
+
+test "counts can be pasted with their commas, but a stray comma is refused" {
+  tab = open_kidney()
+  tab.click(css(".record-grid td", text: "81"))
+  tab.paste(css(whole_grid), "1,100\t1,200")
+  expect recorded(tab)[0] == "1 Open surgery 88.3%"
+  expect tab.texts(css(".verdict-label")) == ["No reversal"]
+
+  before = rows(tab)
+  retype(tab, "192", "1,20")
+  expect tab.count(css(".record-grid [aria-invalid=true]")) == 1
+  tab.press("escape")
+  expect rows(tab) == before
+}
