@@ -165,3 +165,46 @@ test "counts can be pasted with their commas, but a stray comma is refused" {
   tab.press("escape")
   expect rows(tab) == before
 }
+
+const typed_counts: List<Text> = [
+  "1200", "1,200", " 12,000 ", "\u{a0}1,200\u{a0}", "1,000,000,000", "+7", "007", "-0", "1,20",
+  "1,2000", ",200", "1 200", "+1,200", "12.0", "1e3", "-1", "1,000,000,001", "lots", " ",
+]
+
+fn totals(tab: BrowserTab) -> List<Text> { tab.texts(css(".ledger .total")) }
+
+test "typed or pasted, the grid takes just the counts that the form does" {
+  set_time_limit(120s)
+  is_pasted = each(false, true)
+  (form, tab) = (open_tab("/?records=mine", browser: "other"), open_mine())
+  add(tab, "Al", "Easy", "0", "3")
+  attempts = css(".record-grid td:nth-child(4)")
+  for typed in typed_counts {
+    add(form, "Al", "Easy", "0", typed)
+    if is_pasted {
+      tab.click(attempts)
+      tab.paste(css(whole_grid), typed)
+    } else {
+      tab.double_click(attempts)
+      tab.type(css(".record-grid input"), typed)
+      tab.press("enter")
+      tab.press("escape")
+    }
+
+    if form.is_enabled("Undo") {
+      expect (typed, totals(tab)) == (typed, totals(form))
+      for it in [form, tab] { it.click("Undo") }
+    } else {
+      expect (typed, totals(tab)) == (typed, ["Overall", "0 of 3"])
+    }
+  }
+}
+
+test "counts sort by their size" {
+  tab = open_mine()
+  import_text(tab, "Who,Task,Hits,Tries\nAl,a,1000,1200\nBo,a,9,20000\nCy,a,85,90")
+  tab.click(css(".record-grid th button", text: "Attempts"))
+  expect rows(tab) == ["Cy a 85 90", "Al a 1000 1200", "Bo a 9 20000"]
+  tab.click(css(".record-grid th button", text: "Successes"))
+  expect rows(tab) == ["Bo a 9 20000", "Cy a 85 90", "Al a 1000 1200"]
+}
