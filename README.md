@@ -29,7 +29,7 @@ Where the brief is silent, the page does this:
 - An import needs a row of headings. Then come the competitor, the groups, and either successes and attempts or a yes or no. It replaces your records and forgets what was chosen. Undo brings the records back until you reload or change them in another tab.
 - If an import's row of headings has a tab outside quotes, tabs separate the cells. Otherwise the separator is guessed from the first rows.
 - An import is refused if its 1s and 0s could be either counts or a yes or no, or if its last heading has an English word for failures. Other layouts can't be told from these two, so a last column of percentages, say, is read as attempts.
-- A count may have commas between its thousands in the form and in an import, but not in the grid.
+- A count may have commas between its thousands in the form, the grid and an import.
 - A change is refused if another tab has changed the records since they were shown.
 
 ## Limits

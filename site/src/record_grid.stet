@@ -4,11 +4,23 @@ import icons { Icon }
 import extra/data_table
 import extra/data_table/grid
 import ./notebook { notebook, report }
-import ./refusal { max_attempts }
 import ./sheet { Edit, Record, Sheet }
-import ./tally { Tally }
+import ./tally { Tally, parse_count }
 
-type Count = Int where 0 <= it <= max_attempts, "must be from 0 to 1,000,000,000"
+// The grid would read an Int by its own rule, so this has it read a count as the form does.
+data Count { number: Size }
+
+Count is Shown {
+  fn text(self) -> Text { "{@number}" }
+}
+
+Count is FromText {
+  misfit = "must be a whole number from 0 to 1,000,000,000"
+
+  fn read(text: Str) -> Count? {
+    Count { number: parse_count(text) catch _ { return none } }
+  }
+}
 
 // The grid edits a row's fields by name, so there's one for each column that a sheet can have.
 data Row {
@@ -22,7 +34,7 @@ data Row {
   group_5: Text,
   successes: Count,
   attempts: Count,
-} where successes <= attempts, "There can’t be more successes than attempts."
+} where successes.number <= attempts.number, "There can’t be more successes than attempts."
 
 Row is fields.Fields
 
@@ -36,8 +48,8 @@ fn row_of(record: Record) -> Row {
     group_3: record.groups.get(3) else "",
     group_4: record.groups.get(4) else "",
     group_5: record.groups.get(5) else "",
-    successes: record.tally.successes,
-    attempts: record.tally.attempts,
+    successes: Count { number: record.tally.successes },
+    attempts: Count { number: record.tally.attempts },
   }
 }
 
@@ -47,7 +59,7 @@ fn Row.record(self, column_count: Size) -> Record {
     id: @id,
     competitor: @competitor,
     groups: groups[..column_count],
-    tally: Tally { successes: @successes, attempts: @attempts },
+    tally: Tally { successes: @successes.number, attempts: @attempts.number },
   }
 }
 

@@ -17,7 +17,7 @@ pub fn Tally.parse(typed_successes: Str, typed_attempts: Str) -> Tally {
 }
 
 // A spreadsheet may have put commas between the thousands, but "1,5" isn't fifteen.
-fn parse_count(typed: Str) -> Size {
+pub fn parse_count(typed: Str) -> Size {
   text = unicode.trim(typed)
   count = text.replace(",", "").to_int() else fail Refusal.not_a_count(text)
   if count < 0 or (text.has(',') and text != count.with_commas()) { fail Refusal.not_a_count(text) }
