@@ -1,4 +1,4 @@
-import test_tabs { css, open_tab, role }
+import test_tabs { BrowserTab, css, open_tab, role }
 import ./app { headline }
 
 with test_tabs
@@ -54,4 +54,24 @@ test "a double click on Remove removes just that column" {
   tab.point_at("Remove the column Oven", 15.0, 28.0)
   tab.double_click("Remove the column Oven")
   expect tab.texts(css(".column span")) == ["Loaf", "Day"]
+}
+
+fn chosen(tab: BrowserTab) -> Text { tab.texts(css(".column[aria-pressed=true] span")).join("") }
+
+fn rename(tab: BrowserTab, number: Int, name: Str) {
+  tab.click("Columns")
+  tab.type("Name of column {number}", name)
+  tab.click("Done")
+}
+
+test "the chosen column stays chosen when it's renamed, and through Undo and Redo" {
+  tab = open_tab("/")
+  tab.click(css(".column:first-of-type"))
+  rename(tab, 1, "Stove")
+  expect chosen(tab) == "Stove"
+  expect headline(tab) == "Ada did better overall, and splitting by stove never puts Elsa ahead."
+  tab.click("Undo")
+  expect chosen(tab) == "Oven"
+  tab.click("Redo")
+  expect chosen(tab) == "Stove"
 }
