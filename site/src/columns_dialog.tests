@@ -75,3 +75,62 @@ test "the chosen column stays chosen when it's renamed, and through Undo and Red
   tab.click("Redo")
   expect chosen(tab) == "Stove"
 }
+
+test "whatever happens to the names, the same column is chosen at each step back and forth" {
+  set_time_limit(120s)
+  tab = open_tab("/")
+  tab.click(css(".column:nth-of-type(3)"))
+
+  // The first and third columns swap names along the way, and then the third becomes the second.
+  renamings = [(3, " Shift "), (1, "Day"), (3, "Oven"), (3, "OVEN"), (2, "Bread")]
+  names = ["Day", "Shift", "Shift", "Oven", "OVEN", "OVEN", "OVEN"]
+  for done, (number, name) in renamings {
+    rename(tab, number, name)
+    expect chosen(tab) == names[done + 1]
+  }
+
+  rename(tab, 3, "bread")
+  expect tab.is_visible("There’s already a column called “bread”.") and chosen(tab) == "OVEN"
+  tab.click("Columns")
+  tab.click("Remove the column Day")
+  tab.click("Done")
+
+  for name in reverse names[..names.size - 1] {
+    tab.click("Undo")
+    expect chosen(tab) == name
+  }
+
+  for name in names[1..] {
+    tab.click("Redo")
+    expect chosen(tab) == name
+  }
+}
+
+test "a renaming keeps the chosen pair, and chooses nothing if nothing was chosen" {
+  tab = open_tab("/")
+  rename(tab, 2, "Bread")
+  expect tab.is_disabled("Choose for me")
+  tab.type("With", "Dev")
+  tab.click(css(".column:first-of-type"))
+  rename(tab, 1, "Stove")
+  expect headline(tab).contains("stove") and tab.value("With") == "Dev"
+}
+
+test "a choice doesn't pass to another column that takes its place" {
+  tab = open_tab("/")
+  tab.click("Columns")
+  tab.click("Remove the column Day")
+  tab.type("New column", "Flour")
+  tab.click("Done")
+  tab.click(css(".column:last-of-type"))
+  tab.click("Restore the example")
+  expect chosen(tab) == "Loaf"
+}
+
+test "nor does it outlast a visit to another set of records" {
+  tab = open_tab("/")
+  tab.click(css(".column:first-of-type"))
+  tab.click("Airlines")
+  tab.back()
+  expect chosen(tab) == "Loaf" and tab.is_disabled("Choose for me")
+}
