@@ -30,6 +30,7 @@ Where the brief is silent, the page does this:
 - If an import's row of headings has a tab outside quotes, tabs separate the cells. Otherwise the separator is guessed from the first rows.
 - An import is refused if its 1s and 0s could be either counts or a yes or no, or if its last heading has an English word for failures. Other layouts can't be told from these two, so a last column of percentages, say, is read as attempts.
 - A count may have commas between its thousands in the form, the grid and an import.
+- A chosen column stays chosen when it's renamed in this tab, and when that's undone or redone. If another tab renames it, the page chooses again.
 - A change is refused if another tab has changed the records since they were shown.
 
 ## Limits
@@ -84,7 +85,7 @@ These hold for all records and every choice of column and pair. They're about ca
 - The words of the other verdicts, the line of counts under a headline, and that the page picks the strongest verdict when there's no full reversal. model.tests compares these with a slow model, on generated records and choices.
 - Which of several equal verdicts is shown, the marks for shared places, the colors, the rounding and the rest of the wording.
 - The stripes' curves, which use floats. arcs.tests compares their feet and crossings with the two lists, on generated records whose rates can be too close for a float to tell apart. It also measures how much of each stripe shows at the right cloud, and that each crossing is above the clouds.
-- Which spelling a name takes, when a name or a new heading is refused, reading typed counts, reading and writing CSV, saving and Undo.
+- Which spelling a name takes, when a name or a new heading is refused, reading typed counts, reading and writing CSV, saving and Undo, and that a choice follows a renamed column.
 - The views: what the form, the grid and the controls pass to the rules, and everything that's drawn. Page tests read back the rankings, stripes, bars and tables, and compare them with answers that were worked out separately.
 
 The three real examples were typed in without their sources to hand, so check them against those before you quote them.

@@ -7,6 +7,7 @@ import ./examples { Example }
 import ./ledger { Ledger }
 import ./notebook { notebook }
 import ./records { Records }
+import ./sheet { Renaming }
 import ./stage { Stage }
 import ./study { Choice, Study, study }
 import ./subgroups { Subgroups }
@@ -35,13 +36,23 @@ view Page() {
 
 // A set of records keeps its Undo while another is open. Its slider and choices start afresh.
 view Shelf(example: Example, is_open: Bool) {
-  live book = notebook(example)
+  var choice = Choice {}
+  live book = notebook(example, on.rename: follow(value))
 
-  if is_open { <Workbench book={@book} example={example}/> }
+  fn follow(renaming: Renaming) {
+    if @choice.column == renaming.before { @choice.column = renaming.after }
+  }
+
+  task forget_choice {
+    run while not is_open
+
+    @choice = Choice {}
+  }
+
+  if is_open { <Workbench book={@book} example={example} choice={edit @choice}/> }
 }
 
-view Workbench(book: notebook, example: Example) {
-  var choice = Choice {}
+view Workbench(book: notebook, example: Example, edit choice: Choice) {
   live surveyed = survey(book.sheet)
   live shown = study(@surveyed, @choice)
   live has_records = not book.sheet.records.is_empty()

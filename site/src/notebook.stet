@@ -4,9 +4,10 @@ import extra/undo
 import widgets/toasts
 import ./examples { Example }
 import ./refusal { Refusal }
-import ./sheet { Sheet }
+import ./sheet { Renaming, Sheet }
 
-pub helper notebook(example: Example) {
+// `on.rename` hears of each column that this tab renames, even by Undo or Redo.
+pub helper notebook(example: Example, on.rename: Renaming) {
   var history = undo.History<Sheet>.new(max_steps: 100)
   live original = example.original()
 
@@ -52,6 +53,7 @@ pub helper notebook(example: Example) {
       return refusal.message()
     }
 
+    if shown.renaming_to(@sheet) is some(renaming) { on.rename(renaming) }
     none
   }
 }

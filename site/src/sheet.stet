@@ -191,6 +191,27 @@ pub fn Sheet.rename_column(edit self, before: Str, name: Str) {
   @columns[at] = heading(name, @columns.filter(other => other != before))
 }
 
+pub data Renaming { before: Text, after: Text }
+
+// The column that has a new name in `next`, if no other column and no record has changed.
+pub fn Sheet.renaming_to(self, next: Sheet) -> Renaming? {
+  claim (result is not none) == any at in 0..@columns.size { is_renamed_at(self, next, at) }
+  claim every at, before in @columns {
+    if is_renamed_at(self, next, at) { result == Renaming { before, after: next.columns[at] } }
+  }
+
+  if @columns.size != next.columns.size { return none }
+  at = try List.filled_by(@columns.size, at => at).find_where(at => @columns[at] != next.columns[at])
+  if @columns[at + 1..] != next.columns[at + 1..] or @records != next.records { return none }
+  Renaming { before: @columns[at], after: next.columns[at] }
+}
+
+spec fn is_renamed_at(before: Sheet, after: Sheet, renamed: Int) -> Bool {
+  before.records == after.records
+    and before.columns.size == after.columns.size
+    and every at, column in before.columns { (column != after.columns[at]) == (at == renamed) }
+}
+
 pub fn Sheet.remove_column(edit self, name: Str) {
   claim fails == (old @columns == [name])
   claim if fails or not (old @columns).has(name) { identical(self, old self) }
