@@ -203,3 +203,13 @@ test "as the operations cross, both stripes reach the cloud, and the sparkle is 
     expect tab.bounding_boxes(css(".cloud")).all(cloud => not sparkle.overlaps(cloud))
   }
 }
+
+test "no ranking shows a rate as all or nothing when it's neither" {
+  tab = open_mine()
+  add(tab, "Al", "Easy", "2,999", "3,000")
+  add(tab, "Bo", "Easy", "1", "3,000")
+  tab.type(slider, "50")
+
+  // Those are the two beside the big rainbow, and the two under the small ones.
+  expect tab.texts(css(".percent")).join(" ") == "99.97% 0.03% ".repeat(4).trim()
+}
