@@ -1,5 +1,5 @@
 // Puts competitors in order of their rates.
-import ./rate { Rate, exceeds }
+import ./rate { Rate, exceeds, is_fair_to }
 
 // `who` is a position among a split's cards. Someone whose rate is unknown has no place, and so
 // isn't last.
@@ -8,6 +8,9 @@ pub data Standing { key who: Size, place: Int?, is_tied: Bool, percent: Text }
 // The best comes first. Those whose rate is unknown are listed after the rest.
 pub fn ranking(rates: [Rate?]) -> List<Standing> {
   claim is_ranking_of(result, rates)
+  claim every standing in result {
+    if rates[standing.who] is some(rate) { is_fair_to(standing.percent, rate) }
+  }
 
   places = places_of(rates)
   percents = distinct_percents(rates, places)

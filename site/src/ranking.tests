@@ -31,3 +31,46 @@ test "and where six aren't enough, it's given a bound" {
   expect lines([fraction(1, 1_000_000_000), none])
     == ["1 player 0 <0.000001%", "? player 1 unknown"]
 }
+
+// A rate that's a few attempts from all or from nothing, out of up to 2 billion.
+type Few = Int where 0 <= it <= 9
+data Extreme { is_high: Bool, few: Few, digits: Few, is_doubled: Bool }
+
+fn Extreme.counts(self) -> (Int, Int) {
+  attempts = 10.pow(max(@digits, 1)) * if @is_doubled { 2 } else { 1 }
+  (if @is_high { attempts - @few } else { @few }, attempts)
+}
+
+// Rounds half up, to so many decimals of a percentage.
+fn rounded(counts: (Int, Int), decimals: Int) -> Int {
+  (2 * counts.0 * 10.pow(decimals + 2) + counts.1) / (2 * counts.1)
+}
+
+fn misleads(counts: (Int, Int), decimals: Int) -> Bool {
+  0 < counts.0 < counts.1 and rounded(counts, decimals) % 10.pow(decimals + 2) == 0
+}
+
+fn are_confused(a: (Int, Int), b: (Int, Int), decimals: Int) -> Bool {
+  a.0 * b.1 != b.0 * a.1 and rounded(a, decimals) == rounded(b, decimals)
+}
+
+test "a ranking has the fewest decimals with which no rate misleads" (
+  first: Extreme,
+  second: Extreme?,
+  third: Extreme?,
+) {
+  all = [some(first), second, third].filter_map(it => it?.counts())
+  decimals = [1, 2, 3, 4, 5].first_where(
+    count => not all.any(a => misleads(a, count) or all.any(b => are_confused(a, b, count)))
+  ) else 6
+
+  for standing in ranking(all.map(counts => some(fraction(counts.0, counts.1)))) {
+    counts = all[standing.who]
+    units = rounded(counts, decimals)
+    expect standing.percent == match misleads(counts, decimals) {
+      true if units == 0 => "<0.000001%"
+      true => ">99.999999%"
+      false => "{(F64(units) / F64(10.pow(decimals))).to_fixed(decimals)}%"
+    }
+  }
+}

@@ -41,6 +41,17 @@ pub fn Rate.rough(self) -> F64 {
   @top.divide_to_float(@bottom) else panic("a rate is between 0 and 1")
 }
 
+// Whether a text is this whole percentage, with nothing but zeros after its point.
+spec fn reads_as(text: Str, percent: Int) -> Bool {
+  any decimals in 1..=12 { text == "{percent}.{0.zero_pad(decimals)}%" }
+}
+
+// A text reads as 100% only if the rate is exactly that, and the same goes for 0%.
+pub spec fn is_fair_to(text: Str, rate: Rate) -> Bool {
+  (if reads_as(text, 100) { rate.top.value() == rate.bottom.value() })
+    and if reads_as(text, 0) { rate.top.value() == 0 }
+}
+
 // Such as "62.5%", rounded half up.
 pub fn Rate.percent(self, decimals: Int = 1) -> Text {
   require 1 <= decimals <= 12
