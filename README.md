@@ -24,6 +24,7 @@ Where the brief is silent, the page does this:
 - The same mix is everyone's attempts pooled, over the subgroups that all of them tried. The page says what that leaves out, and turns the slider off if nothing is left. Someone with no attempts at all has no stripe, and doesn't count as one of "all". **Only these two** makes the mix from just the pair's records.
 - A subgroup's ease is the plain average of the rates of the competitors shown who tried it. The small rainbows, the bars and their key go from the easiest to the hardest. Equal averages are in the order in which they first appear in the records, and a subgroup that nobody tried is the last small rainbow.
 - Stripes show order, and not the size of a lead. Only the big rainbow's feet carry data: the ranking as recorded on the left, and at the slider's mix on the right. Equal rates share a place in the lists, and lie side by side. Partway along the slider, stripes that are passing each other overlap by up to a third, and then change sides. So both show down to the cloud, and they cross above it.
+- A ranking's rates have the fewest decimals, from one to six, with which different rates look different and none reads as 100% or 0% unless it's exactly that. Where six aren't enough, such a rate reads ">99.999999%" or "<0.000001%".
 - Names and labels that differ only in capitals or surrounding spaces take the spelling that's already there.
 - A sheet holds up to 12 competitors, 6 grouping columns and 1,000 records, each of up to a billion attempts.
 - An import needs a row of headings. Then come the competitor, the groups, and either successes and attempts or a yes or no. It replaces your records and forgets what was chosen. Undo brings the records back until you reload or change them in another tab.
@@ -63,6 +64,7 @@ These hold for all records and every choice of column and pair. They're about ca
 - The same mix is possible exactly when there's a subgroup that everyone tried. Then everyone with attempts has a rate on it, and a fully reversed pair have swapped places (study.stet).
 - If a step is given at which a pair cross, it's the first at which the rival is ahead. One is given whenever a fully reversed pair can have the same mix (study.stet).
 - A ranking lists everyone once, with the best first and the unknown last. A competitor has no place exactly when their rate is unknown. Otherwise their place is one more than the number of higher rates (ranking.stet).
+- A rate in a ranking reads as 100% only if it's exactly that, and the same goes for 0%. Its other digits, and how many there are, are only tested (ranking.stet, rate.stet).
 - The order for each foot of the big rainbow has everyone with a known rate once, and never puts a higher rate inside a lower one. It uses the same exact rates as the list beside it. Turning that order into curves is only tested (arcs.stet).
 - The order of ease has each subgroup that somebody tried once, and never puts a lower exact average before a higher one. So if the same competitors tried two subgroups, and each did better at the first, the first is the easier. Where equal and untried subgroups go is only tested (ease.stet).
 

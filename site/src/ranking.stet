@@ -1,5 +1,5 @@
 // Puts competitors in order of their rates.
-import ./rate { Rate, exceeds, is_fair_to }
+import ./rate { Rate, exceeds, is_bound, is_fair_to }
 
 // `who` is a position among a split's cards. Someone whose rate is unknown has no place, and so
 // isn't last.
@@ -146,12 +146,15 @@ fn place_among(rate: Rate?, rates: [Rate?]) -> Int? {
 
 const most_decimals = 6
 
-// Uses one decimal, or more if two different rates would otherwise look the same.
+// Uses one decimal, or more if two different rates would otherwise look the same, or one would
+// round to all or nothing.
 fn distinct_percents(rates: [Rate?], places: [Int?]) -> List<Text> {
   var decimals = 1
   loop {
     percents = rates.map(rate => rate?.percent(decimals: decimals) else "unknown")
-    if Set.of(percents).size == Set.of(places).size or decimals == most_decimals { return percents }
+    are_clear =
+      Set.of(percents).size == Set.of(places).size and not percents.any(it => is_bound(it))
+    if are_clear or decimals == most_decimals { return percents }
     decimals += 1
   }
 }

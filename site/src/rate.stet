@@ -52,12 +52,29 @@ pub spec fn is_fair_to(text: Str, rate: Rate) -> Bool {
     and if reads_as(text, 0) { rate.top.value() == 0 }
 }
 
-// Such as "62.5%", rounded half up.
+// Such as "62.5%", rounded half up. A rate that would only round to all or nothing is given a bound
+// instead, such as ">99.9%".
 pub fn Rate.percent(self, decimals: Int = 1) -> Text {
   require 1 <= decimals <= 12
+  claim is_fair_to(result, self)
+
+  all = 100 * 10.pow(decimals)
+  units = @top.mul_int(all).div_rounded(@bottom, :half_up)?.to_int()
+    else panic("a rate is between 0 and 1")
+  if units == 0 and not @top.is_zero() { return "<{percent_text(1, decimals)}" }
+  if units == all and @top.compare(@bottom) != 0 { return ">{percent_text(all - 1, decimals)}" }
+  percent_text(units, decimals)
+}
+
+// `units` counts in the last decimal place.
+fn percent_text(units: Size, decimals: Int) -> Text {
+  require 1 <= decimals <= 12
+  claim if reads_as(result, 100) { units == 100 * 10.pow(decimals) }
+  claim if reads_as(result, 0) { units == 0 }
 
   scale = 10.pow(decimals)
-  units = @top.mul_int(100 * scale).div_rounded(@bottom, :half_up)?.to_int()
-    else panic("a rate is between 0 and 1")
   "{units / scale}.{(units % scale).zero_pad(decimals)}%"
 }
+
+// Whether `percent` gave a bound, for want of decimals.
+pub fn is_bound(percent: Str) -> Bool { percent.starts_with("<") or percent.starts_with(">") }

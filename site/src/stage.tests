@@ -141,13 +141,13 @@ test "a reversal that's too slight for a float is still drawn" {
   tab = open_mine()
   add(tab, "Al", "Easy", "999999998", "999999999")
   add(tab, "Bo", "Easy", "999999999", "1000000000")
-  expect recorded(tab) == ["1 Bo 100.000000%", "2 Al 100.000000%"]
+  expect recorded(tab) == ["1 Bo >99.999999%", "2 Al >99.999999%"]
   expect feet(tab, [0, 11]) == ([0, 11], [0, 11])
 
   // Now Al leads overall, and so is red.
   add(tab, "Bo", "Hard", "0", "10")
   tab.type(slider, "100")
-  expect adjusted(tab) == ["1 Bo 100.000000%", "2 Al 100.000000%"]
+  expect adjusted(tab) == ["1 Bo >99.999999%", "2 Al >99.999999%"]
   expect feet(tab, [0, 11]) == ([0, 11], [11, 0]) and tab.count(css(".sparkle")) == 1
 }
 
