@@ -9,16 +9,20 @@ h3 { margin: 0 0 0.6rem; font-size: 1.1rem }
 ol { display: grid; gap: 0.6rem; margin: 0; padding: 0; list-style: none }
 
 li {
-  display: grid;
-  grid-template-columns: auto minmax(0, 1fr) auto;
+  display: flex;
+  flex-wrap: wrap;
   align-items: center;
   gap: 0.25rem 0.45rem;
   margin: 0;
 }
 
+/* A rate with many decimals goes on a line of its own, if it would squeeze the name. */
+.name { flex: 1 1 2.5rem }
+.percent { margin-inline-start: auto }
+
 .mix-bar {
   display: flex;
-  grid-column: 1 / -1;
+  flex-basis: 100%;
   height: 0.55rem;
   overflow: hidden;
   border-radius: 0.2rem;

@@ -213,3 +213,12 @@ test "no ranking shows a rate as all or nothing when it's neither" {
   // Those are the two beside the big rainbow, and the two under the small ones.
   expect tab.texts(css(".percent")).join(" ") == "99.97% 0.03% ".repeat(4).trim()
 }
+
+test "on a phone, the longest rate leaves room for its name and its counts" {
+  tab = open_mine()
+  add(tab, "Alexandra", "Easy", "999,999,999", "1,000,000,000")
+  tab.resize(390, 800)
+  expect tab.bounding_box(css(".recorded .name")).width > 40.0
+  rate = tab.bounding_box(css(".overall .percent"))
+  expect not rate.overlaps(tab.bounding_box(css(".overall small")))
+}

@@ -26,14 +26,15 @@ svg { width: min(100%, 17rem); margin-inline: auto; fill: none }
 ol { display: grid; gap: 0.3rem; margin: 0; padding: 0; list-style: none; font-size: 0.875rem }
 
 li {
-  display: grid;
-  grid-template-columns: auto minmax(0, 1fr) auto;
+  display: flex;
+  flex-wrap: wrap;
   align-items: center;
-  gap: 0.4rem;
+  gap: 0 0.4rem;
   margin: 0;
 }
 
-.who { display: grid }
+.who { display: grid; flex: 1 1 2.5rem }
+.percent { margin-inline-start: auto }
 small { color: var(--muted-foreground); font-size: 0.8rem; line-height: 1.2 }
 
 .remark {
