@@ -34,3 +34,30 @@ test "and so is each empty cell on a laptop, with twelve competitors" {
   expect tab.count(css(".ledger td", text: "unknown (0 tried)")) == 12
   expect not is_cut_short(tab)
 }
+
+test "no count is cut short, whatever its size, the number of competitors or the screen" {
+  set_time_limit(120s)
+  tab = open_mine()
+  competitors = each(1, 4, 12)
+  for attempts in [8, 8888, 1_000_000_000] {
+    // Each has two subgroups of their own, and shares one whose name is too long to show.
+    records = List.filled_by(max(competitors * 3, 40), at => {
+      subgroup = if at < competitors * 2 { "own {at}" } else { "shared ".repeat(20) }
+      "p{at % competitors},{subgroup},{attempts},{attempts}"
+    })
+
+    import_text(tab, "Who,Task,Hits,Attempts\n" + records.join("\n"))
+    for width in [320, 800, 1366] {
+      tab.resize(width, 800)
+      for down in [-2000.0, 2000.0] {
+        tab.scroll_by(css(".ledger .pin-first"), 0.0, down)
+        expect not is_cut_short(tab)
+      }
+
+      // The names stay in view, and have to leave room for the counts.
+      expect tab.count(css(".ledger .total")) == competitors + 1
+      expect tab.bounding_box(css(".ledger th:first-child")).width < F64(width) * 0.7
+      expect not tab.overflows_horizontally(css("html"))
+    }
+  }
+}
