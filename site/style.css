@@ -139,6 +139,10 @@ h2, h3 { font-family: var(--font-heading) }
   h2 { font-size: 1.6rem; overflow-wrap: anywhere }
 }
 
+/* Only the rows in view are drawn, so the table can't size its columns by them. Any room that's left
+   over is shared out, and if there's too little, it scrolls sideways. */
+.ledger th { width: max(120px, var(--longest-count) + 1.25rem) }
+.ledger th:first-child { width: 120px }
 .ledger tr:has(.total) { --row-background: var(--muted) }
 
 .explanation {

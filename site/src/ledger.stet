@@ -37,7 +37,9 @@ fn columns(study: Study) -> List<data_table.Column> {
 }
 
 pub view Ledger(study: Study) {
-  live table = data_table.table(lines(study), line => "{line.id}", columns(study), is_paged: false)
+  live rows = lines(study)
+  live longest_count = @rows.flat_map(line => line.cells.map(cell => cell.size)).max() else 0
+  live table = data_table.table(@rows, line => "{line.id}", columns(study), is_paged: false)
 
   <section class="part ledger">
     <hgroup>
@@ -52,6 +54,7 @@ pub view Ledger(study: Study) {
       cards={false}
       class="pin-first"
       style.max-height="30rem"
+      style.--longest-count="{@longest_count}ch"
     >
       view cell(line, field) {
         text = if field.to_int() is some(who) { line.cells.get(who) else "" } else { line.name }
