@@ -49,7 +49,9 @@ view Shelf(example: Example, is_open: Bool) {
     @choice = Choice {}
   }
 
-  if is_open { <Workbench book={@book} example={example} choice={edit @choice}/> }
+  if is_open {
+    <Workbench book={@book} example={example} choice={edit @choice}/>
+  }
 }
 
 view Workbench(book: notebook, example: Example, edit choice: Choice) {

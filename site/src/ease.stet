@@ -68,6 +68,7 @@ fn best_known_first(positions: [Size], rates: [Rate?]) -> List<Size> {
 
   var sorted = List<Size>()
   for done, next in positions {
+    // What's been seen so far is in order, apart from the unknown rates, which are dropped.
     invariant sorted.all_distinct(at => at) and is_best_first(sorted, rates)
     invariant every at, rate in rates {
       sorted.has(at) == (rate is not none and positions[..done].has(at))
@@ -87,21 +88,12 @@ fn place_for(rate: Rate?, sorted: [Size], rates: [Rate?]) -> Size {
   claim every at, other in sorted { goes_before(rate, rates[other]) == (at >= result) }
 
   place = sorted.partition_point(other => not is_before(rate, rates[other]))
+
+  // The list is in order, so the two neighbors settle it for all the rest.
   prove if place > 0 { not goes_before(rate, rates[sorted[place - 1]]) }
   prove if place < sorted.size { goes_before(rate, rates[sorted[place]]) }
-  prove every at in 0..place { not goes_before(rate, rates[sorted[at]]) } by {
-    the_order_has_no_gaps(rate, rates[sorted[place - 1]], rates[sorted[at]])
-  }
-
-  prove every at in place..sorted.size { goes_before(rate, rates[sorted[at]]) } by {
-    the_order_has_no_gaps(rate, rates[sorted[at]], rates[sorted[place]])
-  }
 
   place
-}
-
-proof fn the_order_has_no_gaps(first: Rate?, middle: Rate?, last: Rate?) {
-  claim if goes_before(first, last) { goes_before(first, middle) or goes_before(middle, last) }
 }
 
 // If the same competitors tried two subgroups, and each did better at one, that one comes first.

@@ -201,7 +201,9 @@ pub fn Sheet.renaming_to(self, next: Sheet) -> Renaming? {
   }
 
   if @columns.size != next.columns.size { return none }
-  at = try List.filled_by(@columns.size, at => at).find_where(at => @columns[at] != next.columns[at])
+  at = try List
+    .filled_by(@columns.size, at => at)
+    .find_where(at => @columns[at] != next.columns[at])
   if @columns[at + 1..] != next.columns[at + 1..] or @records != next.records { return none }
   Renaming { before: @columns[at], after: next.columns[at] }
 }
