@@ -4,11 +4,12 @@ import icons { Icon }
 import extra/data_table
 import extra/data_table/grid
 import ./notebook { notebook, report }
+import ./refusal { max_attempts }
 import ./sheet { Edit, Record, Sheet }
 import ./tally { Tally, parse_count }
 
 // The grid would read an Int by its own rule, so this has it read a count as the form does.
-data Count { number: Size }
+data Count { number: Size } where number <= max_attempts
 
 Count is Shown {
   fn text(self) -> Text { "{@number}" }
