@@ -134,3 +134,10 @@ test "nor does it outlast a visit to another set of records" {
   tab.back()
   expect chosen(tab) == "Loaf" and tab.is_disabled("Choose for me")
 }
+
+test "each tab follows its own renaming, and chooses again after another's" {
+  (own, other) = (open_tab("/"), open_tab("/"))
+  for tab in [own, other] { tab.click(css(".column:first-of-type")) }
+  rename(own, 1, "Stove")
+  expect (chosen(own), chosen(other)) == ("Stove", "Loaf")
+}

@@ -201,11 +201,13 @@ pub fn Sheet.renaming_to(self, next: Sheet) -> Renaming? {
   }
 
   if @columns.size != next.columns.size { return none }
-  at = try List
-    .filled_by(@columns.size, at => at)
-    .find_where(at => @columns[at] != next.columns[at])
-  if @columns[at + 1..] != next.columns[at + 1..] or @records != next.records { return none }
-  Renaming { before: @columns[at], after: next.columns[at] }
+  for at, before in @columns {
+    if before == next.columns[at] { continue }
+    if @columns[at + 1..] != next.columns[at + 1..] or @records != next.records { return none }
+    return Renaming { before, after: next.columns[at] }
+  }
+
+  none
 }
 
 spec fn is_renamed_at(before: Sheet, after: Sheet, renamed: Int) -> Bool {
