@@ -28,15 +28,52 @@ Where the brief is silent, the page does this:
 - The table of counts shows every count and "unknown (0 tried)" in full, and scrolls sideways if it has to.
 - Names and labels that differ only in capitals or surrounding spaces take the spelling that's already there.
 - A sheet holds up to 12 competitors, 6 grouping columns and 1,000 records, each of up to a billion attempts.
-- An import needs a row of headings. Then come the competitor, the groups, and either successes and attempts or a yes or no. It replaces your records and forgets what was chosen. Undo brings the records back until you reload or change them in another tab.
-- If an import's row of headings has a tab outside quotes, tabs separate the cells. Otherwise the separator is guessed from the first rows.
-- An import is refused if its 1s and 0s could be either counts or a yes or no, or if its last heading has an English word for failures. Other layouts can't be told from these two, so a last column of percentages, say, is read as attempts.
 - A count may have commas between its thousands in the form, the grid and an import.
 - A chosen column stays chosen when it's renamed in this tab, and when that's undone or redone. If another tab renames it, the page chooses again.
 - A change is refused if another tab has changed the records since they were shown.
 
+## Importing
+
+The teacher says how a table is read, and sees the result first. Nothing changes until **Look for a reversal**, which replaces the records as one step of Undo, and forgets what was chosen on the page. Undo brings the records back until you reload or change them in another tab.
+
+These always hold:
+
+1. Every row is counted once, has no attempts, or is left out. Each competitor's imported counts are exactly the sum of their counted rows, and are what the preview showed.
+2. A row that's not tried, or has blank counts, never counts as a failure.
+3. A file from **Download** imports as the same records.
+
+**The text**
+
+- The first row has the headings. It's taken for a record, and the import is refused, if a column of counts or outcomes is headed by a number, if Attempts or Outcome has no heading, or if Outcome is headed by a yes or no.
+- If the headings have a tab outside quotes, tabs separate the cells. Otherwise the separator is guessed from the first rows.
+- A line with nothing in its cells isn't a row, though it has a row number, as in a spreadsheet. A column with no heading and no values is dropped.
+- A row is refused if it stops short of a column that's read, or has a value beyond the last heading.
+
+**Roles**
+
+- An import needs one Competitor, one to six Groups, and exactly one of these: Successes and Attempts, Successes and Failures, Outcome, or Outcome and How many. The columns can be in any order, and the rest are set to Ignore.
+- The roles start as the competitor, the groups, and then either successes and attempts or an outcome. The last columns start unset if their 1s and 0s could be either, or if the last heading has an English word for failures. Nothing is imported while a column is unset.
+- The guess follows the text until the teacher makes a choice. From then on the roles, marks and ticks stay as they are, for as long as the headings do.
+
+**Outcomes and counts**
+
+- Each of an Outcome's values is marked as a success, a failure or not tried. Yes, y, true and 1 start as successes, no, n, false and 0 as failures, and a blank as not tried. There can be 20 values, counting the blank, and those that are only in left-out rows aren't listed.
+- A row that's not tried, or whose counts are all blank, is 0 of 0, and its competitor and labels still appear. Its How many isn't read. One blank count beside a filled one is refused. Any row of 0 of 0 is said to have no attempts.
+
+**Leaving rows out**
+
+- A row with an unticked competitor or label is left out, and a bad cell in it, or in an ignored column, does no harm. A value that's new to the text starts ticked.
+- A ticked name or label with the whole word "total" or "subtotal" gets a warning, and is allowed.
+- In every list, values that differ only in capitals or surrounding spaces are one.
+
+**Records**
+
+- The sheet's limits apply to what's imported, and not to the text. Rows with the same competitor and labels, however they're capitalized, become one record if they're outcomes, or if there would otherwise be over 1,000 records. Other rows stay one record each.
+
 ## Limits
 
+- An import's starting roles are a guess, so check them. "Admitted, Rejected" starts as successes and attempts, and so does a pair that ends in percentages.
+- A table with a column for each topic still has to be reshaped, to have a row for each.
 - The order of ease can mislead when different competitors tried different subgroups. One that only the strongest tried can look easy, even if they found it their hardest.
 - A browser that's killed can lose its last minute of saves.
 - Undo ends at a reload, so an import or **Clear all** is then final.
