@@ -28,7 +28,7 @@ test "pasted cells replace the records, and Undo brings them back" {
 test "a bad row is pointed out, and nothing is imported" {
   tab = open_mine()
   import_text(tab, batting.replace("183", "783"))
-  expect tab.is_visible("Row 3: There can’t be more successes than attempts.")
+  expect tab.is_visible("Row 3, under “Hits”: There can’t be more successes than attempts.")
   tab.click("Cancel")
   expect recorded(tab).is_empty() and tab.is_disabled("Undo")
 }

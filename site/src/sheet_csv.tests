@@ -1,3 +1,6 @@
+import ./sheet { Record }
+import ./tally { Tally }
+
 fn lines(text: Str) -> List<Text> {
   read(text).records
     .map(r => "{r.competitor} {r.groups.join(" ")} {r.tally.successes}/{r.tally.attempts}")
@@ -26,13 +29,13 @@ test "a first record of one attempt isn't mistaken for an outcome" {
 
 test "a mistake is reported with its row" {
   expect problem("Who,Shot,Hits,Tries\n\nAl,Near,7,5")
-    == "Row 3: There can’t be more successes than attempts."
+    == "Row 3, under “Hits”: There can’t be more successes than attempts."
   expect problem("Who,Shot,Hits,Tries\nAl,Near,2,5\nAl,2,5")
     == "Row 3: Each record needs one cell for each column."
   expect problem("Who,Shot,Hits,Tries\n,Near,2,5")
-    == "Row 2: Each record needs a competitor’s name."
+    == "Row 2, under “Who”: Each record needs a competitor’s name."
   expect problem("Who,Shot,Scored\nAl,Near,yes\nAl,Far,maybe")
-    == "Row 3: “maybe” isn’t a yes or a no."
+    == "Row 3, under “Scored”: “maybe” isn’t a yes or a no."
   expect problem("Who,Shot,Hits,Tries\nAl,\"Near,2,5") == "Line 2: a quote isn't closed."
 }
 
@@ -57,8 +60,8 @@ test "semicolons in a label aren't taken for separators" {
   expect read(write(sheet)) == sheet
 }
 
-expect problem("Who,Shot,Hits,Misses\nAl,Near,2,5")
-  == "The last column has to count all the attempts, and not just the failures."
+expect unset("Who,Shot,Hits,Misses\nAl,Near,2,5") == ["Hits", "Misses"]
+expect unset("Who,Shot,Missed\nAl,Near,yes") == ["Missed"]
 
 table Shooter | typed: Str | meaning: Str {
   al          | "Al"       | "al"
@@ -110,29 +113,35 @@ test "an import that's over a limit says which" {
   head = "Who,Shot,Hits,Tries\n"
   expect problem(head + "Al,Near,1,1000000000") == "none"
   expect problem(head + "Al,Near,1,1000000001")
-    == "Row 2: A record can have up to 1,000,000,000 attempts."
+    == "Row 2, under “Tries”: A record can have up to 1,000,000,000 attempts."
   expect problem(head + "Al,Near,1,2\n".repeat(1001)) == "There’s room for 1,000 records."
   expect problem(head + List.filled_by(13, at => "player {at},Near,1,2").join("\n"))
     == "A rainbow has room for 12 competitors."
   expect problem("Who,A,B,C,D,E,F,G,Hits,Tries\nAl,a,b,c,d,e,f,g,1,2")
-    == "There’s room for 6 grouping columns."
+    == "There’s room for 6 grouping columns. Set the others to Ignore."
 }
 
-const unclear = "The last column could be attempts, or a yes or no. Head it “Attempts”, or write yes and no in it."
-const only_failures = "The last column has to count all the attempts, and not just the failures."
+// The columns that start with no role, in a table that's refused for that.
+fn unset(text: Str) -> List<Text> {
+  source = read_table(text)
+  roles = Choices.guess(source).roles
+  headings = source.columns.filter(it => not roles.has(it.at)).map(it => it.heading)
+  expect problem(text) == "Choose a role for “{headings[0]}”."
+  headings
+}
 
 test "an empty subgroup isn't taken for a failure because no count is over 1" {
-  expect problem("Baker,Loaf,Good,Baked\nAl,Bun,0,1\nAl,Rye,0,0") == unclear
+  expect unset("Baker,Loaf,Good,Baked\nAl,Bun,0,1\nAl,Rye,0,0") == ["Good", "Baked"]
 }
 
 test "counts that are the wrong way round aren't taken for a label and an outcome" {
   expect problem("Who,Shot,Attempts,Successes\nAl,Near,5,1\nAl,Far,4,0")
-    == "Row 2: There can’t be more successes than attempts."
+    == "Row 2, under “Attempts”: There can’t be more successes than attempts."
 }
 
 test "failures aren't taken for attempts" {
   heading = each("Incorrect", "Fails", "Number of failures", "Failed attempts")
-  expect problem("Who,Shot,Correct,{heading}\nAl,Near,2,5") == only_failures
+  expect unset("Who,Shot,Correct,{heading}\nAl,Near,2,5") == ["Correct", heading]
 }
 
 test "a count with a comma shows that the last column has attempts" {
@@ -141,7 +150,8 @@ test "a count with a comma shows that the last column has attempts" {
 }
 
 test "a slip in the first yes or no is pointed out" {
-  expect problem("Who,Shot,Scored\nAl,Near,yse\nAl,Far,no") == "Row 2: “yse” isn’t a yes or a no."
+  expect problem("Who,Shot,Scored\nAl,Near,yse\nAl,Far,no")
+    == "Row 2, under “Scored”: “yse” isn’t a yes or a no."
 }
 
 // Most of these could also be a yes or a no, or look different with a comma.
@@ -181,7 +191,7 @@ test "a table of counts is read as those counts, unless it could be yes and no" 
   if heading is "Attempts" | " TRIES" or scores.any(score => score.tally().attempts > 1) {
     expect tallies(text) == scores.map(score => score.tally())
   } else {
-    expect problem(text) == unclear
+    expect unset(text) == ["Hits", heading]
   }
 }
 

@@ -1,0 +1,161 @@
+// Makes a sheet of a table, as the teacher has chosen to read it.
+import ./cells { Column, Row, Table, Unreadable, is_blank }
+import ./choices { Choices }
+import ./guess { is_number, yes_or_no }
+import ./refusal { Refusal, max_attempts }
+import ./roles { Counts, Layout, Role, layout_of }
+import ./sheet { Record, Sheet, is_kept_as }
+import ./split { is_total }
+import ./tally { Tally, parse_count }
+
+pub fn import_table(source: Table, choices: Choices) -> Sheet {
+  if source.rows.is_empty() {
+    fail Unreadable { message: "There has to be a row of headings, and at least one record." }
+  }
+
+  if source.columns.any(column => is_data(column.heading, choices.roles.get(column.at))) {
+    fail Unreadable { message: "The first row has to be the columns’ headings." }
+  }
+
+  layout = layout_of(source.columns, choices.roles)
+  named = [layout.competitor] + layout.groups
+  if named.first_where(column => column.heading.is_empty()) is some(column) {
+    fail Unreadable { message: "{column.name()} needs a heading." }
+  }
+
+  last_read = source.columns.last_where(column => choices.roles.get(column.at) != :ignore)
+    else panic("the competitor's column is read")
+  var records = List<Record>()
+  for row in source.rows {
+    check_width(row, last_read, source.width)
+    records.push(read_record(row, layout))
+  }
+
+  build(
+    named.map(column => column.heading),
+    if layout.counts is :outcomes(_) { pooled(records) } else { records },
+  ) catch refusal {
+    fail Unreadable { message: refusal.message() }
+  }
+}
+
+// A record that was taken for the headings would be lost, so one with a slip in it counts too.
+fn is_data(heading: Str, role: Role?) -> Bool {
+  match role {
+    some(:competitor) | some(:group) | some(:ignore) => false
+    some(:attempts) => is_number(heading) or heading.is_empty()
+    some(:outcome) => is_number(heading) or heading.is_empty() or yes_or_no(heading) is not none
+    else => is_number(heading)
+  }
+}
+
+// With a cell too few or too many, the others may be under the wrong headings.
+fn check_width(row: Row, last_read: Column, width: Size) {
+  has_extra = row.cells.size > width and not row.cells[width..].all(cell => is_blank(cell))
+  if row.cells.size <= last_read.at or has_extra {
+    fail Unreadable { message: "Row {row.number}: {Refusal.wrong_width.message()}" }
+  }
+}
+
+fn bad_cell(row: Row, column: Column, problem: Str) -> Unreadable {
+  Unreadable { message: "Row {row.number}, under “{column.name()}”: {problem}" }
+}
+
+fn read_record(row: Row, layout: Layout) -> Record {
+  competitor = row.cell(layout.competitor.at)
+  if is_blank(competitor) {
+    fail bad_cell(row, layout.competitor, Refusal.no_competitor.message())
+  }
+
+  groups = layout.groups.map(column => Text(row.cell(column.at)))
+  Record { competitor, groups, tally: read_tally(row, layout.counts) }
+}
+
+fn read_tally(row: Row, counts: Counts) -> Tally {
+  match counts {
+    :out_of(first, second) => {
+      (successes, attempts) = read_pair(row, first, second)
+      if successes > attempts {
+        fail bad_cell(row, first, Refusal.more_successes_than_attempts.message())
+      }
+
+      Tally { successes, attempts }
+    }
+    :against(first, second) => {
+      (successes, failures) = read_pair(row, first, second)
+      if successes + failures > max_attempts {
+        fail bad_cell(row, second, Refusal.too_many_attempts.message())
+      }
+
+      Tally { successes, attempts: successes + failures }
+    }
+    :outcomes(column) => {
+      cell = row.cell(column.at)
+      is_success = yes_or_no(cell)
+        else fail bad_cell(row, column, Refusal.not_an_outcome(cell.trim()).message())
+      Tally { successes: if is_success { 1 } else { 0 }, attempts: 1 }
+    }
+  }
+}
+
+fn read_pair(row: Row, first: Column, second: Column) -> (Size, Size) {
+  if is_blank(row.cell(first.at)) and is_blank(row.cell(second.at)) { return (0, 0) }
+  (read_count(row, first), read_count(row, second))
+}
+
+fn read_count(row: Row, column: Column) -> Size {
+  cell = row.cell(column.at)
+  if is_blank(cell) {
+    fail bad_cell(row, column, "Fill in this count, or leave both blank.")
+  }
+
+  parse_count(cell) catch refusal { fail bad_cell(row, column, refusal.message()) }
+}
+
+// Makes one record of all the attempts that have the same competitor and groups.
+fn pooled(records: [Record]) -> List<Record> {
+  claim result.sum(r => r.tally.successes) == records.sum(r => r.tally.successes)
+  claim result.sum(r => r.tally.attempts) == records.sum(r => r.tally.attempts)
+  claim result.all_distinct(r => (r.competitor, r.groups))
+  claim every record in records {
+    any pool in result {
+      pool.competitor == record.competitor and pool.groups == record.groups
+    }
+  }
+
+  claim every pool in result {
+    rows = rows_of(records, pool.competitor, pool.groups)
+    rows.size > 0 and is_total(pool.tally, rows)
+  }
+
+  var totals = Map<(Text, List<Text>), Tally>()
+  for done, record in records {
+    invariant totals.values().sum(t => t.successes) == records[..done].sum(r => r.tally.successes)
+    invariant totals.values().sum(t => t.attempts) == records[..done].sum(r => r.tally.attempts)
+    invariant every earlier in records[..done] { totals.has((earlier.competitor, earlier.groups)) }
+    invariant every key, _ in totals { rows_of(records[..done], key.0, key.1).size > 0 }
+    invariant every key: (Text, List<Text>) {
+      is_total(totals.get(key) else Tally {}, rows_of(records[..done], key.0, key.1))
+    }
+
+    edit total = totals.get_or_insert((record.competitor, copy record.groups), Tally {})
+    total = total.plus(record.tally)
+  }
+
+  totals.map(((competitor, groups), tally) => Record { competitor, groups, tally })
+}
+
+spec fn rows_of(records: [Record], competitor: Str, groups: [Text]) -> [Record] {
+  records.filter(r => r.competitor == competitor and r.groups == groups)
+}
+
+fn build(headings: [Text], records: [Record]) -> Sheet {
+  claim if succeeds {
+    result.records.size == records.size
+      and every at, given in records { is_kept_as(result.records[at], given) }
+  }
+
+  var sheet = Sheet.with_headings(headings[0], headings[1..])
+  sheet.add(records)
+  sheet
+}

@@ -1,0 +1,80 @@
+import ./sheet_csv { read_table }
+
+// `roles` has the name of each column's role, with spaces between them.
+fn choices_for(source: Table, roles: Str) -> Choices {
+  var choices = Choices.guess(source)
+  for at, name in roles.words().list() {
+    choices.roles[source.columns[at].at] = Role.from_name(name) else panic("that's a role")
+  }
+
+  choices
+}
+
+// The records that are imported, or else just the reason that they aren't.
+fn lines(text: Str, roles: Str = "") -> List<Text> {
+  source = read_table(text)
+  sheet = import_table(source, choices_for(source, roles)) catch e { return [e.message] }
+  sheet.records.map(
+    r => "{r.competitor} {r.groups.join(" ")} {r.tally.successes}/{r.tally.attempts}"
+  )
+}
+
+pub const batters = """
+  Id,Year,At bats,Hits,Average,Batter,
+  1,1995,48,12,.250,Jeter,
+  2,1996,582,183,n/a,Jeter,
+  3,1995,411,104,.253,Justice,
+  4,1996,140,45,.321,Justice,
+  5,1997,,,,Justice,
+  """
+
+const batters_roles = "ignore group attempts successes ignore competitor"
+
+test "the columns can be in any order, and a row with blank counts has no attempts" {
+  expect lines(batters, batters_roles) == [
+    "Jeter 1995 12/48",
+    "Jeter 1996 183/582",
+    "Justice 1995 104/411",
+    "Justice 1996 45/140",
+    "Justice 1997 0/0",
+  ]
+}
+
+test "one blank count beside a filled one is refused" {
+  expect lines(batters.replace("183", " "), batters_roles)
+    == ["Row 3, under “Hits”: Fill in this count, or leave both blank."]
+  expect lines("Who,Shot,Won,Lost\nAl,Near,3,", "competitor group successes failures")
+    == ["Row 2, under “Lost”: Fill in this count, or leave both blank."]
+}
+
+test "successes and failures add up to the attempts, which can be a billion" {
+  (head, roles) = ("Who,Shot,Won,Lost\n", "competitor group successes failures")
+  expect lines(head + "Al,Near,600000000,400000000\nAl,Far,,\nAl,Far,5,2", roles)
+    == ["Al Near 600000000/1000000000", "Al Far 0/0", "Al Far 5/7"]
+  expect lines(head + "Al,Near,600000000,400000001", roles)
+    == ["Row 2, under “Lost”: A record can have up to 1,000,000,000 attempts."]
+}
+
+test "a column is dropped only if it has neither a heading nor a value" {
+  source = read_table(",Who,,Shot,,Hits,Tries, \n,Al,x,,,2,5,\n,Bo,,, ,1,5")
+  expect source.columns.map(it => it.name()) == ["Who", "Column 3", "Shot", "Hits", "Tries"]
+  expect lines("Who,Shot,Hits,Tries,\nAl,Near,2,5,,\nBo,Far,1,5") == ["Al Near 2/5", "Bo Far 1/5"]
+}
+
+test "only a column that's read needs a heading of its own" {
+  text = ",Who,Shot,shot,Hits,Tries,2027\n1,Al,Near,x,2,5,7"
+  expect lines(text, "ignore competitor group ignore successes attempts ignore") == ["Al Near 2/5"]
+  expect lines(text, "group competitor group ignore successes attempts ignore")
+    == ["Column 1 needs a heading."]
+  expect lines(text, "ignore competitor group group successes attempts ignore")
+    == ["There’s already a column called “shot”."]
+  expect lines(text, "ignore competitor group ignore successes ignore failures")
+    == ["The first row has to be the columns’ headings."]
+}
+
+test "a row can lack an ignored cell, but not a count, and can't have a value too many" {
+  (head, roles) = ("Who,Shot,Hits,Tries,Note\n", "competitor group successes attempts ignore")
+  expect lines(head + "Al,Near,2,5", roles) == ["Al Near 2/5"]
+  expect lines(head + each("Al,Near", "Al,Near,2", "Al,Near,2,1,500,good"), roles)
+    == ["Row 2: Each record needs one cell for each column."]
+}

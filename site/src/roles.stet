@@ -1,0 +1,56 @@
+// What a column can be, and which sets of roles make a table that can be read.
+import ./cells { Column, Unreadable }
+import ./refusal { Refusal, max_columns }
+
+pub table Role | label: Str {
+  competitor | "Competitor"
+  group      | "Group"
+  successes  | "Successes"
+  attempts   | "Attempts"
+  failures   | "Failures"
+  outcome    | "Outcome"
+  ignore     | "Ignore"
+}
+
+// Where a row's counts come from.
+pub type Counts =
+  | out_of(successes: Column, attempts: Column)
+  | against(successes: Column, failures: Column)
+  | outcomes(outcome: Column)
+
+pub data Layout { competitor: Column, groups: List<Column>, counts: Counts }
+
+// The keys of `roles` are the columns' `at`.
+pub fn layout_of(columns: [Column], roles: Map<Size, Role>) -> Layout {
+  if columns.first_where(column => not roles.has(column.at)) is some(unset) {
+    fail Unreadable { message: "Choose a role for “{unset.name()}”." }
+  }
+
+  [competitor] = having(columns, roles, :competitor)
+    else fail Unreadable { message: "Exactly one column has to be the Competitor." }
+  groups = having(columns, roles, :group)
+  if groups.is_empty() { fail Unreadable { message: Refusal.no_column.message() } }
+  if groups.size > max_columns {
+    fail Unreadable { message: "{Refusal.too_many_columns.message()} Set the others to Ignore." }
+  }
+
+  counts = match (
+    having(columns, roles, :successes),
+    having(columns, roles, :attempts),
+    having(columns, roles, :failures),
+    having(columns, roles, :outcome),
+  ) {
+    ([successes], [attempts], [], []) => Counts.out_of(successes, attempts)
+    ([successes], [], [failures], []) => Counts.against(successes, failures)
+    ([], [], [], [outcome]) => Counts.outcomes(outcome)
+    else => fail Unreadable {
+      message: "The counts have to come from exactly one of these: Successes and Attempts, Successes and Failures, or Outcome.",
+    }
+  }
+
+  Layout { competitor, groups, counts }
+}
+
+pub fn having(columns: [Column], roles: Map<Size, Role>, role: Role) -> List<Column> {
+  columns.filter(column => roles.get(column.at) == role)
+}
