@@ -32,3 +32,21 @@ pub fn Table.of(take rows: List<Row>) -> Table {
 
   Table { columns, width: header.cells.size, rows }
 }
+
+const sample_size = 3
+
+// A few of a column's values, from its first rows.
+pub fn Table.samples(self, column: Column) -> List<Text> {
+  var found = List<Text>()
+  for row in @rows {
+    value = unicode.trim(row.cell(column.at))
+    if value.is_empty() or found.any(other => unicode.name_key(other) == unicode.name_key(value)) {
+      continue
+    }
+
+    found.push(value)
+    if found.size == sample_size { break }
+  }
+
+  found
+}

@@ -1,6 +1,11 @@
 // Takes records that are pasted from a spreadsheet, or read from a CSV file.
 import uploads
 import widgets/dialog
+import ./cells { Table }
+import ./choices { Choices }
+import ./import_choices { ImportChoices }
+import ./import_preview { ImportPreview, Preview }
+import ./importing { import_table }
 import ./notebook { notebook }
 import ./sheet_csv
 
@@ -12,17 +17,49 @@ const sample = """
 
 const max_file_bytes = 5_000_000
 
+type Pasted = ok(Table) | refused(Text)
+
+fn read_pasted(text: Str) -> Pasted {
+  :ok(sheet_csv.read_table(text) catch unreadable { return :refused(unreadable.message) })
+}
+
+fn preview_of(source: Table, choices: Choices) -> Preview {
+  :ok(import_table(source, choices) catch unreadable { return :refused(unreadable.message) })
+}
+
 pub view ImportDialog(book: notebook, on.imported, on.close) {
   var text = ""
   var problem: Text? = none
 
+  // Until something is chosen, the guess follows the text.
+  var chosen: Choices? = none
+
+  live pasted = read_pasted(@text)
+  live choices: Choices? = match @pasted {
+    :ok(source) => if @chosen is some(made) and made.suit(source) {
+      made
+    } else {
+      Choices.guess(source)
+    }
+    :refused(_) => none
+  }
+
+  live preview: Preview = match @pasted {
+    :ok(source) => preview_of(source, @choices else panic("a table has choices"))
+    :refused(message) => :refused(message)
+  }
+
+  // What's imported is the very sheet that the preview shows.
   fn submit() {
-    sheet = sheet_csv.read(@text) catch unreadable {
-      @problem = unreadable.message
-      return
+    imported = match @preview {
+      :ok(it) => it
+      :refused(message) => {
+        if @text.is_blank() { @problem = message } else { Window.focus("import-preview") }
+        return
+      }
     }
 
-    @problem = book.replace_with(sheet)
+    @problem = book.replace_with(imported.sheet)
     if @problem is not none { return }
     on.imported()
     on.close()
@@ -43,33 +80,48 @@ pub view ImportDialog(book: notebook, on.imported, on.close) {
     }
   }
 
-  // A stray click outside shouldn't throw away what has been pasted.
-  <dialog.AlertDialog aria-label="Import records" on.close={on.close()}>
+  // A stray click outside shouldn't throw away what has been pasted. This isn't a form, in which
+  // Enter on one of the choices would start the import.
+  <dialog.AlertDialog class="import" aria-label="Import records" on.close={on.close()}>
     <uploads.DropZone on.files={open(value)}>
-      <form on.submit={submit()}>
+      <div class="stack">
         <h2>"Import records"</h2>
         <p>
-          "Start with a row of headings. Put the competitor first, then any grouping columns, and "
-          "then successes and attempts. If each row is one attempt, end it with yes or no instead."
+          "Start with a row of headings. You can then say what each column is, and see the result "
+          "before anything changes."
         </p>
         <label>
           "Cells from a spreadsheet, or CSV"
-          <textarea autofocus spellcheck="false" placeholder={sample} value={edit @text}></textarea>
+          <textarea
+            autofocus
+            spellcheck="false"
+            placeholder={sample}
+            value={edit @text}
+            on.input={@problem = none}
+          ></textarea>
         </label>
+        if not @text.is_blank() {
+          <div class="panes">
+            if @pasted is :ok(source) and @choices is some(choices) {
+              <ImportChoices source={source} choices={choices} on.choose={@chosen = value}/>
+            }
+            <ImportPreview preview={@preview}/>
+          </div>
+        }
         if @problem is some(message) { <p class="danger" role="alert">{message}</p> }
         if not book.sheet.records.is_empty() {
           <p class="muted">
             "These will replace your records. Undo brings yours back, until you reload or close this page."
           </p>
         }
-        <footer>
+        <footer class="row">
           <uploads.FileButton accept=".csv,.tsv,.txt" multiple={false} on.files={open(value)}>
             "Open a file"
           </uploads.FileButton>
-          <button type="button" on.click={on.close()}>"Cancel"</button>
-          <button class="primary">"Look for a reversal"</button>
+          <button on.click={on.close()}>"Cancel"</button>
+          <button class="primary" on.click={submit()}>"Look for a reversal"</button>
         </footer>
-      </form>
+      </div>
     </uploads.DropZone>
   </dialog.AlertDialog>
 }

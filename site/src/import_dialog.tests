@@ -4,7 +4,7 @@ import ./records { add, open_mine }
 
 with test_tabs
 
-const box = "Cells from a spreadsheet, or CSV"
+pub const box = "Cells from a spreadsheet, or CSV"
 const batting = "Batter\tYear\tHits\tAt bats\nJeter\t1995\t12\t48\nJeter\t1996\t183\t582\nJustice\t1995\t104\t411\nJustice\t1996\t45\t140\n"
 
 pub fn import_text(tab: BrowserTab, text: Str) {

@@ -8,7 +8,10 @@ import ./sheet { Record, Sheet, is_kept_as }
 import ./split { is_total }
 import ./tally { Tally, parse_count }
 
-pub fn import_table(source: Table, choices: Choices) -> Sheet {
+// The sheet that a table gives, and how many of its rows are counted or have no attempts.
+pub data Imported { sheet: Sheet, counted: Size, untried: Size }
+
+pub fn import_table(source: Table, choices: Choices) -> Imported {
   if source.rows.is_empty() {
     fail Unreadable { message: "There has to be a row of headings, and at least one record." }
   }
@@ -31,12 +34,15 @@ pub fn import_table(source: Table, choices: Choices) -> Sheet {
     records.push(read_record(row, layout))
   }
 
-  build(
+  sheet = build(
     named.map(column => column.heading),
     if layout.counts is :outcomes(_) { pooled(records) } else { records },
   ) catch refusal {
     fail Unreadable { message: refusal.message() }
   }
+
+  untried = records.count(record => record.tally.is_empty())
+  Imported { sheet, counted: records.size - untried, untried }
 }
 
 // A record that was taken for the headings would be lost, so one with a slip in it counts too.

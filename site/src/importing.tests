@@ -13,8 +13,8 @@ fn choices_for(source: Table, roles: Str) -> Choices {
 // The records that are imported, or else just the reason that they aren't.
 fn lines(text: Str, roles: Str = "") -> List<Text> {
   source = read_table(text)
-  sheet = import_table(source, choices_for(source, roles)) catch e { return [e.message] }
-  sheet.records.map(
+  imported = import_table(source, choices_for(source, roles)) catch e { return [e.message] }
+  imported.sheet.records.map(
     r => "{r.competitor} {r.groups.join(" ")} {r.tally.successes}/{r.tally.attempts}"
   )
 }

@@ -11,7 +11,7 @@ const byte_order_mark = "\u{feff}"
 // Reads a table as it's first guessed to be.
 pub fn read(file: Str) -> Sheet { as_guessed(read_table(file)) }
 
-fn as_guessed(source: Table) -> Sheet { import_table(source, Choices.guess(source)) }
+fn as_guessed(source: Table) -> Sheet { import_table(source, Choices.guess(source)).sheet }
 
 pub fn read_table(file: Str) -> Table {
   text = file.strip_prefix(byte_order_mark) else file
