@@ -17,6 +17,13 @@ pub data Row { number: Int, cells: List<Text> }
 // A row that stops short, such as a note under the table, shows blanks.
 pub fn Row.cell(self, at: Size) -> Str { @cells.get(at) else "" }
 
+// Values that differ only in capitals or surrounding spaces are one, and have the same `id`.
+pub data Value { key id: Text, spelling: Text }
+
+pub fn Value.name(self) -> Str { if @spelling.is_empty() { "(blank)" } else { @spelling } }
+
+pub fn Row.value_id(self, at: Size) -> Text { unicode.name_key(@cell(at)) }
+
 // `width` is how many cells the row of headings has. That row isn't one of `rows`.
 pub data Table { columns: List<Column> = [], width: Size = 0, rows: List<Row> = [] }
 
@@ -33,19 +40,14 @@ pub fn Table.of(take rows: List<Row>) -> Table {
   Table { columns, width: header.cells.size, rows }
 }
 
-const sample_size = 3
-
-// A few of a column's values, from its first rows.
-pub fn Table.samples(self, column: Column) -> List<Text> {
-  var found = List<Text>()
+// The first `most` different values that a column has in the wanted rows, as they're first spelled.
+pub fn Table.values(self, column: Column, most: Int, is_wanted: fn(Row) -> Bool) -> List<Value> {
+  var found = List<Value>(), seen = Set<Text>()
   for row in @rows {
-    value = unicode.trim(row.cell(column.at))
-    if value.is_empty() or found.any(other => unicode.name_key(other) == unicode.name_key(value)) {
-      continue
-    }
-
-    found.push(value)
-    if found.size == sample_size { break }
+    if found.size == most { break }
+    if not is_wanted(row) { continue }
+    id = row.value_id(column.at)
+    if seen.add(id) { found.push(Value { id, spelling: unicode.trim(row.cell(column.at)) }) }
   }
 
   found

@@ -1,10 +1,22 @@
 // What the teacher has said about how a table is read.
-import ./cells { Column, Table }
-import ./guess { guess_roles }
+import ./cells { Column, Table, Value }
+import ./guess { guess_roles, yes_or_no }
 import ./roles { Role }
 
-// Each key is a column's `at`. A column that has no role is unset.
-pub data Choices { headed: List<Column>, roles: Map<Size, Role> }
+pub const max_outcomes = 20
+
+pub table Mark | label: Str {
+  success | "Success"
+  failure | "Failure"
+  not_tried | "Not tried"
+}
+
+// The keys are a column's `at`, and a value's `id`. A column that has no role is unset.
+pub data Choices {
+  headed: List<Column>,
+  roles: Map<Size, Role>,
+  marks: Map<(Size, Text), Mark> = Map(),
+}
 
 pub fn Choices.guess(source: Table) -> Choices {
   Choices { headed: headed_columns(source), roles: guess_roles(source) }
@@ -16,4 +28,16 @@ pub fn Choices.suit(self, source: Table) -> Bool { @headed == headed_columns(sou
 // A column with no heading comes and goes with its values.
 fn headed_columns(source: Table) -> List<Column> {
   source.columns.filter(column => not column.heading.is_empty())
+}
+
+pub fn Choices.mark(self, column: Column, id: Str) -> Mark? {
+  if @marks.get((column.at, Text(id))) is some(chosen) { return chosen }
+  if id.is_empty() { return :not_tried }
+  if try yes_or_no(id) { :success } else { :failure }
+}
+
+// The values that need marks, or none if there are too many.
+pub fn Choices.outcomes(self, source: Table, column: Column) -> List<Value>? {
+  values = source.values(column, max_outcomes + 1, _ => true)
+  if values.size > max_outcomes { none } else { values }
 }

@@ -1,12 +1,18 @@
 // The part of the import dialog where the teacher says how the table is read.
-import ./cells { Column, Table }
-import ./choices { Choices }
-import ./roles { Role }
+import ./cells { Column, Table, Value, is_blank }
+import ./choices { Choices, Mark, max_outcomes }
+import ./roles { Role, having }
 
 pub view ImportChoices(source: Table, choices: Choices, on.choose: Choices) {
   fn set_role(column: Column, role: Role) {
     var next = copy choices
     next.roles[column.at] = role
+    on.choose(next)
+  }
+
+  fn set_mark(column: Column, id: Text, mark: Mark) {
+    var next = copy choices
+    next.marks[(column.at, id)] = mark
     on.choose(next)
   }
 
@@ -24,16 +30,36 @@ pub view ImportChoices(source: Table, choices: Choices, on.choose: Choices) {
         }
       </ul>
     </section>
+    for column in having(source.columns, choices.roles, :outcome) {
+      <section>
+        <h3>"What each value of “{column.name()}” means"</h3>
+        if choices.outcomes(source, column) is some(outcomes) {
+          <ul class="marks">
+            for it in outcomes {
+              <MarkCard
+                outcome={it}
+                mark={choices.mark(column, it.id)}
+                on.choose={set_mark(column, it.id, value)}
+              />
+            }
+          </ul>
+        } else {
+          <p class="muted">"It has over {max_outcomes} values, which is too many to mark."</p>
+        }
+      </section>
+    }
   </div>
 }
 
+const sample_size = 3
+
 view RoleCard(source: Table, column: Column, role: Role?, on.choose: Role) {
-  live samples = source.samples(column)
+  live samples = source.values(column, sample_size, row => not is_blank(row.cell(column.at)))
 
   <li class.ignored={role == :ignore}>
     <b>{column.name()}</b>
     <small>
-      if @samples.is_empty() { "No values" } else { {@samples.join(" · ")} }
+      if @samples.is_empty() { "No values" } else { {@samples.map(it => it.spelling).join(" · ")} }
     </small>
     <select
       aria-label="Role of {column.name()}"
@@ -43,6 +69,21 @@ view RoleCard(source: Table, column: Column, role: Role?, on.choose: Role) {
     >
       if role is none { <option value="">"Choose…"</option> }
       for it in Role.all { <option value={it.name}>{it.label}</option> }
+    </select>
+  </li>
+}
+
+view MarkCard(outcome: Value, mark: Mark?, on.choose: Mark) {
+  <li>
+    <b>{outcome.name()}</b>
+    <select
+      aria-label="Mark for {outcome.name()}"
+      aria-invalid={mark is none}
+      value={Text(mark?.name else "")}
+      on.change={if Mark.from_name(value) is some(chosen) { on.choose(chosen) }}
+    >
+      if mark is none { <option value="">"Choose…"</option> }
+      for it in Mark.all { <option value={it.name}>{it.label}</option> }
     </select>
   </li>
 }

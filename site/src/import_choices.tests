@@ -136,3 +136,85 @@ test "an empty box has no columns or preview, and can't be imported" {
   tab.click("Look for a reversal")
   expect tab.is_visible("There has to be a row of headings, and at least one record.")
 }
+
+const admissions = """
+  Admit,Gender,Dept,Freq
+  Admitted,Male,A,512
+  Rejected,Male,A,313
+  Admitted,Female,A,89
+  Rejected,Female,A,19
+  Admitted,Male,F,22
+  Rejected,Male,F,351
+  Admitted,Female,F,24
+  Rejected,Female,F,317
+  """
+
+fn open_admissions() -> BrowserTab {
+  tab = open_with(admissions)
+  set_roles(tab, ["Admit: Outcome", "Gender: Competitor", "Dept: Group", "Freq: How many"])
+  tab
+}
+
+fn record_count(tab: BrowserTab) -> Int {
+  tab.click("Download")
+  tab.downloads()[0].text().lines().size - 1
+}
+
+test "outcomes with How many are refused until each is marked" {
+  tab = open_admissions()
+  expect preview(tab)
+    == ["Row 2, under “Admit”: Mark “Admitted” as a success, a failure or not tried."]
+  tab.type("Mark for Admitted", "Success")
+  expect preview(tab)
+    == ["Row 3, under “Admit”: Mark “Rejected” as a success, a failure or not tried."]
+  tab.type("Mark for Rejected", "Failure")
+  expect preview(tab) == [
+    "8 rows counted, and 0 with no attempts.",
+    "Male 534 of 1,198 44.6%",
+    "Female 113 of 449 25.2%",
+  ]
+
+  tab.click("Look for a reversal")
+  expect headline(tab) == "Male did better overall, yet Female did better for every dept."
+  expect verdict(tab) == "Full reversal" and record_count(tab) == 4
+}
+
+const grades = """
+  Pupil,Class,Paper,Grade
+  Amy,7A,Easy,A
+  Ben,7A,Easy,B
+  Cal,7A,Easy,U
+  Dee,7A,Hard,absent
+  Eve,7B,Easy,b
+  Fay,7B,Hard,U
+  Gus,7B,Hard,
+  """
+
+fn open_grades() -> BrowserTab {
+  tab = open_with(grades)
+  set_roles(tab, ["Pupil: Ignore", "Class: Competitor"])
+  for grade in ["A", "B"] { tab.type("Mark for {grade}", "Success") }
+  tab.type("Mark for U", "Failure")
+  tab.type("Mark for absent", "Not tried")
+  tab
+}
+
+test "a pupil who was absent, or has no grade, didn't fail" {
+  tab = open_grades()
+  expect tab.texts(css(".marks b")) == ["A", "B", "U", "absent", "(blank)"]
+  expect tab.value("Mark for (blank)") == "not_tried"
+  expect preview(tab)
+    == ["5 rows counted, and 2 with no attempts.", "7A 2 of 3 66.7%", "7B 1 of 2 50.0%"]
+
+  tab.click("Look for a reversal")
+  expect verdict(tab) == "Full reversal" and record_count(tab) == 4
+  expect tab.texts(css(".ledger tr")).has("Hard unknown (0 tried) 0 of 1")
+}
+
+test "unless the teacher says so" {
+  tab = open_grades()
+  tab.type("Mark for absent", "Failure")
+  expect preview(tab)[1] == "7A 2 of 4 50.0%"
+  tab.click("Look for a reversal")
+  expect verdict(tab) == "Level overall"
+}

@@ -1,6 +1,6 @@
 // Makes a sheet of a table, as the teacher has chosen to read it.
 import ./cells { Column, Row, Table, Unreadable, is_blank }
-import ./choices { Choices }
+import ./choices { Choices, max_outcomes }
 import ./guess { is_number, yes_or_no }
 import ./refusal { Refusal, max_attempts }
 import ./roles { Counts, Layout, Role, layout_of }
@@ -26,17 +26,23 @@ pub fn import_table(source: Table, choices: Choices) -> Imported {
     fail Unreadable { message: "{column.name()} needs a heading." }
   }
 
+  if layout.counts is :outcomes(column, _) and choices.outcomes(source, column) is none {
+    fail Unreadable {
+      message: "An Outcome can have up to {max_outcomes} different values, and “{column.name()}” has more.",
+    }
+  }
+
   last_read = source.columns.last_where(column => choices.roles.get(column.at) != :ignore)
     else panic("the competitor's column is read")
   var records = List<Record>()
   for row in source.rows {
     check_width(row, last_read, source.width)
-    records.push(read_record(row, layout))
+    records.push(read_record(row, layout, choices))
   }
 
   sheet = build(
     named.map(column => column.heading),
-    if layout.counts is :outcomes(_) { pooled(records) } else { records },
+    if layout.counts is :outcomes(_, _) { pooled(records) } else { records },
   ) catch refusal {
     fail Unreadable { message: refusal.message() }
   }
@@ -67,17 +73,17 @@ fn bad_cell(row: Row, column: Column, problem: Str) -> Unreadable {
   Unreadable { message: "Row {row.number}, under “{column.name()}”: {problem}" }
 }
 
-fn read_record(row: Row, layout: Layout) -> Record {
+fn read_record(row: Row, layout: Layout, choices: Choices) -> Record {
   competitor = row.cell(layout.competitor.at)
   if is_blank(competitor) {
     fail bad_cell(row, layout.competitor, Refusal.no_competitor.message())
   }
 
   groups = layout.groups.map(column => Text(row.cell(column.at)))
-  Record { competitor, groups, tally: read_tally(row, layout.counts) }
+  Record { competitor, groups, tally: read_tally(row, layout.counts, choices) }
 }
 
-fn read_tally(row: Row, counts: Counts) -> Tally {
+fn read_tally(row: Row, counts: Counts, choices: Choices) -> Tally {
   match counts {
     :out_of(first, second) => {
       (successes, attempts) = read_pair(row, first, second)
@@ -95,13 +101,24 @@ fn read_tally(row: Row, counts: Counts) -> Tally {
 
       Tally { successes, attempts: successes + failures }
     }
-    :outcomes(column) => {
-      cell = row.cell(column.at)
-      is_success = yes_or_no(cell)
-        else fail bad_cell(row, column, Refusal.not_an_outcome(cell.trim()).message())
-      Tally { successes: if is_success { 1 } else { 0 }, attempts: 1 }
-    }
+    :outcomes(outcome, how_many) => read_outcome(row, outcome, how_many, choices)
   }
+}
+
+fn read_outcome(row: Row, outcome: Column, how_many: Column?, choices: Choices) -> Tally {
+  mark = choices.mark(outcome, row.value_id(outcome.at)) else fail bad_cell(
+    row,
+    outcome,
+    "Mark “{row.cell(outcome.at).trim()}” as a success, a failure or not tried.",
+  )
+  if mark == :not_tried { return Tally {} }
+  attempts = match how_many {
+    none => 1
+    some(column) if is_blank(row.cell(column.at)) => 0
+    some(column) => read_count(row, column)
+  }
+
+  Tally { successes: if mark == :success { attempts } else { 0 }, attempts }
 }
 
 fn read_pair(row: Row, first: Column, second: Column) -> (Size, Size) {

@@ -78,3 +78,42 @@ test "a row can lack an ignored cell, but not a count, and can't have a value to
   expect lines(head + each("Al,Near", "Al,Near,2", "Al,Near,2,1,500,good"), roles)
     == ["Row 2: Each record needs one cell for each column."]
 }
+
+test "a blank outcome or a blank How many is no attempt, and never a failure" {
+  text = "Who,Shot,In,Times\nAl,A,yes,3\nAl,A,no,1\nAl,B, ,5\nAl,C,no,\nAl,D,,n/a"
+  expect lines(text, "competitor group outcome how_many")
+    == ["Al A 3/4", "Al B 0/0", "Al C 0/0", "Al D 0/0"]
+  expect lines(text, "competitor group outcome ignore")
+    == ["Al A 1/2", "Al B 0/0", "Al C 0/1", "Al D 0/0"]
+  expect lines(text + "\nAl,E,no,n/a", "competitor group outcome how_many")
+    == ["Row 7, under “Times”: “n/a” isn’t a count. Use a whole number, 0 or more."]
+}
+
+test "an Outcome can have 20 values, however they're spelled, and no more" {
+  text = "Who,Test,Grade\n" + List.filled_by(20, at => "Al,A,g{at}\nAl,A, G{at}\n").join("")
+  source = read_table(text)
+  var choices = Choices.guess(source)
+  for at in 0..20 {
+    choices.marks[(2, "g{at}")] = if at < 5 { :success } else { :failure }
+  }
+
+  expect import_table(source, choices).sheet.records[0].tally
+    == Tally { successes: 10, attempts: 40 }
+  expect lines(text + "Al,A,")
+    == ["An Outcome can have up to 20 different values, and “Grade” has more."]
+}
+
+test "only the ticket's four sets of roles give the counts" {
+  others = Role.all.filter(role => role != :competitor and role != :group)
+  roles = [others[each(0..6)], others[each(0..6)], others[each(0..6)]]
+  names = roles.filter(role => role != :ignore).map(role => Text(role.name)).sorted().join(" ")
+  found = lines(
+    "Who,Shot,A,B,C\nAl,Near,1,1,1",
+    "competitor group {roles[0].name} {roles[1].name} {roles[2].name}",
+  )
+  match names {
+    "attempts successes" | "outcome" | "how_many outcome" => expect found == ["Al Near 1/1"]
+    "failures successes" => expect found == ["Al Near 1/2"]
+    else => expect found[0].starts_with("The counts have to come from exactly one of these")
+  }
+}

@@ -9,7 +9,6 @@ pub const max_attempts = 1_000_000_000
 pub type Refusal =
   | no_competitor
   | not_a_count(Text)
-  | not_an_outcome(Text)
   | more_successes_than_attempts
   | too_many_attempts
   | too_many_competitors
@@ -26,7 +25,6 @@ pub fn Refusal.message(self) -> Text {
     :no_competitor => "Each record needs a competitor’s name."
     :not_a_count(typed) if typed.is_empty() => "Each record needs its successes and its attempts."
     :not_a_count(typed) => "“{typed}” isn’t a count. Use a whole number, 0 or more."
-    :not_an_outcome(typed) => "“{typed}” isn’t a yes or a no."
     :more_successes_than_attempts => "There can’t be more successes than attempts."
     :too_many_attempts => "A record can have up to {max_attempts.with_commas()} attempts."
     :too_many_competitors => "A rainbow has room for {max_competitors} competitors."

@@ -9,6 +9,7 @@ pub table Role | label: Str {
   attempts   | "Attempts"
   failures   | "Failures"
   outcome    | "Outcome"
+  how_many   | "How many"
   ignore     | "Ignore"
 }
 
@@ -16,7 +17,7 @@ pub table Role | label: Str {
 pub type Counts =
   | out_of(successes: Column, attempts: Column)
   | against(successes: Column, failures: Column)
-  | outcomes(outcome: Column)
+  | outcomes(outcome: Column, how_many: Column?)
 
 pub data Layout { competitor: Column, groups: List<Column>, counts: Counts }
 
@@ -39,12 +40,14 @@ pub fn layout_of(columns: [Column], roles: Map<Size, Role>) -> Layout {
     having(columns, roles, :attempts),
     having(columns, roles, :failures),
     having(columns, roles, :outcome),
+    having(columns, roles, :how_many),
   ) {
-    ([successes], [attempts], [], []) => Counts.out_of(successes, attempts)
-    ([successes], [], [failures], []) => Counts.against(successes, failures)
-    ([], [], [], [outcome]) => Counts.outcomes(outcome)
+    ([successes], [attempts], [], [], []) => Counts.out_of(successes, attempts)
+    ([successes], [], [failures], [], []) => Counts.against(successes, failures)
+    ([], [], [], [outcome], []) => Counts.outcomes(outcome, none)
+    ([], [], [], [outcome], [how_many]) => Counts.outcomes(outcome, how_many)
     else => fail Unreadable {
-      message: "The counts have to come from exactly one of these: Successes and Attempts, Successes and Failures, or Outcome.",
+      message: "The counts have to come from exactly one of these: Successes and Attempts; Successes and Failures; Outcome; or Outcome and How many.",
     }
   }
 

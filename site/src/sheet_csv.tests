@@ -35,7 +35,7 @@ test "a mistake is reported with its row" {
   expect problem("Who,Shot,Hits,Tries\n,Near,2,5")
     == "Row 2, under “Who”: Each record needs a competitor’s name."
   expect problem("Who,Shot,Scored\nAl,Near,yes\nAl,Far,maybe")
-    == "Row 3, under “Scored”: “maybe” isn’t a yes or a no."
+    == "Row 3, under “Scored”: Mark “maybe” as a success, a failure or not tried."
   expect problem("Who,Shot,Hits,Tries\nAl,\"Near,2,5") == "Line 2: a quote isn't closed."
 }
 
@@ -151,7 +151,7 @@ test "a count with a comma shows that the last column has attempts" {
 
 test "a slip in the first yes or no is pointed out" {
   expect problem("Who,Shot,Scored\nAl,Near,yse\nAl,Far,no")
-    == "Row 2, under “Scored”: “yse” isn’t a yes or a no."
+    == "Row 2, under “Scored”: Mark “yse” as a success, a failure or not tried."
 }
 
 // Most of these could also be a yes or a no, or look different with a comma.
