@@ -1,5 +1,5 @@
 // What the teacher has said about how a table is read.
-import ./cells { Column, Table, Value }
+import ./cells { Column, Row, Table, Value }
 import ./guess { guess_roles, yes_or_no }
 import ./roles { Role }
 
@@ -16,6 +16,7 @@ pub data Choices {
   headed: List<Column>,
   roles: Map<Size, Role>,
   marks: Map<(Size, Text), Mark> = Map(),
+  unticked: Map<Size, Set<Text>> = Map(),
 }
 
 pub fn Choices.guess(source: Table) -> Choices {
@@ -38,6 +39,26 @@ pub fn Choices.mark(self, column: Column, id: Str) -> Mark? {
 
 // The values that need marks, or none if there are too many.
 pub fn Choices.outcomes(self, source: Table, column: Column) -> List<Value>? {
-  values = source.values(column, max_outcomes + 1, _ => true)
+  values = source.values(column, max_outcomes + 1, row => not @leaves_out(row, source.columns))
   if values.size > max_outcomes { none } else { values }
+}
+
+pub fn Choices.is_ticked(self, column: Column, id: Str) -> Bool {
+  not (@unticked.get(column.at) is some(ids) and ids.has(id))
+}
+
+pub fn Choices.tick(edit self, column: Column, values: [Value], is_ticked: Bool) {
+  edit ids = @unticked.get_or_insert(column.at, Set())
+  for value in values {
+    if is_ticked { ids.swap_remove(value.id) } else { ids.add(value.id) }
+  }
+}
+
+// A column's ticks count only while it's the Competitor or a Group.
+pub fn Choices.leaves_out(self, row: Row, columns: [Column]) -> Bool {
+  columns.any(
+    column => @unticked.get(column.at) is some(ids)
+      and @roles.get(column.at) is some(:competitor) | some(:group)
+      and ids.has(row.value_id(column.at))
+  )
 }

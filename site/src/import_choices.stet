@@ -1,9 +1,11 @@
 // The part of the import dialog where the teacher says how the table is read.
 import ./cells { Column, Table, Value, is_blank }
 import ./choices { Choices, Mark, max_outcomes }
+import ./import_ticks { ImportTicks }
 import ./roles { Role, having }
+import ./ticks { TickList }
 
-pub view ImportChoices(source: Table, choices: Choices, on.choose: Choices) {
+pub view ImportChoices(source: Table, choices: Choices, lists: [TickList], on.choose: Choices) {
   fn set_role(column: Column, role: Role) {
     var next = copy choices
     next.roles[column.at] = role
@@ -45,6 +47,14 @@ pub view ImportChoices(source: Table, choices: Choices, on.choose: Choices) {
           </ul>
         } else {
           <p class="muted">"It has over {max_outcomes} values, which is too many to mark."</p>
+        }
+      </section>
+    }
+    if not lists.is_empty() {
+      <section>
+        <h3>"Untick to leave rows out"</h3>
+        for list in lists key list.column.at {
+          <ImportTicks list={list} choices={choices} on.choose={on.choose(value)}/>
         }
       </section>
     }

@@ -30,7 +30,7 @@ pub fn preview(tab: BrowserTab) -> List<Text> {
   tab.texts(css(".preview [role=status] p, .preview tbody tr"))
 }
 
-fn verdict(tab: BrowserTab) -> Text { tab.texts(css(".verdict-label")).join("") }
+pub fn verdict(tab: BrowserTab) -> Text { tab.texts(css(".verdict-label")).join("") }
 
 const rejections = """
   Sex,Dept,Admitted,Rejected
@@ -77,7 +77,7 @@ fn open_batters() -> BrowserTab {
 }
 
 const batters_preview: List<Text> = [
-  "4 rows counted, and 1 with no attempts.",
+  "4 rows counted, 1 with no attempts, and 0 left out.",
   "Jeter 195 of 630 31.0%",
   "Justice 149 of 551 27.0%",
 ]
@@ -149,13 +149,13 @@ const admissions = """
   Rejected,Female,F,317
   """
 
-fn open_admissions() -> BrowserTab {
+pub fn open_admissions() -> BrowserTab {
   tab = open_with(admissions)
   set_roles(tab, ["Admit: Outcome", "Gender: Competitor", "Dept: Group", "Freq: How many"])
   tab
 }
 
-fn record_count(tab: BrowserTab) -> Int {
+pub fn record_count(tab: BrowserTab) -> Int {
   tab.click("Download")
   tab.downloads()[0].text().lines().size - 1
 }
@@ -169,7 +169,7 @@ test "outcomes with How many are refused until each is marked" {
     == ["Row 3, under “Admit”: Mark “Rejected” as a success, a failure or not tried."]
   tab.type("Mark for Rejected", "Failure")
   expect preview(tab) == [
-    "8 rows counted, and 0 with no attempts.",
+    "8 rows counted, 0 with no attempts, and 0 left out.",
     "Male 534 of 1,198 44.6%",
     "Female 113 of 449 25.2%",
   ]
@@ -190,7 +190,7 @@ const grades = """
   Gus,7B,Hard,
   """
 
-fn open_grades() -> BrowserTab {
+pub fn open_grades() -> BrowserTab {
   tab = open_with(grades)
   set_roles(tab, ["Pupil: Ignore", "Class: Competitor"])
   for grade in ["A", "B"] { tab.type("Mark for {grade}", "Success") }
@@ -204,7 +204,7 @@ test "a pupil who was absent, or has no grade, didn't fail" {
   expect tab.texts(css(".marks b")) == ["A", "B", "U", "absent", "(blank)"]
   expect tab.value("Mark for (blank)") == "not_tried"
   expect preview(tab)
-    == ["5 rows counted, and 2 with no attempts.", "7A 2 of 3 66.7%", "7B 1 of 2 50.0%"]
+    == ["5 rows counted, 2 with no attempts, and 0 left out.", "7A 2 of 3 66.7%", "7B 1 of 2 50.0%"]
 
   tab.click("Look for a reversal")
   expect verdict(tab) == "Full reversal" and record_count(tab) == 4

@@ -8,6 +8,7 @@ import ./import_preview { ImportPreview, Preview }
 import ./importing { import_table }
 import ./notebook { notebook }
 import ./sheet_csv
+import ./ticks { columns_to_tick, tick_list }
 
 const sample = """
   Pupil,Topic,Term,Successes,Attempts
@@ -35,17 +36,13 @@ pub view ImportDialog(book: notebook, on.imported, on.close) {
   var chosen: Choices? = none
 
   live pasted = read_pasted(@text)
-  live choices: Choices? = match @pasted {
-    :ok(source) => if @chosen is some(made) and made.suit(source) {
-      made
-    } else {
-      Choices.guess(source)
-    }
-    :refused(_) => none
-  }
-
+  live source = if @pasted is :ok(it) { it } else { Table {} }
+  live choices =
+    if @chosen is some(made) and made.suit(@source) { made } else { Choices.guess(@source) }
+  live to_tick = columns_to_tick(@source, @choices)
+  live lists = @to_tick.map(column => tick_list(@source, column))
   live preview: Preview = match @pasted {
-    :ok(source) => preview_of(source, @choices else panic("a table has choices"))
+    :ok(it) => preview_of(it, @choices)
     :refused(message) => :refused(message)
   }
 
@@ -102,10 +99,10 @@ pub view ImportDialog(book: notebook, on.imported, on.close) {
         </label>
         if not @text.is_blank() {
           <div class="panes">
-            if @pasted is :ok(source) and @choices is some(choices) {
-              <ImportChoices source={source} choices={choices} on.choose={@chosen = value}/>
+            if not @source.columns.is_empty() {
+              <ImportChoices source={@source} choices={@choices} lists={@lists} on.choose={@chosen = value}/>
             }
-            <ImportPreview preview={@preview}/>
+            <ImportPreview preview={@preview} warnings={@lists.filter_map(list => list.warning(@choices))}/>
           </div>
         }
         if @problem is some(message) { <p class="danger" role="alert">{message}</p> }

@@ -1,4 +1,4 @@
-.preview {
+.preview, [role="status"] {
   display: grid;
   grid-template-columns: minmax(0, 1fr);
   gap: 0.5rem;

@@ -10,7 +10,7 @@ import ./wording { counts }
 
 pub type Preview = ok(Imported) | refused(Text)
 
-pub view ImportPreview(preview: Preview) {
+pub view ImportPreview(preview: Preview, warnings: [Text]) {
   <section id="import-preview" class="preview" tabindex="-1" aria-label="Preview">
     <h3>"Preview"</h3>
     <div role="status">
@@ -18,6 +18,7 @@ pub view ImportPreview(preview: Preview) {
         :ok(imported) => <p class="row-counts">{row_counts(imported)}</p>
         :refused(message) => <p class="refusal danger">{message}</p>
       }
+      for at, warning in warnings key at { <div class="alert warning">{warning}</div> }
     </div>
     if preview is :ok(imported) { <Totals sheet={imported.sheet}/> }
   </section>
@@ -25,7 +26,8 @@ pub view ImportPreview(preview: Preview) {
 
 fn row_counts(imported: Imported) -> Text {
   counted = imported.counted.with_noun("row", "rows")
-  "{counted} counted, and {imported.untried.with_commas()} with no attempts."
+  (untried, left_out) = (imported.untried.with_commas(), imported.left_out.with_commas())
+  "{counted} counted, {untried} with no attempts, and {left_out} left out."
 }
 
 data Line { name: Text, counts: Text, rate: Text }

@@ -8,8 +8,9 @@ import ./sheet { Record, Sheet, is_kept_as }
 import ./split { is_total }
 import ./tally { Tally, parse_count }
 
-// The sheet that a table gives, and how many of its rows are counted or have no attempts.
-pub data Imported { sheet: Sheet, counted: Size, untried: Size }
+// The sheet that a table gives, and how many of its rows are counted, have no attempts or are left
+// out.
+pub data Imported { sheet: Sheet, counted: Size, untried: Size, left_out: Size }
 
 pub fn import_table(source: Table, choices: Choices) -> Imported {
   if source.rows.is_empty() {
@@ -36,8 +37,13 @@ pub fn import_table(source: Table, choices: Choices) -> Imported {
     else panic("the competitor's column is read")
   var records = List<Record>()
   for row in source.rows {
+    if choices.leaves_out(row, source.columns) { continue }
     check_width(row, last_read, source.width)
     records.push(read_record(row, layout, choices))
+  }
+
+  if records.is_empty() {
+    fail Unreadable { message: "Every row is left out. Tick the competitors and labels to keep." }
   }
 
   sheet = build(
@@ -48,7 +54,12 @@ pub fn import_table(source: Table, choices: Choices) -> Imported {
   }
 
   untried = records.count(record => record.tally.is_empty())
-  Imported { sheet, counted: records.size - untried, untried }
+  Imported {
+    sheet,
+    counted: records.size - untried,
+    untried,
+    left_out: source.rows.size - records.size,
+  }
 }
 
 // A record that was taken for the headings would be lost, so one with a slip in it counts too.

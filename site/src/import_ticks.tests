@@ -1,0 +1,104 @@
+import test_tabs { BrowserTab, css, role }
+import ./import_choices { open_with, preview, set_roles, verdict }
+import ./import_dialog { box }
+import ./records { add, open_mine }
+
+with test_tabs
+
+pub fn toggle(tab: BrowserTab, value: Str) { tab.click(role(:checkbox, value)) }
+
+fn warnings(tab: BrowserTab) -> List<Text> { tab.texts(css(".preview .warning")) }
+
+pub const subtotals = """
+  Baker,Loaf,Good,Attempts
+  Al,Buns,80,100
+  Al,Rye,1,10
+  Al,Total,81,110
+  Bo,Buns,9,10
+  Bo,Rye,20,100
+  Bo,Total,29,110
+  Grand total,,50%,220
+  """
+
+test "totals are warned of, and unticking them uncovers a reversal" {
+  tab = open_with(subtotals)
+  expect preview(tab)
+    == ["Row 8, under “Good”: “50%” isn’t a count. Use a whole number, 0 or more."]
+  expect warnings(tab).size == 2
+
+  toggle(tab, "Grand total")
+  expect preview(tab)[1] == "Al 162 of 220 73.6%"
+  expect warnings(tab)
+    == ["“Total”, under “Loaf”, looks like a total. Untick it if it repeats other rows."]
+
+  toggle(tab, "Total")
+  expect warnings(tab).is_empty()
+  expect preview(tab) == [
+    "4 rows counted, 0 with no attempts, and 3 left out.",
+    "Al 81 of 110 73.6%",
+    "Bo 29 of 110 26.4%",
+  ]
+
+  tab.click("Look for a reversal")
+  expect verdict(tab) == "Full reversal"
+  expect tab.texts(css(".ledger td:first-child")) == ["Buns", "Rye", "Overall"]
+}
+
+test "a whole column is unticked or ticked at once, and a blank label can be left out" {
+  tab = open_with(subtotals)
+  tab.click("Untick all of Loaf")
+  expect preview(tab) == ["Every row is left out. Tick the competitors and labels to keep."]
+  toggle(tab, "Rye")
+  expect preview(tab)[1..] == ["Al 1 of 10 10.0%", "Bo 20 of 100 20.0%"]
+
+  tab.click("Tick all of Loaf")
+  toggle(tab, "(blank)")
+  expect preview(tab)[0] == "6 rows counted, 0 with no attempts, and 1 left out."
+}
+
+test "ticks outlast an edit, and count only while their column has a list" {
+  text = "Who,Day,Shot,In\nAl,Mon,Near,yes\nAl, MON,Near,no\nAl,Tue,Near,no"
+  tab = open_with(text)
+  expect tab.texts(css(".ticks label")) == ["Al", "Mon", "Tue", "Near"]
+  toggle(tab, "Mon")
+  tab.type(box, text + "\nAl,mon,Far,yes\nAl,Wed,Far,yes")
+  expect preview(tab) == ["2 rows counted, 0 with no attempts, and 3 left out.", "Al 1 of 2 50.0%"]
+
+  set_roles(tab, ["Day: Ignore"])
+  expect preview(tab) == ["5 rows counted, 0 with no attempts, and 0 left out.", "Al 3 of 5 60.0%"]
+}
+
+test "an outcome that's only in left-out rows needs no mark, and a short row does no harm" {
+  tab = open_with("Who,Shot,In\nAl,Near,yes\nAll,Near,100%\nFrom my notes")
+  expect tab.texts(css(".marks b")) == ["yes", "100%", "(blank)"]
+  toggle(tab, "All")
+  toggle(tab, "From my notes")
+  expect tab.texts(css(".marks b")) == ["yes"]
+  expect preview(tab) == ["1 row counted, 0 with no attempts, and 2 left out.", "Al 1 of 1 100.0%"]
+}
+
+test "a download comes back as the same records, though one of them is called Total" {
+  tab = open_mine()
+  add(tab, "Al", "Easy", "1", "2")
+  add(tab, "Al", "Easy", "1", "3")
+  add(tab, "Total", "Easy", "0", "0")
+  tab.click("Download")
+  tab.click("Clear all")
+
+  tab.click("Import")
+  tab.add_file("mine.csv", "text/csv", tab.downloads()[0].body)
+  tab.type(css("dialog input[type=file]"), "mine.csv")
+  expect warnings(tab)
+    == ["“Total”, under “Competitor”, looks like a total. Untick it if it repeats other rows."]
+  expect preview(tab) == [
+    "2 rows counted, 1 with no attempts, and 0 left out.",
+    "Al 2 of 5 40.0%",
+    "Total no attempts unknown",
+  ]
+
+  tab.click("Look for a reversal")
+  tab.click("Download")
+  expect tab.downloads()[1].text().lines()[1..] == ["Al,Easy,1,2", "Al,Easy,1,3", "Total,Easy,0,0"]
+  tab.click("Undo")
+  expect tab.is_disabled("Download")
+}
