@@ -2,9 +2,9 @@
 import ./cells { Column, Row, Table, Unreadable, is_blank }
 import ./choices { Choices, max_outcomes }
 import ./guess { is_number, yes_or_no }
-import ./refusal { Refusal, max_attempts }
+import ./refusal { Refusal, max_attempts, max_competitors, max_records }
 import ./roles { Counts, Layout, Role, layout_of }
-import ./sheet { Record, Sheet, is_kept_as }
+import ./sheet { Record, Sheet, is_kept_as, respelled }
 import ./split { is_total }
 import ./tally { Tally, parse_count }
 
@@ -46,10 +46,10 @@ pub fn import_table(source: Table, choices: Choices) -> Imported {
     fail Unreadable { message: "Every row is left out. Tick the competitors and labels to keep." }
   }
 
-  sheet = build(
-    named.map(column => column.heading),
-    if layout.counts is :outcomes(_, _) { pooled(records) } else { records },
-  ) catch refusal {
+  is_pooled = layout.counts is :outcomes(_, _) or records.size > max_records
+  kept = if is_pooled { pooled(respelled(records)) } else { respelled(records) }
+  check_limits(kept)
+  sheet = build(named.map(column => column.heading), kept) catch refusal {
     fail Unreadable { message: refusal.message() }
   }
 
@@ -144,6 +144,29 @@ fn read_count(row: Row, column: Column) -> Size {
   }
 
   parse_count(cell) catch refusal { fail bad_cell(row, column, refusal.message()) }
+}
+
+// A sheet would refuse these too, but couldn't say what to mend.
+fn check_limits(records: [Record]) {
+  competitors = Set.of(records.map(record => record.competitor)).size
+  if competitors > max_competitors {
+    fail Unreadable {
+      message: "{Refusal.too_many_competitors.message()} This would have {competitors.with_commas()}, so untick some, or make another column the Competitor.",
+    }
+  }
+
+  if records.size > max_records {
+    fail Unreadable {
+      message: "{Refusal.too_many_records.message()} This would make {records.size.with_commas()}, so set a Group to Ignore, or untick some labels.",
+    }
+  }
+
+  if records.first_where(record => record.tally.attempts > max_attempts) is some(record) {
+    labels = List.filled_by(record.groups.size, at => Text(record.subgroup(at))).join(", ")
+    fail Unreadable {
+      message: "{Refusal.too_many_attempts.message()} The rows for {record.competitor}, {labels} add up to more.",
+    }
+  }
 }
 
 // Makes one record of all the attempts that have the same competitor and groups.

@@ -117,3 +117,30 @@ test "only the ticket's four sets of roles give the counts" {
     else => expect found[0].starts_with("The counts have to come from exactly one of these")
   }
 }
+
+test "rows of counts stay apart until there would be over 1,000 records" {
+  text = "Who,Shot,Hits,Tries\n" + "Al,Near,1,2\nAL, near,1,3\n".repeat(500)
+  expect lines(text).size == 1000 and lines(text)[1] == "Al Near 1/3"
+  expect lines(text + "Al,Far,,") == ["Al Near 1000/2500", "Al Far 0/0"]
+}
+
+test "rows that are left out count against no limit, and give no spelling" {
+  source = read_table(
+    "Who,Shot,Hits,Tries\n"
+      + List.filled_by(2000, at => "p{at},NEAR,1,2\n").join("")
+      + "Al,Near,1,2\nAl,Near,1,3"
+  )
+  var choices = Choices.guess(source)
+  choices.unticked[0] = Set.of(List.filled_by(2000, at => "p{at}"))
+  imported = import_table(source, choices)
+  expect imported.sheet.records.map(record => record.groups[0]) == ["Near", "Near"]
+  expect (imported.counted, imported.left_out) == (2, 2000)
+}
+
+test "outcomes become one record however they're spelled, unless that's over a billion attempts" {
+  text = "Who,Shot,In,Times\nAl,Near,yes,600000000\nal ,NEAR,no,400000000"
+  roles = "competitor group outcome how_many"
+  expect lines(text, roles) == ["Al Near 600000000/1000000000"]
+  expect lines(text + "\nAl,Near,no,1", roles)
+    == ["A record can have up to 1,000,000,000 attempts. The rows for Al, Near add up to more."]
+}

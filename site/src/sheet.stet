@@ -271,6 +271,16 @@ fn check_records(records: [Record], column_count: Size) {
   }
 }
 
+// The records as a blank sheet would spell them.
+pub fn respelled(records: [Record]) -> List<Record> {
+  claim result.size == records.size
+  claim every at, given in records { is_kept_as(result[at], given) }
+
+  var spellings = Spellings {}, found = List<Record>()
+  for record in records { found.push(spellings.tidy(record)) }
+  found
+}
+
 // The first spelling of each name and label, so that "ada " doesn't become a rival to "Ada". The
 // key has the column that it's in, or none for a competitor.
 type Spellings { first: Map<(Size?, Text), Text> = Map() }

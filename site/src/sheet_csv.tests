@@ -114,9 +114,10 @@ test "an import that's over a limit says which" {
   expect problem(head + "Al,Near,1,1000000000") == "none"
   expect problem(head + "Al,Near,1,1000000001")
     == "Row 2, under “Tries”: A record can have up to 1,000,000,000 attempts."
-  expect problem(head + "Al,Near,1,2\n".repeat(1001)) == "There’s room for 1,000 records."
+  expect problem(head + List.filled_by(1001, at => "Al,shot {at},1,2").join("\n"))
+    == "There’s room for 1,000 records. This would make 1,001, so set a Group to Ignore, or untick some labels."
   expect problem(head + List.filled_by(13, at => "player {at},Near,1,2").join("\n"))
-    == "A rainbow has room for 12 competitors."
+    == "A rainbow has room for 12 competitors. This would have 13, so untick some, or make another column the Competitor."
   expect problem("Who,A,B,C,D,E,F,G,Hits,Tries\nAl,a,b,c,d,e,f,g,1,2")
     == "There’s room for 6 grouping columns. Set the others to Ignore."
 }
