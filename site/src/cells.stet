@@ -42,10 +42,13 @@ pub fn Table.of(take rows: List<Row>) -> Table {
 
 // The first `most` different values that a column has in the wanted rows, as they're first spelled.
 pub fn Table.values(self, column: Column, most: Int, is_wanted: fn(Row) -> Bool) -> List<Value> {
-  var found = List<Value>(), seen = Set<Text>()
+  var found = List<Value>(), seen = Set<Text>(), spellings = Set<Text>()
   for row in @rows {
     if found.size == most { break }
-    if not is_wanted(row) { continue }
+
+    // Most cells repeat an earlier one exactly, which is far quicker to see than their id is.
+    if spellings.has(row.cell(column.at)) or not is_wanted(row) { continue }
+    spellings.add(row.cell(column.at))
     id = row.value_id(column.at)
     if seen.add(id) { found.push(Value { id, spelling: unicode.trim(row.cell(column.at)) }) }
   }

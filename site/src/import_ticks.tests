@@ -1,5 +1,5 @@
 import test_tabs { BrowserTab, css, role }
-import ./import_choices { open_with, preview, set_roles, verdict }
+import ./import_choices { open_with, preview, record_count, set_roles, verdict }
 import ./import_dialog { box }
 import ./records { add, open_mine }
 
@@ -101,4 +101,62 @@ test "a download comes back as the same records, though one of them is called To
   expect tab.downloads()[1].text().lines()[1..] == ["Al,Easy,1,2", "Al,Easy,1,3", "Total,Easy,0,0"]
   tab.click("Undo")
   expect tab.is_disabled("Download")
+}
+
+fn open_large() -> BrowserTab {
+  var text = "Id,Pupil,Topic,Right,Asked\n"
+  for i in 1..=30_000 { text.add("{i},P{i % 28},T{i % 3},{i % 5},{4 + i % 2}\n") }
+  tab = open_mine()
+  tab.click("Import")
+  tab.add_file("marks.csv", "text/csv", text.bytes)
+  tab.drop_files(box, ["marks.csv"])
+  set_roles(tab, ["Id: Ignore", "Pupil: Competitor"])
+  tab
+}
+
+test "two pupils are picked from 30,000 rows, and the dialog answers with their ids as a Group" {
+  set_time_limit(120s)
+  tab = open_large()
+  expect preview(tab)[0].starts_with("A rainbow has room for 12 competitors. This would have 28,")
+  tab.click("Untick all of Pupil")
+  toggle(tab, "P0")
+  toggle(tab, "P1")
+  two_pupils: List<Text> = [
+    "2,143 rows counted, 0 with no attempts, and 27,857 left out.",
+    "P1 2,145 of 5,360 40.0%",
+    "P0 2,143 of 4,284 50.0%",
+  ]
+  expect preview(tab) == two_pupils
+
+  set_roles(tab, ["Id: Group"])
+  expect preview(tab)[0].starts_with("There’s room for 1,000 records. This would make 2,143,")
+  expect tab.count(css("[aria-label='Values of Id'] label")) == 40
+  tab.type("Search Id", "29989")
+  toggle(tab, "29989")
+  expect preview(tab)[0].starts_with("There’s room for 1,000 records. This would make 2,142,")
+
+  set_roles(tab, ["Id: Ignore"])
+  expect preview(tab) == two_pupils
+  tab.click("Look for a reversal")
+  expect record_count(tab) == 6
+}
+
+test "a long list is in pages, and Untick all covers those that aren't shown" {
+  head = "Who,Day,In\n"
+  days = List.filled_by(90, at => "Al,day {at},yes\n")
+  tab = open_with(head + days.join("") + "Al,,no")
+  shown = css("[aria-label='Values of Day'] label")
+  tab.click(css("[aria-label='Pages of Day'] button", text: "3"))
+  expect tab.texts(shown) == List.filled_by(10, at => "day {80 + at}") + ["(blank)"]
+
+  tab.type("Search Day", "BLANK")
+  tab.click("Untick all of Day")
+  toggle(tab, "(blank)")
+  expect tab.texts(shown) == ["(blank)"]
+  expect preview(tab)[0] == "1 row counted, 0 with no attempts, and 90 left out."
+
+  // A search mustn't hide values once its field has gone.
+  tab.add_file("short.csv", "text/csv", (head + days[..2].join("")).bytes)
+  tab.drop_files(box, ["short.csv"])
+  expect tab.texts(shown) == ["day 0", "day 1"]
 }

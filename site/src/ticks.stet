@@ -19,6 +19,11 @@ pub fn tick_list(source: Table, column: Column) -> TickList {
   TickList { column, values, totals: values.filter(value => says_total(value.id)) }
 }
 
+pub fn TickList.matching(self, search: Str) -> List<Value> {
+  wanted = unicode.name_key(search)
+  @values.filter(value => (if value.id.is_empty() { value.name() } else { value.id }).contains(wanted))
+}
+
 fn says_total(id: Str) -> Bool {
   if not id.contains("total") { return false }
   var word = ""
