@@ -32,6 +32,15 @@ pub view ImportChoices(source: Table, choices: Choices, lists: [TickList], on.ch
         }
       </ul>
     </section>
+    if not lists.is_empty() {
+      <section>
+        <h3>"Untick to leave rows out"</h3>
+        for list in lists key list.column.at {
+          <ImportTicks list={list} choices={choices} on.choose={on.choose(value)}/>
+        }
+      </section>
+    }
+    // These come and go with the ticks, which would move if they were underneath.
     for column in having(source.columns, choices.roles, :outcome) {
       <section>
         <h3>"What each value of “{column.name()}” means"</h3>
@@ -47,14 +56,6 @@ pub view ImportChoices(source: Table, choices: Choices, lists: [TickList], on.ch
           </ul>
         } else {
           <p class="muted">"It has over {max_outcomes} values, which is too many to mark."</p>
-        }
-      </section>
-    }
-    if not lists.is_empty() {
-      <section>
-        <h3>"Untick to leave rows out"</h3>
-        for list in lists key list.column.at {
-          <ImportTicks list={list} choices={choices} on.choose={on.choose(value)}/>
         }
       </section>
     }

@@ -43,10 +43,10 @@ const rejections = """
 test "a column that was taken for attempts can be made the failures" {
   tab = open_with(rejections)
   expect roles(tab) == "competitor,group,successes,attempts"
-  expect preview(tab)[1] == "M 258 of 484 53.3%"
+  expect preview(tab)[1] == "M 258 of 484 (53.3%)"
 
   set_roles(tab, ["Rejected: Failures"])
-  expect preview(tab)[1..] == ["M 258 of 742 34.8%", "F 333 of 968 34.4%"]
+  expect preview(tab)[1..] == ["M 258 of 742 (34.8%)", "F 333 of 968 (34.4%)"]
   expect recorded(tab).is_empty()
   tab.click("Look for a reversal")
   expect recorded(tab) == ["1 M 34.8%", "2 F 34.4%"] and verdict(tab) == "Partly reversed"
@@ -78,8 +78,8 @@ fn open_batters() -> BrowserTab {
 
 const batters_preview: List<Text> = [
   "4 rows counted, 1 with no attempts, and 0 left out.",
-  "Jeter 195 of 630 31.0%",
-  "Justice 149 of 551 27.0%",
+  "Jeter 195 of 630 (31.0%)",
+  "Justice 149 of 551 (27.0%)",
 ]
 
 test "six columns are shown, and a year with blank counts is unknown" {
@@ -170,8 +170,8 @@ test "outcomes with How many are refused until each is marked" {
   tab.type("Mark for Rejected", "Failure")
   expect preview(tab) == [
     "8 rows counted, 0 with no attempts, and 0 left out.",
-    "Male 534 of 1,198 44.6%",
-    "Female 113 of 449 25.2%",
+    "Male 534 of 1,198 (44.6%)",
+    "Female 113 of 449 (25.2%)",
   ]
 
   tab.click("Look for a reversal")
@@ -203,8 +203,11 @@ test "a pupil who was absent, or has no grade, didn't fail" {
   tab = open_grades()
   expect tab.texts(css(".marks b")) == ["A", "B", "U", "absent", "(blank)"]
   expect tab.value("Mark for (blank)") == "not_tried"
-  expect preview(tab)
-    == ["5 rows counted, 2 with no attempts, and 0 left out.", "7A 2 of 3 66.7%", "7B 1 of 2 50.0%"]
+  expect preview(tab) == [
+    "5 rows counted, 2 with no attempts, and 0 left out.",
+    "7A 2 of 3 (66.7%)",
+    "7B 1 of 2 (50.0%)",
+  ]
 
   tab.click("Look for a reversal")
   expect verdict(tab) == "Full reversal" and record_count(tab) == 4
@@ -214,7 +217,7 @@ test "a pupil who was absent, or has no grade, didn't fail" {
 test "unless the teacher says so" {
   tab = open_grades()
   tab.type("Mark for absent", "Failure")
-  expect preview(tab)[1] == "7A 2 of 4 50.0%"
+  expect preview(tab)[1] == "7A 2 of 4 (50.0%)"
   tab.click("Look for a reversal")
   expect verdict(tab) == "Level overall"
 }

@@ -8,4 +8,4 @@
 /* No name or count is cut short, so a long one wraps. */
 .preview :global(table) { width: 100%; min-width: 0; table-layout: auto }
 .preview :global(:is(th, td)) { max-width: none; white-space: normal; overflow-wrap: normal }
-.preview :global(:is(th, td):first-child) { overflow-wrap: anywhere }
+.preview :global(:is(th, td):first-child) { min-width: 6rem; overflow-wrap: anywhere }

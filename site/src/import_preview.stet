@@ -30,24 +30,29 @@ fn row_counts(imported: Imported) -> Text {
   "{counted} counted, {untried} with no attempts, and {left_out} left out."
 }
 
-data Line { name: Text, counts: Text, rate: Text }
+// The rate shares a cell with the counts, where it can wrap and leave room for a name on a phone.
+data Line { name: Text, result: Text }
 Line is fields.Fields
 
 // These are worked out as the page will work them out, and are in the order of the text.
 fn lines(sheet: Sheet) -> List<Line> {
   cards = split(sheet.records, 0).cards
-  ranking(cards.map(card => rate_of(card.overall))).sorted_by(it => it.who).map(it => Line {
-    name: cards[it.who].name,
-    counts: counts(cards[it.who].overall),
-    rate: it.percent,
+  ranking(cards.map(card => rate_of(card.overall))).sorted_by(it => it.who).map(it => {
+    card = cards[it.who]
+    result = if card.overall.is_empty() {
+      "unknown (0 tried)"
+    } else {
+      "{counts(card.overall)} ({it.percent})"
+    }
+
+    Line { name: card.name, result }
   })
 }
 
 view Totals(sheet: Sheet) {
   live columns = [
     data_table.column("name", sheet.role, sortable: false),
-    data_table.column("counts", "Successes", sortable: false, numeric: true),
-    data_table.column("rate", "Rate", sortable: false, numeric: true),
+    data_table.column("result", "Successes of attempts", sortable: false, numeric: true),
   ]
   live table = data_table.table(lines(sheet), line => line.name, @columns)
 

@@ -27,7 +27,7 @@ test "totals are warned of, and unticking them uncovers a reversal" {
   expect warnings(tab).size == 2
 
   toggle(tab, "Grand total")
-  expect preview(tab)[1] == "Al 162 of 220 73.6%"
+  expect preview(tab)[1] == "Al 162 of 220 (73.6%)"
   expect warnings(tab)
     == ["“Total”, under “Loaf”, looks like a total. Untick it if it repeats other rows."]
 
@@ -35,8 +35,8 @@ test "totals are warned of, and unticking them uncovers a reversal" {
   expect warnings(tab).is_empty()
   expect preview(tab) == [
     "4 rows counted, 0 with no attempts, and 3 left out.",
-    "Al 81 of 110 73.6%",
-    "Bo 29 of 110 26.4%",
+    "Al 81 of 110 (73.6%)",
+    "Bo 29 of 110 (26.4%)",
   ]
 
   tab.click("Look for a reversal")
@@ -49,7 +49,7 @@ test "a whole column is unticked or ticked at once, and a blank label can be lef
   tab.click("Untick all of Loaf")
   expect preview(tab) == ["Every row is left out. Tick the competitors and labels to keep."]
   toggle(tab, "Rye")
-  expect preview(tab)[1..] == ["Al 1 of 10 10.0%", "Bo 20 of 100 20.0%"]
+  expect preview(tab)[1..] == ["Al 1 of 10 (10.0%)", "Bo 20 of 100 (20.0%)"]
 
   tab.click("Tick all of Loaf")
   toggle(tab, "(blank)")
@@ -62,10 +62,12 @@ test "ticks outlast an edit, and count only while their column has a list" {
   expect tab.texts(css(".ticks label")) == ["Al", "Mon", "Tue", "Near"]
   toggle(tab, "Mon")
   tab.type(box, text + "\nAl,mon,Far,yes\nAl,Wed,Far,yes")
-  expect preview(tab) == ["2 rows counted, 0 with no attempts, and 3 left out.", "Al 1 of 2 50.0%"]
+  expect preview(tab)
+    == ["2 rows counted, 0 with no attempts, and 3 left out.", "Al 1 of 2 (50.0%)"]
 
   set_roles(tab, ["Day: Ignore"])
-  expect preview(tab) == ["5 rows counted, 0 with no attempts, and 0 left out.", "Al 3 of 5 60.0%"]
+  expect preview(tab)
+    == ["5 rows counted, 0 with no attempts, and 0 left out.", "Al 3 of 5 (60.0%)"]
 }
 
 test "an outcome that's only in left-out rows needs no mark, and a short row does no harm" {
@@ -74,7 +76,8 @@ test "an outcome that's only in left-out rows needs no mark, and a short row doe
   toggle(tab, "All")
   toggle(tab, "From my notes")
   expect tab.texts(css(".marks b")) == ["yes"]
-  expect preview(tab) == ["1 row counted, 0 with no attempts, and 2 left out.", "Al 1 of 1 100.0%"]
+  expect preview(tab)
+    == ["1 row counted, 0 with no attempts, and 2 left out.", "Al 1 of 1 (100.0%)"]
 }
 
 test "a download comes back as the same records, though one of them is called Total" {
@@ -92,8 +95,8 @@ test "a download comes back as the same records, though one of them is called To
     == ["“Total”, under “Competitor”, looks like a total. Untick it if it repeats other rows."]
   expect preview(tab) == [
     "2 rows counted, 1 with no attempts, and 0 left out.",
-    "Al 2 of 5 40.0%",
-    "Total no attempts unknown",
+    "Al 2 of 5 (40.0%)",
+    "Total unknown (0 tried)",
   ]
 
   tab.click("Look for a reversal")
@@ -123,8 +126,8 @@ test "two pupils are picked from 30,000 rows, and the dialog answers with their 
   toggle(tab, "P1")
   two_pupils: List<Text> = [
     "2,143 rows counted, 0 with no attempts, and 27,857 left out.",
-    "P1 2,145 of 5,360 40.0%",
-    "P0 2,143 of 4,284 50.0%",
+    "P1 2,145 of 5,360 (40.0%)",
+    "P0 2,143 of 4,284 (50.0%)",
   ]
   expect preview(tab) == two_pupils
 
