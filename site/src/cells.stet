@@ -9,7 +9,9 @@ pub fn is_blank(cell: Str) -> Bool { unicode.trim(cell).is_empty() }
 // `at` is where the column is among a row's cells.
 pub data Column { key at: Size, heading: Text }
 
-pub fn Column.name(self) -> Text { if @heading.is_empty() { "Column {@at + 1}" } else { @heading } }
+pub fn Column.name(self) -> Text {
+  if @heading.is_empty() { "Column {@at + 1}" } else { @heading }
+}
 
 // `number` counts from 1, as a spreadsheet's rows do.
 pub data Row { number: Int, cells: List<Text> }
@@ -20,7 +22,9 @@ pub fn Row.cell(self, at: Size) -> Str { @cells.get(at) else "" }
 // Values that differ only in capitals or surrounding spaces are one, and have the same `id`.
 pub data Value { key id: Text, spelling: Text }
 
-pub fn Value.name(self) -> Str { if @spelling.is_empty() { "(blank)" } else { @spelling } }
+pub fn Value.name(self) -> Str {
+  if @spelling.is_empty() { "(blank)" } else { @spelling }
+}
 
 pub fn Row.value_id(self, at: Size) -> Text { unicode.name_key(@cell(at)) }
 
@@ -50,7 +54,9 @@ pub fn Table.values(self, column: Column, most: Int, is_wanted: fn(Row) -> Bool)
     if spellings.has(row.cell(column.at)) or not is_wanted(row) { continue }
     spellings.add(row.cell(column.at))
     id = row.value_id(column.at)
-    if seen.add(id) { found.push(Value { id, spelling: unicode.trim(row.cell(column.at)) }) }
+    if seen.add(id) {
+      found.push(Value { id, spelling: unicode.trim(row.cell(column.at)) })
+    }
   }
 
   found

@@ -6,9 +6,9 @@ import ./roles { Role }
 pub const max_outcomes = 20
 
 pub table Mark | label: Str {
-  success | "Success"
-  failure | "Failure"
-  not_tried | "Not tried"
+  success      | "Success"
+  failure      | "Failure"
+  not_tried    | "Not tried"
 }
 
 // The keys are a column's `at`, and a value's `id`. A column that has no role is unset.
@@ -32,6 +32,9 @@ fn headed_columns(source: Table) -> List<Column> {
 }
 
 pub fn Choices.mark(self, column: Column, id: Str) -> Mark? {
+  // A blank is never a failure unless the teacher says so.
+  claim if id == "" and not @marks.has((column.at, Text(id))) { result == :not_tried }
+
   if @marks.get((column.at, Text(id))) is some(chosen) { return chosen }
   if id.is_empty() { return :not_tried }
   if try yes_or_no(id) { :success } else { :failure }
@@ -56,6 +59,11 @@ pub fn Choices.tick(edit self, column: Column, values: [Value], is_ticked: Bool)
 
 // A column's ticks count only while it's the Competitor or a Group.
 pub fn Choices.leaves_out(self, row: Row, columns: [Column]) -> Bool {
+  claim result == any column in columns {
+    (@roles.get(column.at) == :competitor or @roles.get(column.at) == :group)
+      and not @is_ticked(column, row.value_id(column.at))
+  }
+
   columns.any(
     column => @unticked.get(column.at) is some(ids)
       and @roles.get(column.at) is some(:competitor) | some(:group)

@@ -37,8 +37,12 @@ pub view ImportDialog(book: notebook, on.imported, on.close) {
 
   live pasted = read_pasted(@text)
   live source = if @pasted is :ok(it) { it } else { Table {} }
-  live choices =
-    if @chosen is some(made) and made.suit(@source) { made } else { Choices.guess(@source) }
+  live choices = if @chosen is some(made) and made.suit(@source) {
+    made
+  } else {
+    Choices.guess(@source)
+  }
+
   live to_tick = columns_to_tick(@source, @choices)
   live lists = @to_tick.map(column => tick_list(@source, column))
   live preview: Preview = match @pasted {
@@ -100,9 +104,17 @@ pub view ImportDialog(book: notebook, on.imported, on.close) {
         if not @text.is_blank() {
           <div class="panes">
             if not @source.columns.is_empty() {
-              <ImportChoices source={@source} choices={@choices} lists={@lists} on.choose={@chosen = value}/>
+              <ImportChoices
+                source={@source}
+                choices={@choices}
+                lists={@lists}
+                on.choose={@chosen = value}
+              />
             }
-            <ImportPreview preview={@preview} warnings={@lists.filter_map(list => list.warning(@choices))}/>
+            <ImportPreview
+              preview={@preview}
+              warnings={@lists.filter_map(list => list.warning(@choices))}
+            />
           </div>
         }
         if @problem is some(message) { <p class="danger" role="alert">{message}</p> }

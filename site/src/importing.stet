@@ -1,4 +1,8 @@
 // Makes a sheet of a table, as the teacher has chosen to read it.
+import ./row_counts {
+  are_read_from, attempts_in, is_read_from, reading_keeps_the_counts, has_counts_of,
+  have_same_counts, is_untried, kept_rows, spelling_changes_no_count, successes_in,
+}
 import ./cells { Column, Row, Table, Unreadable, is_blank }
 import ./choices { Choices, max_outcomes }
 import ./guess { is_number, yes_or_no }
@@ -13,6 +17,24 @@ import ./tally { Tally, parse_count }
 pub data Imported { sheet: Sheet, counted: Size, untried: Size, left_out: Size }
 
 pub fn import_table(source: Table, choices: Choices) -> Imported {
+  claim if succeeds {
+    result.counted + result.untried + result.left_out == source.rows.size
+  }
+
+  claim if succeeds and layout_of(source.columns, choices.roles) returns chosen {
+    rows = kept_rows(source, choices)
+    result.left_out == source.rows.size - rows.size
+      and result.counted == rows.count(row => attempts_in(row, chosen.counts, choices) > 0)
+      and result.untried == rows.count(row => attempts_in(row, chosen.counts, choices) == 0)
+  }
+
+  // Each competitor's counts are exactly the sum of their rows.
+  claim if succeeds and layout_of(source.columns, choices.roles) returns chosen {
+    every id: Text {
+      has_counts_of(result.sheet.records, id, kept_rows(source, choices), chosen, choices)
+    }
+  }
+
   if source.rows.is_empty() {
     fail Unreadable { message: "There has to be a row of headings, and at least one record." }
   }
@@ -33,26 +55,22 @@ pub fn import_table(source: Table, choices: Choices) -> Imported {
     }
   }
 
-  last_read = source.columns.last_where(column => choices.roles.get(column.at) != :ignore)
-    else panic("the competitor's column is read")
-  var records = List<Record>()
-  for row in source.rows {
-    if choices.leaves_out(row, source.columns) { continue }
-    check_width(row, last_read, source.width)
-    records.push(read_record(row, layout, choices))
-  }
-
+  records = read_rows(source, layout, choices)
+  proof reading_keeps_the_counts(records, kept_rows(source, choices), layout, choices)
   if records.is_empty() {
     fail Unreadable { message: "Every row is left out. Tick the competitors and labels to keep." }
   }
 
   is_pooled = layout.counts is :outcomes(_, _) or records.size > max_records
-  kept = if is_pooled { pooled(respelled(records)) } else { respelled(records) }
+  spelled = respelled(records)
+  proof spelling_changes_no_count(spelled, records)
+  kept = if is_pooled { pooled(spelled) } else { spelled }
   check_limits(kept)
   sheet = build(named.map(column => column.heading), kept) catch refusal {
     fail Unreadable { message: refusal.message() }
   }
 
+  proof spelling_changes_no_count(sheet.records, kept)
   untried = records.count(record => record.tally.is_empty())
   Imported {
     sheet,
@@ -60,6 +78,27 @@ pub fn import_table(source: Table, choices: Choices) -> Imported {
     untried,
     left_out: source.rows.size - records.size,
   }
+}
+
+fn read_rows(source: Table, layout: Layout, choices: Choices) -> List<Record> {
+  claim if succeeds {
+    are_read_from(result, kept_rows(source, choices), layout, choices)
+  }
+
+  last_read = source.columns.last_where(column => choices.roles.get(column.at) != :ignore)
+    else panic("the competitor's column is read")
+  var records = List<Record>()
+  for done, row in source.rows {
+    spec so_far = source.rows[..done].filter(it => not choices.leaves_out(it, source.columns))
+
+    invariant are_read_from(records, so_far, layout, choices)
+
+    if choices.leaves_out(row, source.columns) { continue }
+    check_width(row, last_read, source.width)
+    records.push(read_record(row, layout, choices))
+  }
+
+  records
 }
 
 // A record that was taken for the headings would be lost, so one with a slip in it counts too.
@@ -85,6 +124,8 @@ fn bad_cell(row: Row, column: Column, problem: Str) -> Unreadable {
 }
 
 fn read_record(row: Row, layout: Layout, choices: Choices) -> Record {
+  claim if succeeds { is_read_from(result, row, layout, choices) }
+
   competitor = row.cell(layout.competitor.at)
   if is_blank(competitor) {
     fail bad_cell(row, layout.competitor, Refusal.no_competitor.message())
@@ -95,6 +136,14 @@ fn read_record(row: Row, layout: Layout, choices: Choices) -> Record {
 }
 
 fn read_tally(row: Row, counts: Counts, choices: Choices) -> Tally {
+  claim if succeeds {
+    result.successes == successes_in(row, counts, choices)
+      and result.attempts == attempts_in(row, counts, choices)
+  }
+
+  // Nobody is given a failure for what they didn't try.
+  claim if is_untried(row, counts, choices) and succeeds { result.attempts == 0 }
+
   match counts {
     :out_of(first, second) => {
       (successes, attempts) = read_pair(row, first, second)
@@ -173,6 +222,7 @@ fn check_limits(records: [Record]) {
 fn pooled(records: [Record]) -> List<Record> {
   claim result.sum(r => r.tally.successes) == records.sum(r => r.tally.successes)
   claim result.sum(r => r.tally.attempts) == records.sum(r => r.tally.attempts)
+  claim have_same_counts(result, records)
   claim result.all_distinct(r => (r.competitor, r.groups))
   claim every record in records {
     any pool in result {
@@ -189,6 +239,10 @@ fn pooled(records: [Record]) -> List<Record> {
   for done, record in records {
     invariant totals.values().sum(t => t.successes) == records[..done].sum(r => r.tally.successes)
     invariant totals.values().sum(t => t.attempts) == records[..done].sum(r => r.tally.attempts)
+    invariant have_same_counts(
+      totals.map(((competitor, groups), tally) => Record { competitor, groups, tally }),
+      records[..done],
+    )
     invariant every earlier in records[..done] { totals.has((earlier.competitor, earlier.groups)) }
     invariant every key, _ in totals { rows_of(records[..done], key.0, key.1).size > 0 }
     invariant every key: (Text, List<Text>) {

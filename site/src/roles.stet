@@ -3,14 +3,14 @@ import ./cells { Column, Unreadable }
 import ./refusal { Refusal, max_columns }
 
 pub table Role | label: Str {
-  competitor | "Competitor"
-  group      | "Group"
-  successes  | "Successes"
-  attempts   | "Attempts"
-  failures   | "Failures"
-  outcome    | "Outcome"
-  how_many   | "How many"
-  ignore     | "Ignore"
+  competitor   | "Competitor"
+  group        | "Group"
+  successes    | "Successes"
+  attempts     | "Attempts"
+  failures     | "Failures"
+  outcome      | "Outcome"
+  how_many     | "How many"
+  ignore       | "Ignore"
 }
 
 // Where a row's counts come from.
@@ -23,6 +23,13 @@ pub data Layout { competitor: Column, groups: List<Column>, counts: Counts }
 
 // The keys of `roles` are the columns' `at`.
 pub fn layout_of(columns: [Column], roles: Map<Size, Role>) -> Layout {
+  claim if succeeds {
+    having(columns, roles, :competitor) == [result.competitor]
+      and having(columns, roles, :group) == result.groups
+      and 1 <= result.groups.size <= 6
+      and every column in columns { is_read_as(column, roles.get(column.at), result.counts) }
+  }
+
   if columns.first_where(column => not roles.has(column.at)) is some(unset) {
     fail Unreadable { message: "Choose a role for “{unset.name()}”." }
   }
@@ -52,6 +59,19 @@ pub fn layout_of(columns: [Column], roles: Map<Size, Role>) -> Layout {
   }
 
   Layout { competitor, groups, counts }
+}
+
+// No column is unset, and none whose role gives counts is passed over or read as something else.
+spec fn is_read_as(column: Column, role: Role?, counts: Counts) -> Bool {
+  match role {
+    none => false
+    some(:competitor) | some(:group) | some(:ignore) => true
+    some(:successes) => counts is :out_of(it, _) | :against(it, _) and it == column
+    some(:attempts) => counts is :out_of(_, it) and it == column
+    some(:failures) => counts is :against(_, it) and it == column
+    some(:outcome) => counts is :outcomes(it, _) and it == column
+    some(:how_many) => counts is :outcomes(_, some(it)) and it == column
+  }
 }
 
 pub fn having(columns: [Column], roles: Map<Size, Role>, role: Role) -> List<Column> {

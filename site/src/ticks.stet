@@ -21,7 +21,9 @@ pub fn tick_list(source: Table, column: Column) -> TickList {
 
 pub fn TickList.matching(self, search: Str) -> List<Value> {
   wanted = unicode.name_key(search)
-  @values.filter(value => (if value.id.is_empty() { value.name() } else { value.id }).contains(wanted))
+  @values.filter(
+    value => (if value.id.is_empty() { value.name() } else { value.id }).contains(wanted)
+  )
 }
 
 fn says_total(id: Str) -> Bool {
