@@ -133,16 +133,7 @@ pub proof fn spelling_changes_no_count(kept: [Record], given: [Record]) {
   if given.size > 0 {
     last = given.size - 1
     spelling_changes_no_count(kept[..last], given[..last])
-    prove every typed: Text {
-      unicode.name_key(unicode.trim(typed)) == unicode.name_key(typed)
-    } by {
-      trimming_keeps_the_key(typed)
-    }
 
     prove unicode.name_key(kept[last].competitor) == unicode.name_key(given[last].competitor)
   }
-}
-
-proof fn trimming_keeps_the_key(typed: Str) {
-  claim unicode.name_key(unicode.trim(typed)) == unicode.name_key(typed)
 }
