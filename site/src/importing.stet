@@ -1,13 +1,13 @@
 // Makes a sheet of a table, as the teacher has chosen to read it.
-import ./row_counts {
-  are_read_from, attempts_in, is_read_from, reading_keeps_the_counts, has_counts_of,
-  have_same_counts, is_untried, kept_rows, spelling_changes_no_count, successes_in,
-}
 import ./cells { Column, Row, Table, Unreadable, is_blank }
 import ./choices { Choices, max_outcomes }
 import ./guess { is_number, yes_or_no }
 import ./refusal { Refusal, max_attempts, max_competitors, max_records }
 import ./roles { Counts, Layout, Role, layout_of }
+import ./row_counts {
+  are_read_from, attempts_in, has_counts_of, have_same_counts, is_read_from, is_untried, kept_rows,
+  reading_keeps_the_counts, spelling_changes_no_count, successes_in,
+}
 import ./sheet { Record, Sheet, is_kept_as, respelled }
 import ./split { is_total }
 import ./tally { Tally, parse_count }
@@ -39,8 +39,15 @@ pub fn import_table(source: Table, choices: Choices) -> Imported {
     fail Unreadable { message: "There has to be a row of headings, and at least one record." }
   }
 
-  if source.columns.any(column => is_data(column.heading, choices.roles.get(column.at))) {
-    fail Unreadable { message: "The first row has to be the columns’ headings." }
+  if source.columns.first_where(it => is_data(it.heading, choices.roles.get(it.at)))
+      is some(column) {
+    advice = if column.heading.is_empty() {
+      "{column.name()} has none."
+    } else {
+      "If “{column.heading}” is one, reword it so that it can’t be a count or an outcome."
+    }
+
+    fail Unreadable { message: "The first row has to be the columns’ headings. {advice}" }
   }
 
   layout = layout_of(source.columns, choices.roles)

@@ -68,8 +68,11 @@ test "only a column that's read needs a heading of its own" {
     == ["Column 1 needs a heading."]
   expect lines(text, "ignore competitor group group successes attempts ignore")
     == ["There’s already a column called “shot”."]
-  expect lines(text, "ignore competitor group ignore successes ignore failures")
-    == ["The first row has to be the columns’ headings."]
+  expect lines(text, "ignore competitor group ignore successes ignore failures") == [
+    "The first row has to be the columns’ headings. If “2027” is one, reword it so that it can’t be a count or an outcome.",
+  ]
+  expect lines("Who,Shot,Hits,\nAl,Near,2,5")
+    == ["The first row has to be the columns’ headings. Column 4 has none."]
 }
 
 test "a row can lack an ignored cell, but not a count, and can't have a value too many" {

@@ -41,7 +41,7 @@ test "a mistake is reported with its row" {
 
 test "a table needs headings, a record and a grouping column" {
   expect problem("") == "There has to be a row of headings, and at least one record."
-  expect problem("Al,Near,2,5\nBo,Far,1,5") == "The first row has to be the columns’ headings."
+  expect problem("Al,Near,2,5\nBo,Far,1,5").starts_with(no_headings)
   expect problem("Who,Hits,Tries\nAl,2,5") == "There has to be at least one grouping column."
 }
 
@@ -213,7 +213,7 @@ const no_headings = "The first row has to be the columns’ headings."
 
 test "a first record isn't taken for the headings" {
   counts = each("900\t1,200", "3\t4.0", "3\tfour", "\t")
-  expect problem("Al\tNear\t{counts}\nAl\tFar\t9\t12\nBo\tFar\t9\t12") == no_headings
+  expect problem("Al\tNear\t{counts}\nAl\tFar\t9\t12\nBo\tFar\t9\t12").starts_with(no_headings)
 }
 
 test "attempts can be headed N" {
@@ -227,12 +227,12 @@ test "whatever its records are, a table is refused without its headings" (
 ) {
   text = table_of([first, second] + rest, "Hits\tAttempts", it => (it.successes, it.attempts))
   expect problem(text) == "none"
-  expect problem(text.lines()[1..].join("\n")) == no_headings
+  expect problem(text.lines()[1..].join("\n")).starts_with(no_headings)
 }
 
 test "and so is a table of yes and no" (first: Shot, second: Shot, rest: List<Shot>) {
   rows = ([first, second] + rest).map(it => "{it.shooter.typed},{it.is_far},{it.answer.typed}")
-  expect problem(rows.join("\n")) == no_headings
+  expect problem(rows.join("\n")).starts_with(no_headings)
 }
 
 table Mark   | text: Str {
