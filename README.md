@@ -4,7 +4,7 @@ A web page about Simpson's paradox: one baker has the best success rate overall,
 
 The page tries each grouping column of a set of records, and each pair of competitors, and shows the strongest reversal that it finds. The overall ranking is one big rainbow, with the best rate outermost, and each subgroup has a small one. **Even out the mix**, or the slider under it, gradually gives everyone the same mix of tasks, and the stripes cross in midair.
 
-There are five examples, all of which can be edited. Under **My records**, type in your own, or import them from a spreadsheet or a CSV file. They're saved in the browser, and sent nowhere.
+There are five examples, all of which can be edited. Under **My records**, type in your own, or import them from a spreadsheet or a CSV file, and say what each column is. They're saved in the browser, and sent nowhere.
 
     stet run --watch    # serves it at http://127.0.0.1:8080
     stet test           # needs Node 22.15 or later, and Chromium
@@ -38,7 +38,7 @@ The teacher says how a table is read, and sees the result first. Nothing changes
 
 These always hold:
 
-1. Every row is counted once, has no attempts, or is left out. Each competitor's imported counts are exactly the sum of their counted rows, and are what the preview showed.
+1. Every row is counted once, has no attempts, or is left out, and those numbers add up to all the rows. Each competitor's imported counts are exactly the sum of their counted rows, and are what the preview showed.
 2. A row that's not tried, or has blank counts, never counts as a failure.
 3. A file from **Download** imports as the same records.
 
@@ -65,6 +65,7 @@ These always hold:
 - A row with an unticked competitor or label is left out, and a bad cell in it, or in an ignored column, does no harm. A value that's new to the text starts ticked.
 - A ticked name or label with the whole word "total" or "subtotal" gets a warning, and is allowed.
 - In every list, values that differ only in capitals or surrounding spaces are one.
+- A list of over 40 values is in pages, with a search. **Tick all** and **Untick all** cover the whole column, whatever is shown. Labels aren't listed while there are over six Groups.
 
 **Records**
 
@@ -72,8 +73,9 @@ These always hold:
 
 ## Limits
 
-- An import's starting roles are a guess, so check them. "Admitted, Rejected" starts as successes and attempts, and so does a pair that ends in percentages.
+- An import's starting roles are a guess, so check them. "Admitted, Rejected" starts as successes and attempts, and a last column of percentages can start as attempts.
 - A table with a column for each topic still has to be reshaped, to have a row for each.
+- A file can be up to 5 MB. With 30,000 rows, a choice or a keystroke in the import dialog takes from a tenth of a second to about one.
 - The order of ease can mislead when different competitors tried different subgroups. One that only the strongest tried can look easy, even if they found it their hardest.
 - A browser that's killed can lose its last minute of saves.
 - Undo ends at a reload, so an import or **Clear all** is then final.
@@ -112,7 +114,16 @@ These hold for all records and every choice of column and pair. They're about ca
 - Records that are up to date, have the right number of labels, and are within the limits on records and attempts, can only be refused for their competitors' names. That good names are accepted is only tested (sheet.stet).
 - Removing a record removes just that one. Adding, renaming or removing a column changes no count, no competitor and no other column's labels (sheet.stet).
 - No two records have the same id, and no two columns have exactly the same name. Every record has one label for each column, and a sheet keeps within its limits on columns, records and attempts (sheet.stet).
-- Pooling an import's yes and no rows keeps the totals for each competitor and set of labels, and a sheet that's built from records has their counts. Reading the rows, telling what their last columns mean and passing them to those two steps are only tested (sheet_csv.stet).
+
+**An import that's accepted**
+
+These start from the table's cells, and take on trust the number that a cell is read as and the mark that a value has. That a good table is accepted is only tested.
+
+- It has one Competitor, one to six Groups and no unset column. Each column whose role gives counts is read as that role (roles.stet).
+- A row is left out exactly when its competitor or one of its labels is unticked (choices.stet).
+- The numbers of rows that are counted, have no attempts and are left out are each right, and add up to all the rows. Each competitor's counts in the sheet are exactly the sum of their rows that aren't left out. row_counts.stet states what a row counts for (importing.stet).
+- A row that's not tried, or whose counts are all blank, has no attempts, and so no failures. A blank outcome is not tried until it's marked otherwise (importing.stet, choices.stet).
+- Each row is read with its own labels, and pooling keeps the totals for each competitor and set of labels. That those totals are the ones that reach each subgroup of the sheet is only tested (importing.stet).
 
 ## What's checked as the page runs
 
@@ -126,6 +137,7 @@ These hold for all records and every choice of column and pair. They're about ca
 - Which of several equal verdicts is shown, the marks for shared places, the colors, the rounding and the rest of the wording.
 - The stripes' curves, which use floats. arcs.tests compares their feet and crossings with the two lists, on generated records whose rates can be too close for a float to tell apart. It also measures how much of each stripe shows at the right cloud, and that each crossing is above the clouds.
 - Which spelling a name takes, when a name or a new heading is refused, reading typed counts, reading and writing CSV, saving and Undo, and that a choice follows a renamed column.
+- An import's starting roles and marks, its lists, warnings and refusals, when its rows are pooled, and that a download reads back. import_model.tests compares the records with a slow model's, on generated tables and choices. The preview is drawn from the very sheet that's then imported, and page tests read back both.
 - The views: what the form, the grid and the controls pass to the rules, and everything that's drawn. Page tests read back the rankings, stripes, bars and tables, and compare them with answers that were worked out separately.
 
 The three real examples were typed in without their sources to hand, so check them against those before you quote them.
@@ -139,6 +151,7 @@ It's all in site/src.
 | The rules | tally, rate, sheet, refusal, split, duel, reversal, survey, mix, ranking |
 | What's shown, as plain values | study, ease, shares, lanes, arcs, wording |
 | Records in and out | sheet_csv, examples, notebook |
-| Views | app, stage, big_rainbow, board, chooser, subgroups, ledger, records, record_form, record_grid, columns_dialog, import_dialog |
+| Reading a table | cells, roles, guess, choices, ticks, importing, row_counts |
+| Views | app, stage, big_rainbow, board, chooser, subgroups, ledger, records, record_form, record_grid, columns_dialog, import_dialog, import_choices, import_ticks, import_preview |
 
-The page uses Stet's look, data table and grid, undo, combobox, dialogs, toasts, tooltips, uploads and icons. It leaves widgets/tabs, because each set of records has an address and so is a link.
+The page uses Stet's look, data table, grid and pagination, undo, combobox, dialogs, toasts, tooltips, uploads and icons. It leaves widgets/tabs, because each set of records has an address and so is a link. An import's ticks are plain checkboxes and not a MultiSelect, which would draw a chip for each of thousands of ticked values. Its roles are cards and not a data table, since they're fields to fill in, and several fit across a phone.
