@@ -32,6 +32,26 @@ Where the brief is silent, the page does this:
 - A chosen column stays chosen when it's renamed in this tab, and when that's undone or redone. If another tab renames it, the page chooses again.
 - A change is refused if another tab has changed the records since they were shown.
 
+## Too few attempts
+
+**Fewest attempts**, beside **Split by**, keeps 1 of 1 from taking first place. A competitor's result in a subgroup is *thin* if it has some attempts, but fewer than that. Overall results are never thin. This is no test of significance: a lead with enough attempts may still be luck.
+
+These always hold:
+
+1. With the field at 1, nothing is thin, and every answer is as it would be without the field.
+2. The field never changes a record or an overall rate.
+3. A small rainbow never gives a thin result a rate or a place.
+
+**An open question for the owner:** should a subgroup that's set aside still be able to stop a full reversal? For now it can, since the brief announces one "only when every shared subgroup opposes the overall order". So if the rival did better in all those with enough attempts, but not in one that's set aside, the verdict is "Partly reversed", and the line under the headline says why. Otherwise Admissions would be a full reversal at 342, though men did better in two departments.
+
+- In a small rainbow, a thin result keeps its counts, and has a dotted stripe and "too few" for its rate. Thin results come after the ranked ones and before the unknown, in the records' order.
+- A subgroup that the pair both tried is set aside if either is thin there, and its remark says so. It's no evidence of a reversal, and isn't counted in "2 of the 3 subgroups" or as a tie. One that either never tried is unknown, and not set aside.
+- The line under the headline says how many were set aside, and a headline about the rest says that it means those with enough attempts.
+- If one is ahead overall, and they share subgroups but all are set aside, the verdict is "Too few to tell". The search ranks that just above "Nothing shared".
+- The search and the **Split by** buttons follow the field at each key. For a given column and pair, it doesn't change the big rainbow, its lists, the slider, the order of ease or the table of counts.
+- The field takes a whole number from 1 to 1,000, with or without the comma. For anything else it says so, and which number the page is still using.
+- It starts at 1, and goes back to 1 on a reload, an import, or opening another set of records. **Choose for me** leaves it alone, and it's no step of Undo.
+
 ## Importing
 
 The teacher says how a table is read, and sees the result first. Nothing changes until **Look for a reversal**, which replaces the records as one step of Undo, and forgets what was chosen on the page. Undo brings the records back until you reload or change them in another tab.
