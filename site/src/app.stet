@@ -55,7 +55,7 @@ view Shelf(example: Example, is_open: Bool) {
 }
 
 view Workbench(book: notebook, example: Example, edit choice: Choice) {
-  live surveyed = survey(book.sheet)
+  live surveyed = survey(book.sheet, 1)
   live shown = study(@surveyed, @choice)
   live has_records = not book.sheet.records.is_empty()
 

@@ -1,54 +1,89 @@
 // Judges two competitors against each other, and searches a split for the most reversed pair.
 import ./split { Scorecard, Split }
-import ./tally { Tally, beats }
+import ./tally { Fewest, Tally, beats }
 
 // What the subgroups say about the overall order of two competitors.
 pub table Verdict | strength: Int | label: Str {
-  unknown         | 0             | "Unknown"         // One of them has made no attempts at all.
-  nothing_shared  | 1             | "Nothing shared"  // There's no subgroup that both have tried.
-  level           | 2             | "Level overall"
-  holds           | 3             | "No reversal"  // No shared subgroup opposes the overall order.
-  partial         | 4             | "Partly reversed"  // Some do, but not all.
-  full            | 5             | "Full reversal"
+  unknown         | 0             | "Unknown"          // One of them has made no attempts at all.
+  nothing_shared  | 1             | "Nothing shared"   // There's no subgroup that both have tried.
+  too_few         | 2             | "Too few to tell"  // All that they share are set aside.
+  level           | 3             | "Level overall"
+  holds           | 4             | "No reversal"  // None with enough attempts opposes the order.
+  partial         | 5             | "Partly reversed"  // Some do, but not all that they share.
+  full            | 6             | "Full reversal"
 }
 
 // `leader` and `rival` are positions among a split's cards. The leader is never behind overall.
-// Of the subgroups that both tried, the rival did better in `opposed` and just as well in `tied`.
-pub data Duel { leader: Size, rival: Size, verdict: Verdict, shared: Int, opposed: Int, tied: Int }
+// Of the `shared` subgroups, which both tried, one of them is thin in `set_aside`. Of the rest, the
+// rival did better in `opposed` and just as well in `tied`.
+pub data Duel {
+  leader: Size,
+  rival: Size,
+  verdict: Verdict,
+  shared: Int,
+  set_aside: Int = 0,
+  opposed: Int,
+  tied: Int,
+}
+
+// The number of subgroups in which both have enough attempts.
+pub fn Duel.compared(self) -> Int { @shared - @set_aside }
 
 pub spec fn is_shared(first: Scorecard, second: Scorecard, at: Int) -> Bool {
   first.parts[at].attempts > 0 and second.parts[at].attempts > 0
 }
 
-// The definition of a full reversal. A tie doesn't oppose, and an empty subgroup has no say.
-pub spec fn reverses(leader: Scorecard, rival: Scorecard) -> Bool {
+pub spec fn has_enough(first: Scorecard, second: Scorecard, at: Int, fewest: Fewest) -> Bool {
+  first.parts[at].attempts >= fewest and second.parts[at].attempts >= fewest
+}
+
+// Whether the subgroup in which a pair have these results is set aside.
+pub fn is_set_aside(first: Tally, second: Tally, fewest: Fewest) -> Bool {
+  0 < min(first.attempts, second.attempts) < fewest
+}
+
+// The definition of a full reversal. A tie doesn't oppose, and an empty subgroup has no say. One
+// that's set aside is no evidence of a reversal, but it's shared, so it still has to oppose.
+pub spec fn reverses(leader: Scorecard, rival: Scorecard, fewest: Fewest) -> Bool {
   leader.parts.size == rival.parts.size
     and beats(leader.overall, rival.overall)
-    and (any at in 0..leader.parts.size { is_shared(leader, rival, at) })
+    and (any at in 0..leader.parts.size { has_enough(leader, rival, at, fewest) })
     and every at in 0..leader.parts.size {
       if is_shared(leader, rival, at) { beats(rival.parts[at], leader.parts[at]) }
     }
 }
 
 // Whether the pair's verdict, and the counts that are quoted with it, are true of their cards.
-pub spec fn is_judged(split: Split, pair: Duel) -> Bool {
+pub spec fn is_judged(split: Split, pair: Duel, fewest: Fewest) -> Bool {
   if pair.leader >= split.cards.size or pair.rival >= split.cards.size { return false }
   (leader, rival) = (split.cards[pair.leader], split.cards[pair.rival])
   pair.leader != pair.rival
     and not beats(rival.overall, leader.overall)
-    and (pair.verdict == :full) == reverses(leader, rival)
-    and (pair.shared, pair.opposed, pair.tied) == counts_in(leader, rival, leader.parts.size)
+    and (pair.verdict == :full) == reverses(leader, rival, fewest)
+    and (pair.shared, pair.set_aside, pair.opposed, pair.tied)
+      == counts_in(leader, rival, leader.parts.size, fewest)
     and fits_verdict(pair, leader.overall, rival.overall)
 }
 
-// The shared, opposed and tied subgroups among the first `count`.
-spec fn counts_in(leader: Scorecard, rival: Scorecard, count: Int) -> (Int, Int, Int) {
+// The shared, set aside, opposed and tied subgroups among the first `count`.
+spec fn counts_in(
+  leader: Scorecard,
+  rival: Scorecard,
+  count: Int,
+  fewest: Fewest,
+) -> (Int, Int, Int, Int) {
   require count <= leader.parts.size and count <= rival.parts.size
 
   (
     range_list(0, count).count(at => is_shared(leader, rival, at)),
-    range_list(0, count).count(at => beats(rival.parts[at], leader.parts[at])),
-    range_list(0, count).count(at => is_level(leader.parts[at], rival.parts[at])),
+    range_list(0, count)
+      .count(at => is_shared(leader, rival, at) and not has_enough(leader, rival, at, fewest)),
+    range_list(0, count).count(
+      at => has_enough(leader, rival, at, fewest) and beats(rival.parts[at], leader.parts[at])
+    ),
+    range_list(0, count).count(
+      at => has_enough(leader, rival, at, fewest) and is_level(leader.parts[at], rival.parts[at])
+    ),
   )
 }
 
@@ -65,68 +100,88 @@ spec fn fits_verdict(pair: Duel, leader: Tally, rival: Tally) -> Bool {
     :unknown => leader.attempts == 0 or rival.attempts == 0
     :level => is_level(leader, rival)
     :nothing_shared => beats(leader, rival) and pair.shared == 0
-    :holds => beats(leader, rival) and 0 == pair.opposed < pair.shared
+    :too_few => beats(leader, rival) and 0 < pair.set_aside == pair.shared
+    :holds => beats(leader, rival) and 0 == pair.opposed < pair.shared - pair.set_aside
     :partial => beats(leader, rival) and 0 < pair.opposed < pair.shared
-    :full => beats(leader, rival) and 0 < pair.opposed == pair.shared
+    :full => beats(leader, rival) and 0 < pair.opposed == pair.shared - pair.set_aside
   }
 }
 
 // The two may be given in either order.
-pub fn duel(split: Split, first: Size, second: Size) -> Duel {
+pub fn duel(split: Split, first: Size, second: Size, fewest: Fewest) -> Duel {
   require first < split.cards.size and second < split.cards.size and first != second
   claim (result.leader, result.rival) == (first, second)
     or (result.leader, result.rival) == (second, first)
-  claim is_judged(split, result)
+  claim is_judged(split, result, fewest)
 
   is_behind = split.cards[first].overall.against(split.cards[second].overall) == :behind
   (leader, rival) = if is_behind { (second, first) } else { (first, second) }
-  (shared, opposed, tied) = count_subgroups(split.cards[leader], split.cards[rival])
+  (shared, set_aside, opposed, tied) =
+    count_subgroups(split.cards[leader], split.cards[rival], fewest)
   verdict: Verdict = match split.cards[leader].overall.against(split.cards[rival].overall) {
     :unknown => :unknown
     :tied => :level
     _ if shared == 0 => :nothing_shared
-    _ if opposed == shared => :full
+    _ if set_aside == shared => :too_few
+    _ if all_shared_oppose(split.cards[leader], split.cards[rival]) => :full
     _ if opposed > 0 => :partial
     else => :holds
   }
 
-  Duel { leader, rival, verdict, shared, opposed, tied }
+  Duel { leader, rival, verdict, shared, set_aside, opposed, tied }
 }
 
-// Counts the subgroups that both tried, those of them that the rival won, and those that were tied.
-fn count_subgroups(leader: Scorecard, rival: Scorecard) -> (Int, Int, Int) {
+// Counts the subgroups that both tried and those that are set aside. Of the rest, it counts those
+// that the rival won and those that were tied.
+fn count_subgroups(leader: Scorecard, rival: Scorecard, fewest: Fewest) -> (Int, Int, Int, Int) {
   proved require leader.parts.size == rival.parts.size
   claim (result.0 > 0) == any at in 0..leader.parts.size { is_shared(leader, rival, at) }
-  claim result == counts_in(leader, rival, leader.parts.size)
-  claim 0 <= result.1 <= result.0
-  claim (result.1 == result.0) == every at in 0..leader.parts.size {
-    if is_shared(leader, rival, at) { beats(rival.parts[at], leader.parts[at]) }
+  claim (result.0 > result.1)
+    == any at in 0..leader.parts.size { has_enough(leader, rival, at, fewest) }
+  claim result == counts_in(leader, rival, leader.parts.size, fewest)
+  claim 0 <= result.1 and 0 <= result.2 <= result.0 - result.1
+  claim (result.2 == result.0 - result.1) == every at in 0..leader.parts.size {
+    if has_enough(leader, rival, at, fewest) { beats(rival.parts[at], leader.parts[at]) }
   }
 
-  var shared = 0, opposed = 0, tied = 0
+  var shared = 0, set_aside = 0, opposed = 0, tied = 0
   for at, part in leader.parts {
-    invariant (opposed == shared) == every done in 0..at {
-      if is_shared(leader, rival, done) { beats(rival.parts[done], leader.parts[done]) }
+    invariant (opposed == shared - set_aside) == every done in 0..at {
+      if has_enough(leader, rival, done, fewest) { beats(rival.parts[done], leader.parts[done]) }
     }
 
     order = part.against(rival.parts[at])
     if order != :unknown { shared += 1 }
+    if is_set_aside(part, rival.parts[at], fewest) {
+      set_aside += 1
+      continue
+    }
+
     if order == :behind { opposed += 1 }
     if order == :tied { tied += 1 }
   }
 
-  (shared, opposed, tied)
+  (shared, set_aside, opposed, tied)
+}
+
+// This takes in the subgroups that are set aside, so that hiding one can't make a full reversal.
+fn all_shared_oppose(leader: Scorecard, rival: Scorecard) -> Bool {
+  for at, part in leader.parts {
+    if part.against(rival.parts[at]) is :ahead | :tied { return false }
+  }
+
+  true
 }
 
 // Of all the pairs, the one that comes closest to a full reversal.
-pub fn strongest_duel(split: Split) -> Duel? {
+pub fn strongest_duel(split: Split, fewest: Fewest) -> Duel? {
   claim (result is none) == (split.cards.size < 2)
-  claim if result is some(found) { is_judged(split, found) }
+  claim if result is some(found) { is_judged(split, found, fewest) }
 
   // If any pair reverses, the search finds one that does.
   claim every leader in split.cards {
     every rival in split.cards {
-      if reverses(leader, rival) { result?.verdict == :full }
+      if reverses(leader, rival, fewest) { result?.verdict == :full }
     }
   }
 
@@ -134,13 +189,13 @@ pub fn strongest_duel(split: Split) -> Duel? {
   for second in 0..split.cards.size {
     for first in 0..second {
       invariant best?.verdict == :full or every later in 0..second {
-        every earlier in 0..later { not either_reverses(split, earlier, later) }
+        every earlier in 0..later { not either_reverses(split, earlier, later, fewest) }
       }
 
       invariant best?.verdict == :full
-        or every earlier in 0..first { not either_reverses(split, earlier, second) }
+        or every earlier in 0..first { not either_reverses(split, earlier, second, fewest) }
 
-      next = duel(split, first, second)
+      next = duel(split, first, second, fewest)
       if best is some(so_far) and not is_stronger(split, next, so_far) { continue }
       best = next
     }
@@ -149,9 +204,9 @@ pub fn strongest_duel(split: Split) -> Duel? {
   best
 }
 
-spec fn either_reverses(split: Split, first: Int, second: Int) -> Bool {
-  reverses(split.cards[first], split.cards[second])
-    or reverses(split.cards[second], split.cards[first])
+spec fn either_reverses(split: Split, first: Int, second: Int, fewest: Fewest) -> Bool {
+  reverses(split.cards[first], split.cards[second], fewest)
+    or reverses(split.cards[second], split.cards[first], fewest)
 }
 
 // Between equal verdicts, the one that overturns the wider overall lead is more of a surprise.
@@ -171,19 +226,19 @@ fn lead(split: Split, pair: Duel) -> F64 {
 }
 
 // How many pairs of competitors reverse fully.
-pub fn count_reversals(split: Split) -> Int {
-  claim result == reversals_among(split, split.cards.size)
+pub fn count_reversals(split: Split, fewest: Fewest) -> Int {
+  claim result == reversals_among(split, split.cards.size, fewest)
 
   var count = 0
   for second in 0..split.cards.size {
-    invariant count == reversals_among(split, second)
+    invariant count == reversals_among(split, second, fewest)
 
     for first in 0..second {
       invariant count
-        == reversals_among(split, second)
-          + range_list(0, first).count(earlier => either_reverses(split, earlier, second))
+        == reversals_among(split, second, fewest)
+          + range_list(0, first).count(earlier => either_reverses(split, earlier, second, fewest))
 
-      if duel(split, first, second).verdict == :full { count += 1 }
+      if duel(split, first, second, fewest).verdict == :full { count += 1 }
     }
   }
 
@@ -191,9 +246,10 @@ pub fn count_reversals(split: Split) -> Int {
 }
 
 // The pairs that reverse among the first `count` cards.
-pub spec fn reversals_among(split: Split, count: Int) -> Int {
+pub spec fn reversals_among(split: Split, count: Int, fewest: Fewest) -> Int {
   require count <= split.cards.size
 
-  range_list(0, count)
-    .sum(second => range_list(0, second).count(first => either_reverses(split, first, second)))
+  range_list(0, count).sum(
+    second => range_list(0, second).count(first => either_reverses(split, first, second, fewest))
+  )
 }

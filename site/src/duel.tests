@@ -13,8 +13,8 @@ pub fn split_of(counts: List<List<(Size, Size)>>) -> Split {
   split(records, 0)
 }
 
-fn judge(first: List<(Size, Size)>, second: List<(Size, Size)>) -> Duel {
-  duel(split_of([first, second]), 0, 1)
+fn judge(first: List<(Size, Size)>, second: List<(Size, Size)>, fewest: Fewest = 1) -> Duel {
+  duel(split_of([first, second]), 0, 1, fewest)
 }
 
 test "the leader is found whichever way round the pair is given" {
@@ -42,9 +42,38 @@ expect judge([(6, 8), (0, 2)], [(2, 2), (4, 8)]).verdict == :level
 
 test "the search prefers a full reversal to a wider lead that holds" {
   found = split_of([[(0, 10), (0, 10)], [(9, 10), (20, 100)], [(80, 100), (1, 10)]])
-  expect strongest_duel(found)
+  expect strongest_duel(found, 1)
     == Duel { leader: 2, rival: 1, verdict: :full, shared: 2, opposed: 2, tied: 0 }
-  expect count_reversals(found) == 1
+  expect count_reversals(found, 1) == 1
 }
 
-expect strongest_duel(split_of([[(1, 2)]])) is none
+expect strongest_duel(split_of([[(1, 2)]]), 1) is none
+
+test "a subgroup in which either is thin is set aside, and neither opposes nor ties" {
+  expect judge([(45, 50), (6, 10), (1, 2)], [(30, 50), (1, 1), (5, 10)], fewest: 3)
+    == Duel { leader: 0, rival: 1, verdict: :holds, shared: 3, set_aside: 2, opposed: 0, tied: 0 }
+}
+
+test "setting aside a subgroup that doesn't oppose makes no full reversal" {
+  (successes, verdict) = each((0, Verdict.full), (1, Verdict.partial), (2, Verdict.partial))
+  expect judge([(80, 100), (1, 10), (successes, 2)], [(9, 10), (20, 100), (1, 2)], fewest: 3)
+    == Duel { leader: 0, rival: 1, verdict, shared: 3, set_aside: 1, opposed: 2, tied: 0 }
+}
+
+test "there are too few to tell only if one is ahead, and they share something" {
+  expect judge([(8, 10)], [(1, 2)], fewest: 2).verdict == :holds
+  expect judge([(8, 10)], [(1, 2)], fewest: 3).verdict == :too_few
+  expect judge([(5, 10)], [(1, 2)], fewest: 3).verdict == :level
+  expect judge([(8, 10), (0, 0)], [(0, 0), (1, 2)], fewest: 3).verdict == :nothing_shared
+}
+
+test "the search puts too few to tell above nothing shared, and below level" {
+  expect strongest_duel(
+    split_of([[(9, 9), (0, 0)], [(0, 0), (0, 2)], [(0, 0), (1, 2)]]),
+    3,
+  )?.verdict == :too_few
+  expect strongest_duel(
+    split_of([[(4, 8), (0, 0)], [(0, 0), (0, 2)], [(0, 0), (1, 2)]]),
+    3,
+  )?.verdict == :level
+}

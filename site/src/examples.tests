@@ -14,5 +14,5 @@ test "the real examples add up to their published totals" {
 
 test "all ten pairs of bakers reverse by loaf, and none by oven or day" {
   records = Example.bakers.original().records
-  expect [0, 1, 2].map(column => count_reversals(split(records, column))) == [0, 10, 0]
+  expect [0, 1, 2].map(column => count_reversals(split(records, column), 1)) == [0, 10, 0]
 }

@@ -153,7 +153,7 @@ pub proof fn same_mix_uncovers_reversal(
   leaders: Rate,
   rivals: Rate,
 ) {
-  require reverses(leader, rival)
+  require reverses(leader, rival, 1)
   require is_rate_on(leaders, leader.parts, weights) and is_rate_on(rivals, rival.parts, weights)
   claim exceeds(rivals, leaders)
 

@@ -264,7 +264,7 @@ test "and for any choice when the records are close to reversing" (
 
 test "each column's button says what the model finds there" (extra: Entry, more: Entry?) {
   entries = close_to_reversing(extra, more)
-  for column, finding in survey(sheet_of(entries)).findings {
+  for column, finding in survey(sheet_of(entries), 1).findings {
     reversals = Player.all.sum(a => Player.all.count(b => is_reversed(entries, column, a, b)))
     expect summary(finding) == match reversals {
       1 if players_in(entries).size > 2 => "1 pair reverses"

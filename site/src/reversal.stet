@@ -1,16 +1,17 @@
 // Says what a full reversal is in terms of the records alone, and proves that a split's cards tell
 // the same story. None of this is built into the page.
-import ./duel { is_shared, reverses }
+import ./duel { has_enough, is_shared, reverses }
 import ./sheet { Record }
 import ./split { Scorecard, Split, is_split_of, is_true_to }
-import ./tally { beats }
+import ./tally { Fewest, beats }
 
-// One competitor did better overall, yet the other did better in every subgroup that both tried, of
-// which there's at least one.
-pub spec fn is_full_reversal(records: [Record], column: Size, leader: Str, rival: Str) -> Bool {
+// One competitor did better overall, yet the other did better in every subgroup that both tried. In
+// at least one of those, each made `fewest` attempts or more.
+pub spec fn is_full_reversal(records: [Record], column: Size, leader: Str, rival: Str, fewest: Fewest) -> Bool {
   did_better(records_of(records, leader), records_of(records, rival))
     and (any record in records {
-      both_tried(records, column, record.subgroup(column), leader, rival)
+      attempts_in(records_in(records, column, record.subgroup(column), leader)) >= fewest
+        and attempts_in(records_in(records, column, record.subgroup(column), rival)) >= fewest
     })
     and every record in records {
       if both_tried(records, column, record.subgroup(column), leader, rival) {
@@ -20,10 +21,10 @@ pub spec fn is_full_reversal(records: [Record], column: Size, leader: Str, rival
 }
 
 // Whether any two competitors reverse fully in this column.
-pub spec fn has_full_reversal(records: [Record], column: Size) -> Bool {
+pub spec fn has_full_reversal(records: [Record], column: Size, fewest: Fewest) -> Bool {
   any first in records {
     any second in records {
-      is_full_reversal(records, column, first.competitor, second.competitor)
+      is_full_reversal(records, column, first.competitor, second.competitor, fewest)
     }
   }
 }
@@ -75,10 +76,11 @@ pub proof fn cards_reverse_with_records(
   records: [Record],
   column: Size,
   subgroups: [Text],
+  fewest: Fewest,
 ) {
   require is_true_to(leader, records, column, subgroups)
   require is_true_to(rival, records, column, subgroups)
-  claim reverses(leader, rival) == is_full_reversal(records, column, leader.name, rival.name)
+  claim reverses(leader, rival, fewest) == is_full_reversal(records, column, leader.name, rival.name, fewest)
 
   prove beats(leader.overall, rival.overall)
     == did_better(records_of(records, leader.name), records_of(records, rival.name))
@@ -116,17 +118,17 @@ proof fn attempts_have_a_record(records: [Record], column: Size, subgroup: Str, 
 }
 
 // So a search of the cards misses nothing that's in the records.
-pub proof fn split_reverses_with_records(split: Split, records: [Record], column: Size) {
+pub proof fn split_reverses_with_records(split: Split, records: [Record], column: Size, fewest: Fewest) {
   require is_split_of(split, records, column)
-  claim has_full_reversal(records, column) == any leader in split.cards {
-    any rival in split.cards { reverses(leader, rival) }
+  claim has_full_reversal(records, column, fewest) == any leader in split.cards {
+    any rival in split.cards { reverses(leader, rival, fewest) }
   }
 
   prove every leader in split.cards {
     every rival in split.cards {
-      reverses(leader, rival) == is_full_reversal(records, column, leader.name, rival.name)
+      reverses(leader, rival, fewest) == is_full_reversal(records, column, leader.name, rival.name, fewest)
     }
   } by {
-    cards_reverse_with_records(leader, rival, records, column, split.subgroups)
+    cards_reverse_with_records(leader, rival, records, column, split.subgroups, fewest)
   }
 }

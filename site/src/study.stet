@@ -10,7 +10,7 @@ import ./reversal { cards_reverse_with_records, has_full_reversal, is_full_rever
 import ./sheet { Record }
 import ./split { Scorecard, Split, is_split_of, is_true_to, split_pair }
 import ./survey { Finding, Survey, is_finding_of, most_telling }
-import ./tally { Tally }
+import ./tally { Fewest, Tally }
 
 // What the teacher has chosen to look at. The page chooses whatever is none, or is no longer in the
 // records. These are names, so that a choice stays put while the records are edited.
@@ -29,6 +29,7 @@ pub type Study {
   pub readonly column: Text,
   pub readonly split: Split,
   pub readonly recorded_order: List<Size>,
+  pub readonly fewest: Fewest,
   pub readonly duel: Duel?,
   pub readonly runners: List<Runner>,
   pub readonly mix: List<Int>,
@@ -36,7 +37,7 @@ pub type Study {
 }
   // The verdict, the mix and the rates all come from the very cards that are shown.
   claim (@duel is none) == (@split.cards.size < 2)
-  claim if @duel is some(pair) { is_judged(@split, pair) }
+  claim if @duel is some(pair) { is_judged(@split, pair, @fewest) }
   claim is_same_mix(@mix, @split)
   claim @runners.size == @split.cards.size
   claim every who, runner in @runners { is_runner_of(runner, @split.cards[who], @mix) }
@@ -65,6 +66,7 @@ pub spec fn is_study_of(study: Study, records: [Record], column: Size, choice: C
         column,
         study.split.cards[pair.leader].name,
         study.split.cards[pair.rival].name,
+        study.fewest,
       )
     })
     and if choice.pair is some((first, second)) and is_pair_in(records, first, second) {
@@ -76,7 +78,7 @@ pub spec fn is_study_of(study: Study, records: [Record], column: Size, choice: C
         }
     } else {
       not study.is_pair_only
-        and (study.duel?.verdict == :full) == has_full_reversal(records, column)
+        and (study.duel?.verdict == :full) == has_full_reversal(records, column, study.fewest)
     }
 }
 
@@ -95,6 +97,7 @@ spec fn is_between(split: Split, pair: Duel, first: Str, second: Str) -> Bool {
 
 pub fn study(survey: Survey, choice: Choice) -> Study {
   spec sheet = survey.sheet
+  claim result.fewest == survey.fewest
   claim any at, column in sheet.columns {
     result.column == column and is_study_of(result, sheet.records, at, choice)
   }
@@ -106,20 +109,27 @@ pub fn study(survey: Survey, choice: Choice) -> Study {
   claim if not (choice.column is some(column) and sheet.columns.has(column))
       and not (choice.pair is some((first, second)) and is_pair_in(sheet.records, first, second)) {
     every at in 0..sheet.columns.size {
-      if has_full_reversal(sheet.records, at) { result.duel?.verdict == :full }
+      if has_full_reversal(sheet.records, at, survey.fewest) { result.duel?.verdict == :full }
     }
   }
 
   at = survey.findings.find_where(finding => finding.column == choice.column)
     else most_telling(survey.findings)
-  study_column(survey.sheet.records, at, survey.findings[at], choice)
+  study_column(survey.sheet.records, at, survey.findings[at], choice, survey.fewest)
 }
 
-fn study_column(records: [Record], column: Size, finding: Finding, choice: Choice) -> Study {
-  proved require is_finding_of(finding, records, column)
+fn study_column(
+  records: [Record],
+  column: Size,
+  finding: Finding,
+  choice: Choice,
+  fewest: Fewest,
+) -> Study {
+  proved require is_finding_of(finding, records, column, fewest)
+  claim result.fewest == fewest
   claim result.column == finding.column and is_study_of(result, records, column, choice)
 
-  chosen = chosen_duel(finding.split, choice)
+  chosen = chosen_duel(finding.split, choice, fewest)
   is_pair_only = choice.is_pair_only and chosen is not none
 
   shown = if is_pair_only and choice.pair is some((first, second)) {
@@ -137,7 +147,7 @@ fn study_column(records: [Record], column: Size, finding: Finding, choice: Choic
     same: rate_on(card.parts, mix),
   })
 
-  pair = if chosen is none { finding.strongest } else { chosen_duel(shown, choice) }
+  pair = if chosen is none { finding.strongest } else { chosen_duel(shown, choice, fewest) }
   if pair is some(it) {
     proof cards_reverse_with_records(
       shown.cards[it.leader],
@@ -145,6 +155,7 @@ fn study_column(records: [Record], column: Size, finding: Finding, choice: Choic
       records,
       column,
       shown.subgroups,
+      fewest,
     )
   }
 
@@ -153,6 +164,7 @@ fn study_column(records: [Record], column: Size, finding: Finding, choice: Choic
     column: finding.column,
     split: shown,
     recorded_order,
+    fewest,
     duel: pair,
     runners,
     mix,
@@ -169,12 +181,14 @@ fn in_order_of(names: [Text], all: [Text]) -> List<Size> {
   List.filled_by(names.size, at => Size(at)).sorted_by(at => places[names[at]])
 }
 
-fn chosen_duel(among: Split, choice: Choice) -> Duel? {
+fn chosen_duel(among: Split, choice: Choice, fewest: Fewest) -> Duel? {
   claim if choice.pair is some((first, second))
       and first != second
       and among.has_card(first)
       and among.has_card(second) {
-    result is some(pair) and is_judged(among, pair) and is_between(among, pair, first, second)
+    result is some(pair)
+      and is_judged(among, pair, fewest)
+      and is_between(among, pair, first, second)
   } else {
     result is none
   }
@@ -185,6 +199,7 @@ fn chosen_duel(among: Split, choice: Choice) -> Duel? {
     among,
     try among.cards.find_where(card => card.name == first),
     try among.cards.find_where(card => card.name == second),
+    fewest,
   )
 }
 

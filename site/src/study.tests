@@ -2,7 +2,9 @@ import ./examples { Example }
 import ./sheet { Sheet }
 import ./survey { survey }
 
-pub fn study_of(sheet: Sheet, choice: Choice = Choice {}) -> Study { study(survey(sheet), choice) }
+pub fn study_of(sheet: Sheet, choice: Choice = Choice {}, fewest: Fewest = 1) -> Study {
+  study(survey(sheet, fewest), choice)
+}
 
 fn names_at(found: Study, step: Step) -> List<Text> {
   found.ranking_at(step).map(standing => "{found.runners[standing.who].name} {standing.percent}")

@@ -28,6 +28,12 @@ pub fn parse_count(typed: Str) -> Size {
 // With no attempts there's no rate at all, which is different from a rate of zero.
 pub fn Tally.is_empty(self) -> Bool { @attempts == 0 }
 
+// The fewest attempts with which a result in a subgroup is ranked and compared.
+pub const max_fewest = 1000
+pub type Fewest = Int where 1 <= it <= max_fewest
+
+pub fn Tally.is_thin(self, fewest: Fewest) -> Bool { 0 < @attempts < fewest }
+
 pub fn Tally.plus(self, other: Tally) -> Tally {
   Tally { successes: @successes + other.successes, attempts: @attempts + other.attempts }
 }

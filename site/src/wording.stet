@@ -1,12 +1,12 @@
 // Says in words what a study found.
 import unicode
-import ./duel { Duel }
+import ./duel { Duel, is_set_aside }
 import ./reversal { has_full_reversal, is_full_reversal }
 import ./shares { shares }
 import ./sheet { Sheet }
 import ./study { Choice, Study, study }
 import ./survey { Finding, survey }
-import ./tally { Tally, beats }
+import ./tally { Fewest, Tally, beats }
 
 // `label` names the verdict in a few words, and `detail` gives the numbers behind the headline.
 pub data Announcement { label: Text, headline: Text, detail: Text }
@@ -20,7 +20,7 @@ pub fn announce(study: Study) -> Announcement {
       study.runners[pair.leader].name,
       study.runners[pair.rival].name,
       kind,
-      pair.shared,
+      pair,
       study.split.subgroups.size,
     )
   }
@@ -38,12 +38,20 @@ pub fn announce(study: Study) -> Announcement {
   }
 }
 
-// It only says "every loaf", with nothing after it, if the pair share all of the subgroups.
-spec fn reversal_headline(leader: Str, rival: Str, kind: Str, shared: Int, subgroups: Int) -> [u8] {
+// It only says "every loaf", with nothing after it, if the pair are compared in them all.
+spec fn reversal_headline(leader: Str, rival: Str, kind: Str, pair: Duel, subgroups: Int) -> [u8] {
   start = "{leader} did better overall, yet {rival} did better for ".bytes
-  if shared == 1 { return start + "the only {kind} that both tried.".bytes }
+  if pair.set_aside > 0 {
+    if pair.shared - pair.set_aside == 1 {
+      return start + "the only {kind} with enough attempts.".bytes
+    }
+
+    return start + "every {kind} with enough attempts.".bytes
+  }
+
+  if pair.shared == 1 { return start + "the only {kind} that both tried.".bytes }
   start
-    + if shared == subgroups {
+    + if pair.shared == subgroups {
       "every {kind}.".bytes
     } else {
       "every {kind} that both tried.".bytes
@@ -52,8 +60,8 @@ spec fn reversal_headline(leader: Str, rival: Str, kind: Str, shared: Int, subgr
 
 // From the sheet to the words: whatever has been chosen, "Full reversal" is true of the records,
 // for the two competitors and the column that the headline names.
-pub proof fn an_announced_reversal_is_real(sheet: Sheet, choice: Choice) {
-  claim if survey(sheet) returns surveyed
+pub proof fn an_announced_reversal_is_real(sheet: Sheet, choice: Choice, fewest: Fewest) {
+  claim if survey(sheet, fewest) returns surveyed
       and study(surveyed, choice) returns shown
       and announce(shown) returns said
       and in_a_sentence(shown.column) returns kind
@@ -61,17 +69,17 @@ pub proof fn an_announced_reversal_is_real(sheet: Sheet, choice: Choice) {
     shown.duel is some(pair) and any at, column in sheet.columns {
       (leader, rival) = (shown.runners[pair.leader].name, shown.runners[pair.rival].name)
       column == shown.column
-        and is_full_reversal(sheet.records, at, leader, rival)
+        and is_full_reversal(sheet.records, at, leader, rival, fewest)
         and said.headline
-          == reversal_headline(leader, rival, kind, pair.shared, shown.split.subgroups.size)
+          == reversal_headline(leader, rival, kind, pair, shown.split.subgroups.size)
     }
   }
 }
 
 // And until something is chosen, a full reversal in any column is announced.
-pub proof fn a_real_reversal_is_announced(sheet: Sheet, column: Size) {
-  require column < sheet.columns.size and has_full_reversal(sheet.records, column)
-  claim if survey(sheet) returns surveyed
+pub proof fn a_real_reversal_is_announced(sheet: Sheet, column: Size, fewest: Fewest) {
+  require column < sheet.columns.size and has_full_reversal(sheet.records, column, fewest)
+  claim if survey(sheet, fewest) returns surveyed
       and study(surveyed, Choice {}) returns shown
       and announce(shown) returns said {
     said.label == "Full reversal"
@@ -87,10 +95,21 @@ fn headline(study: Study, pair: Duel) -> Text {
     :level =>
       "{leader.name} and {rival.name} did equally well overall, so there’s no order to reverse."
     :nothing_shared => "{ahead}, but has no {kind} in common with {rival.name}."
+    :too_few =>
+      "{ahead}, but no {kind} has enough attempts to compare {leader.name} with {rival.name}."
+    :holds if pair.set_aside > 0 =>
+      "{ahead}, and no {kind} with enough attempts puts {rival.name} ahead."
     :holds => "{ahead}, and splitting by {kind} never puts {rival.name} ahead."
+    :partial if pair.compared() == 1 =>
+      "{ahead}, but {rival.name} did better in the only subgroup with enough attempts."
+    :partial if pair.set_aside > 0 => "{ahead}, but {rival.name} did better in {pair.opposed} of the {pair.compared()} subgroups with enough attempts."
     :partial => "{ahead}, but {rival.name} did better in {pair.opposed} of the {pair.shared} subgroups that they share."
     :full if pair.shared == 1 =>
       "{ahead}, yet {rival.name} did better for the only {kind} that both tried."
+    :full if pair.compared() == 1 =>
+      "{ahead}, yet {rival.name} did better for the only {kind} with enough attempts."
+    :full if pair.set_aside > 0 =>
+      "{ahead}, yet {rival.name} did better for every {kind} with enough attempts."
     :full if pair.shared < study.split.subgroups.size =>
       "{ahead}, yet {rival.name} did better for every {kind} that both tried."
     :full => "{ahead}, yet {rival.name} did better for every {kind}."
@@ -102,6 +121,17 @@ fn detail(study: Study, pair: Duel) -> Text {
   var text = "{leader.name}: {counts(leader.overall)}. {rival.name}: {counts(rival.overall)}."
   if pair.tied > 0 {
     text.add(" They tied in {pair.tied.with_noun("subgroup", "subgroups")}.")
+  }
+
+  if pair.set_aside > 0 {
+    text.add(
+      " {pair.set_aside.with_noun("subgroup was", "subgroups were")} set aside for too few attempts."
+    )
+  }
+
+  // Without this, "2 of the 2 subgroups" would seem to have the wrong verdict.
+  if pair.verdict == :partial and pair.opposed == pair.compared() {
+    text.add(" A full reversal would need {rival.name} ahead in every subgroup that both tried.")
   }
 
   unshared = study.split.subgroups.size - pair.shared
@@ -135,11 +165,17 @@ pub fn remark_on(study: Study, subgroup: Size) -> Remark? {
     (leader, rival) = (study.split.cards[pair.leader], study.split.cards[pair.rival])
     remark.opposes
       == (beats(leader.overall, rival.overall)
+        and leader.parts[subgroup].attempts >= study.fewest
+        and rival.parts[subgroup].attempts >= study.fewest
         and beats(rival.parts[subgroup], leader.parts[subgroup]))
   }
 
   pair = try study.duel
   (leader, rival) = (study.split.cards[pair.leader], study.split.cards[pair.rival])
+  if is_set_aside(leader.parts[subgroup], rival.parts[subgroup], study.fewest) {
+    return Remark { text: "Too few attempts to compare {leader.name} with {rival.name}" }
+  }
+
   has_order = leader.overall.against(rival.overall) == :ahead
   match leader.parts[subgroup].against(rival.parts[subgroup]) {
     :behind if has_order => Remark {

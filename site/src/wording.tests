@@ -2,12 +2,12 @@ import ./sheet_csv
 import ./study { study_of }
 
 // The rows are separated by spaces.
-fn bakery(rows: Str) -> Study {
-  study_of(sheet_csv.read("Baker,Loaf,Good,Attempts\n" + rows.replace(" ", "\n")))
+fn bakery(rows: Str, fewest: Fewest = 1) -> Study {
+  study_of(sheet_csv.read("Baker,Loaf,Good,Attempts\n" + rows.replace(" ", "\n")), fewest: fewest)
 }
 
-fn said(rows: Str) -> Text {
-  found = announce(bakery(rows))
+fn said(rows: Str, fewest: Fewest = 1) -> Text {
+  found = announce(bakery(rows, fewest: fewest))
   "{found.label}. {found.headline} {found.detail}"
 }
 
@@ -59,4 +59,22 @@ test "a subgroup is called reversed only if it opposes an overall order" {
   expect remarks("Al,Bun,9,9 Al,Rye,1,4 Al,Pita,1,2 Bo,Bun,1,9 Bo,Rye,2,4 Bo,Pita,2,4")
     == ["Al above Bo", "Reversed: Bo above Al", "Al level with Bo"]
   expect remarks("Al,Bun,2,2 Al,Rye,0,2 Bo,Bun,0,2 Bo,Rye,2,2") == ["Al above Bo", "Bo above Al"]
+}
+
+test "a headline says when it means the subgroups with enough attempts" {
+  rows = "Al,Bun,80,100 Al,Rye,1,10 Bo,Bun,18,20 Bo,Rye,20,100 Al,Pita,1,2"
+  expect said("{rows} Bo,Pita,1,1", fewest: 2)
+    == "Full reversal. Al did better overall, yet Bo did better for every loaf with enough attempts. Al: 82 of 112. Bo: 39 of 121. 1 subgroup was set aside for too few attempts."
+  expect said("{rows} Bo,Pita,0,1", fewest: 2)
+    == "Partly reversed. Al did better overall, but Bo did better in 2 of the 2 subgroups with enough attempts. Al: 82 of 112. Bo: 38 of 121. 1 subgroup was set aside for too few attempts. A full reversal would need Bo ahead in every subgroup that both tried."
+  expect said("{rows} Bo,Pita,0,1", fewest: 11).starts_with(
+    "Partly reversed. Al did better overall, but Bo did better in the only subgroup with enough attempts."
+  )
+  expect said("{rows} Bo,Pita,0,1", fewest: 21)
+    == "Too few to tell. Al did better overall, but no loaf has enough attempts to compare Al with Bo. Al: 82 of 112. Bo: 38 of 121. 3 subgroups were set aside for too few attempts."
+}
+
+test "a pair can still be evened out over a subgroup that's set aside" {
+  expect mix_note(bakery("Al,Bun,2,2 Bo,Bun,1,2 Cy,Rye,1,4", fewest: 3))
+    .ends_with("Turn on “Only these two” to even out the pair’s.")
 }
