@@ -4,12 +4,16 @@ import ./mix { Step }
 import ./sheet { Record, Sheet }
 import ./study { Choice, Study, study_of }
 import ./survey { survey }
-import ./tally { Tally }
-import ./wording { announce, summary }
+import ./tally { Fewest, Tally }
+import ./wording { announce, mix_note, remark_on, summary }
 
 type Player = ann | bob | cy
 type Label = easy | fair | hard
 type Few = Int where 0 <= it <= 6
+
+// Much above this, nearly every result would be thin.
+type LowFewest = Int where 1 <= it <= 12
+
 data Entry { player: Player, first: Label, second: Label, hits: Few, misses: Few }
 
 fn sheet_of(entries: [Entry]) -> Sheet {
@@ -85,35 +89,48 @@ fn players_in(entries: [Entry]) -> List<Player> {
   Player.all.filter(player => entries.any(entry => entry.player == player))
 }
 
-// The rival's lead in each subgroup that both tried.
-fn gaps(entries: [Entry], column: Int, leader: Player, rival: Player) -> List<F64> {
+fn attempts_by(entries: [Entry], player: Player) -> Int {
+  entries.filter(entry => entry.player == player).sum(entry => entry.hits + entry.misses)
+}
+
+// The rival's lead in each subgroup that both tried at least `fewest` times.
+fn gaps(entries: [Entry], column: Int, leader: Player, rival: Player, fewest: Fewest) -> List<F64> {
   Label.all.filter_map(label => {
     inside = entries.filter(entry => entry.label(column) == label)
+    if attempts_by(inside, leader) < fewest or attempts_by(inside, rival) < fewest { return none }
     some((try rate(inside, rival)) - (try rate(inside, leader)))
   })
 }
 
 // These go from the least like a reversal to the most.
 const verdicts: List<Text> = [
-  "Unknown", "Nothing shared", "Level overall", "No reversal", "Partly reversed", "Full reversal",
+  "Unknown", "Nothing shared", "Too few to tell", "Level overall", "No reversal", "Partly reversed",
+  "Full reversal",
 ]
 
-fn verdict_on(entries: [Entry], column: Int, first: Player, second: Player) -> Text {
+fn verdict_on(
+  entries: [Entry],
+  column: Int,
+  first: Player,
+  second: Player,
+  fewest: Fewest,
+) -> Text {
   (some(a), some(b)) = (rate(entries, first), rate(entries, second)) else return "Unknown"
   if a == b { return "Level overall" }
-  if a < b { return verdict_on(entries, column, second, first) }
-  shared = gaps(entries, column, first, second)
-  if shared.is_empty() { return "Nothing shared" }
+  if a < b { return verdict_on(entries, column, second, first, fewest) }
+  if gaps(entries, column, first, second, 1).is_empty() { return "Nothing shared" }
+  compared = gaps(entries, column, first, second, fewest)
+  if compared.is_empty() { return "Too few to tell" }
   if is_reversed(entries, column, first, second) { return "Full reversal" }
-  if shared.any(gap => gap > 0.0) { "Partly reversed" } else { "No reversal" }
+  if compared.any(gap => gap > 0.0) { "Partly reversed" } else { "No reversal" }
 }
 
-fn strongest_verdict(entries: [Entry], columns: [Int]) -> Text {
+fn strongest_verdict(entries: [Entry], columns: [Int], fewest: Fewest) -> Text {
   var found = List<Text>()
   for column in columns {
     for a in players_in(entries) {
       for b in players_in(entries) {
-        if a != b { found.push(verdict_on(entries, column, a, b)) }
+        if a != b { found.push(verdict_on(entries, column, a, b, fewest)) }
       }
     }
   }
@@ -129,12 +146,22 @@ fn counts_of(entries: [Entry], player: Player) -> Text {
 }
 
 // `entries` has just the records of those who are shown.
-fn check_words(found: Study, entries: [Entry], column: Int, leader: Player, rival: Player) {
+fn check_words(
+  found: Study,
+  entries: [Entry],
+  column: Int,
+  leader: Player,
+  rival: Player,
+  fewest: Fewest,
+) {
   said = announce(found)
-  expect said.label == verdict_on(entries, column, leader, rival)
+  expect said.label == verdict_on(entries, column, leader, rival, fewest)
   if (rate(entries, leader), rate(entries, rival)) is (some(a), some(b)) { expect a >= b }
 
-  shared = gaps(entries, column, leader, rival)
+  shared = gaps(entries, column, leader, rival, 1)
+  compared = gaps(entries, column, leader, rival, fewest)
+  set_aside = shared.size - compared.size
+  opposed = compared.count(gap => gap > 0.0)
   unshared = Set.of(entries.map(entry => entry.label(column))).size - shared.size
   kind = ["first", "second"][column]
   ahead = "{leader.name} did better overall,"
@@ -144,8 +171,19 @@ fn check_words(found: Study, entries: [Entry], column: Int, leader: Player, riva
     "Level overall" =>
       "{leader.name} and {rival.name} did equally well overall, so there’s no order to reverse."
     "Nothing shared" => "{ahead} but has no {kind} in common with {rival.name}."
+    "Too few to tell" =>
+      "{ahead} but no {kind} has enough attempts to compare {leader.name} with {rival.name}."
+    "No reversal" if set_aside > 0 =>
+      "{ahead} and no {kind} with enough attempts puts {rival.name} ahead."
     "No reversal" => "{ahead} and splitting by {kind} never puts {rival.name} ahead."
-    "Partly reversed" => "{ahead} but {rival.name} did better in {shared.count(gap => gap > 0.0)} of the {shared.size} subgroups that they share."
+    "Partly reversed" if set_aside > 0 and compared.size == 1 =>
+      "{ahead} but {rival.name} did better in the only subgroup with enough attempts."
+    "Partly reversed" if set_aside > 0 => "{ahead} but {rival.name} did better in {opposed} of the {compared.size} subgroups with enough attempts."
+    "Partly reversed" => "{ahead} but {rival.name} did better in {opposed} of the {shared.size} subgroups that they share."
+    _ if set_aside > 0 and compared.size == 1 =>
+      "{ahead} yet {rival.name} did better for the only {kind} with enough attempts."
+    _ if set_aside > 0 =>
+      "{ahead} yet {rival.name} did better for every {kind} with enough attempts."
     _ if shared.size == 1 =>
       "{ahead} yet {rival.name} did better for the only {kind} that both tried."
     _ if unshared > 0 => "{ahead} yet {rival.name} did better for every {kind} that both tried."
@@ -153,9 +191,18 @@ fn check_words(found: Study, entries: [Entry], column: Int, leader: Player, riva
   }
 
   var detail = "{counts_of(entries, leader)} {counts_of(entries, rival)}"
-  tied = shared.count(gap => gap == 0.0)
+  tied = compared.count(gap => gap == 0.0)
   if tied > 0 {
     detail.add(" They tied in {tied} subgroup{if tied > 1 { "s" } else { "" }}.")
+  }
+
+  if set_aside > 0 {
+    detail.add(" {set_aside} {if set_aside > 1 { "subgroups were" } else { "subgroup was" }}")
+    detail.add(" set aside for too few attempts.")
+  }
+
+  if said.label == "Partly reversed" and compared.all(gap => gap > 0.0) {
+    detail.add(" A full reversal would need {rival.name} ahead in every subgroup that both tried.")
   }
 
   if unshared > 0 {
@@ -164,6 +211,14 @@ fn check_words(found: Study, entries: [Entry], column: Int, leader: Player, riva
   }
 
   expect said.detail == detail
+
+  for at, subgroup in found.split.subgroups {
+    inside = entries.filter(entry => entry.label(column).name == subgroup)
+    attempts = [attempts_by(inside, leader), attempts_by(inside, rival)]
+    too_few = "Too few attempts to compare {leader.name} with {rival.name}"
+    expect (remark_on(found, at)?.text == too_few)
+      == (not attempts.has(0) and attempts.any(count => count < fewest))
+  }
 }
 
 // The same mix is all the attempts in the subgroups that everyone tried.
@@ -206,12 +261,17 @@ fn check_choice(
   pair: (Player, Player)?,
   is_pair_only: Bool,
   step: Step,
+  fewest: Fewest,
 ) {
-  found = study_of(sheet_of(entries), Choice {
-    column: chosen_column.map(at => headings[at]),
-    pair: pair.map(((a, b)) => (Text(a.name), Text(b.name))),
-    is_pair_only,
-  })
+  found = study_of(
+    sheet_of(entries),
+    Choice {
+      column: chosen_column.map(at => headings[at]),
+      pair: pair.map(((a, b)) => (Text(a.name), Text(b.name))),
+      is_pair_only,
+    },
+    fewest: fewest,
+  )
 
   column = headings.find(found.column) else panic("that's a heading")
   if chosen_column is some(at) { expect column == at }
@@ -223,7 +283,7 @@ fn check_choice(
 
   if chosen.size < 2 {
     columns: List<Int> = if chosen_column is none { [0, 1] } else { [column] }
-    expect announce(found).label == strongest_verdict(entries, columns)
+    expect announce(found).label == strongest_verdict(entries, columns, fewest)
   }
 
   names = found.compared_names() else return
@@ -232,15 +292,15 @@ fn check_choice(
     expect chosen == [leader, rival] or chosen == [rival, leader]
   }
 
-  check_words(found, shown, column, leader, rival)
+  check_words(found, shown, column, leader, rival, fewest)
 }
 
-fn check_every_choice(entries: [Entry], pair: (Player, Player), step: Step) {
+fn check_every_choice(entries: [Entry], pair: (Player, Player), step: Step, fewest: Fewest) {
   columns: List<Int?> = [none, 0, 1]
   for column in columns {
     for is_pair_only in [false, true] {
-      check_choice(entries, column, none, is_pair_only, step)
-      check_choice(entries, column, pair, is_pair_only, step)
+      check_choice(entries, column, none, is_pair_only, step, fewest)
+      check_choice(entries, column, pair, is_pair_only, step, fewest)
     }
   }
 }
@@ -249,8 +309,10 @@ test "the words and rates are the model's, for any column, any pair, and only th
   entries: List<Entry>,
   pair: (Player, Player),
   step: Step,
+  fewest: LowFewest,
 ) {
-  check_every_choice(entries, pair, step)
+  check_every_choice(entries, pair, step, 1)
+  check_every_choice(entries, pair, step, fewest)
 }
 
 test "and for any choice when the records are close to reversing" (
@@ -258,20 +320,49 @@ test "and for any choice when the records are close to reversing" (
   more: Entry?,
   pair: (Player, Player),
   step: Step,
+  fewest: LowFewest,
 ) {
-  check_every_choice(close_to_reversing(extra, more), pair, step)
+  check_every_choice(close_to_reversing(extra, more), pair, step, 1)
+  check_every_choice(close_to_reversing(extra, more), pair, step, fewest)
 }
 
-test "each column's button says what the model finds there" (extra: Entry, more: Entry?) {
-  entries = close_to_reversing(extra, more)
-  for column, finding in survey(sheet_of(entries), 1).findings {
-    reversals = Player.all.sum(a => Player.all.count(b => is_reversed(entries, column, a, b)))
+fn check_buttons(entries: [Entry], fewest: Fewest) {
+  for column, finding in survey(sheet_of(entries), fewest).findings {
+    reversals = Player.all.sum(
+      a => Player.all.count(
+        b => is_reversed(entries, column, a, b)
+          and not gaps(entries, column, a, b, fewest).is_empty()
+      )
+    )
     expect summary(finding) == match reversals {
       1 if players_in(entries).size > 2 => "1 pair reverses"
       2.. => "{reversals} pairs reverse"
-      else => strongest_verdict(entries, [column])
+      else => strongest_verdict(entries, [column], fewest)
     }
   }
+}
+
+test "each column's button says what the model finds there" (
+  extra: Entry,
+  more: Entry?,
+  fewest: LowFewest,
+) {
+  check_buttons(close_to_reversing(extra, more), 1)
+  check_buttons(close_to_reversing(extra, more), fewest)
+}
+
+test "for a given column and pair, the fewest attempts change no count, mix or ease" (
+  extra: Entry,
+  more: Entry?,
+  is_pair_only: Bool,
+  fewest: LowFewest,
+) {
+  sheet = sheet_of(close_to_reversing(extra, more))
+  choice = Choice { column: "Second", pair: ("ann", "bob"), is_pair_only }
+  (plain, found) = (study_of(sheet, choice), study_of(sheet, choice, fewest: fewest))
+  expect found.split == plain.split and found.runners == plain.runners and found.mix == plain.mix
+  expect found.compared_names() == plain.compared_names()
+  expect mix_note(found) == mix_note(plain) and easiest_first(found) == easiest_first(plain)
 }
 
 // The plain average of the rates of those who tried a subgroup, as a fraction.
