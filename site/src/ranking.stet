@@ -1,5 +1,6 @@
 // Puts competitors in order of their rates.
-import ./rate { Rate, exceeds, is_bound, is_fair_to }
+import ./rate { Rate, exceeds, is_bound, is_fair_to, is_rate_of, rate_of }
+import ./tally { Fewest, Tally }
 
 // `who` is a position among a split's cards. Someone whose rate is unknown has no place, and so
 // isn't last.
@@ -29,6 +30,39 @@ pub fn ranking(rates: [Rate?]) -> List<Standing> {
   prove sorted.all_distinct(standing => standing.who)
 
   sorted
+}
+
+// A small rainbow's ranking. A thin result's rate is never worked out, so it has no say in anyone's
+// place or decimals, or even in the order of the thin ones.
+pub fn ranking_of_results(tallies: [Tally], fewest: Fewest) -> List<Standing> {
+  claim is_ranking_of(result, tallies.map(tally => rate_if_enough(tally, fewest)))
+  claim every standing in result {
+    tally = tallies[standing.who]
+    (standing.place is none) == (tally.attempts < fewest)
+      and (if 0 < tally.attempts < fewest { standing.percent == "too few" })
+      and if rate_if_enough(tally, fewest) is some(rate) { is_fair_to(standing.percent, rate) }
+  }
+
+  // The unknown come last, even after the thin.
+  claim every later in 0..result.size {
+    every earlier in 0..later {
+      if tallies[result[earlier].who].attempts == 0 { tallies[result[later].who].attempts == 0 }
+    }
+  }
+
+  ranking(tallies.map(tally => rate_if_enough(tally, fewest)))
+    .map(it => if tallies[it.who].is_thin(fewest) {
+      Standing { ..it, percent: "too few" }
+    } else {
+      it
+    })
+    .sorted_by(it => tallies[it.who].is_empty())
+}
+
+fn rate_if_enough(tally: Tally, fewest: Fewest) -> Rate? {
+  claim if tally.attempts < fewest { result is none } else { is_rate_of(result, tally) }
+
+  if tally.is_thin(fewest) { none } else { rate_of(tally) }
 }
 
 // Everyone is listed once, with their place, and nobody is listed after someone that they beat.

@@ -74,3 +74,28 @@ test "a ranking has the fewest decimals with which no rate misleads" (
     }
   }
 }
+
+fn result_lines(counts: List<(Size, Size)>, fewest: Fewest) -> List<Text> {
+  tallies = counts.map(((successes, attempts)) => Tally { successes, attempts })
+  ranking_of_results(tallies, fewest).map(it => "{it.place_text()} player {it.who} {it.percent}")
+}
+
+test "thin results come between the ranked and the unknown, and not in order of their rates" {
+  expect result_lines([(0, 0), (0, 2), (0, 3), (1, 1), (2, 4), (1, 2)], 3) == [
+    "1 player 4 50.0%",
+    "2 player 2 0.0%",
+    "? player 1 too few",
+    "? player 3 too few",
+    "? player 5 too few",
+    "? player 0 unknown",
+  ]
+}
+
+test "a thin result adds no decimals to a rate that's close to it" {
+  expect result_lines([(333, 1000), (1, 3)], 4) == ["1 player 0 33.3%", "? player 1 too few"]
+}
+
+test "at 1, results are ranked just as their rates are" (counts: List<(Few, Few)>) {
+  tallies = counts.map(((hits, misses)) => Tally { successes: hits, attempts: hits + misses })
+  expect ranking_of_results(tallies, 1) == ranking(tallies.map(tally => rate_of(tally)))
+}

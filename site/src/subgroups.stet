@@ -1,9 +1,8 @@
 // A small rainbow for each subgroup's ranking, beside one for the overall ranking.
 import ./ease { easiest_first }
-import ./ranking { Standing, ranking }
-import ./rate { rate_of }
+import ./ranking { Standing, ranking_of_results }
 import ./study { Study }
-import ./tally { Tally }
+import ./tally { Fewest, Tally }
 import ./wording { Remark, counts, in_a_sentence, remark_on }
 
 const shown_at_first = 14
@@ -22,11 +21,13 @@ pub view Subgroups(study: Study) {
       </p>
     </hgroup>
     <div class="cards">
+      // Overall results are never thin.
       <SmallRainbow
         class="overall"
         title="Overall"
         study={study}
         tallies={study.split.cards.map(card => card.overall)}
+        fewest={1}
         remark={none}
       />
       for subgroup in @order[..@shown] {
@@ -34,6 +35,7 @@ pub view Subgroups(study: Study) {
           title={study.split.subgroups[subgroup]}
           study={study}
           tallies={study.tallies_in(subgroup)}
+          fewest={study.fewest}
           remark={remark_on(study, subgroup)}
         />
       }
@@ -54,8 +56,15 @@ fn in_order(study: Study) -> List<Size> {
   order
 }
 
-view SmallRainbow(title: Str, study: Study, tallies: [Tally], remark: Remark?, ...article) {
-  live standings = ranking(tallies.map(tally => rate_of(tally)))
+view SmallRainbow(
+  title: Str,
+  study: Study,
+  tallies: [Tally],
+  fewest: Fewest,
+  remark: Remark?,
+  ...article,
+) {
+  live standings = ranking_of_results(tallies, fewest)
 
   <article class="small-rainbow" aria-label={title} ...>
     <h3>{title}</h3>
@@ -88,7 +97,7 @@ view Arcs(study: Study, tallies: [Tally], standings: [Standing]) {
       radius = 100.0 - (F64(lane) + 0.5) * @thickness
       arc = "M{100.0 - radius},100 A{radius},{radius} 0 0 1 {100.0 + radius},100"
       <g class="tone-{study.runners[standing.who].tone}" stroke-width={@thickness * 0.92}>
-        if tallies[standing.who].rough_rate() is some(rate) {
+        if standing.place is not none and tallies[standing.who].rough_rate() is some(rate) {
           <path class="track" d={arc}/>
           <path
             class="filled"
