@@ -4,6 +4,7 @@ import widgets/toasts
 import widgets/tooltips
 import ./chooser { Chooser }
 import ./examples { Example }
+import ./fewest_field { FewestEntry }
 import ./ledger { Ledger }
 import ./notebook { notebook }
 import ./records { Records }
@@ -55,9 +56,15 @@ view Shelf(example: Example, is_open: Bool) {
 }
 
 view Workbench(book: notebook, example: Example, edit choice: Choice) {
-  live surveyed = survey(book.sheet, 1)
+  var fewest = FewestEntry {}
+  live surveyed = survey(book.sheet, @fewest.number)
   live shown = study(@surveyed, @choice)
   live has_records = not book.sheet.records.is_empty()
+
+  fn start_afresh() {
+    @choice = Choice {}
+    @fewest = FewestEntry {}
+  }
 
   <main>
     <section class="sky" aria-label="The overall ranking">
@@ -65,11 +72,16 @@ view Workbench(book: notebook, example: Example, edit choice: Choice) {
       if @has_records { <Stage study={@shown}/> } else { <EmptySky/> }
     </section>
     if @has_records {
-      <Chooser findings={@surveyed.findings} study={@shown} choice={edit @choice}/>
+      <Chooser
+        findings={@surveyed.findings}
+        study={@shown}
+        choice={edit @choice}
+        fewest={edit @fewest}
+      />
       <Subgroups key={@shown.column} study={@shown}/>
       <Ledger study={@shown}/>
     }
-    <Records book={book} example={example} study={@shown} on.imported={@choice = Choice {}}/>
+    <Records book={book} example={example} study={@shown} on.imported={start_afresh()}/>
   </main>
 }
 

@@ -1,9 +1,10 @@
 // Shows what the search found in each column, and lets the teacher choose a column and a pair.
+import ./fewest_field { FewestEntry, FewestField }
 import ./study { Choice, Study }
 import ./survey { Finding }
 import ./wording { summary }
 
-pub view Chooser(findings: [Finding], study: Study, edit choice: Choice) {
+pub view Chooser(findings: [Finding], study: Study, edit choice: Choice, edit fewest: FewestEntry) {
   <section class="chooser" aria-label="What to compare">
     <div class="group" role="group" aria-label="Split by">
       <b>"Split by"</b>
@@ -19,6 +20,7 @@ pub view Chooser(findings: [Finding], study: Study, edit choice: Choice) {
         </button>
       }
     </div>
+    <FewestField entry={edit @fewest}/>
     <div class="group">
       if findings.first() is some(finding) and finding.split.cards.size > 2 {
         <PairChooser
