@@ -7,7 +7,13 @@ import ./tally { Fewest, beats }
 
 // One competitor did better overall, yet the other did better in every subgroup that both tried. In
 // at least one of those, each made `fewest` attempts or more.
-pub spec fn is_full_reversal(records: [Record], column: Size, leader: Str, rival: Str, fewest: Fewest) -> Bool {
+pub spec fn is_full_reversal(
+  records: [Record],
+  column: Size,
+  leader: Str,
+  rival: Str,
+  fewest: Fewest,
+) -> Bool {
   did_better(records_of(records, leader), records_of(records, rival))
     and (any record in records {
       attempts_in(records_in(records, column, record.subgroup(column), leader)) >= fewest
@@ -80,7 +86,8 @@ pub proof fn cards_reverse_with_records(
 ) {
   require is_true_to(leader, records, column, subgroups)
   require is_true_to(rival, records, column, subgroups)
-  claim reverses(leader, rival, fewest) == is_full_reversal(records, column, leader.name, rival.name, fewest)
+  claim reverses(leader, rival, fewest)
+    == is_full_reversal(records, column, leader.name, rival.name, fewest)
 
   prove beats(leader.overall, rival.overall)
     == did_better(records_of(records, leader.name), records_of(records, rival.name))
@@ -118,7 +125,12 @@ proof fn attempts_have_a_record(records: [Record], column: Size, subgroup: Str, 
 }
 
 // So a search of the cards misses nothing that's in the records.
-pub proof fn split_reverses_with_records(split: Split, records: [Record], column: Size, fewest: Fewest) {
+pub proof fn split_reverses_with_records(
+  split: Split,
+  records: [Record],
+  column: Size,
+  fewest: Fewest,
+) {
   require is_split_of(split, records, column)
   claim has_full_reversal(records, column, fewest) == any leader in split.cards {
     any rival in split.cards { reverses(leader, rival, fewest) }
@@ -126,7 +138,8 @@ pub proof fn split_reverses_with_records(split: Split, records: [Record], column
 
   prove every leader in split.cards {
     every rival in split.cards {
-      reverses(leader, rival, fewest) == is_full_reversal(records, column, leader.name, rival.name, fewest)
+      reverses(leader, rival, fewest)
+        == is_full_reversal(records, column, leader.name, rival.name, fewest)
     }
   } by {
     cards_reverse_with_records(leader, rival, records, column, split.subgroups, fewest)

@@ -11,7 +11,12 @@ pub data Finding { key column: Text, split: Split, strongest: Duel?, reversals: 
 pub fn Finding.verdict(self) -> Verdict { @strongest?.verdict else :unknown }
 
 // Whether a finding is what there is to find in this column of the records.
-pub spec fn is_finding_of(finding: Finding, records: [Record], column: Size, fewest: Fewest) -> Bool {
+pub spec fn is_finding_of(
+  finding: Finding,
+  records: [Record],
+  column: Size,
+  fewest: Fewest,
+) -> Bool {
   is_split_of(finding.split, records, column)
     and (finding.strongest is none) == (finding.split.cards.size < 2)
     and (if finding.strongest is some(pair) { is_judged(finding.split, pair, fewest) })
@@ -21,7 +26,11 @@ pub spec fn is_finding_of(finding: Finding, records: [Record], column: Size, few
 
 // There's a finding for each of the sheet's columns, in order. They're kept with their sheet and
 // their fewest attempts, so that they can't be used with others.
-pub type Survey { pub readonly sheet: Sheet, pub readonly fewest: Fewest, pub readonly findings: List<Finding> }
+pub type Survey {
+  pub readonly sheet: Sheet,
+  pub readonly fewest: Fewest,
+  pub readonly findings: List<Finding>,
+}
   claim @findings.size == @sheet.columns.size
   claim every at, finding in @findings {
     finding.column == @sheet.columns[at] and is_finding_of(finding, @sheet.records, at, @fewest)
