@@ -193,3 +193,19 @@ test "the field goes back to 1 with other records, a reload or an import" {
 
   expect tab.value(field) == "1" and verdict(tab) == "Partly reversed"
 }
+
+test "the field, its label and “too few” show in full on a phone and a laptop" {
+  tab = open_hana_and_ivo()
+  tab.resize(each(390, 1366), 800)
+  expect tab.count(css(".percent", text: "too few")) == 2
+  expect not tab.overflows_horizontally(css("html, .fewest label, .small-rainbow li"))
+  tab.type(field, "1,001")
+  expect not tab.overflows_horizontally(css("html, .fewest, .fewest input"))
+}
+
+test "the field comes after the Split by buttons, and keeps the focus as the column changes" {
+  tab = open_imported(two_days)
+  tab.focus(css(".column:last-of-type"))
+  for key in ["tab", "ctrl+a", "3"] { tab.press(key) }
+  expect tab.is_focused(field) and column(tab) == "Day"
+}

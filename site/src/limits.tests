@@ -1,6 +1,7 @@
 // Tries the page at its limits, and under random use.
 import test_tabs { css, open_tab }
 import ./app { adjusted, recorded, slider }
+import ./fewest_field { field }
 import ./import_dialog { import_text }
 import ./records { open_mine }
 
@@ -31,6 +32,8 @@ test "the fullest sheet can be split by its widest columns" {
   expect adjusted(tab).size == 12 and tab.count(css(".small-rainbow")) == 15
   tab.click("Show all 84 subgroups")
   expect tab.count(css(".small-rainbow")) == 85
+  tab.type(field, "1000")
+  expect adjusted(tab).size == 12 and tab.count(css(".small-rainbow")) == 85
 
   tab.click(css(".column:nth-of-type(1)"))
   expect tab.is_disabled(slider) and tab.count(css(".small-rainbow")) == 15
