@@ -113,6 +113,7 @@ pub fn duel(split: Split, first: Size, second: Size, fewest: Fewest) -> Duel {
   claim (result.leader, result.rival) == (first, second)
     or (result.leader, result.rival) == (second, first)
   claim is_judged(split, result, fewest)
+  claim if fewest == 1 { result.set_aside == 0 }
 
   is_behind = split.cards[first].overall.against(split.cards[second].overall) == :behind
   (leader, rival) = if is_behind { (second, first) } else { (first, second) }
@@ -146,6 +147,7 @@ fn count_subgroups(leader: Scorecard, rival: Scorecard, fewest: Fewest) -> (Int,
 
   var shared = 0, set_aside = 0, opposed = 0, tied = 0
   for at, part in leader.parts {
+    invariant (shared, set_aside, opposed, tied) == counts_in(leader, rival, at, fewest)
     invariant (opposed == shared - set_aside) == every done in 0..at {
       if has_enough(leader, rival, done, fewest) { beats(rival.parts[done], leader.parts[done]) }
     }
@@ -166,6 +168,11 @@ fn count_subgroups(leader: Scorecard, rival: Scorecard, fewest: Fewest) -> (Int,
 
 // This takes in the subgroups that are set aside, so that hiding one can't make a full reversal.
 fn all_shared_oppose(leader: Scorecard, rival: Scorecard) -> Bool {
+  proved require leader.parts.size == rival.parts.size
+  claim result == every at in 0..leader.parts.size {
+    if is_shared(leader, rival, at) { beats(rival.parts[at], leader.parts[at]) }
+  }
+
   for at, part in leader.parts {
     if part.against(rival.parts[at]) is :ahead | :tied { return false }
   }

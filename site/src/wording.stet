@@ -59,7 +59,8 @@ spec fn reversal_headline(leader: Str, rival: Str, kind: Str, pair: Duel, subgro
 }
 
 // From the sheet to the words: whatever has been chosen, "Full reversal" is true of the records,
-// for the two competitors and the column that the headline names.
+// for the two competitors and the column that the headline names. It's just as true with nothing
+// set aside, so the field can't make a reversal out of records that have none.
 pub proof fn an_announced_reversal_is_real(sheet: Sheet, choice: Choice, fewest: Fewest) {
   claim if survey(sheet, fewest) returns surveyed
       and study(surveyed, choice) returns shown
@@ -70,6 +71,7 @@ pub proof fn an_announced_reversal_is_real(sheet: Sheet, choice: Choice, fewest:
       (leader, rival) = (shown.runners[pair.leader].name, shown.runners[pair.rival].name)
       column == shown.column
         and is_full_reversal(sheet.records, at, leader, rival, fewest)
+        and is_full_reversal(sheet.records, at, leader, rival, 1)
         and said.headline
           == reversal_headline(leader, rival, kind, pair, shown.split.subgroups.size)
     }
