@@ -16,7 +16,7 @@ It's written in Stet, whose pages are experimental. It has only been tried in Ch
 ## The rules
 
 1. Subgroup successes and attempts add up exactly to the overall counts. A record with no label is counted in a subgroup called "(blank)".
-2. A full reversal is announced only when one competitor is strictly ahead overall, and strictly behind in every subgroup that both tried. They have to share at least one, and a tie doesn't oppose.
+2. A full reversal is announced only when one competitor is strictly ahead overall, and strictly behind in every subgroup that both tried. They have to share at least one with enough attempts, and a tie doesn't oppose.
 3. An empty subgroup is unknown. It has no rate and no place in a ranking, and it's never treated as a failure.
 
 Where the brief is silent, the page does this:
@@ -99,18 +99,18 @@ These always hold:
 - The order of ease can mislead when different competitors tried different subgroups. One that only the strongest tried can look easy, even if they found it their hardest.
 - A browser that's killed can lose its last minute of saves.
 - Undo ends at a reload, so an import or **Clear all** is then final.
-- No test of significance is made, so a lead in a small subgroup may be luck.
+- No test of significance is made, and **Fewest attempts** isn't one, so a lead in a small subgroup may be luck.
 
 ## What's proved
 
-These hold for all records and every choice of column and pair. They're about calls that return, so none of them rules out a panic, and they stop at the values that are handed to the views.
+These hold for all records and every choice of column, pair and fewest attempts. They're about calls that return, so none of them rules out a panic, and they stop at the values that are handed to the views.
 
 **The verdict**
 
-- "Full reversal" is true of the sheet's records, by rule 2, for the two competitors and the column that its headline names. reversal.stet states that rule from the records alone (wording.stet).
+- "Full reversal" is true of the sheet's records, by rule 2, for the two competitors and the column that its headline names. It's also true with nothing set aside, so **Fewest attempts** never makes one. reversal.stet states that rule from the records alone (wording.stet).
 - Until something is chosen, a full reversal in any column is announced. If what was chosen has gone from the sheet, one is found again. A column or a pair that's chosen is the one that's shown, as long as it's in the sheet. "Full reversal" is then announced exactly when that pair reverse or, if no pair was chosen, when any pair in the column do (study.stet, survey.stet).
 - A column's button only says "Full reversal" if the column has one (wording.stet, survey.stet).
-- Every other verdict is true of the pair's counts, and so are their numbers of shared, opposed and tied subgroups, and each column's number of pairs that reverse. A subgroup is marked as opposing exactly when it does. The sentences that say these things are only tested (duel.stet, wording.stet).
+- Every other verdict is true of the pair's counts, and so are their numbers of shared, set-aside, opposed and tied subgroups, and each column's number of pairs that reverse. A subgroup is marked as opposing exactly when it does and both have enough attempts there. With the field at 1, none is set aside. The sentences that say these things are only tested (duel.stet, wording.stet).
 - Rates are compared exactly, and a comparison is unknown exactly when one side has no attempts (tally.stet, rate.stet).
 
 **The counts**
@@ -125,6 +125,7 @@ These hold for all records and every choice of column and pair. They're about ca
 - If a step is given at which a pair cross, it's the first at which the rival is ahead. One is given whenever a fully reversed pair can have the same mix (study.stet).
 - A ranking lists everyone once, with the best first and the unknown last. A competitor has no place exactly when their rate is unknown. Otherwise their place is one more than the number of higher rates (ranking.stet).
 - A rate in a ranking reads as 100% only if it's exactly that, and the same goes for 0%. Its other digits, and how many there are, are only tested (ranking.stet, rate.stet).
+- In a small rainbow's ranking, a result has a place exactly when it has enough attempts, and only those results count toward a place. A thin one reads "too few", and comes after them and before the unknown. Its dotted stripe, and that Overall is ranked without the field, are only tested (ranking.stet).
 - The order for each foot of the big rainbow has everyone with a known rate once, and never puts a higher rate inside a lower one. It uses the same exact rates as the list beside it. Turning that order into curves is only tested (arcs.stet).
 - The order of ease has each subgroup that somebody tried once, and never puts a lower exact average before a higher one. So if the same competitors tried two subgroups, and each did better at the first, the first is the easier. Where equal and untried subgroups go is only tested (ease.stet).
 
@@ -153,7 +154,8 @@ These start from the table's cells, and take on trust the number that a cell is 
 
 ## What's only tested
 
-- The words of the other verdicts, the line of counts under a headline, and that the page picks the strongest verdict when there's no full reversal. model.tests compares these with a slow model, on generated records and choices.
+- The words of the other verdicts, the line of counts under a headline, the remark on a subgroup that's set aside, and that the page picks the strongest verdict when there's no full reversal. model.tests compares these with a slow model, on generated records and choices.
+- What **Fewest attempts** takes, and when it goes back to 1.
 - Which of several equal verdicts is shown, the marks for shared places, the colors, the rounding and the rest of the wording.
 - The stripes' curves, which use floats. arcs.tests compares their feet and crossings with the two lists, on generated records whose rates can be too close for a float to tell apart. It also measures how much of each stripe shows at the right cloud, and that each crossing is above the clouds.
 - Which spelling a name takes, when a name or a new heading is refused, reading typed counts, reading and writing CSV, saving and Undo, and that a choice follows a renamed column.
@@ -172,6 +174,6 @@ It's all in site/src.
 | What's shown, as plain values | study, ease, shares, lanes, arcs, wording |
 | Records in and out | sheet_csv, examples, notebook |
 | Reading a table | cells, roles, guess, choices, ticks, importing, row_counts |
-| Views | app, stage, big_rainbow, board, chooser, subgroups, ledger, records, record_form, record_grid, columns_dialog, import_dialog, import_choices, import_ticks, import_preview |
+| Views | app, stage, big_rainbow, board, chooser, fewest_field, subgroups, ledger, records, record_form, record_grid, columns_dialog, import_dialog, import_choices, import_ticks, import_preview |
 
 The page uses Stet's look, data table, grid and pagination, undo, combobox, dialogs, toasts, tooltips, uploads and icons. It leaves widgets/tabs, because each set of records has an address and so is a link. An import's ticks are plain checkboxes and not a MultiSelect, which would draw a chip for each of thousands of ticked values. Its roles are cards and not a data table, since they're fields to fill in, and several fit across a phone.
