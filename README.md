@@ -103,48 +103,59 @@ These always hold:
 
 ## What's proved
 
-These hold for all records and every choice of column, pair and fewest attempts. They're about calls that return, so none of them rules out a panic, and they stop at the values that are handed to the views.
+These hold for all records, and every choice of column, pair and fewest attempts. They share three gaps:
+
+- They cover the answers that the page works out. Putting those on the screen is only tested, and so is any wording that isn't quoted here.
+- They start from the records, or from a table that's already split into rows and cells. Reading text, saving and Undo are only tested.
+- They don't rule out the page stopping with an error.
 
 **The verdict**
 
-- "Full reversal" is true of the sheet's records, by rule 2, for the two competitors and the column that its headline names. It's also true with nothing set aside, so **Fewest attempts** never makes one. reversal.stet states that rule from the records alone (wording.stet).
-- Until something is chosen, a full reversal in any column is announced. If what was chosen has gone from the sheet, one is found again. A column or a pair that's chosen is the one that's shown, as long as it's in the sheet. "Full reversal" is then announced exactly when that pair reverse or, if no pair was chosen, when any pair in the column do (study.stet, survey.stet).
-- A column's button only says "Full reversal" if the column has one (wording.stet, survey.stet).
-- Every other verdict is true of the pair's counts, and so are their numbers of shared, set-aside, opposed and tied subgroups, and each column's number of pairs that reverse. A subgroup is marked as opposing exactly when it does and both have enough attempts there. With the field at 1, none is set aside. The sentences that say these things are only tested (duel.stet, wording.stet).
+- "Full reversal" is true of the records, by rule 2, for the two competitors and the column that its headline names. It's also true with nothing set aside, so **Fewest attempts** never makes one (wording.stet, reversal.stet).
+- If no column or pair is chosen, a full reversal in any column is announced. The same goes once all that was chosen has gone from the records (study.stet, survey.stet).
+- A chosen column or pair is the one that's shown, as long as it's in the records. A chosen pair get "Full reversal" exactly when they reverse in the column that's shown. With no pair chosen, it's announced exactly when any pair there do (study.stet).
+- Every other verdict is true of the pair and the column that are shown. So are the numbers of subgroups that are shared, set aside, reversed and tied (duel.stet).
+- A subgroup is highlighted as reversed exactly when it opposes the pair's overall order, and both have enough attempts there (wording.stet).
+- With **Fewest attempts** at 1, no subgroup is set aside. That the rest of the page is then as it would be without the field is only tested (duel.stet).
+- A column's button only says "Full reversal" if the column has one, and its count of the pairs that reverse is right (wording.stet, survey.stet).
 - Rates are compared exactly, and a comparison is unknown exactly when one side has no attempts (tally.stet, rate.stet).
 
 **The counts**
 
-- Each competitor's subgroup counts add up to their overall counts, and each of those counts is the total of just the records that belong there, with a blank label in "(blank)" (split.stet).
+- Each competitor's subgroup counts add up to their overall counts. Each count is the total of just the records that belong there, whatever **Fewest attempts** is, and a blank label counts in "(blank)" (split.stet, study.stet).
 - Each competitor and subgroup in the records is listed once, and no others are. **Only these two** lists just the pair, and changes none of their counts (split.stet, study.stet).
 
-**The mix and the rankings**
+**The mix**
 
-- A subgroup's weight in the same mix is everyone's attempts there if they all tried it, and otherwise nothing. A rate on that mix is the exact weighted average, and moves there in a straight line from the recorded rate (mix.stet, study.stet).
+- In the same mix, a subgroup that everyone tried weighs as much as all their attempts there, and any other weighs nothing. A rate on that mix is the exact weighted average, and the slider moves to it in a straight line from the recorded rate (mix.stet, study.stet).
 - The same mix is possible exactly when there's a subgroup that everyone tried. Then everyone with attempts has a rate on it, and a fully reversed pair have swapped places (study.stet).
-- If a step is given at which a pair cross, it's the first at which the rival is ahead. One is given whenever a fully reversed pair can have the same mix (study.stet).
-- A ranking lists everyone once, with the best first and the unknown last. A competitor has no place exactly when their rate is unknown. Otherwise their place is one more than the number of higher rates (ranking.stet).
-- A rate in a ranking reads as 100% only if it's exactly that, and the same goes for 0%. Its other digits, and how many there are, are only tested (ranking.stet, rate.stet).
-- In a small rainbow's ranking, a result has a place exactly when it has enough attempts, and only those results count toward a place. A thin one reads "too few", and comes after them and before the unknown. Its dotted stripe, and that Overall is ranked without the field, are only tested (ranking.stet).
-- The order for each foot of the big rainbow has everyone with a known rate once, and never puts a higher rate inside a lower one. It uses the same exact rates as the list beside it. Turning that order into curves is only tested (arcs.stet).
-- The order of ease has each subgroup that somebody tried once, and never puts a lower exact average before a higher one. So if the same competitors tried two subgroups, and each did better at the first, the first is the easier. Where equal and untried subgroups go is only tested (ease.stet).
+- When the page says how far along the slider the rival passes the leader, that's the first step at which the rival is ahead. There's always such a step if a fully reversed pair can have the same mix (study.stet).
 
-**Changes to the records**
+**The rankings**
 
-- Adding or editing records changes nothing if it's refused. If it's accepted, those records have the counts that were given, their names and labels differ at most in spelling, and the other records are left alone. An edit never replaces a record that differs from the one that it says was seen (sheet.stet).
-- Records that are up to date, have the right number of labels, and are within the limits on records and attempts, can only be refused for their competitors' names. That good names are accepted is only tested (sheet.stet).
-- Removing a record removes just that one. Adding, renaming or removing a column changes no count, no competitor and no other column's labels (sheet.stet).
-- No two records have the same id, and no two columns have exactly the same name. Every record has one label for each column, and a sheet keeps within its limits on columns, records and attempts (sheet.stet).
+- A ranking lists everyone once, with the best first. A place is one more than the number of higher rates. Someone whose rate is unknown comes last, and has no place. That they read "unknown" is only tested (ranking.stet).
+- In a small rainbow, a thin result has no place, takes no place from anyone else, and reads "too few". It comes after the ranked and before the unknown. That Overall is never thin is only tested (ranking.stet).
+- A rate in a ranking reads as 100% or 0% only if it's exactly that. Otherwise the percentage that's printed is only tested (ranking.stet, rate.stet).
+- At each foot of the big rainbow, the stripes' order has everyone with a known rate once, and never puts a higher rate inside a lower one. It uses the same exact rates as the list beside it (arcs.stet).
+- The order of ease has each subgroup that somebody tried once, and never puts a lower average before a higher one. So if the same competitors tried two subgroups, and each did better at the first, the first is the easier. Where equal and untried subgroups go is only tested (ease.stet).
+
+**Changes to the records** (sheet.stet)
+
+- Adding or editing records changes nothing if it's refused. If it's accepted, they have the counts that were given, and the other records are left alone. Their names and labels can change only in capitals, surrounding spaces and how an accent was typed. That "Al" and "al" become one competitor is only tested.
+- An edit names the record as it was seen, and never overwrites one that differs. That the grid names what the teacher saw is only tested.
+- Records that are up to date, have a label for each column, and are within the limits on records and attempts, can only be refused for a missing name or too many competitors. That they're accepted otherwise is only tested.
+- Removing a record removes just that one. Adding, renaming or removing a column changes no count, no competitor and no other column's labels.
+- No two records have the same id, and no two columns have exactly the same name. Every record has one label for each column, and a sheet keeps within its limits on columns, records and attempts.
 
 **An import that's accepted**
 
-These start from the table's cells, and take on trust the number that a cell is read as and the mark that a value has. That a good table is accepted is only tested.
+It's proved that the table's rows are counted as the roles, marks and ticks say. It isn't proved that those are the rows that were pasted, or that the starting roles are right, and REVIEWS.md has cases where they aren't. So check the roles, and the preview's number of rows. Reading a cell's number, recording a mark or a tick, and accepting a good table are also only tested.
 
-- It has one Competitor, one to six Groups and no unset column. Each column whose role gives counts is read as that role (roles.stet).
+- It has one Competitor, one to six Groups and no unset column. Each column of counts or outcomes is read as its role says (roles.stet).
 - A row is left out exactly when its competitor or one of its labels is unticked (choices.stet).
-- The numbers of rows that are counted, have no attempts and are left out are each right, and add up to all the rows. Each competitor's counts in the sheet are exactly the sum of their rows that aren't left out. row_counts.stet states what a row counts for (importing.stet).
+- The numbers of rows that are counted, have no attempts and are left out are each right, and add up to all the rows that were read (importing.stet).
+- Each competitor's imported counts are exactly the sum of their rows that aren't left out. That each row ends up in the right subgroup is only tested (importing.stet, row_counts.stet).
 - A row that's not tried, or whose counts are all blank, has no attempts, and so no failures. A blank outcome is not tried until it's marked otherwise (importing.stet, choices.stet).
-- Each row is read with its own labels, and pooling keeps the totals for each competitor and set of labels. That those totals are the ones that reach each subgroup of the sheet is only tested (importing.stet).
 
 ## What's checked as the page runs
 
