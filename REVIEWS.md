@@ -67,3 +67,48 @@ I saw each of these. README.md allows them all, but they could hurt a user.
 - **Clear all asks nothing, and is final after a reload.** Should the records that it or an import replaced be kept?
 - **The order of ease can be backwards.** If Al has 9 of 10 buns and 7 of 10 rye, and Bo has only 1 of 10 buns, rye is called the easiest.
 - **Typing a number that's refused can change the verdict.** In Kidney stones, typing 1001 for Fewest attempts passes through 100, and leaves "Too few to tell". The field does say that 100 is in use.
+
+## 2027-01-09, at e32b3a2
+
+Three small bugs, all in how the page is displayed. I found no wrong verdict or rate, and no panic. The code hasn't changed since the review above, so its four bugs are still open, and are worse than these.
+
+**What I tried,** on the released page in Chromium, looking where that review didn't:
+
+- 3,200 random steps that mixed edits, column changes, Undo, Redo, choices, the slider and visits to another set. After each, the verdict, the table of counts, the slider's rates and the grid matched a model that I wrote separately.
+- Copying and pasting in the grid through the browser's clipboard, with blocks that don't fit or have bad cells, and with a picture beside the text, as a spreadsheet can copy. Edits that were interrupted by a click, a sort or a scroll.
+- About 40 more odd files, including other encodings and line endings, one cut short, one dropped on the dialog, one changed and opened again, and one of 2,000 columns, which takes 2 s. Eight downloads with odd headings all read back the same.
+- A touch screen, dark mode, high contrast, long names and Arabic names. The touch screen and high contrast were Chromium's emulation, and not real devices.
+
+### Bugs, worst first
+
+**1. On a touch screen, the table of counts cuts off an overall count.** Import this at 390 pixels wide, with touch on.
+
+    Baker,Loaf,Successes,Attempts
+    Al,Buns,12345,23456
+    Bo,Buns,12345,23456
+
+- Right: Al's Overall reads "12,345 of 23,456". README.md says that the table shows every count in full.
+- Seen: it reads "12,345 of 23,4…". The same happens with "999,999,999 of 1,000,000,000", and on a tablet of 1,024 pixels with 12 competitors. With a mouse at 390 pixels nothing is cut, and the five examples are never cut.
+
+**2. In high contrast, the chosen column's name can't be seen.** Open Bake-off with forced colors on, as Windows' contrast themes have them.
+
+- Right: the chosen **Split by** button reads "Loaf", over "10 pairs reverse".
+- Seen: "Loaf" is white on white, so the button shows only "10 pairs reverse". In a dark theme it's black on nearly black. The other buttons can be read.
+
+**3. A name in Arabic splits the counts under the headline.** Import the rows `علي,Buns,80,100`, `علي,Rye,2,10`, `سارة,Buns,9,10` and `سارة,Rye,30,100`, under the headings of bug 1.
+
+- Right: each name is followed by its counts, as in "Al: 82 of 110. Bo: 39 of 110."
+- Seen: the successes jump to the far side of the name. From left to right, the line reads "82 :NAME of 110. 39 :NAME of 110." The headline and the lists are right.
+
+### For the owner to decide
+
+I saw each of these. README.md rules none of them out, but they could hurt a user.
+
+- **A reversal in one shared subgroup can push aside one in every subgroup.** Al has 80 of 100 buns and 2 of 10 rye, and Bo has 9 of 10 and 30 of 100, which is the classic paradox. Add Cy, with just 1 of 4 rye, and the headline is about Al and Cy, "for the only loaf that both tried". Columns do it too. Leave Cy out, and put a Day column before Loaf, with Al's buns on Monday and the rest on Tuesday, and the page opens on Day. Should more shared subgroups win between two full reversals?
+- **Tab and then Enter removes the record that was just edited.** In Kidney stones, click 87, type 90, and press Tab and Enter, as in a spreadsheet. Tab has moved to Remove, so the record goes, with no message. Undo brings it back.
+- **Ditto marks swallow rows in the grid too,** so mend this with the earlier review's bug 1. Paste `A x 1 2`, `B " 3 4` and `C " 5 6`, with tabs, over the first row of Kidney stones. It says "Changed 8 cells". B gets C's 5 of 6, and the text between the marks for a label.
+- **Long names can't be told apart in the table of counts.** On a phone, or at 1,366 pixels with nine competitors, "Mathematics paper 1", 2 and 3 all read "Mathematics …", with no tooltip. Competitors' names are cut there too.
+- **The note under the slider rounds to 100% and 0%.** If Al has 900 of 999 buns and 0 of 1 rye, and Bo has 4 of 4 and 300 of 996, buns "made up 100% of the attempts for Al, and 0% for Bo". That reads as if they shared nothing, under a headline about "every loaf".
+- **A label that's written once for several rows, as merged cells are, gets no warning.** The rows under it go to "(blank)". With the loaf only on Al's rows, the classic paradox above imports as "Nothing shared".
+- **Typing the next name joins it to the last.** After **Add record**, the cursor is at the end of the name that was kept. Typing "Al" after a record for "Open" makes a competitor called "OpenAl". The other fields are replaced when Tab reaches them.
+- **Escape closes the import dialog at once,** and what was pasted or mended there is gone.
