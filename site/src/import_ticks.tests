@@ -7,7 +7,7 @@ with test_tabs
 
 pub fn toggle(tab: BrowserTab, value: Str) { tab.click(role(:checkbox, value)) }
 
-fn warnings(tab: BrowserTab) -> List<Text> { tab.texts(css(".preview .warning")) }
+pub fn warnings(tab: BrowserTab) -> List<Text> { tab.texts(css(".preview .warning")) }
 
 pub const subtotals = """
   Baker,Loaf,Good,Attempts

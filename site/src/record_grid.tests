@@ -6,7 +6,7 @@ import ./refusal { max_columns }
 
 with test_tabs
 
-fn retype(tab: BrowserTab, before: Str, after: Str) {
+pub fn retype(tab: BrowserTab, before: Str, after: Str) {
   tab.double_click(css(".record-grid td", text: before))
   tab.type(css(".record-grid input"), after)
   tab.press("enter")
@@ -122,9 +122,9 @@ test "nor does it shift the labels when another tab has removed a column" {
   expect rows(slow)[0] == "Ada Buns Sunday 42 55"
 }
 
-const whole_grid = ".record-grid [role=grid]"
+pub const whole_grid = ".record-grid [role=grid]"
 
-fn news(tab: BrowserTab) -> Text { tab.texts(css(".grid-news")).join("") }
+pub fn news(tab: BrowserTab) -> Text { tab.texts(css(".grid-news")).join("") }
 
 test "a paste that's refused isn't said to have changed anything" {
   tab = open_kidney()
