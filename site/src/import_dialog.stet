@@ -4,7 +4,7 @@ import widgets/dialog
 import ./cells { Table }
 import ./choices { Choices }
 import ./import_choices { ImportChoices }
-import ./import_preview { ImportPreview, Preview }
+import ./import_preview { ImportPreview, Preview, warnings_for }
 import ./importing { import_table }
 import ./notebook { notebook }
 import ./sheet_csv
@@ -111,10 +111,7 @@ pub view ImportDialog(book: notebook, on.imported, on.close) {
                 on.choose={@chosen = value}
               />
             }
-            <ImportPreview
-              preview={@preview}
-              warnings={@lists.filter_map(list => list.warning(@choices))}
-            />
+            <ImportPreview preview={@preview} warnings={warnings_for(@source, @lists, @choices)}/>
           </div>
         }
         if @problem is some(message) { <p class="danger" role="alert">{message}</p> }

@@ -1,14 +1,21 @@
 // Shows what an import would bring in, or else what to mend.
 import fields
 import extra/data_table
+import ./cells { Table }
+import ./choices { Choices }
 import ./importing { Imported }
 import ./ranking { ranking }
 import ./rate { rate_of }
 import ./sheet { Sheet }
 import ./split { split }
+import ./ticks { TickList }
 import ./wording { counts }
 
 pub type Preview = ok(Imported) | refused(Text)
+
+pub fn warnings_for(_source: Table, lists: [TickList], choices: Choices) -> List<Text> {
+  lists.filter_map(list => list.warning(choices))
+}
 
 pub view ImportPreview(preview: Preview, warnings: [Text]) {
   <section id="import-preview" class="preview" tabindex="-1" aria-label="Preview">

@@ -1,10 +1,13 @@
 // Lines of pasted text are never joined into one row without the page saying so.
-import test_tabs { BrowserTab, css, open_tab }
+import test_tabs { BrowserTab, css, open_tab, role }
+import ./choices { Choices }
 import ./import_choices { open_with, preview, set_roles, verdict }
 import ./import_dialog { import_text }
+import ./import_preview { warnings_for }
 import ./import_ticks { warnings }
 import ./record_grid { news, retype, rows, whole_grid }
 import ./records { open_mine }
+import ./sheet_csv { read_table }
 
 fn open_notes(notes: [Str; 3], separator: Str) -> BrowserTab {
   tab = open_with(
@@ -70,4 +73,103 @@ test "a record with a label of two lines can have its counts typed or pasted" wi
   tab.click(css(".record-grid td", text: "3"))
   tab.paste(css(whole_grid), "4\n")
   expect rows(tab) == ["Al Rye bread 4 9"]
+}
+
+table Cell | text: Str {
+  word     | "gas"
+  blank    | ""
+  ditto    | "\""
+  inches   | "tin 9\""
+  opening  | "\"gas"
+  quoted   | "\"gas, mark 4\""
+}
+
+table Separator | text: Str {
+  tab           | "\t"
+  comma         | ","
+  semicolon     | ";"
+}
+
+table Ending | text: Str {
+  unix       | "\n"
+  windows    | "\r\n"
+  old_mac    | "\r"
+}
+
+type Line = List<Cell> where it.size <= 3
+type Lines = List<Line> where it.size <= 5
+
+// Whether a line ends inside a quoted cell, and so runs on into the next.
+fn runs_on(line: [Cell]) -> Bool {
+  var is_open = false
+  for cell in line {
+    is_open = if is_open { cell is :word | :blank } else { cell is :ditto | :opening }
+  }
+
+  is_open
+}
+
+// The marks can be anywhere, even among the headings, beyond the last one, or in a row that then
+// looks blank. Drawn marks seldom pair up, so each table is also tried with a pair in it.
+test "an import has a row for each line, or else warns of the first that runs on" (
+  more_headings: Line,
+  before: Lines,
+  after: Lines,
+  separator: Separator,
+  ending: Ending,
+) {
+  headings: List<Cell> = [:word, :word, :word]
+  middles: List<Lines> = [[], [[:ditto], [:ditto]]]
+  for middle in middles {
+    lines: List<List<Cell>> = [headings + more_headings] + before + middle + after
+    text =
+      lines.map(line => line.map(cell => Text(cell.text)).join(separator.text)).join(ending.text)
+    source = read_table(text) catch _ { continue }
+    said = warnings_for(source, [], Choices.guess(source))
+    for at, line in lines {
+      if said.is_empty() and at > 0 and line.has(:word) {
+        expect source.rows.any(row => row.number == at + 1)
+      }
+    }
+
+    // Where a cell starts, and so which marks are quotes, depends on the separator that's guessed.
+    if source.columns[0].heading == "gas" {
+      expect said.first() == lines.find_where(line => runs_on(line)).map(at => warning_of(at + 1))
+    }
+  }
+}
+
+fn dismiss(tab: BrowserTab, message: Str) {
+  expect tab.texts(css(".toast")) == ["{message} ×"]
+  tab.click(css(".toast button"))
+}
+
+// The fifth column lies over Remove, where the grid drops what's pasted.
+test "the grid refuses a cell of several lines, whichever column it lands in" with test_tabs {
+  set_time_limit(120s)
+  tab = open_tab("/?records=kidney")
+  before = rows(tab)
+  for column in 0..5 {
+    for cell in ["\"\n\"", "\"5\r\n\"", "5\r6"] {
+      var cells: List<Text> = ["A", "x", "1", "9", "note"]
+      cells[column] = cell
+      tab.click(css(first_cell))
+      tab.paste(css(whole_grid), cells.join("\t") + "\nB\ty\t1\t2\tnote")
+      expect rows(tab) == before and tab.is_disabled("Undo")
+      dismiss(tab, refusal)
+    }
+  }
+}
+
+test "a field of one line says so when it joins the lines that are pasted into it" with test_tabs {
+  set_time_limit(120s)
+  tab = open_tab("/?records=kidney")
+  tab.double_click(css(first_cell))
+  for field in [css(".record-grid input"), role(:field, "Treatment"), role(:field, "Attempts")] {
+    // A spreadsheet ends even a single cell with a line break.
+    tab.paste(field, "A\r\n")
+    expect tab.count(css(".toast")) == 0
+    tab.paste(field, "B\tx\t3\t4\nC\tx\t5\t6")
+    dismiss(tab, "The lines that you pasted were joined into one.")
+  }
 }
