@@ -32,6 +32,14 @@ Where the brief is silent, the page does this:
 - A chosen column stays chosen when it's renamed in this tab, and when that's undone or redone. If another tab renames it, the page chooses again.
 - A change is refused if another tab has changed the records since they were shown.
 
+## Pasting
+
+**Lines of pasted text are never joined into one row without the page saying so.** Two ditto marks (`"`) can't be told from the quotes round one cell, so there's one rule for any quoted cell that runs over more than one line, in any column.
+
+- An import's preview warns of it, and gives the first such row. The import is still allowed.
+- The grid has no preview, so it refuses the paste, says why, and changes nothing.
+- In the form, or a cell that's being edited, the browser joins any other lines that are pasted, and the page says so.
+
 ## Too few attempts
 
 **Fewest attempts**, beside **Split by**, keeps 1 of 1 from taking first place. A competitor's result in a subgroup is *thin* if it has some attempts, but fewer than that. Overall results are never thin. This is no test of significance: a lead with enough attempts may still be luck.
@@ -94,6 +102,8 @@ These always hold:
 ## Limits
 
 - An import's starting roles are a guess, so check them. "Admitted, Rejected" starts as successes and attempts, and a last column of percentages can start as attempts.
+- Ditto marks aren't read as "the same as above", so replace them with what they stand for. If you import in spite of the warning, the rows between two of them are lost. Two on the same line join cells and not lines, and get no warning.
+- A label of two lines can be imported, with that warning, but can't be pasted into the grid.
 - A table with a column for each topic still has to be reshaped, to have a row for each.
 - A file can be up to 5 MB. With 30,000 rows, a choice or a keystroke in the import dialog takes from a tenth of a second to about one.
 - The order of ease can mislead when different competitors tried different subgroups. One that only the strongest tried can look easy, even if they found it their hardest.
@@ -170,6 +180,7 @@ It's proved that the table's rows are counted as the roles, marks and ticks say.
 - Which of several equal verdicts is shown, the marks for shared places, the colors, the rounding and the rest of the wording.
 - The stripes' curves, which use floats. arcs.tests compares their feet and crossings with the two lists, on generated records whose rates can be too close for a float to tell apart. It also measures how much of each stripe shows at the right cloud, and that each crossing is above the clouds.
 - Which spelling a name takes, when a name or a new heading is refused, reading typed counts, reading and writing CSV, saving and Undo, and that a choice follows a renamed column.
+- That pasted lines are never joined unseen. pasting.tests tries generated tables with quotes anywhere, and each column of the grid.
 - An import's starting roles and marks, its lists, warnings and refusals, when its rows are pooled, and that a download reads back. import_model.tests compares the records with a slow model's, on generated tables and choices. The preview is drawn from the very sheet that's then imported, and page tests read back both.
 - The views: what the form, the grid and the controls pass to the rules, and everything that's drawn. Page tests read back the rankings, stripes, bars and tables, and compare them with answers that were worked out separately.
 
@@ -183,7 +194,7 @@ It's all in site/src.
 |-|-|
 | The rules | tally, rate, sheet, refusal, split, duel, reversal, survey, mix, ranking |
 | What's shown, as plain values | study, ease, shares, lanes, arcs, wording |
-| Records in and out | sheet_csv, examples, notebook |
+| Records in and out | sheet_csv, pasting, examples, notebook |
 | Reading a table | cells, roles, guess, choices, ticks, importing, row_counts |
 | Views | app, stage, big_rainbow, board, chooser, fewest_field, subgroups, ledger, records, record_form, record_grid, columns_dialog, import_dialog, import_choices, import_ticks, import_preview |
 

@@ -6,6 +6,8 @@ pub data Unreadable { message: Text }
 
 pub fn is_blank(cell: Str) -> Bool { unicode.trim(cell).is_empty() }
 
+pub fn has_line_break(cell: Str) -> Bool { cell.has('\n') or cell.has('\r') }
+
 // `at` is where the column is among a row's cells.
 pub data Column { key at: Size, heading: Text }
 
@@ -29,11 +31,17 @@ pub fn Value.name(self) -> Str {
 pub fn Row.value_id(self, at: Size) -> Text { unicode.name_key(@cell(at)) }
 
 // `width` is how many cells the row of headings has. That row isn't one of `rows`.
-pub data Table { columns: List<Column> = [], width: Size = 0, rows: List<Row> = [] }
+// `first_joined` is the number of the first row that took up more than one line of the text.
+pub data Table {
+  columns: List<Column> = [],
+  width: Size = 0,
+  rows: List<Row> = [],
+  first_joined: Int? = none,
+}
 
 // The first row has the headings. A column with no heading and no values is dropped.
-pub fn Table.of(take rows: List<Row>) -> Table {
-  if rows.is_empty() { return Table {} }
+pub fn Table.of(take rows: List<Row>, first_joined: Int?) -> Table {
+  if rows.is_empty() { return Table { first_joined } }
   header = rows.remove(0)
   var columns = List<Column>()
   for at, heading in header.cells {
@@ -41,7 +49,7 @@ pub fn Table.of(take rows: List<Row>) -> Table {
     columns.push(Column { at, heading: unicode.trim(heading) })
   }
 
-  Table { columns, width: header.cells.size, rows }
+  Table { columns, width: header.cells.size, rows, first_joined }
 }
 
 // The first `most` different values that a column has in the wanted rows, as they're first spelled.

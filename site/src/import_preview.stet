@@ -13,8 +13,15 @@ import ./wording { counts }
 
 pub type Preview = ok(Imported) | refused(Text)
 
-pub fn warnings_for(_source: Table, lists: [TickList], choices: Choices) -> List<Text> {
-  lists.filter_map(list => list.warning(choices))
+pub fn warnings_for(source: Table, lists: [TickList], choices: Choices) -> List<Text> {
+  var warnings = List<Text>()
+  if source.first_joined is some(row) {
+    warnings.push(
+      "A quoted cell in row {row} runs over more than one line, so ditto marks may have joined rows together. Replace any ditto marks with what they stand for."
+    )
+  }
+
+  warnings + lists.filter_map(list => list.warning(choices))
 }
 
 pub view ImportPreview(preview: Preview, warnings: [Text]) {

@@ -2,6 +2,7 @@
 import text_search
 import widgets/combobox
 import ./notebook { notebook }
+import ./pasting { warn_of_joined_lines }
 import ./sheet { Record }
 import ./tally { Tally }
 
@@ -33,7 +34,7 @@ pub view RecordForm(book: notebook) {
     }
   }
 
-  <form aria-label="Add a record" on.submit={add()}>
+  <form aria-label="Add a record" on.submit={add()} on.paste={warn_of_joined_lines(event)}>
     <NameField
       id="new-competitor"
       label={book.sheet.role}

@@ -1,9 +1,11 @@
 // The records as a spreadsheet, to edit in place.
+import browser
 import fields
 import icons { Icon }
 import extra/data_table
 import extra/data_table/grid
 import ./notebook { notebook, report }
+import ./pasting { refuse_joined_rows, warn_of_joined_lines }
 import ./refusal { max_attempts }
 import ./sheet { Edit, Record, Sheet }
 import ./tally { Tally, parse_count }
@@ -100,6 +102,12 @@ pub view RecordGrid(book: notebook) {
     report(problem)
   }
 
+  fn screen(paste: ClipboardEvent) {
+    problem = refuse_joined_rows(paste) else return
+    @was_refused = true
+    report(problem)
+  }
+
   fn remove(id: Int) { report(book.change(sheet => sheet.remove(id))) }
 
   <grid.Grid
@@ -109,6 +117,9 @@ pub view RecordGrid(book: notebook) {
     class="record-grid"
     class.refused={@was_refused and @cursor.news.starts_with("Changed")}
     style.max-height="26rem"
+    // The grid has acted on a paste by the time that it bubbles up to here.
+    on.mount={element.on_paste(paste => screen(paste), capture: true)}
+    on.paste={warn_of_joined_lines(event)}
     on.keyup={if @opened.take() is some(id) { remove(id) }}
     on.focusout={@opened = none}
     on.dblclick={@opened = none}

@@ -1,6 +1,6 @@
 // Reads and writes a sheet as CSV, or as the cells that a spreadsheet copies.
 import csv
-import ./cells { Row, Table, Unreadable, is_blank }
+import ./cells { Row, Table, Unreadable, has_line_break, is_blank }
 import ./choices { Choices }
 import ./importing { import_table }
 import ./sheet { Sheet }
@@ -66,7 +66,9 @@ fn split_at(text: Str, separator: csv.Separator) -> Table {
     rows.push(Row { number: at + 1, cells: cells.map(cell => csv.unescape_formula(cell)) })
   }
 
-  Table.of(rows)
+  // The headings and blank rows count too, since either may have swallowed a record.
+  joined = all.find_where(cells => cells.any(cell => has_line_break(cell)))
+  Table.of(rows, joined.map(at => at + 1))
 }
 
 pub fn write(sheet: Sheet) -> Text {
