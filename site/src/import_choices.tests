@@ -21,7 +21,7 @@ pub fn set_roles(tab: BrowserTab, roles: [Text]) {
   }
 }
 
-fn roles(tab: BrowserTab) -> Text {
+pub fn roles(tab: BrowserTab) -> Text {
   tab.texts(css(".roles b")).map(heading => tab.value("Role of {heading}")).join(",")
 }
 
