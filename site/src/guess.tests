@@ -1,6 +1,7 @@
 import test_tabs { BrowserTab }
 import ./app { recorded }
 import ./import_choices { open_with, preview, roles, set_roles }
+import ./sheet_csv { read_table }
 
 const failed_loaves = "Baker,Loaf,Failed?\nAl,Buns,yes\nAl,Rye,yes\nBo,Buns,no\nBo,Rye,no"
 
@@ -40,4 +41,86 @@ test "1s and 0s that could be counts start unset, though a row's are blank" with
 test "1s, 0s and blanks after a label are still an outcome" with test_tabs {
   tab = open_with("Baker,Loaf,Passed\nAl,Buns,1\nAl,Buns,\nBo,Buns,0")
   expect roles(tab) == "competitor,group,outcome" and preview(tab)[1..] == one_each
+}
+
+// The roles of a table's last two columns, whose headings and rows are given.
+fn last_roles(headings: Str, rows: [Text]) -> (Role?, Role?) {
+  text = "Who\tLoaf\t{headings}" + rows.map(row => "\nAl\tBuns\t{row}").join("")
+  guessed = guess_roles(read_table(text))
+  (guessed.get(2), guessed.get(3))
+}
+
+table Word | text: Str {
+  failed   | "Failed"
+  failures | "failures"
+  wrong    | "WRONG"
+  misses   | "Misses"
+  errors   | "errors"
+}
+
+// Words that can stand beside one for failures, and leave it about failures alone.
+table Aside | text: Str {
+  nothing   | ""
+  has       | "has"
+  answers   | "y or n"
+  more      | "late and"
+  negated   | "or not passed"
+}
+
+type Byte = u8 where 32 < it < 127
+type Gap = List<Byte> where it.size <= 3
+
+// Any punctuation, digits and underscores, or else a space.
+fn gap_text(gap: [Byte]) -> Text {
+  marks = gap.map(byte => Char(byte)).filter(c => c is not 'a'..='z' | 'A'..='Z')
+  if marks.is_empty() { " " } else { marks.map(c => "{c}").join("") }
+}
+
+test "failures are never taken for attempts or successes, whatever is round the word" (
+  word: Word,
+  asides: [Aside; 2],
+  gaps: [Gap; 2],
+) {
+  for (before, after) in [(gap_text(gaps[0]), gap_text(gaps[1])), ("“", "”"), ("¿", "—")] {
+    heading = "{asides[0].text}{before}{word.text}{after}{asides[1].text}"
+    headings = "Good\t\"{heading.replace("\"", "\"\"")}\""
+    expect last_roles(headings, ["2\t5"]) == (none, none)
+    expect last_roles(headings, ["Gas\tyes"]).1 is none
+  }
+}
+
+test "a heading that's for both, or only has such a word inside another, starts with a role" {
+  heading = each(
+    "Hits and misses",
+    "Wins + losses",
+    "right&wrong",
+    "hits_and_misses",
+    "Pass or fail",
+    "Terrors",
+  )
+  expect last_roles("Good\t{heading}", ["2\t5"]) == (Role.successes, Role.attempts)
+}
+
+table Pair   | text: Str {
+  untried    | "0\t0"
+  missed     | "0\t1"
+  made       | "1\t1"
+  impossible | "1\t0"
+  several    | "2\t5"
+  labeled    | "Gas\t1"
+  answered   | "1\tyes"
+}
+
+test "a row of blank counts, wherever it is, changes no starting role" (
+  first: Pair,
+  rest: List<Pair>,
+  at: u8,
+) {
+  rows = ([first] + rest).map(pair => Text(pair.text))
+  blanks: List<Text> = ["\t", " \t\u{a0}", ""]
+  for blank in blanks {
+    var with_blank = copy rows
+    with_blank.insert(at % (rows.size + 1), blank)
+    expect last_roles("Good\tBaked", with_blank) == last_roles("Good\tBaked", rows)
+  }
 }
