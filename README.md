@@ -80,7 +80,9 @@ These always hold:
 **Roles**
 
 - An import needs one Competitor, one to six Groups, and exactly one of these: Successes and Attempts, Successes and Failures, Outcome, or Outcome and How many. The columns can be in any order, and the rest are set to Ignore.
-- The roles start as the competitor, the groups, and then either successes and attempts or an outcome. The last columns start unset if their 1s and 0s could be either, or if the last heading has an English word for failures. Nothing is imported while a column is unset.
+- The roles start as the competitor, the groups, and then either successes and attempts or an outcome. Nothing is imported while a column is unset.
+- The last columns start unset if their 1s and 0s could be either. A row of blank counts settles nothing about that.
+- They also start unset if the last heading has a common English word for failures, whatever punctuation, digits or underscores touch it. The exception is a heading for both, such as "Hits and misses", which starts with a word for successes and then "and", "or", "+" or "&".
 - The guess follows the text until the teacher makes a choice. From then on the roles, marks and ticks stay as they are, for as long as the headings do.
 
 **Outcomes and counts**

@@ -8,6 +8,20 @@ pub fn is_blank(cell: Str) -> Bool { unicode.trim(cell).is_empty() }
 
 pub fn has_line_break(cell: Str) -> Bool { cell.has('\n') or cell.has('\r') }
 
+// The runs of letters, so "num_failures?" has "num" and "failures".
+pub fn words_in(text: Str) -> List<Text> {
+  var words = List<Text>(), word = ""
+  for c in "{text} ".chars {
+    if unicode.is_letter(c) {
+      word.push_char(c)
+    } else if not word.is_empty() {
+      words.push(replace(edit word, ""))
+    }
+  }
+
+  words
+}
+
 // `at` is where the column is among a row's cells.
 pub data Column { key at: Size, heading: Text }
 

@@ -1,7 +1,7 @@
 // Guesses the columns' roles: a competitor, their groups, and then either successes and attempts,
 // or a yes or no for a single attempt.
 import unicode
-import ./cells { Column, Row, Table }
+import ./cells { Column, Row, Table, is_blank, words_in }
 import ./roles { Role }
 import ./tally { Tally }
 
@@ -38,12 +38,20 @@ const failure_words: List<Text> = [
   "missed", "misses", "mistakes", "unsuccessful", "wrong",
 ]
 
-// A heading such as "Hits and misses" is for both.
+const success_words: List<Text> = [
+  "correct", "hit", "hits", "made", "pass", "passed", "passes", "right", "success", "successes",
+  "successful", "win", "wins", "won",
+]
+
+// A heading such as "Hits and misses" is for both, but "Failed (y or n)" isn't.
 fn counts_failures(heading: Str) -> Bool {
-  key = unicode.name_key(heading)
-  words = key.words().list()
-  words.any(word => failure_words.has(word))
-    and not words.any(word => word is "and" | "or" | "+" | "&")
+  words = words_in(unicode.name_key(heading).replace("+", " and ").replace("&", " and "))
+  for at, word in words {
+    is_for_both = words[..at] is [first, "and" | "or"] and success_words.has(first)
+    if failure_words.has(word) and not is_for_both { return true }
+  }
+
+  false
 }
 
 fn names_attempts(heading: Str) -> Bool {
@@ -62,11 +70,12 @@ fn ending_of(source: Table, previous: Column, last: Column) -> Ending {
   // These are counts, though they're the wrong way round.
   if names_attempts(previous.heading) { return :counts }
   could_be_counts =
-    source.columns.size > 2 and source.rows.all(row => has_tally(row, previous, last))
+    source.columns.size > 2 and source.rows.all(row => reads_as_counts(row, previous, last))
   if could_be_counts { :unclear } else { :outcome }
 }
 
-fn has_tally(row: Row, successes: Column, attempts: Column) -> Bool {
+fn reads_as_counts(row: Row, successes: Column, attempts: Column) -> Bool {
+  if is_blank(row.cell(successes.at)) and is_blank(row.cell(attempts.at)) { return true }
   _ = Tally.parse(row.cell(successes.at), row.cell(attempts.at)) catch _ { return false }
   true
 }

@@ -101,6 +101,8 @@ test "a heading that's for both, or only has such a word inside another, starts 
   expect last_roles("Good\t{heading}", ["2\t5"]) == (Role.successes, Role.attempts)
 }
 
+expect last_roles("Good\tNot passed & failed", ["2\t5"]) == (none, none)
+
 table Pair   | text: Str {
   untried    | "0\t0"
   missed     | "0\t1"

@@ -1,6 +1,6 @@
 // The competitors and labels that can be unticked, and those that look as if they should be.
 import unicode
-import ./cells { Column, Table, Value }
+import ./cells { Column, Table, Value, words_in }
 import ./choices { Choices }
 import ./refusal { max_columns }
 import ./roles { having }
@@ -27,18 +27,7 @@ pub fn TickList.matching(self, search: Str) -> List<Value> {
 }
 
 fn says_total(id: Str) -> Bool {
-  if not id.contains("total") { return false }
-  var word = ""
-  for c in "{id} ".chars {
-    if unicode.is_letter(c) {
-      word.push_char(c)
-    } else {
-      if word is "total" | "subtotal" { return true }
-      word.clear()
-    }
-  }
-
-  false
+  id.contains("total") and words_in(id).any(word => word is "total" | "subtotal")
 }
 
 const most_named = 5
