@@ -1,5 +1,6 @@
 import test_tabs { css, open_tab }
 import ./app { adjusted, headline, recorded, slider }
+import ./fewest_field { field, open_imported }
 
 with test_tabs
 
@@ -46,4 +47,36 @@ test "with only two competitors, the choice can still be handed back" {
   tab.click(css(".column"))
   tab.click("Choose for me")
   expect tab.is_disabled("Choose for me")
+}
+
+const classic =
+  "Baker,Loaf,Successes,Attempts\nAl,Buns,80,100\nAl,Rye,2,10\nBo,Buns,9,10\nBo,Rye,30,100\n"
+
+const every_loaf = "Al did better overall, yet Bo did better for every loaf."
+
+test "a reversal in one subgroup doesn't take the headline, but can be chosen" {
+  tab = open_imported(classic + "Cy,Rye,1,4")
+  expect headline(tab) == every_loaf and tab.texts(css(".column")) == ["Loaf 2 pairs reverse"]
+  tab.type("With", "Cy")
+  expect headline(tab)
+    == "Al did better overall, yet Cy did better for the only loaf that both tried."
+  expect tab.texts(css(".verdict-label")) == ["Full reversal"]
+}
+
+test "nor does a column whose reversal is in one subgroup" {
+  tab = open_imported(
+    "Baker,Day,Loaf,Successes,Attempts\nAl,Mon,Buns,80,100\nAl,Tue,Rye,2,10\nBo,Tue,Buns,9,10\nBo,Tue,Rye,30,100"
+  )
+  expect headline(tab) == every_loaf
+  expect tab.texts(css(".column")) == ["Day Full reversal", "Loaf Full reversal"]
+  tab.click(css(".column:first-of-type"))
+  expect headline(tab)
+    == "Al did better overall, yet Bo did better for the only day that both tried."
+}
+
+test "only subgroups with enough attempts count towards the headline" {
+  tab = open_imported(classic + "Al,Bagels,5,10\nCy,Buns,1,1\nCy,Rye,25,100\nCy,Bagels,1,1")
+  expect headline(tab) == "Al did better overall, yet Cy did better for every loaf."
+  tab.type(field, "2")
+  expect headline(tab) == "Al did better overall, yet Bo did better for every loaf that both tried."
 }

@@ -30,7 +30,7 @@ const two_days = """
   Bo,Rye,Tue,0,2
   """
 
-fn open_imported(text: Str) -> BrowserTab {
+pub fn open_imported(text: Str) -> BrowserTab {
   tab = open_mine()
   import_text(tab, text)
   tab

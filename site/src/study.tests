@@ -17,6 +17,18 @@ test "the page finds the column that reverses, and the pair with the widest lead
   expect found.runners.map(runner => runner.tone) == [0, 2, 5, 8, 11]
 }
 
+test "each example opens on the column and the pair that it's there to show" {
+  (example, column, leader, rival) = each(
+    (Example.bakers, "Loaf", "Ada", "Elsa"),
+    (Example.kidney, "Stone size", "Keyhole surgery", "Open surgery"),
+    (Example.airlines, "Airport", "America West", "Alaska"),
+    (Example.berkeley, "Department", "Men", "Women"),
+    (Example.gardeners, "Seed", "Hana", "Ivo"),
+  )
+  found = study_of(example.original())
+  expect found.column == column and found.compared_names() == (Text(leader), Text(rival))
+}
+
 test "the kidney operations change places as their mixes even out" {
   // The same mix is 357 small stones and 343 large. The lead of 4.57 points becomes one of 5.38 the
   // other way, so they meet 45.9% of the way there.
