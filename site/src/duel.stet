@@ -53,6 +53,24 @@ pub spec fn reverses(leader: Scorecard, rival: Scorecard, fewest: Fewest) -> Boo
     }
 }
 
+// Whether `found` is a full reversal if the split has any, and none has more subgroups with enough
+// attempts.
+pub spec fn is_broadest(found: Duel?, split: Split, fewest: Fewest) -> Bool {
+  every leader in split.cards {
+    every rival in split.cards {
+      if reverses(leader, rival, fewest) {
+        found is some(pair)
+          and pair.verdict == :full
+          and pair.shared - pair.set_aside >= count_enough(leader, rival, fewest)
+      }
+    }
+  }
+}
+
+spec fn count_enough(first: Scorecard, second: Scorecard, fewest: Fewest) -> Int {
+  range_list(0, first.parts.size).count(at => has_enough(first, second, at, fewest))
+}
+
 // Whether the pair's verdict, and the counts that are quoted with it, are true of their cards.
 pub spec fn is_judged(split: Split, pair: Duel, fewest: Fewest) -> Bool {
   if pair.leader >= split.cards.size or pair.rival >= split.cards.size { return false }

@@ -138,6 +138,29 @@ fn strongest_verdict(entries: [Entry], columns: [Int], fewest: Fewest) -> Text {
   verdicts.last_where(verdict => found.has(verdict)) else "Nothing to compare yet"
 }
 
+// Each full reversal's column, number of subgroups with enough attempts, and overall lead. The
+// headline's is first. It has the most subgroups, then the column with the most pairs, then the
+// earlier column, and then the widest lead.
+fn full_reversals(entries: [Entry], columns: [Int], fewest: Fewest) -> List<(Int, Int, F64)> {
+  var found = List<(Int, Int, F64)>()
+  for column in columns {
+    for a in Player.all {
+      for b in Player.all {
+        compared = gaps(entries, column, a, b, fewest).size
+        if compared > 0 and is_reversed(entries, column, a, b) {
+          found.push((column, compared, lead(entries, a, b)))
+        }
+      }
+    }
+  }
+
+  found.sorted_by(it => (-it.1, -found.count(other => other.0 == it.0), it.0, -it.2))
+}
+
+fn lead(entries: [Entry], leader: Player, rival: Player) -> F64 {
+  (rate(entries, leader) else panic("they tried")) - (rate(entries, rival) else panic("they tried"))
+}
+
 fn counts_of(entries: [Entry], player: Player) -> Text {
   own = entries.filter(entry => entry.player == player)
   attempts = own.sum(entry => entry.hits + entry.misses)
@@ -281,8 +304,8 @@ fn check_choice(
   shown = entries.filter(entry => not is_narrowed or chosen.has(entry.player))
   check_rates(found, shown, column, step)
 
+  columns: List<Int> = if chosen_column is none { [0, 1] } else { [column] }
   if chosen.size < 2 {
-    columns: List<Int> = if chosen_column is none { [0, 1] } else { [column] }
     expect announce(found).label == strongest_verdict(entries, columns, fewest)
   }
 
@@ -290,6 +313,9 @@ fn check_choice(
   (leader, rival) = (player_named(names.0), player_named(names.1))
   if chosen.size == 2 {
     expect chosen == [leader, rival] or chosen == [rival, leader]
+  } else if full_reversals(entries, columns, fewest).first() is some(best) {
+    compared = gaps(entries, column, leader, rival, fewest).size
+    expect (column, compared, lead(entries, leader, rival)) == best
   }
 
   check_words(found, shown, column, leader, rival, fewest)

@@ -1,5 +1,5 @@
 // Everything that the page shows about one sheet, split one way.
-import ./duel { Duel, duel, is_judged }
+import ./duel { Duel, duel, is_broadest, is_judged }
 import ./mix {
   Step, blend, everyone_tried, is_blend, is_rate_on, is_same_mix, last_step, rate_on, same_mix,
   same_mix_has_what_everyone_tried, same_mix_rates_everyone, same_mix_uncovers_reversal,
@@ -110,6 +110,17 @@ pub fn study(survey: Survey, choice: Choice) -> Study {
       and not (choice.pair is some((first, second)) and is_pair_in(sheet.records, first, second)) {
     every at in 0..sheet.columns.size {
       if has_full_reversal(sheet.records, at, survey.fewest) { result.duel?.verdict == :full }
+    }
+  }
+
+  // With no pair chosen, no full reversal has more subgroups with enough attempts than the one
+  // that's shown. That's among all the columns, unless one is chosen.
+  claim if not (choice.pair is some((first, second)) and is_pair_in(sheet.records, first, second)) {
+    every finding in survey.findings {
+      if finding.column == result.column
+          or not (choice.column is some(column) and sheet.columns.has(column)) {
+        is_broadest(result.duel, finding.split, survey.fewest)
+      }
     }
   }
 
