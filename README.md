@@ -18,9 +18,11 @@ It's written in Stet, whose pages are experimental. It has only been tried in Ch
 1. Subgroup successes and attempts add up exactly to the overall counts. A record with no label is counted in a subgroup called "(blank)".
 2. A full reversal is announced only when one competitor is strictly ahead overall, and strictly behind in every subgroup that both tried. They have to share at least one with enough attempts, and a tie doesn't oppose.
 3. An empty subgroup is unknown. It has no rate and no place in a ranking, and it's never treated as a failure.
+4. With nothing chosen, no full reversal has more shared subgroups with enough attempts than the one in the headline.
 
 Where the brief is silent, the page does this:
 
+- Where full reversals have equally many such subgroups, the page opens on the column in which the most pairs reverse, or else the first. In a column, it shows the pair with the widest overall lead.
 - The same mix is everyone's attempts pooled, over the subgroups that all of them tried. The page says what that leaves out, and turns the slider off if nothing is left. Someone with no attempts at all has no stripe, and doesn't count as one of "all". **Only these two** makes the mix from just the pair's records.
 - A subgroup's ease is the plain average of the rates of the competitors shown who tried it. The small rainbows, the bars and their key go from the easiest to the hardest. Equal averages are in the order in which they first appear in the records, and a subgroup that nobody tried is the last small rainbow.
 - Stripes show order, and not the size of a lead. Only the big rainbow's feet carry data: the ranking as recorded on the left, and at the slider's mix on the right. Equal rates share a place in the lists, and lie side by side. Partway along the slider, stripes that are passing each other overlap by up to a third, and then change sides. So both show down to the cloud, and they cross above it.
@@ -125,6 +127,7 @@ These hold for all records, and every choice of column, pair and fewest attempts
 
 - "Full reversal" is true of the records, by rule 2, for the two competitors and the column that its headline names. It's also true with nothing set aside, so **Fewest attempts** never makes one (wording.stet, reversal.stet).
 - If no column or pair is chosen, a full reversal in any column is announced. The same goes once all that was chosen has gone from the records (study.stet, survey.stet).
+- With no pair chosen, no full reversal has more shared subgroups with enough attempts than the one in the headline. That's among all the columns, or in the chosen one (study.stet, duel.stet).
 - A chosen column or pair is the one that's shown, as long as it's in the records. A chosen pair get "Full reversal" exactly when they reverse in the column that's shown. With no pair chosen, it's announced exactly when any pair there do (study.stet).
 - Every other verdict is true of the pair and the column that are shown. So are the numbers of subgroups that are shared, set aside, reversed and tied (duel.stet).
 - A subgroup is highlighted as reversed exactly when it opposes the pair's overall order, and both have enough attempts there (wording.stet).
@@ -179,7 +182,7 @@ It's proved that the table's rows are counted as the roles, marks and ticks say.
 
 - The words of the other verdicts, the line of counts under a headline, the remark on a subgroup that's set aside, and that the page picks the strongest verdict when there's no full reversal. model.tests compares these with a slow model, on generated records and choices.
 - What **Fewest attempts** takes, and when it goes back to 1.
-- Which of several equal verdicts is shown, the marks for shared places, the colors, the rounding and the rest of the wording.
+- Which of several equally strong verdicts is shown, the marks for shared places, the colors, the rounding and the rest of the wording.
 - The stripes' curves, which use floats. arcs.tests compares their feet and crossings with the two lists, on generated records whose rates can be too close for a float to tell apart. It also measures how much of each stripe shows at the right cloud, and that each crossing is above the clouds.
 - Which spelling a name takes, when a name or a new heading is refused, reading typed counts, reading and writing CSV, saving and Undo, and that a choice follows a renamed column.
 - That pasted lines are never joined unseen. pasting.tests tries generated tables with quotes anywhere, and each column of the grid.

@@ -29,6 +29,11 @@ pub data Duel {
 // The number of subgroups in which both have enough attempts.
 pub fn Duel.compared(self) -> Int { @shared - @set_aside }
 
+// How many subgroups with enough attempts bear out a full reversal. It's 0 for any other verdict.
+pub fn Duel.breadth(self) -> Int {
+  if @verdict == :full { @compared() } else { 0 }
+}
+
 pub spec fn is_shared(first: Scorecard, second: Scorecard, at: Int) -> Bool {
   first.parts[at].attempts > 0 and second.parts[at].attempts > 0
 }
@@ -57,13 +62,15 @@ pub spec fn reverses(leader: Scorecard, rival: Scorecard, fewest: Fewest) -> Boo
 // attempts.
 pub spec fn is_broadest(found: Duel?, split: Split, fewest: Fewest) -> Bool {
   every leader in split.cards {
-    every rival in split.cards {
-      if reverses(leader, rival, fewest) {
-        found is some(pair)
-          and pair.verdict == :full
-          and pair.shared - pair.set_aside >= count_enough(leader, rival, fewest)
-      }
-    }
+    every rival in split.cards { covers(found, leader, rival, fewest) }
+  }
+}
+
+spec fn covers(found: Duel?, leader: Scorecard, rival: Scorecard, fewest: Fewest) -> Bool {
+  if reverses(leader, rival, fewest) {
+    found is some(pair)
+      and pair.verdict == :full
+      and pair.shared - pair.set_aside >= count_enough(leader, rival, fewest)
   }
 }
 
@@ -131,6 +138,8 @@ pub fn duel(split: Split, first: Size, second: Size, fewest: Fewest) -> Duel {
   claim (result.leader, result.rival) == (first, second)
     or (result.leader, result.rival) == (second, first)
   claim is_judged(split, result, fewest)
+  claim result.shared - result.set_aside
+    == count_enough(split.cards[result.leader], split.cards[result.rival], fewest)
   claim if fewest == 1 { result.set_aside == 0 }
 
   is_behind = split.cards[first].overall.against(split.cards[second].overall) == :behind
@@ -158,6 +167,7 @@ fn count_subgroups(leader: Scorecard, rival: Scorecard, fewest: Fewest) -> (Int,
   claim (result.0 > result.1)
     == any at in 0..leader.parts.size { has_enough(leader, rival, at, fewest) }
   claim result == counts_in(leader, rival, leader.parts.size, fewest)
+  claim result.0 - result.1 == count_enough(leader, rival, fewest)
   claim 0 <= result.1 and 0 <= result.2 <= result.0 - result.1
   claim (result.2 == result.0 - result.1) == every at in 0..leader.parts.size {
     if has_enough(leader, rival, at, fewest) { beats(rival.parts[at], leader.parts[at]) }
@@ -166,6 +176,8 @@ fn count_subgroups(leader: Scorecard, rival: Scorecard, fewest: Fewest) -> (Int,
   var shared = 0, set_aside = 0, opposed = 0, tied = 0
   for at, part in leader.parts {
     invariant (shared, set_aside, opposed, tied) == counts_in(leader, rival, at, fewest)
+    invariant shared - set_aside
+      == range_list(0, at).count(done => has_enough(leader, rival, done, fewest))
     invariant (opposed == shared - set_aside) == every done in 0..at {
       if has_enough(leader, rival, done, fewest) { beats(rival.parts[done], leader.parts[done]) }
     }
@@ -202,25 +214,20 @@ fn all_shared_oppose(leader: Scorecard, rival: Scorecard) -> Bool {
 pub fn strongest_duel(split: Split, fewest: Fewest) -> Duel? {
   claim (result is none) == (split.cards.size < 2)
   claim if result is some(found) { is_judged(split, found, fewest) }
-
-  // If any pair reverses, the search finds one that does.
-  claim every leader in split.cards {
-    every rival in split.cards {
-      if reverses(leader, rival, fewest) { result?.verdict == :full }
-    }
-  }
+  claim is_broadest(result, split, fewest)
 
   var best: Duel? = none
   for second in 0..split.cards.size {
     for first in 0..second {
-      invariant best?.verdict == :full or every later in 0..second {
-        every earlier in 0..later { not either_reverses(split, earlier, later, fewest) }
+      invariant every later in 0..second {
+        every earlier in 0..later { covers_both(best, split, earlier, later, fewest) }
       }
 
-      invariant best?.verdict == :full
-        or every earlier in 0..first { not either_reverses(split, earlier, second, fewest) }
+      invariant every earlier in 0..first { covers_both(best, split, earlier, second, fewest) }
 
       next = duel(split, first, second, fewest)
+      prove covers_both(next, split, first, second, fewest)
+
       if best is some(so_far) and not is_stronger(split, next, so_far) { continue }
       best = next
     }
@@ -229,14 +236,21 @@ pub fn strongest_duel(split: Split, fewest: Fewest) -> Duel? {
   best
 }
 
+spec fn covers_both(found: Duel?, split: Split, first: Int, second: Int, fewest: Fewest) -> Bool {
+  covers(found, split.cards[first], split.cards[second], fewest)
+    and covers(found, split.cards[second], split.cards[first], fewest)
+}
+
 spec fn either_reverses(split: Split, first: Int, second: Int, fewest: Fewest) -> Bool {
   reverses(split.cards[first], split.cards[second], fewest)
     or reverses(split.cards[second], split.cards[first], fewest)
 }
 
-// Between equal verdicts, the one that overturns the wider overall lead is more of a surprise.
+// Between equal verdicts, the one in more subgroups is better evidence. After that, the one that
+// overturns the wider overall lead is more of a surprise.
 fn is_stronger(split: Split, next: Duel, best: Duel) -> Bool {
   if next.verdict != best.verdict { return next.verdict.strength > best.verdict.strength }
+  if next.breadth() != best.breadth() { return next.breadth() > best.breadth() }
   if next.verdict == :partial and next.opposed != best.opposed {
     return next.opposed > best.opposed
   }

@@ -139,6 +139,9 @@ fn study_column(
   proved require is_finding_of(finding, records, column, fewest)
   claim result.fewest == fewest
   claim result.column == finding.column and is_study_of(result, records, column, choice)
+  claim if not (choice.pair is some((first, second)) and is_pair_in(records, first, second)) {
+    result.duel == finding.strongest
+  }
 
   chosen = chosen_duel(finding.split, choice, fewest)
   is_pair_only = choice.is_pair_only and chosen is not none

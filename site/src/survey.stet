@@ -1,5 +1,7 @@
 // Looks for a reversal in every grouping column.
-import ./duel { Duel, Verdict, count_reversals, is_judged, reversals_among, strongest_duel }
+import ./duel {
+  Duel, Verdict, count_reversals, is_broadest, is_judged, reversals_among, strongest_duel,
+}
 import ./reversal { has_full_reversal, split_reverses_with_records }
 import ./sheet { Record, Sheet }
 import ./split { Split, is_split_of, split }
@@ -9,6 +11,8 @@ import ./tally { Fewest }
 pub data Finding { key column: Text, split: Split, strongest: Duel?, reversals: Int }
 
 pub fn Finding.verdict(self) -> Verdict { @strongest?.verdict else :unknown }
+
+pub fn Finding.breadth(self) -> Int { @strongest?.breadth() else 0 }
 
 // Whether a finding is what there is to find in this column of the records.
 pub spec fn is_finding_of(
@@ -20,6 +24,7 @@ pub spec fn is_finding_of(
   is_split_of(finding.split, records, column)
     and (finding.strongest is none) == (finding.split.cards.size < 2)
     and (if finding.strongest is some(pair) { is_judged(finding.split, pair, fewest) })
+    and is_broadest(finding.strongest, finding.split, fewest)
     and (finding.verdict() == :full) == has_full_reversal(records, column, fewest)
     and finding.reversals == reversals_among(finding.split, finding.split.cards.size, fewest)
 }
@@ -62,13 +67,15 @@ pub fn most_telling(findings: [Finding]) -> Size {
   require findings.size > 0
   claim result < findings.size
   claim every finding in findings {
-    if finding.verdict() == :full { findings[result].verdict() == :full }
+    if finding.verdict() == :full {
+      findings[result].verdict() == :full and findings[result].breadth() >= finding.breadth()
+    }
   }
 
   var best: Size = 0
   for at, finding in findings {
-    if (finding.verdict().strength, finding.reversals)
-        > (findings[best].verdict().strength, findings[best].reversals) {
+    if (finding.verdict().strength, finding.breadth(), finding.reversals)
+        > (findings[best].verdict().strength, findings[best].breadth(), findings[best].reversals) {
       best = at
     }
   }
