@@ -52,3 +52,11 @@ test "one press removes one column" {
   press(tab, "Remove the column Oven", any_press("space"))
   expect tab.texts(css(".column span")) == ["Loaf", "Day"]
 }
+
+test "Tab and then Enter keeps the record that was just edited" {
+  tab = open_tab("/?records=kidney")
+  before = rows(tab)
+  tab.click(css(".record-grid td", text: "87"))
+  for key in ["9", "0", "tab", "enter"] { tab.press(key) }
+  expect rows(tab) == ["Open surgery Small 81 90"] + before[1..]
+}
