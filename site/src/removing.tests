@@ -60,3 +60,25 @@ test "Tab and then Enter keeps the record that was just edited" {
   for key in ["9", "0", "tab", "enter"] { tab.press(key) }
   expect rows(tab) == ["Open surgery Small 81 90"] + before[1..]
 }
+
+const typing_keys: List<Text> = ["tab", "enter", "shift+tab", "shift+enter"]
+
+// Each run starts with Enter, since outside an edit Tab leaves the cells, and that ends the run.
+test "from any cell, no run of Tab and Enter changes the records" {
+  set_time_limit(120s)
+  column = each(1..=5)
+  tab = open_tab("/?records=kidney")
+  before = rows(tab)
+  for run in 0..16 {
+    tab.click(
+      css(".record-grid tr:has([aria-label='Remove record 2']) td:nth-child({min(column, 4)})")
+    )
+    if column == 5 { tab.press("right") }
+    for key in ["enter", typing_keys[run / 4], typing_keys[run % 4]] {
+      if tab.count(css(".record-grid :is([role=grid], input):focus")) == 1 { tab.press(key) }
+    }
+
+    tab.press("escape")
+    expect rows(tab) == before
+  }
+}
