@@ -31,6 +31,7 @@ Where the brief is silent, the page does this:
 - Names and labels that differ only in capitals or surrounding spaces take the spelling that's already there.
 - A sheet holds up to 12 competitors, 6 grouping columns and 1,000 records, each of up to a billion attempts.
 - A count may have commas between its thousands in the form, the grid and an import.
+- In the grid, Tab and Enter never remove a record. Click its **Remove** button, or go to that cell with the arrow keys and press **F2**.
 - A chosen column stays chosen when it's renamed in this tab, and when that's undone or redone. If another tab renames it, the page chooses again.
 - A change is refused if another tab has changed the records since they were shown.
 

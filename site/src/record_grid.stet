@@ -76,8 +76,9 @@ fn columns(sheet: Sheet) -> List<data_table.Column> {
 }
 
 pub view RecordGrid(book: notebook) {
-  // The grid opens a Remove cell for a key, but also for its repeats and for a double click, which
-  // would take the next record too. So a record that's opened goes only when the key is let go.
+  // The grid opens a Remove cell for F2, but also for its repeats and for a double click, which
+  // would take the next record too, and for Enter, which people press after Tab as they type. So a
+  // record that's opened goes only when F2 is let go.
   var opened: Int? = none
   var was_refused = false
 
@@ -120,7 +121,7 @@ pub view RecordGrid(book: notebook) {
     // The grid has acted on a paste by the time that it bubbles up to here.
     on.mount={element.on_paste(paste => screen(paste), capture: true)}
     on.paste={warn_of_joined_lines(event)}
-    on.keyup={if @opened.take() is some(id) { remove(id) }}
+    on.keyup={if @opened.take() is some(id) and event.key == "F2" { remove(id) }}
     on.focusout={@opened = none}
     on.dblclick={@opened = none}
   >

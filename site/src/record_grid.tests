@@ -64,13 +64,13 @@ test "a double click on Remove removes just that record" {
   expect tab.count(css(".record-grid tbody tr")) == 3
 }
 
-test "and so does holding Enter down" {
+test "and so does holding F2 down" {
   tab = open_kidney()
   tab.click(css(".record-grid td", text: "87"))
   tab.press("right")
-  tab.key_down("enter")
-  tab.key_repeat("enter")
-  tab.key_up("enter")
+  tab.key_down("f2")
+  tab.key_repeat("f2")
+  tab.key_up("f2")
   expect tab.count(css(".record-grid tbody tr")) == 3
 }
 

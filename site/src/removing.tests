@@ -7,11 +7,9 @@ with test_tabs
 type Press = click | double_click(down: F64) | key(Text) | held_key(Text)
 
 // `down` is how far down the button the pointer is, since things move once one has gone.
-fn any_press(other_key: Str) -> Press {
-  presses: List<Press> = [
-    :click, :double_click(0.1), :double_click(0.9), :key("enter"), :key(other_key),
-    :held_key("enter"), :held_key(other_key),
-  ]
+fn any_press(keys: [Text]) -> Press {
+  var presses: List<Press> = [:click, :double_click(0.1), :double_click(0.9)]
+  for key in keys { presses.extend([:key(key), :held_key(key)]) }
   presses[each(0..presses.size)]
 }
 
@@ -39,7 +37,7 @@ test "one press removes one record" {
   before = rows(tab)
   tab.click(css(".record-grid td", text: "233"))
   tab.press("right")
-  press(tab, "Remove record 2", any_press("f2"))
+  press(tab, "Remove record 2", any_press(["f2"]))
   tab.press("left")
   expect rows(tab) == before.filter(row => row != "Alaska Phoenix 221 233")
 }
@@ -49,7 +47,7 @@ test "one press removes one column" {
   tab = open_tab("/")
   tab.click("Columns")
   tab.focus("Remove the column Oven")
-  press(tab, "Remove the column Oven", any_press("space"))
+  press(tab, "Remove the column Oven", any_press(["enter", "space"]))
   expect tab.texts(css(".column span")) == ["Loaf", "Day"]
 }
 
