@@ -49,7 +49,7 @@ test "with only two competitors, the choice can still be handed back" {
   expect tab.is_disabled("Choose for me")
 }
 
-const classic =
+pub const classic =
   "Baker,Loaf,Successes,Attempts\nAl,Buns,80,100\nAl,Rye,2,10\nBo,Buns,9,10\nBo,Rye,30,100\n"
 
 const every_loaf = "Al did better overall, yet Bo did better for every loaf."

@@ -1,5 +1,7 @@
 import test_tabs { BrowserTab, css, open_tab, role, wait }
 import ./app { adjusted, recorded, slider }
+import ./chooser { classic }
+import ./fewest_field { open_imported }
 import ./records { add, open_mine }
 
 with test_tabs
@@ -116,6 +118,24 @@ test "the bars start at each baker's own mix, and end up all the same" {
   }
 
   expect tab.texts(css(".mix-key span")) == ["Buns", "Baguette", "Rye", "Sourdough"]
+}
+
+fn note(tab: BrowserTab) -> Text { tab.texts(css(".mix-note")).join("") }
+
+test "a share that's nearly all or nothing doesn't read as 100% or 0%" {
+  tab = open_imported(
+    "Baker,Loaf,Successes,Attempts\nAl,Buns,900,1000\nAl,Rye,1,4\nBo,Buns,2,2\nBo,Rye,300,1000"
+  )
+  expect note(tab).contains("“Buns” made up 99.6% of the attempts for Al, and 0.2% for Bo.")
+  expect bar(tab, "recorded", 0) == ["Buns: 99.6% of the mix", "Rye: 0.4% of the mix"]
+}
+
+test "other shares are whole percentages, and one that's really nothing is 0%" {
+  tab = open_imported(classic + "Cy,Rye,1,4")
+  for (rival, share) in [("Bo", "9%"), ("Cy", "0%")] {
+    tab.type("With", rival)
+    expect note(tab).contains("“Buns” made up 91% of the attempts for Al, and {share} for {rival}.")
+  }
 }
 
 test "a bar's parts are as wide as their shares, and shaded as the key says" {
