@@ -2,6 +2,7 @@
 import page
 import ./ease { Shade }
 import ./mix { Step }
+import ./rate { Rate }
 import ./shares { shares }
 import ./study { Study }
 
@@ -15,7 +16,7 @@ pub view Board(title: Str, study: Study, shades: [Shade], step: Step, ...section
           <span class="place">{standing.place_text()}</span>
           <span class="name">{runner.name}</span>
           <b class="percent">{standing.percent}</b>
-          <MixBar study={study} shades={shades} percents={shares(study, standing.who, step)}/>
+          <MixBar study={study} shades={shades} mix={shares(study, standing.who, step)}/>
         </li>
       }
     </ol>
@@ -23,10 +24,10 @@ pub view Board(title: Str, study: Study, shades: [Shade], step: Step, ...section
 }
 
 // A bar is one stop for Tab, and the arrows move along it, so that each part's tooltip can be read.
-view MixBar(study: Study, shades: [Shade], percents: [F64]) {
+view MixBar(study: Study, shades: [Shade], mix: [Rate]) {
   var id = page.uuid()
   var visited: Size = 0
-  live parts = shades.filter(it => (percents.get(it.subgroup) else 0.0) > 0.0)
+  live parts = shades.filter(it => mix.get(it.subgroup) is some(share) and not share.top.is_zero())
   live current = min(@visited, @parts.size - 1)
 
   fn go_to(at: Int) {
@@ -39,8 +40,8 @@ view MixBar(study: Study, shades: [Shade], percents: [F64]) {
     on.keydown.right.prevent={go_to(@current + 1)}
   >
     for at, it in @parts {
-      percent = percents[it.subgroup]
-      label = "{study.split.subgroups[it.subgroup]}: {percent.to_fixed(0)}% of the mix"
+      share = mix[it.subgroup]
+      label = "{study.split.subgroups[it.subgroup]}: {share.short_percent()} of the mix"
       <span
         id="share-{@id}-{at}"
         class="shade"
@@ -49,7 +50,7 @@ view MixBar(study: Study, shades: [Shade], percents: [F64]) {
         data-tip={label}
         tabindex={if at == @current { 0 } else { -1 }}
         on.focus={@visited = at}
-        style.flex-grow={percent}
+        style.flex-grow={100.0 * share.rough()}
         style.--shade="{it.shade}%"
       ></span>
     }

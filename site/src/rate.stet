@@ -66,6 +66,15 @@ pub fn Rate.percent(self, decimals: Int = 1) -> Text {
   percent_text(units, decimals)
 }
 
+// How a share of the mix is given.
+pub fn Rate.short_percent(self) -> Text {
+  claim (result == "100%") == (@top.value() == @bottom.value())
+  claim (result == "0%") == (@top.value() == 0)
+  claim is_fair_to(result, self)
+
+  "{(100.0 * @rough()).to_fixed(0)}%"
+}
+
 // `units` counts in the last decimal place.
 fn percent_text(units: Size, decimals: Int) -> Text {
   require 1 <= decimals <= 12
