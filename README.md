@@ -27,6 +27,7 @@ Where the brief is silent, the page does this:
 - A subgroup's ease is the plain average of the rates of the competitors shown who tried it. The small rainbows, the bars and their key go from the easiest to the hardest. Equal averages are in the order in which they first appear in the records, and a subgroup that nobody tried is the last small rainbow.
 - Stripes show order, and not the size of a lead. Only the big rainbow's feet carry data: the ranking as recorded on the left, and at the slider's mix on the right. Equal rates share a place in the lists, and lie side by side. Partway along the slider, stripes that are passing each other overlap by up to a third, and then change sides. So both show down to the cloud, and they cross above it.
 - A ranking's rates have the fewest decimals, from one to six, with which different rates look different and none reads as 100% or 0% unless it's exactly that. Where six aren't enough, such a rate reads ">99.999999%" or "<0.000001%".
+- A share of the mix, in the bars or the note under the slider, is a whole percentage, unless that would falsely read 100% or 0%. Then it has the fewest decimals that don't, up to six, and past that it reads as such a rate does.
 - The table of counts shows every count and "unknown (0 tried)" in full, and scrolls sideways if it has to.
 - Names and labels that differ only in capitals or surrounding spaces take the spelling that's already there.
 - A sheet holds up to 12 competitors, 6 grouping columns and 1,000 records, each of up to a billion attempts.
@@ -146,6 +147,7 @@ These hold for all records, and every choice of column, pair and fewest attempts
 - In the same mix, a subgroup that everyone tried weighs as much as all their attempts there, and any other weighs nothing. A rate on that mix is the exact weighted average, and the slider moves to it in a straight line from the recorded rate (mix.stet, study.stet).
 - The same mix is possible exactly when there's a subgroup that everyone tried. Then everyone with attempts has a rate on it, and a fully reversed pair have swapped places (study.stet).
 - When the page says how far along the slider the rival passes the leader, that's the first step at which the rival is ahead. There's always such a step if a fully reversed pair can have the same mix (study.stet).
+- A share of the mix reads as 100% or 0% just when its exact fraction is that. Working out the fraction, and how many decimals it gets, are only tested (rate.stet).
 
 **The rankings**
 

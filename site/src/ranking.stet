@@ -1,5 +1,5 @@
 // Puts competitors in order of their rates.
-import ./rate { Rate, exceeds, is_bound, is_fair_to, is_rate_of, rate_of }
+import ./rate { Rate, exceeds, is_bound, is_fair_to, is_rate_of, most_decimals, rate_of }
 import ./tally { Fewest, Tally }
 
 // `who` is a position among a split's cards. Someone whose rate is unknown has no place, and so
@@ -177,8 +177,6 @@ fn place_among(rate: Rate?, rates: [Rate?]) -> Int? {
   own = try rate
   1 + rates.count(other => other is some(known) and known.is_above(own))
 }
-
-const most_decimals = 6
 
 // Uses one decimal, or more if two different rates would otherwise look the same, or one would
 // round to all or nothing.

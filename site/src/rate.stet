@@ -52,6 +52,8 @@ pub spec fn is_fair_to(text: Str, rate: Rate) -> Bool {
     and if reads_as(text, 0) { rate.top.value() == 0 }
 }
 
+pub const most_decimals = 6
+
 // Such as "62.5%", rounded half up. A rate that would only round to all or nothing is given a bound
 // instead, such as ">99.9%".
 pub fn Rate.percent(self, decimals: Int = 1) -> Text {
@@ -59,20 +61,35 @@ pub fn Rate.percent(self, decimals: Int = 1) -> Text {
   claim is_fair_to(result, self)
 
   all = 100 * 10.pow(decimals)
-  units = @top.mul_int(all).div_rounded(@bottom, :half_up)?.to_int()
-    else panic("a rate is between 0 and 1")
+  units = @rounded(all)
   if units == 0 and not @top.is_zero() { return "<{percent_text(1, decimals)}" }
   if units == all and @top.compare(@bottom) != 0 { return ">{percent_text(all - 1, decimals)}" }
   percent_text(units, decimals)
 }
 
-// How a share of the mix is given.
+// A whole percentage, such as "63%", unless that would falsely read as all or nothing. Then it has
+// the fewest decimals that don't, or else a bound.
 pub fn Rate.short_percent(self) -> Text {
   claim (result == "100%") == (@top.value() == @bottom.value())
   claim (result == "0%") == (@top.value() == 0)
   claim is_fair_to(result, self)
 
-  "{(100.0 * @rough()).to_fixed(0)}%"
+  if @top.is_zero() { return "0%" }
+  if @top.compare(@bottom) == 0 { return "100%" }
+  whole = @rounded(100)
+  if 0 < whole < 100 { return "{whole}%" }
+  for decimals in 1..most_decimals {
+    text = @percent(decimals: decimals)
+    if not is_bound(text) { return text }
+  }
+
+  @percent(decimals: most_decimals)
+}
+
+// The rate as a number out of `all`, rounded half up.
+fn Rate.rounded(self, all: Int) -> Int {
+  @top.mul_int(all).div_rounded(@bottom, :half_up)?.to_int()
+    else panic("a rate is between 0 and 1")
 }
 
 // `units` counts in the last decimal place.
