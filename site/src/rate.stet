@@ -88,8 +88,7 @@ pub fn Rate.short_percent(self) -> Text {
 
 // The rate as a number out of `all`, rounded half up.
 fn Rate.rounded(self, all: Int) -> Int {
-  @top.mul_int(all).div_rounded(@bottom, :half_up)?.to_int()
-    else panic("a rate is between 0 and 1")
+  @top.mul_int(all).div_rounded(@bottom, :half_up)?.to_int() else panic("a rate is between 0 and 1")
 }
 
 // `units` counts in the last decimal place.

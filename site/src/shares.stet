@@ -11,7 +11,10 @@ pub fn shares(study: Study, who: Size, step: Step) -> List<Rate> {
   card = study.split.cards[who]
   if card.overall.is_empty() { return [] }
   total_weight = study.mix.sum()
+  nothing = part_of(0, 1)
   List.filled_by(card.parts.size, subgroup => {
+    // One that they never tried isn't in the same mix either. In a wide column that's most of them.
+    if card.parts[subgroup].is_empty() { return copy nothing }
     own = part_of(card.parts[subgroup].attempts, card.overall.attempts)
     if step == 0 or total_weight <= 0 { return own }
     blend(own, part_of(study.mix[subgroup], total_weight), step)

@@ -226,7 +226,9 @@ pub fn mix_note(study: Study) -> Text {
 // Points to the subgroup where the leader's mix most outweighs the rival's.
 fn imbalance(study: Study, pair: Duel) -> Text {
   (leaders, rivals) = (shares(study, pair.leader, 0), shares(study, pair.rival, 0))
-  at = List.filled_by(leaders.size, at => at).max_by(at => 100.0 * leaders[at].rough() - 100.0 * rivals[at].rough())
+  at = List
+      .filled_by(leaders.size, at => at)
+      .max_by(at => 100.0 * leaders[at].rough() - 100.0 * rivals[at].rough())
     else panic("there are subgroups")
   (leader, rival) = (study.runners[pair.leader].name, study.runners[pair.rival].name)
   "“{study.split.subgroups[at]}” made up {leaders[at].short_percent()} of the attempts for {leader}, and {rivals[at].short_percent()} for {rival}."
