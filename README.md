@@ -28,7 +28,7 @@ Where the brief is silent, the page does this:
 - Stripes show order, and not the size of a lead. Only the big rainbow's feet carry data: the ranking as recorded on the left, and at the slider's mix on the right. Equal rates share a place in the lists, and lie side by side. Partway along the slider, stripes that are passing each other overlap by up to a third, and then change sides. So both show down to the cloud, and they cross above it.
 - A ranking's rates have the fewest decimals, from one to six, with which different rates look different and none reads as 100% or 0% unless it's exactly that. Where six aren't enough, such a rate reads ">99.999999%" or "<0.000001%".
 - A share of the mix, in the bars or the note under the slider, is a whole percentage, unless that would falsely read 100% or 0%. Then it has the fewest decimals that don't, up to six, and past that it reads as such a rate does.
-- The table of counts shows every count and "unknown (0 tried)" in full, and scrolls sideways if it has to.
+- The table of counts scrolls sideways if it has to, to make room for its counts and "unknown (0 tried)". Limits says what can still be cut short.
 - Names and labels that differ only in capitals or surrounding spaces take the spelling that's already there.
 - A sheet holds up to 12 competitors, 6 grouping columns and 1,000 records, each of up to a billion attempts.
 - A count may have commas between its thousands in the form, the grid and an import.
@@ -53,8 +53,9 @@ These always hold:
 1. With the field at 1, nothing is thin, and every answer is as it would be without the field.
 2. The field never changes a record or an overall rate.
 3. A small rainbow never gives a thin result a rate or a place.
+4. A subgroup that's set aside can still stop a full reversal. If the rival did better in all those with enough attempts, but not in one that's set aside, the verdict is "Partly reversed", and the line under the headline says why.
 
-**An open question for the owner:** should a subgroup that's set aside still be able to stop a full reversal? For now it can, since the brief announces one "only when every shared subgroup opposes the overall order". So if the rival did better in all those with enough attempts, but not in one that's set aside, the verdict is "Partly reversed", and the line under the headline says why. Otherwise Admissions would be a full reversal at 342, though men did better in two departments.
+In detail:
 
 - In a small rainbow, a thin result keeps its counts, and has a dotted stripe and "too few" for its rate. Thin results come after the ranked ones and before the unknown, in the records' order.
 - A subgroup that the pair both tried is set aside if either is thin there, and its remark says so. It's no evidence of a reversal, and isn't counted in "2 of the 3 subgroups" or as a tie. One that either never tried is unknown, and not set aside.
@@ -70,7 +71,7 @@ The teacher says how a table is read, and sees the result first. Nothing changes
 
 These always hold:
 
-1. Every row is counted once, has no attempts, or is left out, and those numbers add up to all the rows. Each competitor's imported counts are exactly the sum of their counted rows, and are what the preview showed.
+1. Every row that's read is counted once, has no attempts, or is left out, and those numbers add up to all the rows. Each competitor's imported counts are exactly the sum of their counted rows, and are what the preview showed.
 2. A row that's not tried, or has blank counts, never counts as a failure.
 3. A file from **Download** imports as the same records.
 
@@ -96,7 +97,7 @@ These always hold:
 
 **Leaving rows out**
 
-- A row with an unticked competitor or label is left out, and a bad cell in it, or in an ignored column, does no harm. A value that's new to the text starts ticked.
+- A row with an unticked competitor or label is left out, and a bad count or outcome in it, or in an ignored column, does no harm. A stray quote matters wherever it is. A value that's new to the text starts ticked.
 - A ticked name or label with the whole word "total" or "subtotal" gets a warning, and is allowed.
 - In every list, values that differ only in capitals or surrounding spaces are one.
 - A list of over 40 values is in pages, with a search. **Tick all** and **Untick all** cover the whole column, whatever is shown. Labels aren't listed while there are over six Groups.
@@ -107,15 +108,35 @@ These always hold:
 
 ## Limits
 
-- An import's starting roles are a guess, so check them. "Admitted, Rejected" starts as successes and attempts, and a last column of percentages can start as attempts.
-- Ditto marks aren't read as "the same as above", so replace them with what they stand for. If you import in spite of the warning, the rows between two of them are lost. Two on the same line join cells and not lines, and get no warning.
-- A label of two lines can be imported, with that warning, but can't be pasted into the grid.
+**Importing and pasting**
+
+- The starting roles are a guess, so check them. "Admitted, Rejected" and "Failures, Attempts" both start as successes and attempts. So can "Attempts, Rate", where a column of percentages comes last. A row with one blank count can make 1s and 0s start as an outcome.
+- Ditto marks aren't read as "the same as above", so replace them with what they stand for. If you import in spite of the warning, rows are lost, and one can get another's counts. Two on the same line join cells and not lines, and get no warning.
+- A cell such as `"Best yet" said Jo`, or a quote that's never closed, has the whole import refused, even in an ignored column.
+- A label of two lines can be imported, with the warning about ditto marks, but can't be pasted into the grid.
+- A table of "pass" and "fail" with no headings loses its first record, which is taken for them.
+- Rows called "Totals", "Overall" or "All" get no warning, and are counted on top of the rows that they add up.
+- A label that's written once for several rows, as in merged cells, counts only for the first. The rest go to "(blank)", with no warning.
+- An import can drop an apostrophe from the start of a label, so `'90s` becomes `90s`.
 - A table with a column for each topic still has to be reshaped, to have a row for each.
-- A file can be up to 5 MB. With 30,000 rows, a choice or a keystroke in the import dialog takes from a tenth of a second to about one.
-- The order of ease can mislead when different competitors tried different subgroups. One that only the strongest tried can look easy, even if they found it their hardest.
+- A file can be up to 5 MB. With 30,000 rows, a choice or a keystroke in the import dialog takes from a tenth of a second to about two.
+- Escape closes the import dialog at once, and what was pasted or mended there is gone.
+
+**Records**
+
+- An extra space or a no-break space inside a name makes a second competitor, who looks just like the first.
+- **Add record** leaves the cursor at the end of the name that it keeps, so typing the next name joins the two.
+- **Clear all** asks nothing. Undo ends at a reload, so that or an import is then final.
 - A browser that's killed can lose its last minute of saves.
-- Undo ends at a reload, so an import or **Clear all** is then final.
+
+**Reading the page**
+
 - No test of significance is made, and **Fewest attempts** isn't one, so a lead in a small subgroup may be luck.
+- Typing a number that **Fewest attempts** refuses, such as 1001, leaves the last one that it took, 100, in use. That can change the verdict.
+- The order of ease can mislead when different competitors tried different subgroups. One that only the strongest tried can look easy, even if they found it their hardest.
+- The table of counts cuts long names short, so similar ones can look the same. On a touch screen it can also cut off a long overall count.
+- A name that's written from right to left, as in Arabic, jumbles the counts under the headline.
+- In high contrast, the name on the chosen **Split by** button can't be seen.
 
 ## What's proved
 
@@ -159,7 +180,7 @@ These hold for all records, and every choice of column, pair and fewest attempts
 
 **Changes to the records** (sheet.stet)
 
-- Adding or editing records changes nothing if it's refused. If it's accepted, they have the counts that were given, and the other records are left alone. Their names and labels can change only in capitals, surrounding spaces and how an accent was typed. That "Al" and "al" become one competitor is only tested.
+- Adding or editing records changes nothing if it's refused. If it's accepted, they have the counts that were given, and the other records are left alone. Once they've been read, their names and labels can change only in capitals, surrounding spaces and how an accent was typed. That "Al" and "al" become one competitor is only tested.
 - An edit names the record as it was seen, and never overwrites one that differs. That the grid names what the teacher saw is only tested.
 - Records that are up to date, have a label for each column, and are within the limits on records and attempts, can only be refused for a missing name or too many competitors. That they're accepted otherwise is only tested.
 - Removing a record removes just that one. Adding, renaming or removing a column changes no count, no competitor and no other column's labels.
@@ -167,7 +188,7 @@ These hold for all records, and every choice of column, pair and fewest attempts
 
 **An import that's accepted**
 
-It's proved that the table's rows are counted as the roles, marks and ticks say. It isn't proved that those are the rows that were pasted, or that the starting roles are right, and REVIEWS.md has cases where they aren't. So check the roles, and the preview's number of rows. Reading a cell's number, recording a mark or a tick, and accepting a good table are also only tested.
+It's proved that the table's rows are counted as the roles, marks and ticks say. It isn't proved that those are the rows that were pasted, or that the starting roles are right, and Limits has cases where they aren't. So check the roles, and the preview's warnings and number of rows. Reading a cell's number, recording a mark or a tick, and accepting a good table are also only tested.
 
 - It has one Competitor, one to six Groups and no unset column. Each column of counts or outcomes is read as its role says (roles.stet).
 - A row is left out exactly when its competitor or one of its labels is unticked (choices.stet).
@@ -190,6 +211,7 @@ It's proved that the table's rows are counted as the roles, marks and ticks say.
 - Which spelling a name takes, when a name or a new heading is refused, reading typed counts, reading and writing CSV, saving and Undo, and that a choice follows a renamed column.
 - That pasted lines are never joined unseen. pasting.tests tries generated tables with quotes anywhere, and each column of the grid.
 - An import's starting roles and marks, its lists, warnings and refusals, when its rows are pooled, and that a download reads back. import_model.tests compares the records with a slow model's, on generated tables and choices. The preview is drawn from the very sheet that's then imported, and page tests read back both.
+- Which keys remove a record. removing.tests tries runs of Tab and Enter from each column.
 - The views: what the form, the grid and the controls pass to the rules, and everything that's drawn. Page tests read back the rankings, stripes, bars and tables, and compare them with answers that were worked out separately.
 
 The three real examples were typed in without their sources to hand, so check them against those before you quote them.
