@@ -1,10 +1,9 @@
+import ./helpers/values { fraction, record, study_of }
 import ./mix { Step }
 import ./ranking { Standing }
-import ./rate { fraction }
 import ./refusal { max_competitors }
 import ./sheet { Sheet }
-import ./split { record }
-import ./study { Study, study_of }
+import ./study { Study }
 
 fn runner(own: Size, same: Size) -> Runner {
   Runner { name: "", tone: 0, own: fraction(own, 100), same: fraction(same, 100) }

@@ -1,17 +1,4 @@
-import ./sheet { Record }
-import ./split { record, split }
-
-// Makes a split from a list of (successes, attempts) for each competitor.
-pub fn split_of(counts: List<List<(Size, Size)>>) -> Split {
-  var records = List<Record>()
-  for who, row in counts {
-    for at, (successes, attempts) in row {
-      records.push(record("player {who}", ["group {at}"], successes, attempts))
-    }
-  }
-
-  split(records, 0)
-}
+import ./helpers/values { split_of }
 
 fn judge(first: List<(Size, Size)>, second: List<(Size, Size)>, fewest: Fewest = 1) -> Duel {
   duel(split_of([first, second]), 0, 1, fewest)

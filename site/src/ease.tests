@@ -1,6 +1,7 @@
 import ./examples { Example }
+import ./helpers/values { study_of }
 import ./sheet_csv
-import ./study { Choice, study_of }
+import ./study { Choice }
 
 test "the airports are shaded from the most punctual to the least" {
   found = study_of(Example.airlines.original())

@@ -1,6 +1,4 @@
-import ./duel { split_of }
-import ./rate { fraction }
-import ./tally { tally }
+import ./helpers/values { fraction, split_of, tally }
 
 test "the same mix pools everyone's attempts, in the subgroups that all of them tried" {
   expect same_mix(split_of([[(8, 10), (1, 5), (1, 2)], [(3, 4), (9, 30), (0, 0)]])) == [14, 35, 0]

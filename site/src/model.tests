@@ -1,8 +1,9 @@
 // Checks the whole path from records to verdict against a slow model that's written from the brief.
 import ./ease { easiest_first }
+import ./helpers/values { study_of }
 import ./mix { Step }
 import ./sheet { Record, Sheet }
-import ./study { Choice, Study, study_of }
+import ./study { Choice, Study }
 import ./survey { survey }
 import ./tally { Fewest, Tally }
 import ./wording { announce, mix_note, remark_on, summary }

@@ -1,4 +1,4 @@
-import ./rate { fraction }
+import ./helpers/values { fraction }
 
 fn lines(rates: List<Rate?>) -> List<Text> {
   ranking(rates).map(standing => "{standing.place_text()} player {standing.who} {standing.percent}")

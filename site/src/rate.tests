@@ -1,8 +1,4 @@
-import ./tally { tally }
-
-pub fn fraction(successes: Size, attempts: Size) -> Rate {
-  rate_of(tally(successes, attempts)) else panic("there are no attempts")
-}
+import ./helpers/values { fraction, tally }
 
 expect rate_of(tally(0, 0)) is none
 expect fraction(2, 3).percent() == "66.7%"

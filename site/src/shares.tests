@@ -1,6 +1,6 @@
 import ./examples { Example }
+import ./helpers/values { study_of }
 import ./sheet_csv
-import ./study { study_of }
 
 test "the bars show the very mix that each rate is worked out on" (step: Step) {
   found = study_of(Example.gardeners.original())

@@ -1,4 +1,4 @@
-import ./split { record }
+import ./helpers/values { record }
 
 fn bakery() -> Sheet {
   var sheet = Sheet.with_headings("Baker", ["Loaf", "Oven"])

@@ -1,8 +1,4 @@
-import ./tally { tally }
-
-pub fn record(competitor: Str, groups: List<Text>, successes: Size, attempts: Size) -> Record {
-  Record { id: 0, competitor, groups, tally: tally(successes, attempts) }
-}
+import ./helpers/values { record, tally }
 
 const bakes: List<Record> = [
   record("Ada", ["Bun", "Gas"], 8, 10),

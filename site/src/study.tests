@@ -1,10 +1,6 @@
 import ./examples { Example }
+import ./helpers/values { study_of }
 import ./sheet { Sheet }
-import ./survey { survey }
-
-pub fn study_of(sheet: Sheet, choice: Choice = Choice {}, fewest: Fewest = 1) -> Study {
-  study(survey(sheet, fewest), choice)
-}
 
 fn names_at(found: Study, step: Step) -> List<Text> {
   found.ranking_at(step).map(standing => "{found.runners[standing.who].name} {standing.percent}")

@@ -1,4 +1,4 @@
-pub fn tally(successes: Size, attempts: Size) -> Tally { Tally { successes, attempts } }
+import ./helpers/values { tally }
 
 expect tally(3, 4).against(tally(5, 10)) == :ahead
 expect tally(5, 10).against(tally(3, 4)) == :behind

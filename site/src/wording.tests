@@ -1,5 +1,5 @@
+import ./helpers/values { study_of }
 import ./sheet_csv
-import ./study { study_of }
 
 // The rows are separated by spaces.
 fn bakery(rows: Str, fewest: Fewest = 1) -> Study {
