@@ -1,14 +1,8 @@
-import test_tabs { BrowserTab, css, open_tab }
+import test_tabs { css, open_tab }
+import ./helpers/driving { slider }
+import ./helpers/reading { adjusted, headline, recorded }
 
 with test_tabs
-
-pub const slider = "How far to even out the mix"
-
-// The lines of a ranking, such as "1 Ada 68.0%".
-pub fn recorded(tab: BrowserTab) -> List<Text> { tab.texts(css(".recorded li")) }
-pub fn adjusted(tab: BrowserTab) -> List<Text> { tab.texts(css(".adjusted li")) }
-
-pub fn headline(tab: BrowserTab) -> Text { tab.texts(css(".verdict h2")).join("") }
 
 test "the page opens on the bakers' reversal" {
   tab = open_tab("/")

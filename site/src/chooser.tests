@@ -1,6 +1,7 @@
 import test_tabs { css, open_tab }
-import ./app { adjusted, headline, recorded, slider }
-import ./fewest_field { field, open_imported }
+import ./helpers/driving { fewest_attempts, open_imported, slider }
+import ./helpers/reading { adjusted, headline, recorded }
+import ./helpers/tables { classic }
 
 with test_tabs
 
@@ -49,9 +50,6 @@ test "with only two competitors, the choice can still be handed back" {
   expect tab.is_disabled("Choose for me")
 }
 
-pub const classic =
-  "Baker,Loaf,Successes,Attempts\nAl,Buns,80,100\nAl,Rye,2,10\nBo,Buns,9,10\nBo,Rye,30,100\n"
-
 const every_loaf = "Al did better overall, yet Bo did better for every loaf."
 
 test "a reversal in one subgroup doesn't take the headline, but can be chosen" {
@@ -77,6 +75,6 @@ test "nor does a column whose reversal is in one subgroup" {
 test "only subgroups with enough attempts count towards the headline" {
   tab = open_imported(classic + "Al,Bagels,5,10\nCy,Buns,1,1\nCy,Rye,25,100\nCy,Bagels,1,1")
   expect headline(tab) == "Al did better overall, yet Cy did better for every loaf."
-  tab.type(field, "2")
+  tab.type(fewest_attempts, "2")
   expect headline(tab) == "Al did better overall, yet Bo did better for every loaf that both tried."
 }

@@ -1,5 +1,6 @@
-import test_tabs { BrowserTab, css, open_tab, role }
-import ./app { headline }
+import test_tabs { css, open_tab, role }
+import ./helpers/driving { rename_column }
+import ./helpers/reading { chosen_column, headline }
 
 with test_tabs
 
@@ -56,24 +57,16 @@ test "a double click on Remove removes just that column" {
   expect tab.texts(css(".column span")) == ["Loaf", "Day"]
 }
 
-fn chosen(tab: BrowserTab) -> Text { tab.texts(css(".column[aria-pressed=true] span")).join("") }
-
-fn rename(tab: BrowserTab, number: Int, name: Str) {
-  tab.click("Columns")
-  tab.type("Name of column {number}", name)
-  tab.click("Done")
-}
-
 test "the chosen column stays chosen when it's renamed, and through Undo and Redo" {
   tab = open_tab("/")
   tab.click(css(".column:first-of-type"))
-  rename(tab, 1, "Stove")
-  expect chosen(tab) == "Stove"
+  rename_column(tab, 1, "Stove")
+  expect chosen_column(tab) == "Stove"
   expect headline(tab) == "Ada did better overall, and splitting by stove never puts Elsa ahead."
   tab.click("Undo")
-  expect chosen(tab) == "Oven"
+  expect chosen_column(tab) == "Oven"
   tab.click("Redo")
-  expect chosen(tab) == "Stove"
+  expect chosen_column(tab) == "Stove"
 }
 
 test "whatever happens to the names, the same column is chosen at each step back and forth" {
@@ -85,34 +78,34 @@ test "whatever happens to the names, the same column is chosen at each step back
   renamings = [(3, " Shift "), (1, "Day"), (3, "Oven"), (3, "OVEN"), (2, "Bread")]
   names = ["Day", "Shift", "Shift", "Oven", "OVEN", "OVEN", "OVEN"]
   for done, (number, name) in renamings {
-    rename(tab, number, name)
-    expect chosen(tab) == names[done + 1]
+    rename_column(tab, number, name)
+    expect chosen_column(tab) == names[done + 1]
   }
 
-  rename(tab, 3, "bread")
-  expect tab.is_visible("There’s already a column called “bread”.") and chosen(tab) == "OVEN"
+  rename_column(tab, 3, "bread")
+  expect tab.is_visible("There’s already a column called “bread”.") and chosen_column(tab) == "OVEN"
   tab.click("Columns")
   tab.click("Remove the column Day")
   tab.click("Done")
 
   for name in reverse names[..names.size - 1] {
     tab.click("Undo")
-    expect chosen(tab) == name
+    expect chosen_column(tab) == name
   }
 
   for name in names[1..] {
     tab.click("Redo")
-    expect chosen(tab) == name
+    expect chosen_column(tab) == name
   }
 }
 
 test "a renaming keeps the chosen pair, and chooses nothing if nothing was chosen" {
   tab = open_tab("/")
-  rename(tab, 2, "Bread")
+  rename_column(tab, 2, "Bread")
   expect tab.is_disabled("Choose for me")
   tab.type("With", "Dev")
   tab.click(css(".column:first-of-type"))
-  rename(tab, 1, "Stove")
+  rename_column(tab, 1, "Stove")
   expect headline(tab).contains("stove") and tab.value("With") == "Dev"
 }
 
@@ -124,7 +117,7 @@ test "a choice doesn't pass to another column that takes its place" {
   tab.click("Done")
   tab.click(css(".column:last-of-type"))
   tab.click("Restore the example")
-  expect chosen(tab) == "Loaf"
+  expect chosen_column(tab) == "Loaf"
 }
 
 test "nor does it outlast a visit to another set of records" {
@@ -132,12 +125,12 @@ test "nor does it outlast a visit to another set of records" {
   tab.click(css(".column:first-of-type"))
   tab.click("Airlines")
   tab.back()
-  expect chosen(tab) == "Loaf" and tab.is_disabled("Choose for me")
+  expect chosen_column(tab) == "Loaf" and tab.is_disabled("Choose for me")
 }
 
 test "each tab follows its own renaming, and chooses again after another's" {
   (own, other) = (open_tab("/"), open_tab("/"))
   for tab in [own, other] { tab.click(css(".column:first-of-type")) }
-  rename(own, 1, "Stove")
-  expect (chosen(own), chosen(other)) == ("Stove", "Loaf")
+  rename_column(own, 1, "Stove")
+  expect (chosen_column(own), chosen_column(other)) == ("Stove", "Loaf")
 }

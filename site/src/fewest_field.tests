@@ -1,12 +1,8 @@
 import test_tabs { BrowserTab, css, open_tab }
-import ./app { adjusted, headline, recorded, slider }
-import ./import_dialog { import_text }
-import ./records { open_mine }
-import ./subgroups { card }
+import ./helpers/driving { fewest_attempts, import_text, open_imported, slider }
+import ./helpers/reading { adjusted, card, chosen_column, detail, headline, recorded, verdict }
 
 with test_tabs
-
-pub const field = "Fewest attempts"
 
 const lucky_bagel = """
   Baker,Loaf,Successes,Attempts
@@ -30,16 +26,6 @@ const two_days = """
   Bo,Rye,Tue,0,2
   """
 
-pub fn open_imported(text: Str) -> BrowserTab {
-  tab = open_mine()
-  import_text(tab, text)
-  tab
-}
-
-fn verdict(tab: BrowserTab) -> Text { tab.texts(css(".verdict-label")).join("") }
-fn detail(tab: BrowserTab) -> Text { tab.texts(css(".verdict-detail span:not(.about)")).join("") }
-fn column(tab: BrowserTab) -> Text { tab.texts(css(".column[aria-pressed=true] span")).join("") }
-
 test "the field takes a whole number from 1 to 1,000" {
   expect ["1", " 25 ", "1000", "1,000"].filter_map(typed => parse_fewest(typed))
     == [1, 25, 1000, 1000]
@@ -55,7 +41,7 @@ test "one lucky bagel no longer takes first place, or decides the verdict" {
   expect verdict(tab) == "Partly reversed" and headline(tab).contains("in 1 of the 3 subgroups")
 
   for fewest in ["2", "10"] {
-    tab.type(field, fewest)
+    tab.type(fewest_attempts, fewest)
     expect verdict(tab) == "No reversal" and recorded(tab) == overall
     expect headline(tab) == "Al did better overall, and no loaf with enough attempts puts Bo ahead."
     expect detail(tab)
@@ -66,20 +52,20 @@ test "one lucky bagel no longer takes first place, or decides the verdict" {
     expect tab.count(css("[aria-label=Bagels] .filled")) == 1
   }
 
-  tab.type(field, "11")
+  tab.type(fewest_attempts, "11")
   expect card(tab, "Bagels")[..2] == ["? Al 6 of 10 too few", "? Bo 1 of 1 too few"]
   expect recorded(tab) == overall
 }
 
 test "the search and the buttons follow the field, and Choose for me leaves it alone" {
   tab = open_imported(two_days)
-  expect (verdict(tab), column(tab)) == ("Full reversal", "Loaf")
-  tab.type(field, "2")
-  expect (verdict(tab), column(tab)) == ("Full reversal", "Loaf")
+  expect (verdict(tab), chosen_column(tab)) == ("Full reversal", "Loaf")
+  tab.type(fewest_attempts, "2")
+  expect (verdict(tab), chosen_column(tab)) == ("Full reversal", "Loaf")
 
-  tab.type(field, "3")
+  tab.type(fewest_attempts, "3")
   expect tab.texts(css(".column")) == ["Loaf Too few to tell", "Day No reversal"]
-  expect (verdict(tab), column(tab)) == ("No reversal", "Day")
+  expect (verdict(tab), chosen_column(tab)) == ("No reversal", "Day")
   expect detail(tab) == "Al: 8 of 11. Bo: 3 of 6." and tab.is_disabled("Choose for me")
 
   tab.click(css(".column:first-of-type"))
@@ -87,8 +73,8 @@ test "the search and the buttons follow the field, and Choose for me leaves it a
   expect detail(tab) == "Al: 8 of 11. Bo: 3 of 6. 2 subgroups were set aside for too few attempts."
 
   tab.click("Choose for me")
-  expect column(tab) == "Day" and tab.value(field) == "3"
-  tab.type(field, "12")
+  expect chosen_column(tab) == "Day" and tab.value(fewest_attempts) == "3"
+  tab.type(fewest_attempts, "12")
   expect card(tab, "Overall") == ["1 Al 8 of 11 72.7%", "2 Bo 3 of 6 50.0%"]
 }
 
@@ -105,10 +91,10 @@ test "setting a department aside changes neither the counts nor the same mix" {
   tab = open_tab("/?records=berkeley")
   tab.type(slider, "100")
   at_one = unaffected(tab)
-  tab.type(field, "25")
+  tab.type(fewest_attempts, "25")
   expect headline(tab).ends_with("Women did better in 4 of the 6 subgroups that they share.")
 
-  tab.type(field, "26")
+  tab.type(fewest_attempts, "26")
   expect headline(tab).ends_with("Women did better in 3 of the 5 subgroups with enough attempts.")
   expect card(tab, "B")[2] == "Too few attempts to compare Men with Women"
   expect unaffected(tab) == at_one
@@ -116,7 +102,7 @@ test "setting a department aside changes neither the counts nor the same mix" {
 
 test "setting aside the departments where men did better makes no full reversal" {
   tab = open_tab("/?records=berkeley")
-  tab.type(field, "342")
+  tab.type(fewest_attempts, "342")
   expect verdict(tab) == "Partly reversed"
   expect headline(tab).ends_with("Women did better in the only subgroup with enough attempts.")
   expect detail(tab).ends_with("would need Women ahead in every subgroup that both tried.")
@@ -125,23 +111,23 @@ test "setting aside the departments where men did better makes no full reversal"
 test "the kidney stones reverse until both sizes are set aside" {
   tab = open_tab("/?records=kidney")
   counts = "Keyhole surgery: 289 of 350. Open surgery: 273 of 350."
-  tab.type(field, "80")
+  tab.type(fewest_attempts, "80")
   expect verdict(tab) == "Full reversal" and detail(tab) == counts
 
-  tab.type(field, "81")
+  tab.type(fewest_attempts, "81")
   expect verdict(tab) == "Full reversal"
   expect headline(tab).ends_with("did better for the only stone size with enough attempts.")
   expect detail(tab) == "{counts} 1 subgroup was set aside for too few attempts."
   expect card(tab, "Large")[2].starts_with("Too few attempts")
   expect tab.count(css(".remark.opposes")) == 1
 
-  tab.type(field, "88")
+  tab.type(fewest_attempts, "88")
   expect verdict(tab) == "Too few to tell"
 }
 
 fn open_hana_and_ivo() -> BrowserTab {
   tab = open_tab("/?records=gardeners")
-  tab.type(field, "11")
+  tab.type(fewest_attempts, "11")
   tab.type("Compare", "Hana")
   tab.type("With", "Ivo")
   tab
@@ -162,16 +148,16 @@ test "a subgroup that one of the pair never tried is unknown, and not set aside"
 
 test "anything else keeps the last good number, and none of it is a step of Undo" {
   tab = open_imported(lucky_bagel)
-  tab.type(field, "2")
+  tab.type(fewest_attempts, "2")
   for typed in ["0", "-1", "2.5", "1001", ""] {
-    tab.press_in(field, "ctrl+a")
-    if typed.is_empty() { tab.press("backspace") } else { tab.paste(field, typed) }
-    expect tab.value(field) == typed and verdict(tab) == "No reversal"
+    tab.press_in(fewest_attempts, "ctrl+a")
+    if typed.is_empty() { tab.press("backspace") } else { tab.paste(fewest_attempts, typed) }
+    expect tab.value(fewest_attempts) == typed and verdict(tab) == "No reversal"
     expect tab.texts(css(".fewest p"))
       == ["Enter a whole number from 1 to 1,000. The page is still using 2."]
   }
 
-  tab.type(field, "1,000")
+  tab.type(fewest_attempts, "1,000")
   expect verdict(tab) == "Too few to tell" and tab.count(css(".fewest p")) == 0
   tab.click("Undo")
   expect verdict(tab) == "Nothing to compare yet" and tab.is_disabled("Undo")
@@ -179,19 +165,19 @@ test "anything else keeps the last good number, and none of it is a step of Undo
 
 test "the field goes back to 1 with other records, a reload or an import" {
   tab = open_imported(lucky_bagel)
-  tab.type(field, each("2", "2.5"))
+  tab.type(fewest_attempts, each("2", "2.5"))
   expect verdict(tab) == "No reversal"
   match each("other records", "reload", "import") {
     "reload" => tab.reload()
     "import" => import_text(tab, lucky_bagel)
     else => {
       tab.click("Airlines")
-      expect tab.value(field) == "1"
+      expect tab.value(fewest_attempts) == "1"
       tab.click("My records")
     }
   }
 
-  expect tab.value(field) == "1" and verdict(tab) == "Partly reversed"
+  expect tab.value(fewest_attempts) == "1" and verdict(tab) == "Partly reversed"
 }
 
 test "the field, its label and “too few” show in full on a phone and a laptop" {
@@ -199,7 +185,7 @@ test "the field, its label and “too few” show in full on a phone and a lapto
   tab.resize(each(390, 1366), 800)
   expect tab.count(css(".percent", text: "too few")) == 2
   expect not tab.overflows_horizontally(css("html, .fewest label, .small-rainbow li"))
-  tab.type(field, "1,001")
+  tab.type(fewest_attempts, "1,001")
   expect not tab.overflows_horizontally(css("html, .fewest, .fewest input"))
 }
 
@@ -207,5 +193,5 @@ test "the field comes after the Split by buttons, and keeps the focus as the col
   tab = open_imported(two_days)
   tab.focus(css(".column:last-of-type"))
   for key in ["tab", "ctrl+a", "3"] { tab.press(key) }
-  expect tab.is_focused(field) and column(tab) == "Day"
+  expect tab.is_focused(fewest_attempts) and chosen_column(tab) == "Day"
 }

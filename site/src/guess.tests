@@ -1,6 +1,6 @@
 import test_tabs { BrowserTab }
-import ./app { recorded }
-import ./import_choices { open_with, preview, roles, set_roles }
+import ./helpers/driving { open_with, set_roles }
+import ./helpers/reading { preview, recorded, roles }
 import ./sheet_csv { read_table }
 
 const failed_loaves = "Baker,Loaf,Failed?\nAl,Buns,yes\nAl,Rye,yes\nBo,Buns,no\nBo,Rye,no"

@@ -1,36 +1,11 @@
 import test_tabs { BrowserTab, css }
-import ./app { headline, recorded }
-import ./import_dialog { box }
-import ./importing { batters }
-import ./records { open_mine }
+import ./helpers/driving {
+  import_box, open_admissions, open_grades, open_with, record_count, set_roles,
+}
+import ./helpers/reading { headline, preview, recorded, roles, verdict }
+import ./helpers/tables { batters }
 
 with test_tabs
-
-pub fn open_with(text: Str) -> BrowserTab {
-  tab = open_mine()
-  tab.click("Import")
-  tab.paste(box, text)
-  tab
-}
-
-// Each of these is a heading, a colon and a role.
-pub fn set_roles(tab: BrowserTab, roles: [Text]) {
-  for it in roles {
-    (heading, some(role)) = it.cut(':') else panic("there's a colon")
-    tab.type("Role of {heading}", role.trim())
-  }
-}
-
-pub fn roles(tab: BrowserTab) -> Text {
-  tab.texts(css(".roles b")).map(heading => tab.value("Role of {heading}")).join(",")
-}
-
-// The refusal, or else the numbers of rows and a line for each competitor.
-pub fn preview(tab: BrowserTab) -> List<Text> {
-  tab.texts(css(".preview [role=status] p, .preview tbody tr"))
-}
-
-pub fn verdict(tab: BrowserTab) -> Text { tab.texts(css(".verdict-label")).join("") }
 
 const rejections = """
   Sex,Dept,Admitted,Rejected
@@ -97,23 +72,23 @@ test "six columns are shown, and a year with blank counts is unknown" {
 test "the roles outlast an edit, a broken quote and a stray cell, but not a new heading" {
   tab = open_batters()
   chosen = "ignore,group,attempts,successes,ignore,competitor"
-  tab.type(box, batters.replace("183", ""))
+  tab.type(import_box, batters.replace("183", ""))
   expect preview(tab) == ["Row 3, under “Hits”: Fill in this count, or leave both blank."]
-  tab.type(box, batters.replace("183", "\"183"))
+  tab.type(import_box, batters.replace("183", "\"183"))
   expect preview(tab) == ["Line 3: a quote isn't closed."]
-  tab.type(box, batters + "x")
+  tab.type(import_box, batters + "x")
   expect roles(tab) == "{chosen},"
-  tab.type(box, batters)
+  tab.type(import_box, batters)
   expect roles(tab) == chosen and preview(tab) == batters_preview
 
-  tab.type(box, batters.replace("Year", "Season"))
+  tab.type(import_box, batters.replace("Year", "Season"))
   expect roles(tab) == "competitor,group,group,group,group,outcome"
 }
 
 test "until something is chosen, the guess follows the text" {
   tab = open_with("Who,Shot,Far,Scored\nAl,Near,1,1")
   expect roles(tab) == "competitor,group,,"
-  tab.type(box, "Who,Shot,Far,Scored\nAl,Near,1,yes")
+  tab.type(import_box, "Who,Shot,Far,Scored\nAl,Near,1,yes")
   expect roles(tab) == "competitor,group,group,outcome"
 }
 
@@ -137,29 +112,6 @@ test "an empty box has no columns or preview, and can't be imported" {
   expect tab.is_visible("There has to be a row of headings, and at least one record.")
 }
 
-const admissions = """
-  Admit,Gender,Dept,Freq
-  Admitted,Male,A,512
-  Rejected,Male,A,313
-  Admitted,Female,A,89
-  Rejected,Female,A,19
-  Admitted,Male,F,22
-  Rejected,Male,F,351
-  Admitted,Female,F,24
-  Rejected,Female,F,317
-  """
-
-pub fn open_admissions() -> BrowserTab {
-  tab = open_with(admissions)
-  set_roles(tab, ["Admit: Outcome", "Gender: Competitor", "Dept: Group", "Freq: How many"])
-  tab
-}
-
-pub fn record_count(tab: BrowserTab) -> Int {
-  tab.click("Download")
-  tab.downloads()[0].text().lines().size - 1
-}
-
 test "outcomes with How many are refused until each is marked" {
   tab = open_admissions()
   expect preview(tab)
@@ -177,26 +129,6 @@ test "outcomes with How many are refused until each is marked" {
   tab.click("Look for a reversal")
   expect headline(tab) == "Male did better overall, yet Female did better for every dept."
   expect verdict(tab) == "Full reversal" and record_count(tab) == 4
-}
-
-const grades = """
-  Pupil,Class,Paper,Grade
-  Amy,7A,Easy,A
-  Ben,7A,Easy,B
-  Cal,7A,Easy,U
-  Dee,7A,Hard,absent
-  Eve,7B,Easy,b
-  Fay,7B,Hard,U
-  Gus,7B,Hard,
-  """
-
-pub fn open_grades() -> BrowserTab {
-  tab = open_with(grades)
-  set_roles(tab, ["Pupil: Ignore", "Class: Competitor"])
-  for grade in ["A", "B"] { tab.type("Mark for {grade}", "Success") }
-  tab.type("Mark for U", "Failure")
-  tab.type("Mark for absent", "Not tried")
-  tab
 }
 
 test "a pupil who was absent, or has no grade, didn't fail" {

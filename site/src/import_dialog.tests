@@ -1,17 +1,10 @@
-import test_tabs { BrowserTab, css, open_tab }
-import ./app { headline, recorded }
-import ./records { add, open_mine }
+import test_tabs { css, open_tab }
+import ./helpers/driving { add, import_box, import_text, open_mine }
+import ./helpers/reading { headline, recorded }
 
 with test_tabs
 
-pub const box = "Cells from a spreadsheet, or CSV"
 const batting = "Batter\tYear\tHits\tAt bats\nJeter\t1995\t12\t48\nJeter\t1996\t183\t582\nJustice\t1995\t104\t411\nJustice\t1996\t45\t140\n"
-
-pub fn import_text(tab: BrowserTab, text: Str) {
-  tab.click("Import")
-  tab.paste(box, text)
-  tab.click("Look for a reversal")
-}
 
 test "pasted cells replace the records, and Undo brings them back" {
   tab = open_mine()
@@ -42,7 +35,7 @@ test "a downloaded file can be dropped back in" {
   tab.click("My records")
   tab.click("Import")
   tab.add_file("flights.csv", "text/csv", file.body)
-  tab.drop_files(box, ["flights.csv"])
+  tab.drop_files(import_box, ["flights.csv"])
   tab.click("Look for a reversal")
   expect recorded(tab) == ["1 America West 89.1%", "2 Alaska 86.7%"]
 }
@@ -51,7 +44,7 @@ test "a file that isn't text is turned down" {
   tab = open_mine()
   tab.click("Import")
   tab.add_file("marks.xlsx", "application/zip", [0x50, 0x4b, 0xff, 0xfe])
-  tab.drop_files(box, ["marks.xlsx"])
+  tab.drop_files(import_box, ["marks.xlsx"])
   expect tab.has_text(css("dialog"), "That file isn’t UTF-8 text.")
 }
 

@@ -1,9 +1,9 @@
-import test_tabs { BrowserTab, css, role }
-import ./app { recorded }
-import ./import_choices { open_admissions, open_grades, open_with, preview }
-import ./import_dialog { box }
-import ./import_ticks { subtotals, toggle }
-import ./records { open_mine }
+import test_tabs { css, role }
+import ./helpers/driving {
+  import_box, open_admissions, open_grades, open_mine, open_with, tab_to, toggle,
+}
+import ./helpers/reading { preview, recorded }
+import ./helpers/tables { subtotals }
 
 with test_tabs
 
@@ -49,19 +49,11 @@ test "the ticks stay where they are when the preview and the outcomes change" {
   expect tab.bounding_box(role(:checkbox, "Hard")) == before
 }
 
-fn tab_to(tab: BrowserTab, target: Str) {
-  for _ in 0..30 {
-    if not tab.is_focused(target) { tab.press("tab") }
-  }
-
-  expect tab.is_focused(target)
-}
-
 test "an import can be made by keyboard, and Enter on a choice doesn't start it" {
   tab = open_mine()
   tab.press_in("Import", "enter")
-  expect tab.is_focused(box)
-  tab.paste(box, "Who,Shot,Grade\nAl,Near,A\nAl,Near,no\nBo,Near,yes\nTotal,Near,2")
+  expect tab.is_focused(import_box)
+  tab.paste(import_box, "Who,Shot,Grade\nAl,Near,A\nAl,Near,no\nBo,Near,yes\nTotal,Near,2")
 
   tab_to(tab, role(:checkbox, "Total"))
   tab.press("space")

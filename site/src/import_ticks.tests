@@ -1,24 +1,9 @@
-import test_tabs { BrowserTab, css, role }
-import ./import_choices { open_with, preview, record_count, set_roles, verdict }
-import ./import_dialog { box }
-import ./records { add, open_mine }
+import test_tabs { BrowserTab, css }
+import ./helpers/driving { add, import_box, open_mine, open_with, record_count, set_roles, toggle }
+import ./helpers/reading { preview, verdict, warnings }
+import ./helpers/tables { subtotals }
 
 with test_tabs
-
-pub fn toggle(tab: BrowserTab, value: Str) { tab.click(role(:checkbox, value)) }
-
-pub fn warnings(tab: BrowserTab) -> List<Text> { tab.texts(css(".preview .warning")) }
-
-pub const subtotals = """
-  Baker,Loaf,Good,Attempts
-  Al,Buns,80,100
-  Al,Rye,1,10
-  Al,Total,81,110
-  Bo,Buns,9,10
-  Bo,Rye,20,100
-  Bo,Total,29,110
-  Grand total,,50%,220
-  """
 
 test "totals are warned of, and unticking them uncovers a reversal" {
   tab = open_with(subtotals)
@@ -61,7 +46,7 @@ test "ticks outlast an edit, and count only while their column has a list" {
   tab = open_with(text)
   expect tab.texts(css(".ticks label")) == ["Al", "Mon", "Tue", "Near"]
   toggle(tab, "Mon")
-  tab.type(box, text + "\nAl,mon,Far,yes\nAl,Wed,Far,yes")
+  tab.type(import_box, text + "\nAl,mon,Far,yes\nAl,Wed,Far,yes")
   expect preview(tab)
     == ["2 rows counted, 0 with no attempts, and 3 left out.", "Al 1 of 2 (50.0%)"]
 
@@ -112,7 +97,7 @@ fn open_large() -> BrowserTab {
   tab = open_mine()
   tab.click("Import")
   tab.add_file("marks.csv", "text/csv", text.bytes)
-  tab.drop_files(box, ["marks.csv"])
+  tab.drop_files(import_box, ["marks.csv"])
   set_roles(tab, ["Id: Ignore", "Pupil: Competitor"])
   tab
 }
@@ -160,6 +145,6 @@ test "a long list is in pages, and Untick all covers those that aren't shown" {
 
   // A search mustn't hide values once its field has gone.
   tab.add_file("short.csv", "text/csv", (head + days[..2].join("")).bytes)
-  tab.drop_files(box, ["short.csv"])
+  tab.drop_files(import_box, ["short.csv"])
   expect tab.texts(shown) == ["day 0", "day 1"]
 }

@@ -1,3 +1,4 @@
+import ./helpers/tables { batters }
 import ./sheet_csv { read_table }
 
 // `roles` has the name of each column's role, with spaces between them.
@@ -18,15 +19,6 @@ fn lines(text: Str, roles: Str = "") -> List<Text> {
     r => "{r.competitor} {r.groups.join(" ")} {r.tally.successes}/{r.tally.attempts}"
   )
 }
-
-pub const batters = """
-  Id,Year,At bats,Hits,Average,Batter,
-  1,1995,48,12,.250,Jeter,
-  2,1996,582,183,n/a,Jeter,
-  3,1995,411,104,.253,Justice,
-  4,1996,140,45,.321,Justice,
-  5,1997,,,,Justice,
-  """
 
 const batters_roles = "ignore group attempts successes ignore competitor"
 

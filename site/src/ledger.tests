@@ -1,6 +1,6 @@
-import test_tabs { BrowserTab, css, open_tab }
-import ./import_dialog { import_text }
-import ./records { open_mine }
+import test_tabs { css, open_tab }
+import ./helpers/driving { import_text, open_mine }
+import ./helpers/reading { is_cut_short }
 
 with test_tabs
 
@@ -11,10 +11,6 @@ test "the table has each baker's counts by loaf, and their sums" {
     == ["84 of 110", "12 of 20", "4 of 10", "2 of 10", "102 of 150"]
   expect tab.texts(css(".ledger .total"))
     == ["Overall", "102 of 150", "125 of 190", "80 of 140", "59 of 110", "87 of 170"]
-}
-
-fn is_cut_short(tab: BrowserTab) -> Bool {
-  tab.overflows_horizontally(css(".ledger td:not(:first-child)"))
 }
 
 test "on a phone, Hana's orchids are unknown in full" {

@@ -1,9 +1,7 @@
 // Tries the page at its limits, and under random use.
 import test_tabs { css, open_tab }
-import ./app { adjusted, recorded, slider }
-import ./fewest_field { field }
-import ./import_dialog { import_text }
-import ./records { open_mine }
+import ./helpers/driving { fewest_attempts, import_text, open_mine, slider }
+import ./helpers/reading { adjusted, recorded }
 
 with test_tabs
 
@@ -32,7 +30,7 @@ test "the fullest sheet can be split by its widest columns" {
   expect adjusted(tab).size == 12 and tab.count(css(".small-rainbow")) == 15
   tab.click("Show all 84 subgroups")
   expect tab.count(css(".small-rainbow")) == 85
-  tab.type(field, "1000")
+  tab.type(fewest_attempts, "1000")
   expect adjusted(tab).size == 12 and tab.count(css(".small-rainbow")) == 85
 
   tab.click(css(".column:nth-of-type(1)"))

@@ -1,12 +1,11 @@
 // Lines of pasted text are never joined into one row without the page saying so.
 import test_tabs { BrowserTab, css, open_tab, role }
 import ./choices { Choices }
-import ./import_choices { open_with, preview, set_roles, verdict }
-import ./import_dialog { import_text }
+import ./helpers/driving {
+  dismiss, first_cell, import_text, open_mine, open_with, retype, set_roles, whole_grid,
+}
+import ./helpers/reading { news, preview, rows, verdict, warnings }
 import ./import_preview { warnings_for }
-import ./import_ticks { warnings }
-import ./record_grid { news, retype, rows, whole_grid }
-import ./records { open_mine }
 import ./sheet_csv { read_table }
 
 fn open_notes(notes: [Str; 3], separator: Str) -> BrowserTab {
@@ -49,8 +48,6 @@ test "a quoted note gets a warning only if it has two lines, and loses no row" w
 }
 
 const refusal = "Nothing was pasted, since a cell runs over more than one line. Ditto marks may have joined rows together."
-
-const first_cell = ".record-grid tr:has([aria-label='Remove record 1']) td:first-child"
 
 test "the grid refuses a paste whose ditto marks join rows" with test_tabs {
   block = "A\tx\t1\t2\nB\t\"\t3\t4\nC\t\"\t5\t6"
@@ -137,11 +134,6 @@ test "an import has a row for each line, or else warns of the first that runs on
       expect said.first() == lines.find_where(line => runs_on(line)).map(at => warning_of(at + 1))
     }
   }
-}
-
-fn dismiss(tab: BrowserTab, message: Str) {
-  expect tab.texts(css(".toast")) == ["{message} ×"]
-  tab.click(css(".toast button"))
 }
 
 // The fifth column lies over Remove, where the grid drops what's pasted.

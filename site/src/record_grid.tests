@@ -1,18 +1,9 @@
-import test_tabs { BrowserTab, css, open_tab }
-import ./app { headline, recorded }
-import ./import_dialog { import_text }
-import ./records { add, open_mine, out_of_date }
+import test_tabs { css, open_tab }
+import ./helpers/driving { add, import_text, open_kidney, open_mine, retype, whole_grid }
+import ./helpers/reading { headline, news, out_of_date, recorded, rows, totals }
 import ./refusal { max_columns }
 
 with test_tabs
-
-pub fn retype(tab: BrowserTab, before: Str, after: Str) {
-  tab.double_click(css(".record-grid td", text: before))
-  tab.type(css(".record-grid input"), after)
-  tab.press("enter")
-}
-
-fn open_kidney() -> BrowserTab { open_tab("/?records=kidney") }
 
 test "editing one count can undo the reversal, and the source is no longer credited" {
   tab = open_kidney()
@@ -91,8 +82,6 @@ test "a row has room for every column that a sheet can have" {
   expect row_of(record).record(max_columns) == record
 }
 
-pub fn rows(tab: BrowserTab) -> List<Text> { tab.texts(css(".record-grid tbody tr")) }
-
 test "an edit that's under way doesn't put back a count that another tab has changed" {
   (slow, quick) = (open_kidney(), open_kidney())
   slow.double_click(css(".record-grid td", text: "81"))
@@ -121,10 +110,6 @@ test "nor does it shift the labels when another tab has removed a column" {
   slow.press("enter")
   expect rows(slow)[0] == "Ada Buns Sunday 42 55"
 }
-
-pub const whole_grid = ".record-grid [role=grid]"
-
-pub fn news(tab: BrowserTab) -> Text { tab.texts(css(".grid-news")).join("") }
 
 test "a paste that's refused isn't said to have changed anything" {
   tab = open_kidney()
@@ -170,8 +155,6 @@ const typed_counts: List<Text> = [
   "1200", "1,200", " 12,000 ", "\u{a0}1,200\u{a0}", "1,000,000,000", "+7", "007", "-0", "1,20",
   "1,2000", ",200", "1 200", "+1,200", "12.0", "1e3", "-1", "1,000,000,001", "lots", " ",
 ]
-
-fn totals(tab: BrowserTab) -> List<Text> { tab.texts(css(".ledger .total")) }
 
 test "typed or pasted, the grid takes just the counts that the form does" {
   set_time_limit(120s)

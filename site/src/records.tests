@@ -1,19 +1,8 @@
 import test_tabs { BrowserTab, css, open_tab, role }
-import ./app { adjusted, headline, recorded, slider }
-import ./import_dialog { import_text }
+import ./helpers/driving { add, import_text, open_mine, slider }
+import ./helpers/reading { adjusted, headline, out_of_date, recorded }
 
 with test_tabs
-
-// Adds a record to "My records", whose only grouping column is Task.
-pub fn add(tab: BrowserTab, competitor: Str, task: Str, successes: Str, attempts: Str) {
-  tab.type(role(:field, "Competitor"), competitor)
-  tab.type(role(:field, "Task"), task)
-  tab.type(role(:field, "Successes"), successes)
-  tab.type(role(:field, "Attempts"), attempts)
-  tab.click("Add record")
-}
-
-pub fn open_mine() -> BrowserTab { open_tab("/?records=mine") }
 
 test "a teacher starts from nothing, and the page finds the reversal in what they enter" {
   tab = open_mine()
@@ -104,8 +93,6 @@ test "a tab that slept through another's change can't undo it either" {
   tab.click("Undo")
   expect recorded(tab) == ["1 Zed 50.0%"]
 }
-
-pub const out_of_date = "The records were changed in another tab, so this change wasn’t made."
 
 type Control = undo | redo | clear | remove | add | rename | import_text
 

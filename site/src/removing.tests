@@ -1,6 +1,6 @@
 // However a Remove button is pressed, one press removes the one thing that it's beside.
 import test_tabs { BrowserTab, css, open_tab }
-import ./record_grid { rows }
+import ./helpers/reading { rows }
 
 with test_tabs
 

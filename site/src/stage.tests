@@ -1,28 +1,9 @@
-import test_tabs { BrowserTab, css, open_tab, role, wait }
-import ./app { adjusted, recorded, slider }
-import ./chooser { classic }
-import ./fewest_field { open_imported }
-import ./records { add, open_mine }
+import test_tabs { css, open_tab, role, wait }
+import ./helpers/driving { add, open_imported, open_mine, slider }
+import ./helpers/reading { adjusted, bar, ends, feet, note, recorded }
+import ./helpers/tables { classic }
 
 with test_tabs
-
-// Reads the drawing: the stripes' colors from the outside in, at its left foot and at its right.
-pub fn feet(tab: BrowserTab, tones: [Int]) -> (List<Int>, List<Int>) {
-  (tones.sorted_by(tone => ends(tab, tone).0), tones.sorted_by(tone => -ends(tab, tone).1))
-}
-
-fn ends(tab: BrowserTab, tone: Int) -> (F64, F64) {
-  points = (tab.attribute(css(".stripe.tone-{tone} .band"), "d") else "").words()
-    .list()
-    .map(word => Text(word))
-
-  // The outline goes out along the stripe's outer edge, and comes back along its inner one.
-  (x_of(points[0]), x_of(points[points.size / 2 - 1]))
-}
-
-fn x_of(point: Str) -> F64 {
-  point[1..].cut(',').0.to_float() else panic("that's a point")
-}
 
 test "the slider turns the right foot of the rainbow inside out" {
   tab = open_tab("/")
@@ -84,14 +65,6 @@ test "a glide stops at Pause, or when the slider is taken" {
   expect tab.value(slider) == "10" and tab.is_visible("Even out the mix")
 }
 
-fn bar(tab: BrowserTab, board: Str, tone: Int) -> List<Text> {
-  spans = ".{board} .tone-{tone} .mix-bar span"
-  List.filled_by(
-    tab.count(css(spans)),
-    at => tab.attribute(css("{spans}:nth-child({at + 1})"), "aria-label") else "",
-  )
-}
-
 test "the bars start at each baker's own mix, and end up all the same" {
   tab = open_tab("/")
   tab.type(slider, "100")
@@ -119,8 +92,6 @@ test "the bars start at each baker's own mix, and end up all the same" {
 
   expect tab.texts(css(".mix-key span")) == ["Buns", "Baguette", "Rye", "Sourdough"]
 }
-
-fn note(tab: BrowserTab) -> Text { tab.texts(css(".mix-note")).join("") }
 
 test "a share that's nearly all or nothing doesn't read as 100% or 0%" {
   tab = open_imported(

@@ -1,13 +1,8 @@
-import test_tabs { BrowserTab, css, open_tab }
-import ./app { recorded }
-import ./import_dialog { import_text }
-import ./records { open_mine }
+import test_tabs { css, open_tab }
+import ./helpers/driving { import_text, open_mine }
+import ./helpers/reading { card, recorded, titles }
 
 with test_tabs
-
-pub fn card(tab: BrowserTab, title: Str) -> List<Text> {
-  tab.texts(css(".small-rainbow[aria-label='{title}'] :is(li, .remark)"))
-}
 
 test "each loaf has a ranking of its own, from the easiest loaf to the hardest" {
   tab = open_tab("/")
@@ -43,8 +38,6 @@ test "seeds that were never sown are unknown, and those that all failed are 0%" 
   expect tab.count(css("[aria-label=Orchid] .tone-0 .dotted")) == 1
   expect tab.count(css("[aria-label=Orchid] .filled")) == 2
 }
-
-fn titles(tab: BrowserTab) -> List<Text> { tab.texts(css(".small-rainbow h3")) }
 
 const two_bakers = "Al,Rye,80,100\nAl,Buns,9,10\nBo,Rye,2,10\nBo,Buns,30,100\n"
 
