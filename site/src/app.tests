@@ -1,6 +1,6 @@
 import test_tabs { css, open_tab }
-import ./helpers/driving { slider }
-import ./helpers/reading { adjusted, headline, recorded }
+import ./helpers/driving { open_example, slider }
+import ./helpers/reading { adjusted, headline, recorded, reversed_count, verdict }
 
 with test_tabs
 
@@ -26,19 +26,19 @@ test "each example has an address, and starts with the slider at rest" {
 }
 
 test "four departments out of six aren't announced as a full reversal" {
-  tab = open_tab("/?records=berkeley")
-  expect tab.texts(css(".verdict-label")) == ["Partly reversed"]
+  tab = open_example("berkeley")
+  expect verdict(tab) == "Partly reversed"
   expect headline(tab)
     == "Men did better overall, but Women did better in 4 of the 6 subgroups that they share."
-  expect tab.count(css(".remark.opposes")) == 4
+  expect reversed_count(tab) == 4
 }
 
 test "an address that names no example opens the first" {
-  expect recorded(open_tab("/?records=nonsense"))[0] == "1 Ada 68.0%"
+  expect recorded(open_example("nonsense"))[0] == "1 Ada 68.0%"
 }
 
 test "every set of records fits a phone" {
-  tab = open_tab("/?records={each("bakers", "airlines", "mine")}")
+  tab = open_example(each("bakers", "airlines", "mine"))
   tab.resize(360, 740)
   expect not tab.overflows_horizontally(css("html"))
 }

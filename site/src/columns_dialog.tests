@@ -1,22 +1,20 @@
 import test_tabs { css, open_tab, role }
-import ./helpers/driving { rename_column }
-import ./helpers/reading { chosen_column, headline }
+import ./helpers/driving { cell_at, open_example, rename_column, retype, sort_grid_by, split_by }
+import ./helpers/reading { chosen_column, column_buttons, column_names, headline, ledger_column }
 
 with test_tabs
 
 test "a new column starts blank, and can be filled in" {
-  tab = open_tab("/?records=kidney")
+  tab = open_example("kidney")
   tab.click("Columns")
   tab.type("New column", "Hospital")
   tab.click("Done")
-  expect tab.texts(css(".column")) == ["Stone size Full reversal", "Hospital No reversal"]
+  expect column_buttons(tab) == ["Stone size Full reversal", "Hospital No reversal"]
 
-  tab.double_click(css(".record-grid tr:has([aria-label='Remove record 1']) td:nth-child(3)"))
-  tab.type(css(".record-grid input"), "North")
-  tab.press("enter")
-  tab.click(css(".column:last-of-type"))
-  expect tab.texts(css(".ledger td:nth-child(1)")) == ["North", "(blank)", "Overall"]
-  expect tab.texts(css(".ledger td:nth-child(2)")) == ["81 of 87", "192 of 263", "273 of 350"]
+  retype(tab, cell_at(1, 3), "North")
+  split_by(tab, "Hospital")
+  expect ledger_column(tab, 1) == ["North", "(blank)", "Overall"]
+  expect ledger_column(tab, 2) == ["81 of 87", "192 of 263", "273 of 350"]
 }
 
 test "a column can be renamed, but not to a name that's taken" {
@@ -34,8 +32,8 @@ test "a column can be renamed, but not to a name that's taken" {
 
 test "removing the chosen column falls back to another, and the form keeps its labels" {
   tab = open_tab("/")
-  tab.click(css(".column:nth-of-type(2)"))
-  tab.click(css(".record-grid th button", text: "Day"))
+  split_by(tab, "Loaf")
+  sort_grid_by(tab, "Day")
   tab.type(role(:field, "Day"), "Monday")
   tab.click("Columns")
   tab.click("Remove the column Loaf")
@@ -54,12 +52,12 @@ test "a double click on Remove removes just that column" {
   // The dialog shrinks, which brings the next column's button to the foot of this one.
   tab.point_at("Remove the column Oven", 15.0, 28.0)
   tab.double_click("Remove the column Oven")
-  expect tab.texts(css(".column span")) == ["Loaf", "Day"]
+  expect column_names(tab) == ["Loaf", "Day"]
 }
 
 test "the chosen column stays chosen when it's renamed, and through Undo and Redo" {
   tab = open_tab("/")
-  tab.click(css(".column:first-of-type"))
+  split_by(tab, "Oven")
   rename_column(tab, 1, "Stove")
   expect chosen_column(tab) == "Stove"
   expect headline(tab) == "Ada did better overall, and splitting by stove never puts Elsa ahead."
@@ -72,7 +70,7 @@ test "the chosen column stays chosen when it's renamed, and through Undo and Red
 test "whatever happens to the names, the same column is chosen at each step back and forth" {
   set_time_limit(120s)
   tab = open_tab("/")
-  tab.click(css(".column:nth-of-type(3)"))
+  split_by(tab, "Day")
 
   // The first and third columns swap names along the way, and then the third becomes the second.
   renamings = [(3, " Shift "), (1, "Day"), (3, "Oven"), (3, "OVEN"), (2, "Bread")]
@@ -104,7 +102,7 @@ test "a renaming keeps the chosen pair, and chooses nothing if nothing was chose
   rename_column(tab, 2, "Bread")
   expect tab.is_disabled("Choose for me")
   tab.type("With", "Dev")
-  tab.click(css(".column:first-of-type"))
+  split_by(tab, "Oven")
   rename_column(tab, 1, "Stove")
   expect headline(tab).contains("stove") and tab.value("With") == "Dev"
 }
@@ -115,14 +113,14 @@ test "a choice doesn't pass to another column that takes its place" {
   tab.click("Remove the column Day")
   tab.type("New column", "Flour")
   tab.click("Done")
-  tab.click(css(".column:last-of-type"))
+  split_by(tab, "Flour")
   tab.click("Restore the example")
   expect chosen_column(tab) == "Loaf"
 }
 
 test "nor does it outlast a visit to another set of records" {
   tab = open_tab("/")
-  tab.click(css(".column:first-of-type"))
+  split_by(tab, "Oven")
   tab.click("Airlines")
   tab.back()
   expect chosen_column(tab) == "Loaf" and tab.is_disabled("Choose for me")
@@ -130,7 +128,7 @@ test "nor does it outlast a visit to another set of records" {
 
 test "each tab follows its own renaming, and chooses again after another's" {
   (own, other) = (open_tab("/"), open_tab("/"))
-  for tab in [own, other] { tab.click(css(".column:first-of-type")) }
+  for tab in [own, other] { split_by(tab, "Oven") }
   rename_column(own, 1, "Stove")
   expect (chosen_column(own), chosen_column(other)) == ("Stove", "Loaf")
 }

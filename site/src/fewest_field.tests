@@ -1,6 +1,11 @@
-import test_tabs { BrowserTab, css, open_tab }
-import ./helpers/driving { fewest_attempts, import_text, open_imported, slider }
-import ./helpers/reading { adjusted, card, chosen_column, detail, headline, recorded, verdict }
+import test_tabs { BrowserTab, css }
+import ./helpers/driving {
+  fewest_attempts, import_text, open_example, open_imported, slider, split_by,
+}
+import ./helpers/reading {
+  adjusted, card, chosen_column, column_buttons, detail, headline, recorded, reversed_count,
+  verdict,
+}
 
 with test_tabs
 
@@ -64,11 +69,11 @@ test "the search and the buttons follow the field, and Choose for me leaves it a
   expect (verdict(tab), chosen_column(tab)) == ("Full reversal", "Loaf")
 
   tab.type(fewest_attempts, "3")
-  expect tab.texts(css(".column")) == ["Loaf Too few to tell", "Day No reversal"]
+  expect column_buttons(tab) == ["Loaf Too few to tell", "Day No reversal"]
   expect (verdict(tab), chosen_column(tab)) == ("No reversal", "Day")
   expect detail(tab) == "Al: 8 of 11. Bo: 3 of 6." and tab.is_disabled("Choose for me")
 
-  tab.click(css(".column:first-of-type"))
+  split_by(tab, "Loaf")
   expect verdict(tab) == "Too few to tell"
   expect detail(tab) == "Al: 8 of 11. Bo: 3 of 6. 2 subgroups were set aside for too few attempts."
 
@@ -88,7 +93,7 @@ fn unaffected(tab: BrowserTab) -> List<Text> {
 }
 
 test "setting a department aside changes neither the counts nor the same mix" {
-  tab = open_tab("/?records=berkeley")
+  tab = open_example("berkeley")
   tab.type(slider, "100")
   at_one = unaffected(tab)
   tab.type(fewest_attempts, "25")
@@ -101,7 +106,7 @@ test "setting a department aside changes neither the counts nor the same mix" {
 }
 
 test "setting aside the departments where men did better makes no full reversal" {
-  tab = open_tab("/?records=berkeley")
+  tab = open_example("berkeley")
   tab.type(fewest_attempts, "342")
   expect verdict(tab) == "Partly reversed"
   expect headline(tab).ends_with("Women did better in the only subgroup with enough attempts.")
@@ -109,7 +114,7 @@ test "setting aside the departments where men did better makes no full reversal"
 }
 
 test "the kidney stones reverse until both sizes are set aside" {
-  tab = open_tab("/?records=kidney")
+  tab = open_example("kidney")
   counts = "Keyhole surgery: 289 of 350. Open surgery: 273 of 350."
   tab.type(fewest_attempts, "80")
   expect verdict(tab) == "Full reversal" and detail(tab) == counts
@@ -119,14 +124,14 @@ test "the kidney stones reverse until both sizes are set aside" {
   expect headline(tab).ends_with("did better for the only stone size with enough attempts.")
   expect detail(tab) == "{counts} 1 subgroup was set aside for too few attempts."
   expect card(tab, "Large")[2].starts_with("Too few attempts")
-  expect tab.count(css(".remark.opposes")) == 1
+  expect reversed_count(tab) == 1
 
   tab.type(fewest_attempts, "88")
   expect verdict(tab) == "Too few to tell"
 }
 
 fn open_hana_and_ivo() -> BrowserTab {
-  tab = open_tab("/?records=gardeners")
+  tab = open_example("gardeners")
   tab.type(fewest_attempts, "11")
   tab.type("Compare", "Hana")
   tab.type("With", "Ivo")

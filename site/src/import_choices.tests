@@ -2,7 +2,7 @@ import test_tabs { BrowserTab, css }
 import ./helpers/driving {
   import_box, open_admissions, open_grades, open_with, record_count, set_roles,
 }
-import ./helpers/reading { headline, preview, recorded, roles, verdict }
+import ./helpers/reading { headline, ledger_rows, preview, recorded, roles, totals, verdict }
 import ./helpers/tables { batters }
 
 with test_tabs
@@ -25,7 +25,7 @@ test "a column that was taken for attempts can be made the failures" {
   expect recorded(tab).is_empty()
   tab.click("Look for a reversal")
   expect recorded(tab) == ["1 M 34.8%", "2 F 34.4%"] and verdict(tab) == "Partly reversed"
-  expect tab.texts(css(".ledger .total")) == ["Overall", "258 of 742", "333 of 968"]
+  expect totals(tab) == ["Overall", "258 of 742", "333 of 968"]
 }
 
 test "Won and Lost start unset, and nothing is imported until both are set" {
@@ -66,7 +66,7 @@ test "six columns are shown, and a year with blank counts is unknown" {
   tab.click("Look for a reversal")
   expect headline(tab)
     == "Jeter did better overall, yet Justice did better for every year that both tried."
-  expect tab.texts(css(".ledger tr")).has("1997 unknown (0 tried) unknown (0 tried)")
+  expect ledger_rows(tab).has("1997 unknown (0 tried) unknown (0 tried)")
 }
 
 test "the roles outlast an edit, a broken quote and a stray cell, but not a new heading" {
@@ -143,7 +143,7 @@ test "a pupil who was absent, or has no grade, didn't fail" {
 
   tab.click("Look for a reversal")
   expect verdict(tab) == "Full reversal" and record_count(tab) == 4
-  expect tab.texts(css(".ledger tr")).has("Hard unknown (0 tried) 0 of 1")
+  expect ledger_rows(tab).has("Hard unknown (0 tried) 0 of 1")
 }
 
 test "unless the teacher says so" {

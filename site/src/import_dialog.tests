@@ -1,5 +1,7 @@
-import test_tabs { css, open_tab }
-import ./helpers/driving { add, import_box, import_text, open_mine }
+import test_tabs { css }
+import ./helpers/driving {
+  add, drop_file, import_box, import_text, open_example, open_imported, open_mine, split_by,
+}
 import ./helpers/reading { headline, recorded }
 
 with test_tabs
@@ -19,23 +21,21 @@ test "pasted cells replace the records, and Undo brings them back" {
 }
 
 test "a bad row is pointed out, and nothing is imported" {
-  tab = open_mine()
-  import_text(tab, batting.replace("183", "783"))
+  tab = open_imported(batting.replace("183", "783"))
   expect tab.is_visible("Row 3, under “Hits”: There can’t be more successes than attempts.")
   tab.click("Cancel")
   expect recorded(tab).is_empty() and tab.is_disabled("Undo")
 }
 
 test "a downloaded file can be dropped back in" {
-  tab = open_tab("/?records=airlines")
+  tab = open_example("airlines")
   tab.click("Download")
   file = tab.downloads()[0]
   expect file.name == "Airlines.csv"
 
   tab.click("My records")
   tab.click("Import")
-  tab.add_file("flights.csv", "text/csv", file.body)
-  tab.drop_files(import_box, ["flights.csv"])
+  drop_file(tab, file.body)
   tab.click("Look for a reversal")
   expect recorded(tab) == ["1 America West 89.1%", "2 Alaska 86.7%"]
 }
@@ -53,9 +53,8 @@ const by_park = "Batter,Park,Year,Hits,At bats\nJeter,Home,1995,12,48\nJeter,Hom
 const by_year = "Jeter did better overall, yet Justice did better for every year."
 
 test "an import is searched afresh, though a column was chosen for the records before it" {
-  tab = open_mine()
-  import_text(tab, "Batter,Park,Year,Hits,At bats\nAl,Home,2001,1,2\nBo,Home,2001,1,3")
-  tab.click(css(".column:first-of-type"))
+  tab = open_imported("Batter,Park,Year,Hits,At bats\nAl,Home,2001,1,2\nBo,Home,2001,1,3")
+  split_by(tab, "Park")
   import_text(tab, by_park)
   expect headline(tab) == by_year
 }
@@ -66,7 +65,7 @@ test "whatever was chosen, an import shows what a fresh page would" {
   three = by_park + "Ruth,Home,1995,1,10\nRuth,Home,1996,1,10"
   import_text(tab, three)
   match each("column", "pair", "only") {
-    "column" => tab.click(css(".column:first-of-type"))
+    "column" => split_by(tab, "Park")
     "pair" => tab.type("With", "Ruth")
     else => tab.click("Only these two")
   }
@@ -87,10 +86,8 @@ test "Undo still brings the records back after a look at an example" {
 }
 
 test "a spreadsheet's cells are read, though they have more commas than tabs" {
-  tab = open_mine()
-  import_text(
-    tab,
-    "Pupil (surname, first name)\tTopic (algebra, shape, number, data)\tSuccesses\tAttempts\nLee, Al\talgebra\t4\t8\nNg, Bo\talgebra\t5\t20",
+  tab = open_imported(
+    "Pupil (surname, first name)\tTopic (algebra, shape, number, data)\tSuccesses\tAttempts\nLee, Al\talgebra\t4\t8\nNg, Bo\talgebra\t5\t20"
   )
   expect recorded(tab) == ["1 Lee, Al 50.0%", "2 Ng, Bo 25.0%"]
 }

@@ -1,6 +1,8 @@
 import test_tabs { BrowserTab, css }
-import ./helpers/driving { add, import_box, open_mine, open_with, record_count, set_roles, toggle }
-import ./helpers/reading { preview, verdict, warnings }
+import ./helpers/driving {
+  add, download, drop_file, import_box, open_mine, open_with, record_count, set_roles, toggle,
+}
+import ./helpers/reading { ledger_column, preview, verdict, warnings }
 import ./helpers/tables { subtotals }
 
 with test_tabs
@@ -26,7 +28,7 @@ test "totals are warned of, and unticking them uncovers a reversal" {
 
   tab.click("Look for a reversal")
   expect verdict(tab) == "Full reversal"
-  expect tab.texts(css(".ledger td:first-child")) == ["Buns", "Rye", "Overall"]
+  expect ledger_column(tab, 1) == ["Buns", "Rye", "Overall"]
 }
 
 test "a whole column is unticked or ticked at once, and a blank label can be left out" {
@@ -85,8 +87,7 @@ test "a download comes back as the same records, though one of them is called To
   ]
 
   tab.click("Look for a reversal")
-  tab.click("Download")
-  expect tab.downloads()[1].text().lines()[1..] == ["Al,Easy,1,2", "Al,Easy,1,3", "Total,Easy,0,0"]
+  expect download(tab)[1..] == ["Al,Easy,1,2", "Al,Easy,1,3", "Total,Easy,0,0"]
   tab.click("Undo")
   expect tab.is_disabled("Download")
 }
@@ -96,8 +97,7 @@ fn open_large() -> BrowserTab {
   for i in 1..=30_000 { text.add("{i},P{i % 28},T{i % 3},{i % 5},{4 + i % 2}\n") }
   tab = open_mine()
   tab.click("Import")
-  tab.add_file("marks.csv", "text/csv", text.bytes)
-  tab.drop_files(import_box, ["marks.csv"])
+  drop_file(tab, text.bytes)
   set_roles(tab, ["Id: Ignore", "Pupil: Competitor"])
   tab
 }
@@ -144,7 +144,6 @@ test "a long list is in pages, and Untick all covers those that aren't shown" {
   expect preview(tab)[0] == "1 row counted, 0 with no attempts, and 90 left out."
 
   // A search mustn't hide values once its field has gone.
-  tab.add_file("short.csv", "text/csv", (head + days[..2].join("")).bytes)
-  tab.drop_files(import_box, ["short.csv"])
+  drop_file(tab, (head + days[..2].join("")).bytes)
   expect tab.texts(shown) == ["day 0", "day 1"]
 }

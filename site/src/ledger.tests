@@ -1,23 +1,22 @@
 import test_tabs { css, open_tab }
-import ./helpers/driving { import_text, open_mine }
-import ./helpers/reading { is_cut_short }
+import ./helpers/driving { import_text, open_example, open_mine }
+import ./helpers/reading { is_a_count_cut_short, ledger_column, totals }
 
 with test_tabs
 
 test "the table has each baker's counts by loaf, and their sums" {
   tab = open_tab("/")
   expect tab.texts(css(".ledger th")) == ["Loaf", "Ada", "Bruno", "Cleo", "Dev", "Elsa"]
-  expect tab.texts(css(".ledger td:nth-child(2)"))
-    == ["84 of 110", "12 of 20", "4 of 10", "2 of 10", "102 of 150"]
-  expect tab.texts(css(".ledger .total"))
+  expect ledger_column(tab, 2) == ["84 of 110", "12 of 20", "4 of 10", "2 of 10", "102 of 150"]
+  expect totals(tab)
     == ["Overall", "102 of 150", "125 of 190", "80 of 140", "59 of 110", "87 of 170"]
 }
 
 test "on a phone, Hana's orchids are unknown in full" {
-  tab = open_tab("/?records=gardeners")
+  tab = open_example("gardeners")
   tab.resize(390, 800)
-  expect tab.texts(css(".ledger td:nth-child(2)"))[3] == "unknown (0 tried)"
-  expect not is_cut_short(tab)
+  expect ledger_column(tab, 2)[3] == "unknown (0 tried)"
+  expect not is_a_count_cut_short(tab)
 }
 
 test "and so is each empty cell on a laptop, with twelve competitors" {
@@ -28,7 +27,7 @@ test "and so is each empty cell on a laptop, with twelve competitors" {
     "Who,Task,Hits,Tries\n" + List.filled_by(12, at => "p{at},t{at % 2},1,2").join("\n"),
   )
   expect tab.count(css(".ledger td", text: "unknown (0 tried)")) == 12
-  expect not is_cut_short(tab)
+  expect not is_a_count_cut_short(tab)
 }
 
 test "no count is cut short, whatever its size, the number of competitors or the screen" {
@@ -47,11 +46,11 @@ test "no count is cut short, whatever its size, the number of competitors or the
       tab.resize(width, 800)
       for down in [-2000.0, 2000.0] {
         tab.scroll_by(css(".ledger .pin-first"), 0.0, down)
-        expect not is_cut_short(tab)
+        expect not is_a_count_cut_short(tab)
       }
 
       // The names stay in view, and have to leave room for the counts.
-      expect tab.count(css(".ledger .total")) == competitors + 1
+      expect totals(tab).size == competitors + 1
       expect tab.bounding_box(css(".ledger th:first-child")).width < F64(width) * 0.7
       expect not tab.overflows_horizontally(css("html"))
     }

@@ -1,6 +1,6 @@
 // Tries the page at its limits, and under random use.
-import test_tabs { css, open_tab }
-import ./helpers/driving { fewest_attempts, import_text, open_mine, slider }
+import test_tabs { css }
+import ./helpers/driving { fewest_attempts, open_example, open_imported, slider, split_by }
 import ./helpers/reading { adjusted, recorded }
 
 with test_tabs
@@ -21,11 +21,10 @@ pub fn fullest_sheet() -> Text {
 
 test "the fullest sheet can be split by its widest columns" {
   set_time_limit(120s)
-  tab = open_mine()
-  import_text(tab, fullest_sheet())
+  tab = open_imported(fullest_sheet())
   expect recorded(tab).size == 12
 
-  tab.click(css(".column:nth-of-type(2)"))
+  split_by(tab, "Topic")
   tab.type(slider, "100")
   expect adjusted(tab).size == 12 and tab.count(css(".small-rainbow")) == 15
   tab.click("Show all 84 subgroups")
@@ -33,14 +32,14 @@ test "the fullest sheet can be split by its widest columns" {
   tab.type(fewest_attempts, "1000")
   expect adjusted(tab).size == 12 and tab.count(css(".small-rainbow")) == 85
 
-  tab.click(css(".column:nth-of-type(1)"))
+  split_by(tab, "Test")
   expect tab.is_disabled(slider) and tab.count(css(".small-rainbow")) == 15
   expect not tab.overflows_horizontally(css("html"))
 }
 
 test "random use doesn't break the page" {
   set_time_limit(120s)
-  tab = open_tab("/?records={each("gardeners", "mine")}")
+  tab = open_example(each("gardeners", "mine"))
   tab.set_frame_rate(4)
   tab.run_random_steps(60)
 }

@@ -1,8 +1,9 @@
 // Lines of pasted text are never joined into one row without the page saying so.
-import test_tabs { BrowserTab, css, open_tab, role }
+import test_tabs { BrowserTab, css, role }
 import ./choices { Choices }
 import ./helpers/driving {
-  dismiss, first_cell, import_text, open_mine, open_with, retype, set_roles, whole_grid,
+  cell_at, cell_editor, cell_with, dismiss, open_example, open_imported, open_with, paste_in_grid,
+  retype, set_roles,
 }
 import ./helpers/reading { news, preview, rows, verdict, warnings }
 import ./import_preview { warnings_for }
@@ -51,24 +52,23 @@ const refusal = "Nothing was pasted, since a cell runs over more than one line. 
 
 test "the grid refuses a paste whose ditto marks join rows" with test_tabs {
   block = "A\tx\t1\t2\nB\t\"\t3\t4\nC\t\"\t5\t6"
-  tab = open_tab("/?records=kidney")
+  tab = open_example("kidney")
   before = rows(tab)
-  tab.click(css(first_cell))
-  tab.paste(css(whole_grid), block)
+  tab.click(cell_at(1, 1))
+  paste_in_grid(tab, block)
   expect rows(tab) == before and tab.is_disabled("Undo")
   expect tab.is_visible(refusal) and news(tab) == ""
 
-  tab.paste(css(whole_grid), block.replace("\"", "x"))
+  paste_in_grid(tab, block.replace("\"", "x"))
   expect rows(tab) == ["A x 1 2", "B x 3 4", "C x 5 6", before[3]]
   expect news(tab) == "Changed 12 cells"
 }
 
 test "a record with a label of two lines can have its counts typed or pasted" with test_tabs {
-  tab = open_mine()
-  import_text(tab, "Baker,Loaf,Successes,Attempts\nAl,\"Rye\nbread\",3,7")
-  retype(tab, "7", "9")
-  tab.click(css(".record-grid td", text: "3"))
-  tab.paste(css(whole_grid), "4\n")
+  tab = open_imported("Baker,Loaf,Successes,Attempts\nAl,\"Rye\nbread\",3,7")
+  retype(tab, cell_with("7"), "9")
+  tab.click(cell_with("3"))
+  paste_in_grid(tab, "4\n")
   expect rows(tab) == ["Al Rye bread 4 9"]
 }
 
@@ -139,14 +139,14 @@ test "an import has a row for each line, or else warns of the first that runs on
 // The fifth column lies over Remove, where the grid drops what's pasted.
 test "the grid refuses a cell of several lines, whichever column it lands in" with test_tabs {
   set_time_limit(120s)
-  tab = open_tab("/?records=kidney")
+  tab = open_example("kidney")
   before = rows(tab)
   for column in 0..5 {
     for cell in ["\"\n\"", "\"5\r\n\"", "5\r6"] {
       var cells: List<Text> = ["A", "x", "1", "9", "note"]
       cells[column] = cell
-      tab.click(css(first_cell))
-      tab.paste(css(whole_grid), cells.join("\t") + "\nB\ty\t1\t2\tnote")
+      tab.click(cell_at(1, 1))
+      paste_in_grid(tab, cells.join("\t") + "\nB\ty\t1\t2\tnote")
       expect rows(tab) == before and tab.is_disabled("Undo")
       dismiss(tab, refusal)
     }
@@ -155,9 +155,9 @@ test "the grid refuses a cell of several lines, whichever column it lands in" wi
 
 test "a field of one line says so when it joins the lines that are pasted into it" with test_tabs {
   set_time_limit(120s)
-  tab = open_tab("/?records=kidney")
-  tab.double_click(css(first_cell))
-  for field in [css(".record-grid input"), role(:field, "Treatment"), role(:field, "Attempts")] {
+  tab = open_example("kidney")
+  tab.double_click(cell_at(1, 1))
+  for field in [cell_editor(), role(:field, "Treatment"), role(:field, "Attempts")] {
     // A spreadsheet ends even a single cell with a line break.
     tab.paste(field, "A\r\n")
     expect tab.count(css(".toast")) == 0

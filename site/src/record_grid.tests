@@ -1,74 +1,78 @@
 import test_tabs { css, open_tab }
-import ./helpers/driving { add, import_text, open_kidney, open_mine, retype, whole_grid }
-import ./helpers/reading { headline, news, out_of_date, recorded, rows, totals }
+import ./helpers/driving {
+  add, begin_edit, cell_at, cell_with, import_text, open_example, open_imported, open_mine,
+  open_mine_elsewhere, paste_in_grid, retype, sort_grid_by,
+}
+import ./helpers/reading {
+  headline, ledger_column, news, out_of_date, recorded, rows, totals, verdict,
+}
 import ./refusal { max_columns }
 
 with test_tabs
 
 test "editing one count can undo the reversal, and the source is no longer credited" {
-  tab = open_kidney()
-  retype(tab, "55", "70")
+  tab = open_example("kidney")
+  retype(tab, cell_with("55"), "70")
   expect recorded(tab) == ["1 Keyhole surgery 86.9%", "2 Open surgery 78.0%"]
-  expect tab.texts(css(".verdict-label")) == ["Partly reversed"]
+  expect verdict(tab) == "Partly reversed"
   expect tab.has_text(css(".so-far"), "Open surgery did better in 1 of the 2 subgroups")
   expect tab.texts(css(".about")) == ["Your edited copy of “Kidney stones”."]
 
   tab.click("Restore the example")
-  expect tab.texts(css(".verdict-label")) == ["Full reversal"]
+  expect verdict(tab) == "Full reversal"
   expect tab.has_text(css(".about"), "Charig")
 }
 
 test "an edit that makes no sense is refused" {
-  tab = open_kidney()
-  retype(tab, "81", "88")
+  tab = open_example("kidney")
+  retype(tab, cell_with("81"), "88")
   expect tab.is_visible("There can’t be more successes than attempts.")
   tab.press("escape")
 
-  tab.click(css(".record-grid tr:has([aria-label='Remove record 1']) td:first-child"))
+  tab.click(cell_at(1, 1))
   tab.press("delete")
   expect tab.has_text(css("body"), "Each record needs a competitor’s name.")
   expect tab.is_disabled("Undo")
 }
 
 test "a block that's pasted is one step to undo" {
-  tab = open_kidney()
-  tab.click(css(".record-grid td", text: "81"))
-  tab.paste(css(".record-grid [role=grid]"), "100\t100\n50\t100")
+  tab = open_example("kidney")
+  tab.click(cell_with("81"))
+  paste_in_grid(tab, "100\t100\n50\t100")
   expect recorded(tab)[1] == "2 Open surgery 75.0%"
   tab.click("Undo")
   expect recorded(tab)[1] == "2 Open surgery 78.0%" and tab.is_disabled("Undo")
 }
 
 test "removing a record leaves its subgroup unknown, even when the grid is sorted" {
-  tab = open_kidney()
-  tab.click(css(".record-grid th button", text: "Attempts"))
+  tab = open_example("kidney")
+  sort_grid_by(tab, "Attempts")
   tab.click("Remove record 1")
-  expect tab.texts(css(".ledger td:nth-child(2)"))
-    == ["192 of 263", "unknown (0 tried)", "192 of 263"]
+  expect ledger_column(tab, 2) == ["192 of 263", "unknown (0 tried)", "192 of 263"]
   expect headline(tab)
     == "Keyhole surgery did better overall, yet Open surgery did better for the only stone size that both tried."
 }
 
 test "a double click on Remove removes just that record" {
-  tab = open_kidney()
+  tab = open_example("kidney")
   tab.double_click("Remove record 1")
-  expect tab.count(css(".record-grid tbody tr")) == 3
+  expect rows(tab).size == 3
 }
 
 test "and so does holding F2 down" {
-  tab = open_kidney()
-  tab.click(css(".record-grid td", text: "87"))
+  tab = open_example("kidney")
+  tab.click(cell_with("87"))
   tab.press("right")
   tab.key_down("f2")
   tab.key_repeat("f2")
   tab.key_up("f2")
-  expect tab.count(css(".record-grid tbody tr")) == 3
+  expect rows(tab).size == 3
 }
 
 test "a click doesn't move the cell from under the pointer" {
   tab = open_tab("/")
   tab.scroll_by(css(".record-grid"), 0, each(0, 100))
-  cell = css(".record-grid tr:has([aria-label='Remove record 7']) td:nth-child(5)")
+  cell = cell_at(7, 5)
   tab.hover(cell)
   before = tab.bounding_box(cell)
   tab.pointer_down()
@@ -83,10 +87,9 @@ test "a row has room for every column that a sheet can have" {
 }
 
 test "an edit that's under way doesn't put back a count that another tab has changed" {
-  (slow, quick) = (open_kidney(), open_kidney())
-  slow.double_click(css(".record-grid td", text: "81"))
-  slow.type(css(".record-grid input"), "70")
-  retype(quick, "87", "99")
+  (slow, quick) = (open_example("kidney"), open_example("kidney"))
+  begin_edit(slow, cell_with("81"), "70")
+  retype(quick, cell_with("87"), "99")
   slow.press("enter")
   expect rows(slow)[0] == "Open surgery Small 81 99" and slow.is_visible(out_of_date)
 }
@@ -94,8 +97,7 @@ test "an edit that's under way doesn't put back a count that another tab has cha
 test "nor does it overwrite a record that another tab has imported" {
   (slow, quick) = (open_mine(), open_mine())
   add(slow, "Al", "Easy", "1", "2")
-  slow.double_click(css(".record-grid td", text: "2"))
-  slow.type(css(".record-grid input"), "70")
+  begin_edit(slow, cell_with("2"), "70")
   import_text(quick, "Who,Day,Hits,Tries\nCy,Monday,80,100")
   slow.press("enter")
   expect rows(slow) == ["Cy Monday 80 100"]
@@ -103,8 +105,7 @@ test "nor does it overwrite a record that another tab has imported" {
 
 test "nor does it shift the labels when another tab has removed a column" {
   (slow, quick) = (open_tab("/"), open_tab("/"))
-  slow.double_click(css(".record-grid tr:has([aria-label='Remove record 1']) td:first-child"))
-  slow.type(css(".record-grid input"), "Zed")
+  begin_edit(slow, cell_at(1, 1), "Zed")
   quick.click("Columns")
   quick.click("Remove the column Oven")
   slow.press("enter")
@@ -112,40 +113,38 @@ test "nor does it shift the labels when another tab has removed a column" {
 }
 
 test "a paste that's refused isn't said to have changed anything" {
-  tab = open_kidney()
-  tab.click(css(".record-grid tr:has([aria-label='Remove record 1']) td:first-child"))
-  tab.paste(css(whole_grid), "Pills\tSmall\n\tLarge")
+  tab = open_example("kidney")
+  tab.click(cell_at(1, 1))
+  paste_in_grid(tab, "Pills\tSmall\n\tLarge")
   expect tab.is_disabled("Undo") and news(tab) == ""
 }
 
 test "the grid says that cells changed just when the records did" {
   set_time_limit(120s)
-  tab = open_mine()
-  import_text(
-    tab,
-    "Who,Task,Hits,Tries\n" + List.filled_by(13, at => "p{at % 12},a,1,2").join("\n"),
+  tab = open_imported(
+    "Who,Task,Hits,Tries\n" + List.filled_by(13, at => "p{at % 12},a,1,2").join("\n")
   )
-  tab.click(css(".record-grid tr:has([aria-label='Remove record 1']) td:first-child"))
+  tab.click(cell_at(1, 1))
   for name in [" ", "p1", "p0", "one too many", "p2", " "] {
     before = rows(tab)
-    tab.paste(css(whole_grid), name)
+    paste_in_grid(tab, name)
     expect news(tab) == if rows(tab) == before { "" } else { "Changed 1 cell" }
   }
 
   // Other news still shows.
-  tab.paste(css(whole_grid), "p1\n".repeat(14))
+  paste_in_grid(tab, "p1\n".repeat(14))
   expect news(tab) == "Nothing was pasted, since it doesn't fit here."
 }
 
 test "counts can be pasted with their commas, but a stray comma is refused" {
-  tab = open_kidney()
-  tab.click(css(".record-grid td", text: "81"))
-  tab.paste(css(whole_grid), "1,100\t1,200")
+  tab = open_example("kidney")
+  tab.click(cell_with("81"))
+  paste_in_grid(tab, "1,100\t1,200")
   expect recorded(tab)[0] == "1 Open surgery 88.3%"
-  expect tab.texts(css(".verdict-label")) == ["No reversal"]
+  expect verdict(tab) == "No reversal"
 
   before = rows(tab)
-  retype(tab, "192", "1,20")
+  retype(tab, cell_with("192"), "1,20")
   expect tab.count(css(".record-grid [aria-invalid=true]")) == 1
   tab.press("escape")
   expect rows(tab) == before
@@ -159,18 +158,16 @@ const typed_counts: List<Text> = [
 test "typed or pasted, the grid takes just the counts that the form does" {
   set_time_limit(120s)
   is_pasted = each(false, true)
-  (form, tab) = (open_tab("/?records=mine", browser: "other"), open_mine())
+  (form, tab) = (open_mine_elsewhere(), open_mine())
   add(tab, "Al", "Easy", "0", "3")
-  attempts = css(".record-grid td:nth-child(4)")
+  attempts = cell_at(1, 4)
   for typed in typed_counts {
     add(form, "Al", "Easy", "0", typed)
     if is_pasted {
       tab.click(attempts)
-      tab.paste(css(whole_grid), typed)
+      paste_in_grid(tab, typed)
     } else {
-      tab.double_click(attempts)
-      tab.type(css(".record-grid input"), typed)
-      tab.press("enter")
+      retype(tab, attempts, typed)
       tab.press("escape")
     }
 
@@ -184,10 +181,9 @@ test "typed or pasted, the grid takes just the counts that the form does" {
 }
 
 test "counts sort by their size" {
-  tab = open_mine()
-  import_text(tab, "Who,Task,Hits,Tries\nAl,a,1000,1200\nBo,a,9,20000\nCy,a,85,90")
-  tab.click(css(".record-grid th button", text: "Attempts"))
+  tab = open_imported("Who,Task,Hits,Tries\nAl,a,1000,1200\nBo,a,9,20000\nCy,a,85,90")
+  sort_grid_by(tab, "Attempts")
   expect rows(tab) == ["Cy a 85 90", "Al a 1000 1200", "Bo a 9 20000"]
-  tab.click(css(".record-grid th button", text: "Successes"))
+  sort_grid_by(tab, "Successes")
   expect rows(tab) == ["Bo a 9 20000", "Cy a 85 90", "Al a 1000 1200"]
 }

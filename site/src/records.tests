@@ -1,6 +1,8 @@
 import test_tabs { BrowserTab, css, open_tab, role }
-import ./helpers/driving { add, import_text, open_mine, slider }
-import ./helpers/reading { adjusted, headline, out_of_date, recorded }
+import ./helpers/driving {
+  add, import_text, open_mine, open_mine_elsewhere, open_stored, rename_unheard, slider,
+}
+import ./helpers/reading { adjusted, headline, out_of_date, recorded, stripe_count, totals }
 
 with test_tabs
 
@@ -37,7 +39,7 @@ test "pressing Add twice adds the record once" {
   add(tab, "Al", "Easy", "1", "2")
   tab.click("Add record")
   expect tab.is_visible("Each record needs its successes and its attempts.")
-  expect tab.texts(css(".ledger .total")) == ["Overall", "1 of 2"]
+  expect totals(tab) == ["Overall", "1 of 2"]
 }
 
 test "someone with no attempts is unknown, and has no stripe" {
@@ -46,7 +48,7 @@ test "someone with no attempts is unknown, and has no stripe" {
   add(tab, "Bo", "Easy", "0", "4")
   tab.type(slider, "100")
   expect adjusted(tab) == ["1 Bo 0.0%", "? Al unknown"]
-  expect tab.count(css(".stripe")) == 1
+  expect stripe_count(tab) == 1
 }
 
 test "the slider goes back to the start if the same mix becomes impossible" {
@@ -88,8 +90,7 @@ test "two tabs share the records, and one can't undo the other's work" {
 test "a tab that slept through another's change can't undo it either" {
   tab = open_mine()
   add(tab, "Al", "Easy", "1", "2")
-  newer = (tab.stored(:local, "records-mine") else "").replace("Al", "Zed")
-  tab.store(:local, "records-mine", newer, is_heard: false)
+  _ = rename_unheard(tab, "Al", "Zed")
   tab.click("Undo")
   expect recorded(tab) == ["1 Zed 50.0%"]
 }
@@ -118,8 +119,7 @@ test "no control changes records that its tab hasn't shown" {
   add(tab, "Al", "Easy", "1", "2")
   add(tab, "Bo", "Easy", "1", "2")
   tab.click("Undo")
-  newer = (tab.stored(:local, "records-mine") else "").replace("Al", "Zed")
-  tab.store(:local, "records-mine", newer, is_heard: false)
+  newer = rename_unheard(tab, "Al", "Zed")
 
   use_control(tab, Control.all[each(0..Control.all.size)])
   expect tab.stored(:local, "records-mine") == newer
@@ -128,7 +128,7 @@ test "no control changes records that its tab hasn't shown" {
 
 test "visiting another set of records changes nothing about this one, or its Undo and Redo" {
   set_time_limit(120s)
-  (stays, leaves) = (open_tab("/?records=mine", browser: "other"), open_mine())
+  (stays, leaves) = (open_mine_elsewhere(), open_mine())
   control = Control.all[each(0..Control.all.size)]
   for tab in [stays, leaves] {
     add(tab, "Al", "Easy", "1", "2")
@@ -171,21 +171,15 @@ test "a save that fails isn't mistaken for another tab's change" {
 }
 
 test "saved text that isn't a valid sheet is set aside" {
-  tab = open_mine()
-  tab.store(
-    :local,
-    "records-mine",
-    `{"role":"Who","columns":["Task"],"records":[{"id":1,"competitor":"Al","groups":[],"tally":{"successes":1,"attempts":2}}],"next_id":2}`,
+  tab = open_stored(
+    `{"role":"Who","columns":["Task"],"records":[{"id":1,"competitor":"Al","groups":[],"tally":{"successes":1,"attempts":2}}],"next_id":2}`
   )
-  tab.reload()
   expect headline(tab) == "A rainbow needs at least two competitors."
 }
 
 test "the page says that saved text was set aside, and keeps it through the next save" {
   text = each("", "\{\"role\":", "[1]", `{"columns":[]}`)
-  tab = open_mine()
-  tab.store(:local, "records-mine", text)
-  tab.reload()
+  tab = open_stored(text)
   expect tab.texts(css(".unreadable"))
     == ["What was saved here couldn’t be read, so it has been set aside."]
 
@@ -199,14 +193,7 @@ fn open_saved(columns: Str, second_id: Int, attempts: Int) -> BrowserTab {
   bo = `{"id":ID,"competitor":"Bo","groups":["a","b"],"tally":{"successes":1,"attempts":TRIES}}`
     .replace("ID", "{second_id}")
     .replace("TRIES", "{attempts}")
-  tab = open_mine()
-  tab.store(
-    :local,
-    "records-mine",
-    "\{\"role\":\"Who\",\"columns\":{columns},\"records\":[{al},{bo}],\"next_id\":4}",
-  )
-  tab.reload()
-  tab
+  open_stored("\{\"role\":\"Who\",\"columns\":{columns},\"records\":[{al},{bo}],\"next_id\":4}")
 }
 
 test "a saved sheet is read back" {

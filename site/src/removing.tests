@@ -1,6 +1,7 @@
 // However a Remove button is pressed, one press removes the one thing that it's beside.
 import test_tabs { BrowserTab, css, open_tab }
-import ./helpers/reading { rows }
+import ./helpers/driving { cell_at, cell_with, open_example }
+import ./helpers/reading { column_names, rows }
 
 with test_tabs
 
@@ -33,9 +34,9 @@ fn press(tab: BrowserTab, button: Str, how: Press) {
 
 test "one press removes one record" {
   set_time_limit(120s)
-  tab = open_tab("/?records=airlines")
+  tab = open_example("airlines")
   before = rows(tab)
-  tab.click(css(".record-grid td", text: "233"))
+  tab.click(cell_with("233"))
   tab.press("right")
   press(tab, "Remove record 2", any_press(["f2"]))
   tab.press("left")
@@ -48,13 +49,13 @@ test "one press removes one column" {
   tab.click("Columns")
   tab.focus("Remove the column Oven")
   press(tab, "Remove the column Oven", any_press(["enter", "space"]))
-  expect tab.texts(css(".column span")) == ["Loaf", "Day"]
+  expect column_names(tab) == ["Loaf", "Day"]
 }
 
 test "Tab and then Enter keeps the record that was just edited" {
-  tab = open_tab("/?records=kidney")
+  tab = open_example("kidney")
   before = rows(tab)
-  tab.click(css(".record-grid td", text: "87"))
+  tab.click(cell_with("87"))
   for key in ["9", "0", "tab", "enter"] { tab.press(key) }
   expect rows(tab) == ["Open surgery Small 81 90"] + before[1..]
 }
@@ -65,12 +66,10 @@ const typing_keys: List<Text> = ["tab", "enter", "shift+tab", "shift+enter"]
 test "from any cell, no run of Tab and Enter changes the records" {
   set_time_limit(120s)
   column = each(1..=5)
-  tab = open_tab("/?records=kidney")
+  tab = open_example("kidney")
   before = rows(tab)
   for run in 0..16 {
-    tab.click(
-      css(".record-grid tr:has([aria-label='Remove record 2']) td:nth-child({min(column, 4)})")
-    )
+    tab.click(cell_at(2, min(column, 4)))
     if column == 5 { tab.press("right") }
     for key in ["enter", typing_keys[run / 4], typing_keys[run % 4]] {
       if tab.count(css(".record-grid :is([role=grid], input):focus")) == 1 { tab.press(key) }

@@ -1,6 +1,6 @@
 import test_tabs { css, open_tab, role, wait }
-import ./helpers/driving { add, open_imported, open_mine, slider }
-import ./helpers/reading { adjusted, bar, ends, feet, note, recorded }
+import ./helpers/driving { add, open_example, open_imported, open_mine, slider }
+import ./helpers/reading { adjusted, bar, ends, feet, mix_key, note, recorded, sparkle_count }
 import ./helpers/tables { classic }
 
 with test_tabs
@@ -28,14 +28,11 @@ test "partway along, the drawing and the ranking agree" {
 
 test "the sparkle appears when Elsa passes Ada" {
   tab = open_tab("/")
-  expect tab.has_text(
-    css(".mix-note"),
-    "By 50% of the way to the same mix, Elsa will have passed Ada.",
-  )
+  expect note(tab).contains("By 50% of the way to the same mix, Elsa will have passed Ada.")
   tab.type(slider, "49")
-  expect tab.count(css(".sparkle")) == 0
+  expect sparkle_count(tab) == 0
   tab.type(slider, "50")
-  expect tab.count(css(".sparkle")) == 1
+  expect sparkle_count(tab) == 1
 }
 
 test "the button glides the slider to its end and back" {
@@ -75,10 +72,7 @@ test "the bars start at each baker's own mix, and end up all the same" {
     "Sourdough: 7% of the mix",
   ]
 
-  expect tab.has_text(
-    css(".mix-note"),
-    "“Buns” made up 73% of the attempts for Ada, and 12% for Elsa.",
-  )
+  expect note(tab).contains("“Buns” made up 73% of the attempts for Ada, and 12% for Elsa.")
 
   // Of all 760 loaves, 250 were buns, 150 baguettes, 160 rye and 200 sourdough.
   for tone in [0, 11] {
@@ -90,7 +84,7 @@ test "the bars start at each baker's own mix, and end up all the same" {
     ]
   }
 
-  expect tab.texts(css(".mix-key span")) == ["Buns", "Baguette", "Rye", "Sourdough"]
+  expect mix_key(tab) == ["Buns", "Baguette", "Rye", "Sourdough"]
 }
 
 test "a share that's nearly all or nothing doesn't read as 100% or 0%" {
@@ -139,7 +133,7 @@ test "a reversal that's too slight for a float is still drawn" {
   add(tab, "Bo", "Hard", "0", "10")
   tab.type(slider, "100")
   expect adjusted(tab) == ["1 Bo >99.999999%", "2 Al >99.999999%"]
-  expect feet(tab, [0, 11]) == ([0, 11], [11, 0]) and tab.count(css(".sparkle")) == 1
+  expect feet(tab, [0, 11]) == ([0, 11], [11, 0]) and sparkle_count(tab) == 1
 }
 
 test "a bar's shares can be read with the keyboard" {
@@ -154,7 +148,7 @@ test "a bar's shares can be read with the keyboard" {
 
 test "the keyboard reaches every tooltip, even once a subgroup has left the mix" {
   set_time_limit(120s)
-  tab = open_tab("/?records=gardeners")
+  tab = open_example("gardeners")
   for step in ["0", "100"] {
     tab.type(slider, step)
     tab.focus("My records")
@@ -179,7 +173,7 @@ test "the keyboard reaches every tooltip, even once a subgroup has left the mix"
 }
 
 test "as the operations cross, both stripes reach the cloud, and the sparkle is clear of it" {
-  tab = open_tab("/?records=kidney")
+  tab = open_example("kidney")
   for step in [45, 46, 47] {
     tab.type(slider, "{step}")
     wait(1s)
@@ -188,7 +182,7 @@ test "as the operations cross, both stripes reach the cloud, and the sparkle is 
     keyhole_outside = ends(tab, 0).1 - ends(tab, 11).1
     expect if step < 46 { keyhole_outside > 24.0 } else { keyhole_outside < -24.0 }
 
-    expect tab.count(css(".sparkle")) == if step < 46 { 0 } else { 1 }
+    expect sparkle_count(tab) == if step < 46 { 0 } else { 1 }
     if step < 46 { continue }
     sparkle = tab.bounding_box(css(".sparkle"))
     expect tab.bounding_boxes(css(".cloud")).all(cloud => not sparkle.overlaps(cloud))

@@ -1,12 +1,12 @@
 import test_tabs { css, open_tab }
-import ./helpers/driving { import_text, open_mine }
-import ./helpers/reading { card, recorded, titles }
+import ./helpers/driving { open_example, open_imported }
+import ./helpers/reading { card, mix_key, recorded, titles, verdict }
 
 with test_tabs
 
 test "each loaf has a ranking of its own, from the easiest loaf to the hardest" {
   tab = open_tab("/")
-  expect tab.texts(css(".small-rainbow h3")) == ["Overall", "Buns", "Baguette", "Rye", "Sourdough"]
+  expect titles(tab) == ["Overall", "Buns", "Baguette", "Rye", "Sourdough"]
   expect card(tab, "Overall")[0] == "1 Ada 102 of 150 68.0%"
   expect card(tab, "Rye") == [
     "1 Elsa 18 of 30 60.0%",
@@ -28,7 +28,7 @@ test "the best stripe is outermost, and each is filled as far as its rate" {
 }
 
 test "seeds that were never sown are unknown, and those that all failed are 0%" {
-  tab = open_tab("/?records=gardeners")
+  tab = open_example("gardeners")
   expect card(tab, "Orchid") == [
     "1 Ivo 2 of 20 10.0%",
     "2 Jo 0 of 10 0.0%",
@@ -42,21 +42,19 @@ test "seeds that were never sown are unknown, and those that all failed are 0%" 
 const two_bakers = "Al,Rye,80,100\nAl,Buns,9,10\nBo,Rye,2,10\nBo,Buns,30,100\n"
 
 test "buns are the easiest if both bakers did better with them" {
-  tab = open_mine()
-  import_text(tab, "Baker,Loaf,Good,Attempts\n{two_bakers}")
+  tab = open_imported("Baker,Loaf,Good,Attempts\n{two_bakers}")
   expect titles(tab) == ["Overall", "Buns", "Rye"]
-  expect tab.texts(css(".mix-key span")) == ["Buns", "Rye"]
+  expect mix_key(tab) == ["Buns", "Rye"]
   expect tab.attribute(css(".recorded .tone-0 .mix-bar span:first-child"), "aria-label")
     == "Buns: 9% of the mix"
-  expect tab.texts(css(".verdict-label")) == ["No reversal"]
+  expect verdict(tab) == "No reversal"
   expect recorded(tab) == ["1 Al 80.9%", "2 Bo 29.1%"]
 }
 
 test "a loaf's ease leaves out those who didn't try it, and one that nobody tried comes last" {
-  tab = open_mine()
-  import_text(tab, "Baker,Loaf,Good,Attempts\nAl,Soda,0,0\n{two_bakers}Al,Pitta,11,20")
+  tab = open_imported("Baker,Loaf,Good,Attempts\nAl,Soda,0,0\n{two_bakers}Al,Pitta,11,20")
   expect titles(tab) == ["Overall", "Buns", "Pitta", "Rye", "Soda"]
-  expect tab.texts(css(".mix-key span")) == ["Buns", "Pitta", "Rye"]
+  expect mix_key(tab) == ["Buns", "Pitta", "Rye"]
 }
 
 test "each example opens with its easiest subgroup first" {
@@ -66,5 +64,5 @@ test "each example opens with its easiest subgroup first" {
     ("berkeley", "A, B, C, D, E, F"),
     ("gardeners", "Radish, Carrot, Parsnip, Orchid"),
   )
-  expect titles(open_tab("/?records={example}")).join(", ") == "Overall, {order}"
+  expect titles(open_example(example)).join(", ") == "Overall, {order}"
 }
