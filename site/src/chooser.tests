@@ -2,9 +2,9 @@ import test_tabs { open_tab }
 import ./helpers/driving { fewest_attempts, open_example, open_imported, slider, split_by }
 import ./helpers/reading {
   adjusted, chosen_column, column_buttons, headline, recorded, sparkle_count, stripe_count, titles,
-  verdict,
+  totals, verdict,
 }
-import ./helpers/tables { classic }
+import ./helpers/tables { classic, loaves }
 
 with test_tabs
 
@@ -79,4 +79,18 @@ test "only subgroups with enough attempts count towards the headline" {
   expect headline(tab) == "Al did better overall, yet Cy did better for every loaf."
   tab.type(fewest_attempts, "2")
   expect headline(tab) == "Al did better overall, yet Bo did better for every loaf that both tried."
+}
+
+test "of two partial reversals, the headline has the one in more subgroups, not the wider lead" {
+  tab = open_imported(loaves([
+    "Al,Buns,80,100", "Al,Rye,2,10", "Al,Pita,3,10",
+    "Bo,Buns,9,10", "Bo,Rye,30,100", "Bo,Pita,2,10",
+    "Cy,Buns,9,10", "Cy,Rye,1,100", "Cy,Pita,1,10",
+  ]))
+  expect totals(tab) == ["Overall", "85 of 120", "41 of 120", "11 of 120"]
+  expect headline(tab)
+    == "Al did better overall, but Bo did better in 2 of the 3 subgroups that they share."
+  tab.type("With", "Cy")
+  expect headline(tab)
+    == "Al did better overall, but Cy did better in 1 of the 3 subgroups that they share."
 }

@@ -1,6 +1,10 @@
 import test_tabs { css, open_tab, role }
-import ./helpers/driving { cell_at, open_example, rename_column, retype, sort_grid_by, split_by }
-import ./helpers/reading { chosen_column, column_buttons, column_names, headline, ledger_column }
+import ./helpers/driving {
+  cell_at, download, open_example, rename_column, retype, sort_grid_by, split_by,
+}
+import ./helpers/reading {
+  chosen_column, column_buttons, column_names, grid_headings, headline, ledger_column,
+}
 
 with test_tabs
 
@@ -28,6 +32,18 @@ test "a column can be renamed, but not to a name that's taken" {
   tab.type("Name of column 2", "Bread")
   tab.click("Done")
   expect headline(tab) == "Ada did better overall, yet Elsa did better for every bread."
+}
+
+test "what the competitors are called heads the grid, the form and a download, until Undo" {
+  tab = open_example("kidney")
+  tab.click("Columns")
+  tab.type("What the competitors are called", "Method")
+  tab.click("Done")
+  expect grid_headings(tab)[0] == "Method"
+  expect tab.texts(css("[aria-label='Add a record'] label"))[0] == "Method"
+  expect download(tab)[0] == "Method,Stone size,Successes,Attempts"
+  tab.click("Undo")
+  expect grid_headings(tab)[0] == "Treatment"
 }
 
 test "removing the chosen column falls back to another, and the form keeps its labels" {

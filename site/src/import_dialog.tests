@@ -1,8 +1,9 @@
-import test_tabs { css }
+import test_tabs { BrowserTab, css }
 import ./helpers/driving {
   add, drop_file, import_box, import_text, open_example, open_imported, open_mine, split_by,
 }
-import ./helpers/reading { headline, recorded }
+import ./helpers/reading { headline, preview, recorded }
+import ./helpers/tables { loaves }
 
 with test_tabs
 
@@ -46,6 +47,26 @@ test "a file that isn't text is turned down" {
   tab.add_file("marks.xlsx", "application/zip", [0x50, 0x4b, 0xff, 0xfe])
   tab.drop_files(import_box, ["marks.xlsx"])
   expect tab.has_text(css("dialog"), "That file isn’t UTF-8 text.")
+}
+
+// Opens the dialog, and drops on it one record that's padded with spaces to this many bytes.
+fn open_padded(size: Int) -> BrowserTab {
+  tab = open_mine()
+  tab.click("Import")
+  drop_file(tab, loaves(["Al,Buns,1,2"]).pad_end(size).bytes)
+  tab
+}
+
+test "a file of exactly 5,000,000 bytes is read" {
+  set_time_limit(120s)
+  expect preview(open_padded(5_000_000))[1..] == ["Al 1 of 2 (50.0%)"]
+}
+
+test "a file of 5,000,001 bytes is turned down" {
+  set_time_limit(120s)
+  tab = open_padded(5_000_001)
+  expect tab.is_visible("That file is over 5 MB, which is too large.")
+  expect tab.value(import_box) == ""
 }
 
 // It reverses by year, and not by park.

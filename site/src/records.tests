@@ -1,8 +1,10 @@
 import test_tabs { BrowserTab, css, open_tab, role }
 import ./helpers/driving {
-  add, import_text, open_mine, open_mine_elsewhere, open_stored, rename_unheard, slider,
+  add, download, import_text, open_imported, open_mine, open_mine_elsewhere, open_stored,
+  rename_unheard, slider,
 }
-import ./helpers/reading { adjusted, headline, out_of_date, recorded, stripe_count, totals }
+import ./helpers/reading { adjusted, headline, out_of_date, recorded, rows, stripe_count, totals }
+import ./helpers/tables { loaves }
 
 with test_tabs
 
@@ -218,4 +220,10 @@ test "a name that's already in the records is suggested" {
   expect tab.texts(css("[role=option]")) == ["Sourdough"]
   tab.click(css("[role=option]"))
   expect tab.value(role(:field, "Loaf")) == "Sourdough"
+}
+
+test "a download guards a name or a label that a spreadsheet would take for a formula" {
+  tab = open_imported(loaves(["=Al,-Buns,1,2"]))
+  expect rows(tab) == ["=Al -Buns 1 2"]
+  expect download(tab)[1..] == [`"'=Al","'-Buns","1","2"`]
 }

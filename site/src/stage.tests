@@ -1,7 +1,9 @@
 import test_tabs { css, open_tab, role, wait }
 import ./helpers/driving { add, open_example, open_imported, open_mine, slider }
-import ./helpers/reading { adjusted, bar, ends, feet, mix_key, note, recorded, sparkle_count }
-import ./helpers/tables { classic }
+import ./helpers/reading {
+  adjusted, bar, ends, feet, headline, mix_key, note, recorded, sparkle_count, stripe_names,
+}
+import ./helpers/tables { classic, loaves }
 
 with test_tabs
 
@@ -103,6 +105,21 @@ test "other shares are whole percentages, and one that's really nothing is 0%" {
   }
 }
 
+test "the note names two subgroups that the same mix leaves out, and counts three" {
+  records = loaves(["Al,Buns,1,2", "Al,Rye,1,2", "Al,Pita,1,2", "Bo,Buns,1,4"])
+  expect note(open_imported(records))
+    .ends_with("The same mix leaves out Rye and Pita, which not everyone tried.")
+  expect note(open_imported(records + "\nAl,Soda,1,2"))
+    .ends_with("The same mix leaves out 3 subgroups, which not everyone tried.")
+}
+
+test "the key to the bars names eight subgroups, but only the ends of nine" {
+  records = List.filled_by(9, at => "Al,L{at + 1},{at + 1},10")
+  expect mix_key(open_imported(loaves(records[..8])))
+    == ["L8", "L7", "L6", "L5", "L4", "L3", "L2", "L1"]
+  expect mix_key(open_imported(loaves(records))) == ["L9", "…", "L1"]
+}
+
 test "a bar's parts are as wide as their shares, and shaded as the key says" {
   tab = open_tab("/")
   whole = tab.bounding_box(css(".recorded .tone-0 .mix-bar")).width
@@ -117,9 +134,17 @@ test "each stripe carries its own baker's name at both feet" {
   tab = open_tab("/")
   tab.type(slider, "100")
   for (tone, name) in [(0, "Ada"), (5, "Cleo"), (11, "Elsa")] {
-    id = tab.attribute(css(".stripe.tone-{tone} .spine"), "id") else ""
-    expect tab.texts(css(".names [href='#{id}']")) == [name, name]
+    expect stripe_names(tab, tone) == [name, name]
   }
+}
+
+test "a stripe shortens a name of over 16 characters, which is in full elsewhere" {
+  tab = open_imported(loaves(["Alexandra Bakers,Buns,3,4", "Bartholomew Baker,Buns,1,4"]))
+  expect stripe_names(tab, 0) == ["Alexandra Bakers", "Alexandra Bakers"]
+  expect stripe_names(tab, 11) == ["Bartholomew Bak…", "Bartholomew Bak…"]
+  expect headline(tab)
+    == "Alexandra Bakers did better overall, and splitting by loaf never puts Bartholomew Baker ahead."
+  expect recorded(tab) == ["1 Alexandra Bakers 75.0%", "2 Bartholomew Baker 25.0%"]
 }
 
 test "a reversal that's too slight for a float is still drawn" {

@@ -31,6 +31,12 @@ pub fn stripe_count(tab: BrowserTab) -> Int { tab.count(css(".stripe")) }
 
 pub fn sparkle_count(tab: BrowserTab) -> Int { tab.count(css(".sparkle")) }
 
+// What's written on a stripe, at its left foot and then at its right.
+pub fn stripe_names(tab: BrowserTab, tone: Int) -> List<Text> {
+  id = tab.attribute(css(".stripe.tone-{tone} .spine"), "id") else panic("there's no such stripe")
+  tab.texts(css(".names [href='#{id}']"))
+}
+
 // Reads the drawing: the stripes' colors from the outside in, at its left foot and at its right.
 pub fn feet(tab: BrowserTab, tones: [Int]) -> (List<Int>, List<Int>) {
   (tones.sorted_by(tone => ends(tab, tone).0), tones.sorted_by(tone => -ends(tab, tone).1))
@@ -85,6 +91,8 @@ pub fn totals(tab: BrowserTab) -> List<Text> { tab.texts(css(".ledger .total")) 
 pub fn is_a_count_cut_short(tab: BrowserTab) -> Bool {
   tab.overflows_horizontally(css(".ledger td:not(:first-child)"))
 }
+
+pub fn grid_headings(tab: BrowserTab) -> List<Text> { tab.texts(css(".record-grid th")) }
 
 // The grid's rows, such as "Al Buns 1 2".
 pub fn rows(tab: BrowserTab) -> List<Text> { tab.texts(css(".record-grid tbody tr")) }

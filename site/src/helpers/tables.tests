@@ -1,4 +1,7 @@
-// The tables that more than one file of tests imports.
+// The tables that tests import, where more than one file needs them.
+
+// A table of rows such as "Al,Buns,1,2".
+pub fn loaves(rows: [Text]) -> Text { "Baker,Loaf,Successes,Attempts\n" + rows.join("\n") }
 
 pub const classic =
   "Baker,Loaf,Successes,Attempts\nAl,Buns,80,100\nAl,Rye,2,10\nBo,Buns,9,10\nBo,Rye,30,100\n"
