@@ -1,7 +1,9 @@
 import test_tabs { BrowserTab }
+import ./choices { Choices }
 import ./helpers/driving { open_with, set_roles }
+import ./helpers/imports { Score, lines, problem, table_of }
 import ./helpers/reading { preview, recorded, roles }
-import ./sheet_csv { read_table }
+import ./sheet_csv { read, read_table }
 
 const failed_loaves = "Baker,Loaf,Failed?\nAl,Buns,yes\nAl,Rye,yes\nBo,Buns,no\nBo,Rye,no"
 
@@ -16,7 +18,7 @@ test "an outcome that's headed by a word for failures starts unset" with test_ta
   expect_nothing_is_imported(tab)
 }
 
-test "one that's headed “Passed?” doesn't" with test_tabs {
+test "an outcome that's headed “Passed?” starts as one" with test_tabs {
   expect roles(open_with(failed_loaves.replace("Failed?", "Passed?"))) == "competitor,group,outcome"
 }
 
@@ -38,7 +40,7 @@ test "1s and 0s that could be counts start unset, though a row's are blank" with
   expect preview(tab)[1..] == one_each
 }
 
-test "1s, 0s and blanks after a label are still an outcome" with test_tabs {
+test "1s, 0s and blanks after a label start as an outcome" with test_tabs {
   tab = open_with("Baker,Loaf,Passed\nAl,Buns,1\nAl,Buns,\nBo,Buns,0")
   expect roles(tab) == "competitor,group,outcome" and preview(tab)[1..] == one_each
 }
@@ -89,7 +91,7 @@ test "failures are never taken for attempts or successes, whatever is round the 
   }
 }
 
-test "a heading that's for both, or only has such a word inside another, starts with a role" {
+test "a heading for both hits and misses, or with “errors” inside a word, starts with a role" {
   heading = each(
     "Hits and misses",
     "Wins + losses",
@@ -125,4 +127,78 @@ test "a row of blank counts, wherever it is, changes no starting role" (
     with_blank.insert(at % (rows.size + 1), blank)
     expect last_roles("Good\tBaked", with_blank) == last_roles("Good\tBaked", rows)
   }
+}
+
+// The columns that start with no role, in a table that's refused for that.
+fn unset(text: Str) -> List<Text> {
+  source = read_table(text)
+  roles = Choices.guess(source).roles
+  headings = source.columns.filter(it => not roles.has(it.at)).map(it => it.heading)
+  expect problem(text) == "Choose a role for “{headings[0]}”."
+  headings
+}
+
+expect unset("Who,Shot,Hits,Misses\nAl,Near,2,5") == ["Hits", "Misses"]
+expect unset("Who,Shot,Missed\nAl,Near,yes") == ["Missed"]
+
+test "a first record of one attempt isn't mistaken for an outcome" {
+  expect lines("Who,Shot,Scored,Attempts\nAl,Near,1,1\n") == ["Al Near 1/1"]
+  expect lines("Who,Shot,Scored,Thrown\nAl,Near,1,1\nAl,Far,2,5\n") == ["Al Near 1/1", "Al Far 2/5"]
+}
+
+test "an empty subgroup isn't taken for a failure because no count is over 1" {
+  expect unset("Baker,Loaf,Good,Baked\nAl,Bun,0,1\nAl,Rye,0,0") == ["Good", "Baked"]
+}
+
+test "counts that are the wrong way round aren't taken for a label and an outcome" {
+  expect problem("Who,Shot,Attempts,Successes\nAl,Near,5,1\nAl,Far,4,0")
+    == "Row 2, under “Attempts”: There can’t be more successes than attempts."
+}
+
+test "failures aren't taken for attempts" {
+  heading = each("Incorrect", "Fails", "Number of failures", "Failed attempts")
+  expect unset("Who,Shot,Correct,{heading}\nAl,Near,2,5") == ["Correct", heading]
+}
+
+test "a count with a comma shows that the last column has attempts" {
+  expect lines("Who\tShot\tHits\tThrown\nAl\tNear\t1\t1\nAl\tFar\t900\t1,200")
+    == ["Al Near 1/1", "Al Far 900/1200"]
+}
+
+test "a slip in the first yes or no is pointed out" {
+  expect problem("Who,Shot,Scored\nAl,Near,yse\nAl,Far,no")
+    == "Row 2, under “Scored”: Mark “yse” as a success, a failure or not tried."
+}
+
+test "attempts can be headed N" {
+  expect lines("Who,Shot,Hits,N\nAl,Near,2,5") == ["Al Near 2/5"]
+}
+
+fn tallies(text: Str) -> List<Tally> { read(text).records.map(record => record.tally) }
+
+test "a table of counts is read as those counts, unless it could be yes and no" (
+  first: Score,
+  rest: List<Score>,
+) {
+  scores = [first] + rest
+  heading = each("Attempts", " TRIES", "Thrown", "Hits and misses")
+  text = table_of(scores, "Hits\t{heading}", it => (it.successes, it.attempts))
+  if heading is "Attempts" | " TRIES" or scores.any(score => score.tally().attempts > 1) {
+    expect tallies(text) == scores.map(score => score.tally())
+  } else {
+    expect unset(text) == ["Hits", heading]
+  }
+}
+
+test "a table whose headings give another layout is never read as other counts" (
+  first: Score,
+  rest: List<Score>,
+) {
+  scores = [first] + rest
+  text = match each("Attempts\tHits", "Hits\tMisses", "Hits\tNo. of errors") {
+    "Attempts\tHits" => table_of(scores, "Attempts\tHits", it => (it.attempts, it.successes))
+    headings => table_of(scores, headings, it => (it.successes, it.attempts - it.successes))
+  }
+
+  expect problem(text) != "none" or tallies(text) == scores.map(score => score.tally())
 }

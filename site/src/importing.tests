@@ -1,24 +1,6 @@
+import ./helpers/imports { Score, Shot, lines, problem, table_of }
 import ./helpers/tables { batters }
-import ./sheet_csv { read_table }
-
-// `roles` has the name of each column's role, with spaces between them.
-fn choices_for(source: Table, roles: Str) -> Choices {
-  var choices = Choices.guess(source)
-  for at, name in roles.words().list() {
-    choices.roles[source.columns[at].at] = Role.from_name(name) else panic("that's a role")
-  }
-
-  choices
-}
-
-// The records that are imported, or else just the reason that they aren't.
-fn lines(text: Str, roles: Str = "") -> List<Text> {
-  source = read_table(text)
-  imported = import_table(source, choices_for(source, roles)) catch e { return [e.message] }
-  imported.sheet.records.map(
-    r => "{r.competitor} {r.groups.join(" ")} {r.tally.successes}/{r.tally.attempts}"
-  )
-}
+import ./sheet_csv { read, read_table }
 
 const batters_roles = "ignore group attempts successes ignore competitor"
 
@@ -98,7 +80,7 @@ test "an Outcome can have 20 values, however they're spelled, and no more" {
     == ["An Outcome can have up to 20 different values, and “Grade” has more."]
 }
 
-test "only the ticket's four sets of roles give the counts" {
+test "only four sets of roles give the counts" {
   others = Role.all.filter(role => role != :competitor and role != :group)
   roles = [others[each(0..6)], others[each(0..6)], others[each(0..6)]]
   names = roles.filter(role => role != :ignore).map(role => Text(role.name)).sorted().join(" ")
@@ -138,4 +120,92 @@ test "outcomes become one record however they're spelled, unless that's over a b
   expect lines(text, roles) == ["Al Near 600000000/1000000000"]
   expect lines(text + "\nAl,Near,no,1", roles)
     == ["A record can have up to 1,000,000,000 attempts. The rows for Al, Near add up to more."]
+}
+
+test "single attempts are counted up" {
+  expect lines("Who,Shot,Scored\nAl,Near,yes\nAl,Far,No\nAl,Near,0\nAl,Near,1\n")
+    == ["Al Near 2/3", "Al Far 0/1"]
+}
+
+test "an import of yes and no keeps each competitor's totals in each group" (
+  first: Shot,
+  rest: List<Shot>,
+) {
+  shots = [first] + rest
+  rows = shots.map(it => "{it.shooter.typed},{it.is_far},{it.is_windy},{it.answer.typed}")
+  sheet = read("Who,Far,Windy,Scored\n" + rows.join("\n"))
+  expect sheet.records.sum(record => record.tally.attempts) == shots.size
+  for shot in shots {
+    alike = shots.filter(
+      it => (it.shooter.meaning, it.is_far, it.is_windy)
+        == (shot.shooter.meaning, shot.is_far, shot.is_windy)
+    )
+    kept = sheet.records.filter(
+      record => record.competitor.lower_ascii() == shot.shooter.meaning
+        and record.groups == ["{shot.is_far}", "{shot.is_windy}"]
+    )
+    expect kept.sum(record => record.tally.attempts) == alike.size
+    expect kept.sum(record => record.tally.successes) == alike.count(it => it.answer.is_yes)
+  }
+}
+
+test "single attempts count against the limit on records only once they're pooled" {
+  expect lines("Who,Shot,Scored\n" + "Al,Near,yes\nAl,Near,no\nAl,Near,no\n".repeat(400))
+    == ["Al Near 400/1200"]
+}
+
+test "an import that's over a limit says which" {
+  head = "Who,Shot,Hits,Tries\n"
+  expect problem(head + "Al,Near,1,1000000000") == "none"
+  expect problem(head + "Al,Near,1,1000000001")
+    == "Row 2, under “Tries”: A record can have up to 1,000,000,000 attempts."
+  expect problem(head + List.filled_by(1001, at => "Al,shot {at},1,2").join("\n"))
+    == "There’s room for 1,000 records. This would make 1,001, so set a Group to Ignore, or untick some labels."
+  expect problem(head + List.filled_by(13, at => "player {at},Near,1,2").join("\n"))
+    == "A rainbow has room for 12 competitors. This would have 13, so untick some, or make another column the Competitor."
+  expect problem("Who,A,B,C,D,E,F,G,Hits,Tries\nAl,a,b,c,d,e,f,g,1,2")
+    == "There’s room for 6 grouping columns. Set the others to Ignore."
+}
+
+test "a mistake is reported with its row" {
+  expect problem("Who,Shot,Hits,Tries\n\nAl,Near,7,5")
+    == "Row 3, under “Hits”: There can’t be more successes than attempts."
+  expect problem("Who,Shot,Hits,Tries\nAl,Near,2,5\nAl,2,5")
+    == "Row 3: Each record needs one cell for each column."
+  expect problem("Who,Shot,Hits,Tries\n,Near,2,5")
+    == "Row 2, under “Who”: Each record needs a competitor’s name."
+  expect problem("Who,Shot,Scored\nAl,Near,yes\nAl,Far,maybe")
+    == "Row 3, under “Scored”: Mark “maybe” as a success, a failure or not tried."
+}
+
+const no_headings = "The first row has to be the columns’ headings."
+
+test "a table needs headings, a record and a grouping column" {
+  expect problem("") == "There has to be a row of headings, and at least one record."
+  expect problem("Al,Near,2,5\nBo,Far,1,5").starts_with(no_headings)
+  expect problem("Who,Hits,Tries\nAl,2,5") == "There has to be at least one grouping column."
+}
+
+test "a first record isn't taken for the headings" {
+  counts = each("900\t1,200", "3\t4.0", "3\tfour", "\t")
+  expect problem("Al\tNear\t{counts}\nAl\tFar\t9\t12\nBo\tFar\t9\t12").starts_with(no_headings)
+}
+
+test "whatever its records are, a table is refused without its headings" (
+  first: Score,
+  second: Score,
+  rest: List<Score>,
+) {
+  text = table_of([first, second] + rest, "Hits\tAttempts", it => (it.successes, it.attempts))
+  expect problem(text) == "none"
+  expect problem(text.lines()[1..].join("\n")).starts_with(no_headings)
+}
+
+test "a table of yes and no is refused without its headings" (
+  first: Shot,
+  second: Shot,
+  rest: List<Shot>,
+) {
+  rows = ([first, second] + rest).map(it => "{it.shooter.typed},{it.is_far},{it.answer.typed}")
+  expect problem(rows.join("\n")).starts_with(no_headings)
 }
