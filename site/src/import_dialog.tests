@@ -95,7 +95,14 @@ test "whatever was chosen, an import shows what a fresh page would" {
   expect headline(tab) == by_year and recorded(tab).size == 3 and tab.is_disabled("Choose for me")
 }
 
-test "Undo still brings the records back after a look at an example" {
+test "a spreadsheet's cells are read, though they have more commas than tabs" {
+  tab = open_imported(
+    "Pupil (surname, first name)\tTopic (algebra, shape, number, data)\tSuccesses\tAttempts\nLee, Al\talgebra\t4\t8\nNg, Bo\talgebra\t5\t20"
+  )
+  expect recorded(tab) == ["1 Lee, Al 50.0%", "2 Ng, Bo 25.0%"]
+}
+
+test "Undo brings back what an import replaced, after a look at an example" {
   tab = open_mine()
   add(tab, "Al", "Easy", "1", "2")
   import_text(tab, batting)
@@ -104,11 +111,4 @@ test "Undo still brings the records back after a look at an example" {
   expect tab.is_enabled("Undo")
   tab.click("Undo")
   expect recorded(tab) == ["1 Al 50.0%"]
-}
-
-test "a spreadsheet's cells are read, though they have more commas than tabs" {
-  tab = open_imported(
-    "Pupil (surname, first name)\tTopic (algebra, shape, number, data)\tSuccesses\tAttempts\nLee, Al\talgebra\t4\t8\nNg, Bo\talgebra\t5\t20"
-  )
-  expect recorded(tab) == ["1 Lee, Al 50.0%", "2 Ng, Bo 25.0%"]
 }

@@ -1,7 +1,8 @@
 import test_tabs { css, open_tab, role, wait }
 import ./helpers/driving { add, open_example, open_imported, open_mine, slider }
 import ./helpers/reading {
-  adjusted, bar, ends, feet, headline, mix_key, note, recorded, sparkle_count, stripe_names,
+  adjusted, bar, ends, feet, headline, mix_key, note, recorded, sparkle_count, stripe_count,
+  stripe_names,
 }
 import ./helpers/tables { classic, loaves }
 
@@ -231,4 +232,21 @@ test "on a phone, the longest rate leaves room for its name and its counts" {
   expect tab.bounding_box(css(".recorded .name")).width > 40.0
   rate = tab.bounding_box(css(".overall .percent"))
   expect not rate.overlaps(tab.bounding_box(css(".overall small")))
+}
+
+test "someone with no attempts is unknown, and has no stripe" {
+  tab = open_mine()
+  add(tab, "Al", "Easy", "0", "0")
+  add(tab, "Bo", "Easy", "0", "4")
+  tab.type(slider, "100")
+  expect adjusted(tab) == ["1 Bo 0.0%", "? Al unknown"]
+  expect stripe_count(tab) == 1
+}
+
+test "the slider goes back to the start if the same mix becomes impossible" {
+  tab = open_mine()
+  add(tab, "Al", "Easy", "1", "2")
+  tab.type(slider, "100")
+  add(tab, "Bo", "Hard", "1", "4")
+  expect tab.value(slider) == "0" and adjusted(tab) == ["1 Al 50.0%", "2 Bo 25.0%"]
 }
