@@ -2,9 +2,7 @@ import test_tabs { css, open_tab, role }
 import ./helpers/driving {
   cell_at, download, open_example, rename_column, retype, sort_grid_by, split_by,
 }
-import ./helpers/reading {
-  chosen_column, column_buttons, column_names, grid_headings, headline, ledger_column,
-}
+import ./helpers/reading { chosen_column, column_buttons, grid_headings, headline, ledger_column }
 
 with test_tabs
 
@@ -59,16 +57,6 @@ test "removing the chosen column falls back to another, and the form keeps its l
 
   tab.click("Undo")
   expect headline(tab) == "Ada did better overall, yet Elsa did better for every loaf."
-}
-
-test "a double click on Remove removes just that column" {
-  tab = open_tab("/")
-  tab.click("Columns")
-
-  // The dialog shrinks, which brings the next column's button to the foot of this one.
-  tab.point_at("Remove the column Oven", 15.0, 28.0)
-  tab.double_click("Remove the column Oven")
-  expect column_names(tab) == ["Loaf", "Day"]
 }
 
 test "the chosen column stays chosen when it's renamed, and through Undo and Redo" {

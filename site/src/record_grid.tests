@@ -53,22 +53,6 @@ test "removing a record leaves its subgroup unknown, even when the grid is sorte
     == "Keyhole surgery did better overall, yet Open surgery did better for the only stone size that both tried."
 }
 
-test "a double click on Remove removes just that record" {
-  tab = open_example("kidney")
-  tab.double_click("Remove record 1")
-  expect rows(tab).size == 3
-}
-
-test "and so does holding F2 down" {
-  tab = open_example("kidney")
-  tab.click(cell_with("87"))
-  tab.press("right")
-  tab.key_down("f2")
-  tab.key_repeat("f2")
-  tab.key_up("f2")
-  expect rows(tab).size == 3
-}
-
 test "a click doesn't move the cell from under the pointer" {
   tab = open_tab("/")
   tab.scroll_by(css(".record-grid"), 0, each(0, 100))

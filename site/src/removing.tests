@@ -9,7 +9,7 @@ type Press = click | double_click(down: F64) | key(Text) | held_key(Text)
 
 // `down` is how far down the button the pointer is, since things move once one has gone.
 fn any_press(keys: [Text]) -> Press {
-  var presses: List<Press> = [:click, :double_click(0.1), :double_click(0.9)]
+  var presses: List<Press> = [:click, :double_click(0.1), :double_click(0.5), :double_click(0.9)]
   for key in keys { presses.extend([:key(key), :held_key(key)]) }
   presses[each(0..presses.size)]
 }
@@ -32,23 +32,36 @@ fn press(tab: BrowserTab, button: Str, how: Press) {
   }
 }
 
+// The kidney stones' grid shrinks when a record goes, and the airlines' is long enough to scroll.
 test "one press removes one record" {
   set_time_limit(120s)
-  tab = open_example("airlines")
+  (example, id, removed) =
+    each(("kidney", 1, "Open surgery Small 81 87"), ("airlines", 2, "Alaska Phoenix 221 233"))
+  how = any_press(["f2"])
+  tab = open_example(example)
   before = rows(tab)
-  tab.click(cell_with("233"))
-  tab.press("right")
-  press(tab, "Remove record 2", any_press(["f2"]))
+
+  // A first press in the grid can scroll it a little, which only the button's middle outlasts.
+  if how != :double_click(0.5) or each(true, false) {
+    tab.click(cell_at(id, 4))
+    tab.press("right")
+  }
+
+  press(tab, "Remove record {id}", how)
+  kept = before.filter(row => row != removed)
+  expect rows(tab) == kept
   tab.press("left")
-  expect rows(tab) == before.filter(row => row != "Alaska Phoenix 221 233")
+  expect rows(tab) == kept
 }
 
+// The dialog shrinks, which brings the next column's button to the foot of this one.
 test "one press removes one column" {
   set_time_limit(120s)
+  how = any_press(["enter", "space"])
   tab = open_tab("/")
   tab.click("Columns")
-  tab.focus("Remove the column Oven")
-  press(tab, "Remove the column Oven", any_press(["enter", "space"]))
+  if how is not :double_click(_) or each(true, false) { tab.focus("Remove the column Oven") }
+  press(tab, "Remove the column Oven", how)
   expect column_names(tab) == ["Loaf", "Day"]
 }
 
