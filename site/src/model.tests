@@ -17,52 +17,54 @@ type LowFewest = Int where 1 <= it <= 12
 
 data Entry { player: Player, first: Label, second: Label, hits: Few, misses: Few }
 
+const headings: List<Text> = ["First", "Second"]
+
+fn Entry.label(self, column: Int) -> Label { [@first, @second][column] }
+
+fn Entry.attempts(self) -> Int { @hits + @misses }
+
 fn sheet_of(entries: [Entry]) -> Sheet {
-  var sheet = Sheet.with_headings("Player", ["First", "Second"])
+  var sheet = Sheet.with_headings("Player", headings)
   sheet.add(entries.map(entry => Record {
     competitor: entry.player.name,
     groups: [entry.first.name, entry.second.name],
-    tally: Tally { successes: entry.hits, attempts: entry.hits + entry.misses },
+    tally: Tally { successes: entry.hits, attempts: entry.attempts() },
   }))
 
   sheet
 }
 
+fn players_in(entries: [Entry]) -> List<Player> {
+  Player.all.filter(player => entries.any(entry => entry.player == player))
+}
+
+fn entries_in(entries: [Entry], column: Int, label: Label) -> List<Entry> {
+  entries.filter(entry => entry.label(column) == label)
+}
+
+fn hits_by(entries: [Entry], player: Player) -> Int {
+  entries.filter(entry => entry.player == player).sum(entry => entry.hits)
+}
+
+fn attempts_by(entries: [Entry], player: Player) -> Int {
+  entries.filter(entry => entry.player == player).sum(entry => entry.attempts())
+}
+
 // These counts are so small that floats compare them exactly.
 fn rate(entries: [Entry], player: Player) -> F64? {
-  own = entries.filter(entry => entry.player == player)
-  attempts = own.sum(entry => entry.hits + entry.misses)
-  if attempts == 0 { none } else { F64(own.sum(entry => entry.hits)) / F64(attempts) }
+  attempts = attempts_by(entries, player)
+  if attempts == 0 { none } else { F64(hits_by(entries, player)) / F64(attempts) }
 }
 
 fn is_reversed(entries: [Entry], column: Int, leader: Player, rival: Player) -> Bool {
   (some(leaders), some(rivals)) = (rate(entries, leader), rate(entries, rival)) else return false
   var opposes = List<Bool>()
   for label in Label.all {
-    inside = entries.filter(entry => [entry.first, entry.second][column] == label)
+    inside = entries_in(entries, column, label)
     if (rate(inside, leader), rate(inside, rival)) is (some(a), some(b)) { opposes.push(b > a) }
   }
 
   leaders > rivals and not opposes.is_empty() and not opposes.has(false)
-}
-
-fn check(entries: [Entry]) {
-  found = study_of(sheet_of(entries))
-  is_expected = [0, 1].any(
-    column => Player.all.any(a => Player.all.any(b => is_reversed(entries, column, a, b)))
-  )
-  expect (found.duel?.verdict == :full) == is_expected
-
-  if found.duel is some(pair) and pair.verdict == :full {
-    leader = Player.from_name(found.runners[pair.leader].name) else panic("that's a player")
-    rival = Player.from_name(found.runners[pair.rival].name) else panic("that's a player")
-    expect is_reversed(entries, if found.column == "First" { 0 } else { 1 }, leader, rival)
-    expect (found.crossing() is not none) == found.can_mix()
-  }
-}
-
-test "a full reversal is announced just when the model has one" (entries: List<Entry>) {
-  check(entries)
 }
 
 // Random records seldom reverse, so this starts from some that do and disturbs them.
@@ -78,26 +80,10 @@ fn close_to_reversing(extra: Entry, more: Entry?) -> List<Entry> {
   entries
 }
 
-test "and also when the records are close to reversing" (extra: Entry, more: Entry?) {
-  check(close_to_reversing(extra, more))
-}
-
-const headings: List<Text> = ["First", "Second"]
-
-fn Entry.label(self, column: Int) -> Label { [@first, @second][column] }
-
-fn players_in(entries: [Entry]) -> List<Player> {
-  Player.all.filter(player => entries.any(entry => entry.player == player))
-}
-
-fn attempts_by(entries: [Entry], player: Player) -> Int {
-  entries.filter(entry => entry.player == player).sum(entry => entry.hits + entry.misses)
-}
-
 // The rival's lead in each subgroup that both tried at least `fewest` times.
 fn gaps(entries: [Entry], column: Int, leader: Player, rival: Player, fewest: Fewest) -> List<F64> {
   Label.all.filter_map(label => {
-    inside = entries.filter(entry => entry.label(column) == label)
+    inside = entries_in(entries, column, label)
     if attempts_by(inside, leader) < fewest or attempts_by(inside, rival) < fewest { return none }
     some((try rate(inside, rival)) - (try rate(inside, leader)))
   })
@@ -163,10 +149,9 @@ fn lead(entries: [Entry], leader: Player, rival: Player) -> F64 {
 }
 
 fn counts_of(entries: [Entry], player: Player) -> Text {
-  own = entries.filter(entry => entry.player == player)
-  attempts = own.sum(entry => entry.hits + entry.misses)
+  attempts = attempts_by(entries, player)
   if attempts == 0 { return "{player.name}: no attempts." }
-  "{player.name}: {own.sum(entry => entry.hits).with_commas()} of {attempts.with_commas()}."
+  "{player.name}: {hits_by(entries, player).with_commas()} of {attempts.with_commas()}."
 }
 
 // `entries` has just the records of those who are shown.
@@ -250,9 +235,9 @@ fn rate_on_same_mix(entries: [Entry], column: Int, player: Player) -> F64? {
   active = Player.all.filter(other => rate(entries, other) is not none)
   var successes = 0.0, attempts = 0
   for label in Label.all {
-    inside = entries.filter(entry => entry.label(column) == label)
+    inside = entries_in(entries, column, label)
     if active.any(other => rate(inside, other) is none) { continue }
-    weight = inside.sum(entry => entry.hits + entry.misses)
+    weight = inside.sum(entry => entry.attempts())
     successes += F64(weight) * try rate(inside, player)
     attempts += weight
   }
@@ -320,6 +305,7 @@ fn check_choice(
   }
 
   check_words(found, shown, column, leader, rival, fewest)
+  if found.duel?.verdict == :full { expect (found.crossing() is not none) == found.can_mix() }
 }
 
 fn check_every_choice(entries: [Entry], pair: (Player, Player), step: Step, fewest: Fewest) {
@@ -342,7 +328,7 @@ test "the words and rates are the model's, for any column, any pair, and only th
   check_every_choice(entries, pair, step, fewest)
 }
 
-test "and for any choice when the records are close to reversing" (
+test "the words and rates are the model's for any choice, in records that are close to reversing" (
   extra: Entry,
   more: Entry?,
   pair: (Player, Player),
@@ -394,12 +380,12 @@ test "for a given column and pair, the fewest attempts change no count, mix or e
 
 // The plain average of the rates of those who tried a subgroup, as a fraction.
 fn ease(entries: [Entry], label: Label) -> (Int, Int)? {
+  inside = entries_in(entries, 0, label)
   var top = 0, bottom = 1, tried = 0
   for player in Player.all {
-    own = entries.filter(entry => entry.player == player and entry.first == label)
-    attempts = own.sum(entry => entry.hits + entry.misses)
+    attempts = attempts_by(inside, player)
     if attempts == 0 { continue }
-    top = top * attempts + own.sum(entry => entry.hits) * bottom
+    top = top * attempts + hits_by(inside, player) * bottom
     bottom *= attempts
     tried += 1
   }
