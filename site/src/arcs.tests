@@ -192,6 +192,6 @@ test "every stripe shows down to the cloud, and every crossing is above it" (
   }
 }
 
-test "even when twelve stripes all pass each other at once" {
+test "twelve stripes that all pass each other at once each show down to the cloud" {
   check_visible(List.filled_by(max_competitors, at => runner(at * 9, 99 - at * 9)), each(0..=100))
 }

@@ -63,7 +63,7 @@ test "a reversal in one subgroup doesn't take the headline, but can be chosen" {
   expect verdict(tab) == "Full reversal"
 }
 
-test "nor does a column whose reversal is in one subgroup" {
+test "a column whose reversal is in one subgroup doesn't take the headline" {
   tab = open_imported(
     "Baker,Day,Loaf,Successes,Attempts\nAl,Mon,Buns,80,100\nAl,Tue,Rye,2,10\nBo,Tue,Buns,9,10\nBo,Tue,Rye,30,100"
   )

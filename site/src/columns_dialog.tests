@@ -122,7 +122,7 @@ test "a choice doesn't pass to another column that takes its place" {
   expect chosen_column(tab) == "Loaf"
 }
 
-test "nor does it outlast a visit to another set of records" {
+test "a choice doesn't outlast a visit to another set of records" {
   tab = open_tab("/")
   split_by(tab, "Oven")
   tab.click("Airlines")

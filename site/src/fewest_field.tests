@@ -39,7 +39,7 @@ test "the field takes a whole number from 1 to 1,000" {
   )
 }
 
-test "one lucky bagel no longer takes first place, or decides the verdict" {
+test "once it's thin, one lucky bagel neither takes first place nor decides the verdict" {
   tab = open_imported(lucky_bagel)
   overall = recorded(tab)
   expect overall == ["1 Al 71.0%", "2 Bo 56.0%"]
@@ -151,7 +151,7 @@ test "a subgroup that one of the pair never tried is unknown, and not set aside"
     == "Hana: 84 of 120. Ivo: 56 of 120. 1 subgroup was set aside for too few attempts. 1 subgroup is unknown for at least one of them, and counted neither way."
 }
 
-test "anything else keeps the last good number, and none of it is a step of Undo" {
+test "a refused entry keeps the last good number, and no entry is a step of Undo" {
   tab = open_imported(lucky_bagel)
   tab.type(fewest_attempts, "2")
   for typed in ["0", "-1", "2.5", "1001", ""] {

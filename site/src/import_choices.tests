@@ -146,7 +146,7 @@ test "a pupil who was absent, or has no grade, didn't fail" {
   expect ledger_rows(tab).has("Hard unknown (0 tried) 0 of 1")
 }
 
-test "unless the teacher says so" {
+test "an absence counts as a failure if the teacher marks it as one" {
   tab = open_grades()
   tab.type("Mark for absent", "Failure")
   expect preview(tab)[1] == "7A 2 of 4 (50.0%)"

@@ -1,4 +1,4 @@
-// Checks the whole path from text to records against a slow model that's written from the ticket.
+// Checks the whole path from text to records against a slow model of README.md's rules.
 import ./choices { Choices, Mark }
 import ./importing { import_table }
 import ./roles { Role }

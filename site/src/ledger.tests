@@ -19,7 +19,7 @@ test "on a phone, Hana's orchids are unknown in full" {
   expect not is_a_count_cut_short(tab)
 }
 
-test "and so is each empty cell on a laptop, with twelve competitors" {
+test "on a laptop, with twelve competitors, each empty cell is unknown in full" {
   tab = open_mine()
   tab.resize(1366, 768)
   import_text(

@@ -25,7 +25,7 @@ test "a rate that's neither all nor nothing gets enough decimals to show it" {
   expect lines([fraction(5, 5), fraction(0, 5)]) == ["1 player 0 100.0%", "2 player 1 0.0%"]
 }
 
-test "and where six aren't enough, it's given a bound" {
+test "a rate that six decimals would round to all or nothing is given a bound" {
   expect lines([fraction(999_999_999, 1_000_000_000), fraction(0, 5)])
     == ["1 player 0 >99.999999%", "2 player 1 0.000000%"]
   expect lines([fraction(1, 1_000_000_000), none])
@@ -95,7 +95,7 @@ test "a thin result adds no decimals to a rate that's close to it" {
   expect result_lines([(333, 1000), (1, 3)], 4) == ["1 player 0 33.3%", "? player 1 too few"]
 }
 
-test "at 1, results are ranked just as their rates are" (counts: List<(Few, Few)>) {
+test "at a fewest of 1, results are ranked just as their rates are" (counts: List<(Few, Few)>) {
   tallies = counts.map(((hits, misses)) => Tally { successes: hits, attempts: hits + misses })
   expect ranking_of_results(tallies, 1) == ranking(tallies.map(tally => rate_of(tally)))
 }

@@ -78,7 +78,7 @@ test "an edit that's under way doesn't put back a count that another tab has cha
   expect rows(slow)[0] == "Open surgery Small 81 99" and slow.is_visible(out_of_date)
 }
 
-test "nor does it overwrite a record that another tab has imported" {
+test "an edit that's under way doesn't overwrite a record that another tab has imported" {
   (slow, quick) = (open_mine(), open_mine())
   add(slow, "Al", "Easy", "1", "2")
   begin_edit(slow, cell_with("2"), "70")
@@ -87,7 +87,7 @@ test "nor does it overwrite a record that another tab has imported" {
   expect rows(slow) == ["Cy Monday 80 100"]
 }
 
-test "nor does it shift the labels when another tab has removed a column" {
+test "an edit that's under way doesn't shift the labels when another tab has removed a column" {
   (slow, quick) = (open_tab("/"), open_tab("/"))
   begin_edit(slow, cell_at(1, 1), "Zed")
   quick.click("Columns")

@@ -98,7 +98,7 @@ test "a share that's nearly all or nothing doesn't read as 100% or 0%" {
   expect bar(tab, "recorded", 0) == ["Buns: 99.6% of the mix", "Rye: 0.4% of the mix"]
 }
 
-test "other shares are whole percentages, and one that's really nothing is 0%" {
+test "a share that's far from all or nothing is a whole percentage, and one that's really nothing is 0%" {
   tab = open_imported(classic + "Cy,Rye,1,4")
   for (rival, share) in [("Bo", "9%"), ("Cy", "0%")] {
     tab.type("With", rival)
