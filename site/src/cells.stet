@@ -1,4 +1,5 @@
 // A table as it was pasted, before anyone has said what its columns are.
+import csv
 import unicode
 
 // Why an import is refused, in words that say what to mend.
@@ -53,8 +54,26 @@ pub data Table {
   first_joined: Int? = none,
 }
 
+// Splits text into rows and cells, and passes over the rows that are blank.
+pub fn Table.parse(text: Str, separator: csv.Separator) -> Table {
+  repaired = csv.repair(text, separator, csv.Leniency { quotes: :allow_bare })
+  all = csv.reader_with_blank_lines(repaired, separator).read_all() catch e {
+    fail Unreadable { message: "Line {e.line}: {e.kind.message()}." }
+  }
+
+  var rows = List<Row>()
+  for at, cells in all {
+    if cells.all(cell => is_blank(cell)) { continue }
+    rows.push(Row { number: at + 1, cells: cells.map(cell => csv.unescape_formula(cell)) })
+  }
+
+  // The headings and blank rows count too, since either may have swallowed a record.
+  joined = all.find_where(cells => cells.any(cell => has_line_break(cell)))
+  Table.of(rows, joined.map(at => at + 1))
+}
+
 // The first row has the headings. A column with no heading and no values is dropped.
-pub fn Table.of(take rows: List<Row>, first_joined: Int?) -> Table {
+fn Table.of(take rows: List<Row>, first_joined: Int?) -> Table {
   if rows.is_empty() { return Table { first_joined } }
   header = rows.remove(0)
   var columns = List<Column>()

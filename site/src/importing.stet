@@ -16,6 +16,11 @@ import ./tally { Tally, parse_count }
 // out.
 pub data Imported { sheet: Sheet, counted: Size, untried: Size, left_out: Size }
 
+// The sheet that a table gives with its starting roles and marks.
+pub fn import_as_guessed(source: Table) -> Sheet {
+  import_table(source, Choices.guess(source)).sheet
+}
+
 pub fn import_table(source: Table, choices: Choices) -> Imported {
   claim if succeeds {
     result.counted + result.untried + result.left_out == source.rows.size
