@@ -44,45 +44,14 @@ pub fn import_table(source: Table, choices: Choices) -> Imported {
     fail Unreadable { message: "There has to be a row of headings, and at least one record." }
   }
 
-  if source.columns.first_where(it => is_data(it.heading, choices.roles.get(it.at)))
-      is some(column) {
-    advice = if column.heading.is_empty() {
-      "{column.name()} has none."
-    } else {
-      "If “{column.heading}” is one, reword it so that it can’t be a count or an outcome."
-    }
-
-    fail Unreadable { message: "The first row has to be the columns’ headings. {advice}" }
-  }
-
+  check_first_row(source, choices)
   layout = layout_of(source.columns, choices.roles)
-  named = [layout.competitor] + layout.groups
-  if named.first_where(column => column.heading.is_empty()) is some(column) {
-    fail Unreadable { message: "{column.name()} needs a heading." }
-  }
-
-  if layout.counts is :outcomes(column, _) and choices.outcomes(source, column) is none {
-    fail Unreadable {
-      message: "An Outcome can have up to {max_outcomes} different values, and “{column.name()}” has more.",
-    }
-  }
+  check_columns(source, layout, choices)
 
   records = read_rows(source, layout, choices)
   proof reading_keeps_the_counts(records, kept_rows(source, choices), layout, choices)
-  if records.is_empty() {
-    fail Unreadable { message: "Every row is left out. Tick the competitors and labels to keep." }
-  }
+  sheet = sheet_of(records, layout)
 
-  is_pooled = layout.counts is :outcomes(_, _) or records.size > max_records
-  spelled = respelled(records)
-  proof spelling_changes_no_count(spelled, records)
-  kept = if is_pooled { pooled(spelled) } else { spelled }
-  check_limits(kept)
-  sheet = build(named.map(column => column.heading), kept) catch refusal {
-    fail Unreadable { message: refusal.message() }
-  }
-
-  proof spelling_changes_no_count(sheet.records, kept)
   untried = records.count(record => record.tally.is_empty())
   Imported {
     sheet,
@@ -92,6 +61,42 @@ pub fn import_table(source: Table, choices: Choices) -> Imported {
   }
 }
 
+// Refuses a table whose first row looks like a record.
+fn check_first_row(source: Table, choices: Choices) {
+  column =
+    source.columns.first_where(it => is_data(it.heading, choices.roles.get(it.at))) else return
+  advice = if column.heading.is_empty() {
+    "{column.name()} has none."
+  } else {
+    "If “{column.heading}” is one, reword it so that it can’t be a count or an outcome."
+  }
+
+  fail Unreadable { message: "The first row has to be the columns’ headings. {advice}" }
+}
+
+// A record that was taken for the headings would be lost, so one with a slip in it counts too.
+fn is_data(heading: Str, role: Role?) -> Bool {
+  match role {
+    some(:competitor) | some(:group) | some(:ignore) => false
+    some(:attempts) => is_number(heading) or heading.is_empty()
+    some(:outcome) => is_number(heading) or heading.is_empty() or yes_or_no(heading) is not none
+    else => is_number(heading)
+  }
+}
+
+fn check_columns(source: Table, layout: Layout, choices: Choices) {
+  if layout.named().first_where(column => column.heading.is_empty()) is some(column) {
+    fail Unreadable { message: "{column.name()} needs a heading." }
+  }
+
+  if layout.counts is :outcomes(column, _) and choices.outcomes(source, column) is none {
+    fail Unreadable {
+      message: "An Outcome can have up to {max_outcomes} different values, and “{column.name()}” has more.",
+    }
+  }
+}
+
+// Makes a record of each row that isn't left out.
 fn read_rows(source: Table, layout: Layout, choices: Choices) -> List<Record> {
   claim if succeeds {
     are_read_from(result, kept_rows(source, choices), layout, choices)
@@ -111,16 +116,6 @@ fn read_rows(source: Table, layout: Layout, choices: Choices) -> List<Record> {
   }
 
   records
-}
-
-// A record that was taken for the headings would be lost, so one with a slip in it counts too.
-fn is_data(heading: Str, role: Role?) -> Bool {
-  match role {
-    some(:competitor) | some(:group) | some(:ignore) => false
-    some(:attempts) => is_number(heading) or heading.is_empty()
-    some(:outcome) => is_number(heading) or heading.is_empty() or yes_or_no(heading) is not none
-    else => is_number(heading)
-  }
 }
 
 // With a cell too few or too many, the others may be under the wrong headings.
@@ -205,6 +200,27 @@ fn read_count(row: Row, column: Column) -> Size {
   }
 
   parse_count(cell) catch refusal { fail bad_cell(row, column, refusal.message()) }
+}
+
+// Outcomes are always pooled, and counts only if there would be too many records otherwise.
+fn sheet_of(records: [Record], layout: Layout) -> Sheet {
+  claim if succeeds { have_same_counts(result.records, records) }
+
+  if records.is_empty() {
+    fail Unreadable { message: "Every row is left out. Tick the competitors and labels to keep." }
+  }
+
+  is_pooled = layout.counts is :outcomes(_, _) or records.size > max_records
+  spelled = respelled(records)
+  proof spelling_changes_no_count(spelled, records)
+  kept = if is_pooled { pooled(spelled) } else { spelled }
+  check_limits(kept)
+  sheet = build(layout.named().map(column => column.heading), kept) catch refusal {
+    fail Unreadable { message: refusal.message() }
+  }
+
+  proof spelling_changes_no_count(sheet.records, kept)
+  sheet
 }
 
 // A sheet would refuse these too, but couldn't say what to mend.

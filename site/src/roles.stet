@@ -21,6 +21,9 @@ pub type Counts =
 
 pub data Layout { competitor: Column, groups: List<Column>, counts: Counts }
 
+// The columns whose headings the sheet keeps.
+pub fn Layout.named(self) -> List<Column> { [@competitor] + @groups }
+
 // The keys of `roles` are the columns' `at`.
 pub fn layout_of(columns: [Column], roles: Map<Size, Role>) -> Layout {
   claim if succeeds {
