@@ -5,9 +5,31 @@ import unicode
 // Why an import is refused, in words that say what to mend.
 pub data Unreadable { message: Text }
 
+// What was read, or else the message of its refusal, as a value that a view can keep and show.
+pub type Reading<T> = ok(T) | refused(Text)
+
+pub fn reading_of<T>(read: fn() -> T fails Unreadable) -> Reading<T> {
+  :ok(read() catch unreadable { return :refused(unreadable.message) })
+}
+
 pub fn is_blank(cell: Str) -> Bool { unicode.trim(cell).is_empty() }
 
 pub fn has_line_break(cell: Str) -> Bool { cell.has('\n') or cell.has('\r') }
+
+// Whether a cell looks like a number. It needn't be a valid count.
+pub fn is_number(cell: Str) -> Bool {
+  bytes = unicode.trim(cell).bytes
+  bytes.any(byte => byte.is_digit())
+    and bytes.all(byte => byte is '0'..='9' | ',' | '.' | ' ' | '+' | '-')
+}
+
+pub fn yes_or_no(cell: Str) -> Bool? {
+  match unicode.name_key(cell) {
+    "yes" | "y" | "true" | "1" => true
+    "no" | "n" | "false" | "0" => false
+    else => none
+  }
+}
 
 // The runs of letters, so "num_failures?" has "num" and "failures".
 pub fn words_in(text: Str) -> List<Text> {

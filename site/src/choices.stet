@@ -1,6 +1,6 @@
 // What the teacher has said about how a table is read.
-import ./cells { Column, Row, Table, Value }
-import ./guess { guess_roles, yes_or_no }
+import ./cells { Column, Row, Table, Value, yes_or_no }
+import ./guess { guess_roles }
 import ./roles { Role }
 
 pub const max_outcomes = 20

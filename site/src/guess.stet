@@ -1,7 +1,7 @@
 // Guesses the columns' roles: a competitor, their groups, and then either successes and attempts,
 // or a yes or no for a single attempt.
 import unicode
-import ./cells { Column, Row, Table, is_blank, words_in }
+import ./cells { Column, Row, Table, is_blank, is_number, words_in, yes_or_no }
 import ./roles { Role }
 import ./tally { Tally }
 
@@ -24,13 +24,6 @@ pub fn guess_roles(source: Table) -> Map<Size, Role> {
   if ending == :counts { roles[previous.at] = :successes }
   roles[last.at] = if ending == :counts { :attempts } else { :outcome }
   roles
-}
-
-// It needn't be a valid count.
-pub fn is_number(cell: Str) -> Bool {
-  bytes = unicode.trim(cell).bytes
-  bytes.any(byte => byte.is_digit())
-    and bytes.all(byte => byte is '0'..='9' | ',' | '.' | ' ' | '+' | '-')
 }
 
 const failure_words: List<Text> = [
@@ -78,12 +71,4 @@ fn reads_as_counts(row: Row, successes: Column, attempts: Column) -> Bool {
   if is_blank(row.cell(successes.at)) and is_blank(row.cell(attempts.at)) { return true }
   _ = Tally.parse(row.cell(successes.at), row.cell(attempts.at)) catch _ { return false }
   true
-}
-
-pub fn yes_or_no(cell: Str) -> Bool? {
-  match unicode.name_key(cell) {
-    "yes" | "y" | "true" | "1" => true
-    "no" | "n" | "false" | "0" => false
-    else => none
-  }
 }

@@ -1,11 +1,11 @@
 // Takes records that are pasted from a spreadsheet, or read from a CSV file.
 import uploads
 import widgets/dialog
-import ./cells { Table }
+import ./cells { Reading, Table, reading_of }
 import ./choices { Choices }
 import ./import_choices { ImportChoices }
-import ./import_preview { ImportPreview, Preview, warnings_for }
-import ./importing { import_table }
+import ./import_preview { ImportPreview, warnings_for }
+import ./importing { Imported, import_table }
 import ./notebook { notebook }
 import ./sheet_csv
 import ./ticks { columns_to_tick, tick_list }
@@ -18,16 +18,6 @@ const sample = """
 
 const max_file_bytes = 5_000_000
 
-type Pasted = ok(Table) | refused(Text)
-
-fn read_pasted(text: Str) -> Pasted {
-  :ok(sheet_csv.read_table(text) catch unreadable { return :refused(unreadable.message) })
-}
-
-fn preview_of(source: Table, choices: Choices) -> Preview {
-  :ok(import_table(source, choices) catch unreadable { return :refused(unreadable.message) })
-}
-
 pub view ImportDialog(book: notebook, on.imported, on.close) {
   var text = ""
   var problem: Text? = none
@@ -35,7 +25,7 @@ pub view ImportDialog(book: notebook, on.imported, on.close) {
   // Until something is chosen, the guess follows the text.
   var chosen: Choices? = none
 
-  live pasted = read_pasted(@text)
+  live pasted = reading_of(() => sheet_csv.read_table(@text))
   live source = if @pasted is :ok(it) { it } else { Table {} }
   live choices = if @chosen is some(made) and made.suit(@source) {
     made
@@ -45,8 +35,8 @@ pub view ImportDialog(book: notebook, on.imported, on.close) {
 
   live to_tick = columns_to_tick(@source, @choices)
   live lists = @to_tick.map(column => tick_list(@source, column))
-  live preview: Preview = match @pasted {
-    :ok(it) => preview_of(it, @choices)
+  live preview: Reading<Imported> = match @pasted {
+    :ok(it) => reading_of(() => import_table(it, @choices))
     :refused(message) => :refused(message)
   }
 

@@ -1,7 +1,7 @@
 // Shows what an import would bring in, or else what to mend.
 import fields
 import extra/data_table
-import ./cells { Table }
+import ./cells { Reading, Table }
 import ./choices { Choices }
 import ./importing { Imported }
 import ./ranking { ranking }
@@ -10,8 +10,6 @@ import ./sheet { Sheet }
 import ./split { split }
 import ./ticks { TickList }
 import ./wording { counts }
-
-pub type Preview = ok(Imported) | refused(Text)
 
 pub fn warnings_for(source: Table, lists: [TickList], choices: Choices) -> List<Text> {
   var warnings = List<Text>()
@@ -24,7 +22,7 @@ pub fn warnings_for(source: Table, lists: [TickList], choices: Choices) -> List<
   warnings + lists.filter_map(list => list.warning(choices))
 }
 
-pub view ImportPreview(preview: Preview, warnings: [Text]) {
+pub view ImportPreview(preview: Reading<Imported>, warnings: [Text]) {
   <section id="import-preview" class="preview" tabindex="-1" aria-label="Preview">
     <h3>"Preview"</h3>
     <div role="status">

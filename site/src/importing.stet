@@ -1,13 +1,12 @@
 // Makes a sheet of a table, as the teacher has chosen to read it.
-import ./cells { Column, Row, Table, Unreadable, is_blank }
+import ./cells { Column, Row, Table, Unreadable, is_blank, is_number, yes_or_no }
 import ./choices { Choices, max_outcomes }
-import ./guess { is_number, yes_or_no }
-import ./refusal { Refusal, max_attempts, max_competitors, max_records }
-import ./roles { Counts, Layout, Role, layout_of }
-import ./row_counts {
+import ./import_spec {
   are_read_from, attempts_in, has_counts_of, have_same_counts, is_read_from, is_untried, kept_rows,
   reading_keeps_the_counts, spelling_changes_no_count, successes_in,
 }
+import ./refusal { Refusal, max_attempts, max_competitors, max_records }
+import ./roles { Counts, Layout, Role, layout_of }
 import ./sheet { Record, Sheet, is_kept_as, respelled }
 import ./split { is_total }
 import ./tally { Tally, parse_count }
