@@ -13,25 +13,19 @@ pub table Verdict | strength: Int | label: Str {
   full            | 6             | "Full reversal"
 }
 
-// `leader` and `rival` are positions among a split's cards. The leader is never behind overall.
-// Of the `shared` subgroups, which both tried, one of them is thin in `set_aside`. Of the rest, the
-// rival did better in `opposed` and just as well in `tied`.
-pub data Duel {
-  leader: Size,
-  rival: Size,
-  verdict: Verdict,
-  shared: Int,
-  set_aside: Int = 0,
-  opposed: Int,
-  tied: Int,
-}
+// How a pair's subgroups came out. Of the `shared` ones, which both tried, one of the pair is thin
+// in `set_aside`. Of the rest, the rival did better in `opposed` and just as well in `tied`.
+pub data SubgroupCounts { shared: Int = 0, set_aside: Int = 0, opposed: Int = 0, tied: Int = 0 }
 
 // The number of subgroups in which both have enough attempts.
-pub fn Duel.compared(self) -> Int { @shared - @set_aside }
+pub fn SubgroupCounts.compared(self) -> Int { @shared - @set_aside }
+
+// `leader` and `rival` are positions among a split's cards. The leader is never behind overall.
+pub data Duel { leader: Size, rival: Size, verdict: Verdict, subgroups: SubgroupCounts }
 
 // How many subgroups with enough attempts bear out a full reversal. It's 0 for any other verdict.
 pub fn Duel.breadth(self) -> Int {
-  if @verdict == :full { @compared() } else { 0 }
+  if @verdict == :full { @subgroups.compared() } else { 0 }
 }
 
 pub spec fn is_shared(first: Scorecard, second: Scorecard, at: Int) -> Bool {
@@ -70,7 +64,7 @@ spec fn covers(found: Duel?, leader: Scorecard, rival: Scorecard, fewest: Fewest
   if reverses(leader, rival, fewest) {
     found is some(pair)
       and pair.verdict == :full
-      and pair.shared - pair.set_aside >= count_enough(leader, rival, fewest)
+      and pair.subgroups.shared - pair.subgroups.set_aside >= count_enough(leader, rival, fewest)
   }
 }
 
@@ -85,31 +79,29 @@ pub spec fn is_judged(split: Split, pair: Duel, fewest: Fewest) -> Bool {
   pair.leader != pair.rival
     and not beats(rival.overall, leader.overall)
     and (pair.verdict == :full) == reverses(leader, rival, fewest)
-    and (pair.shared, pair.set_aside, pair.opposed, pair.tied)
-      == counts_in(leader, rival, leader.parts.size, fewest)
-    and fits_verdict(pair, leader.overall, rival.overall)
+    and are_counts_of(pair.subgroups, leader, rival, leader.parts.size, fewest)
+    and fits_verdict(pair.verdict, pair.subgroups, leader.overall, rival.overall)
 }
 
-// The shared, set aside, opposed and tied subgroups among the first `count`.
-spec fn counts_in(
+// Whether each count is right for the subgroups before `end`.
+spec fn are_counts_of(
+  counts: SubgroupCounts,
   leader: Scorecard,
   rival: Scorecard,
-  count: Int,
+  end: Int,
   fewest: Fewest,
-) -> (Int, Int, Int, Int) {
-  require count <= leader.parts.size and count <= rival.parts.size
+) -> Bool {
+  require end <= leader.parts.size and end <= rival.parts.size
 
-  (
-    range_list(0, count).count(at => is_shared(leader, rival, at)),
-    range_list(0, count)
-      .count(at => is_shared(leader, rival, at) and not has_enough(leader, rival, at, fewest)),
-    range_list(0, count).count(
+  counts.shared == range_list(0, end).count(at => is_shared(leader, rival, at))
+    and counts.set_aside == range_list(0, end)
+      .count(at => is_shared(leader, rival, at) and not has_enough(leader, rival, at, fewest))
+    and counts.opposed == range_list(0, end).count(
       at => has_enough(leader, rival, at, fewest) and beats(rival.parts[at], leader.parts[at])
-    ),
-    range_list(0, count).count(
+    )
+    and counts.tied == range_list(0, end).count(
       at => has_enough(leader, rival, at, fewest) and is_level(leader.parts[at], rival.parts[at])
-    ),
-  )
+    )
 }
 
 spec fn is_level(first: Tally, second: Tally) -> Bool {
@@ -120,15 +112,20 @@ spec fn is_level(first: Tally, second: Tally) -> Bool {
 }
 
 // What each verdict tells the reader, given the overall counts.
-spec fn fits_verdict(pair: Duel, leader: Tally, rival: Tally) -> Bool {
-  match pair.verdict {
+spec fn fits_verdict(
+  verdict: Verdict,
+  counts: SubgroupCounts,
+  leader: Tally,
+  rival: Tally,
+) -> Bool {
+  match verdict {
     :unknown => leader.attempts == 0 or rival.attempts == 0
     :level => is_level(leader, rival)
-    :nothing_shared => beats(leader, rival) and pair.shared == 0
-    :too_few => beats(leader, rival) and 0 < pair.set_aside == pair.shared
-    :holds => beats(leader, rival) and 0 == pair.opposed < pair.shared - pair.set_aside
-    :partial => beats(leader, rival) and 0 < pair.opposed < pair.shared
-    :full => beats(leader, rival) and 0 < pair.opposed == pair.shared - pair.set_aside
+    :nothing_shared => beats(leader, rival) and counts.shared == 0
+    :too_few => beats(leader, rival) and 0 < counts.set_aside == counts.shared
+    :holds => beats(leader, rival) and 0 == counts.opposed < counts.shared - counts.set_aside
+    :partial => beats(leader, rival) and 0 < counts.opposed < counts.shared
+    :full => beats(leader, rival) and 0 < counts.opposed == counts.shared - counts.set_aside
   }
 }
 
@@ -138,62 +135,61 @@ pub fn duel(split: Split, first: Size, second: Size, fewest: Fewest) -> Duel {
   claim (result.leader, result.rival) == (first, second)
     or (result.leader, result.rival) == (second, first)
   claim is_judged(split, result, fewest)
-  claim result.shared - result.set_aside
+  claim result.subgroups.shared - result.subgroups.set_aside
     == count_enough(split.cards[result.leader], split.cards[result.rival], fewest)
-  claim if fewest == 1 { result.set_aside == 0 }
+  claim if fewest == 1 { result.subgroups.set_aside == 0 }
 
   is_behind = split.cards[first].overall.against(split.cards[second].overall) == :behind
   (leader, rival) = if is_behind { (second, first) } else { (first, second) }
-  (shared, set_aside, opposed, tied) =
-    count_subgroups(split.cards[leader], split.cards[rival], fewest)
+  subgroups = count_subgroups(split.cards[leader], split.cards[rival], fewest)
   verdict: Verdict = match split.cards[leader].overall.against(split.cards[rival].overall) {
     :unknown => :unknown
     :tied => :level
-    _ if shared == 0 => :nothing_shared
-    _ if set_aside == shared => :too_few
+    _ if subgroups.shared == 0 => :nothing_shared
+    _ if subgroups.compared() == 0 => :too_few
     _ if all_shared_oppose(split.cards[leader], split.cards[rival]) => :full
-    _ if opposed > 0 => :partial
+    _ if subgroups.opposed > 0 => :partial
     else => :holds
   }
 
-  Duel { leader, rival, verdict, shared, set_aside, opposed, tied }
+  Duel { leader, rival, verdict, subgroups }
 }
 
-// Counts the subgroups that both tried and those that are set aside. Of the rest, it counts those
-// that the rival won and those that were tied.
-fn count_subgroups(leader: Scorecard, rival: Scorecard, fewest: Fewest) -> (Int, Int, Int, Int) {
+fn count_subgroups(leader: Scorecard, rival: Scorecard, fewest: Fewest) -> SubgroupCounts {
   proved require leader.parts.size == rival.parts.size
-  claim (result.0 > 0) == any at in 0..leader.parts.size { is_shared(leader, rival, at) }
-  claim (result.0 > result.1)
+  claim are_counts_of(result, leader, rival, leader.parts.size, fewest)
+  claim result.shared - result.set_aside == count_enough(leader, rival, fewest)
+  claim 0 <= result.set_aside and 0 <= result.opposed <= result.shared - result.set_aside
+
+  // These say what the verdict needs to know of the counts.
+  claim (result.shared > 0) == any at in 0..leader.parts.size { is_shared(leader, rival, at) }
+  claim (result.shared > result.set_aside)
     == any at in 0..leader.parts.size { has_enough(leader, rival, at, fewest) }
-  claim result == counts_in(leader, rival, leader.parts.size, fewest)
-  claim result.0 - result.1 == count_enough(leader, rival, fewest)
-  claim 0 <= result.1 and 0 <= result.2 <= result.0 - result.1
-  claim (result.2 == result.0 - result.1) == every at in 0..leader.parts.size {
+  claim (result.opposed == result.shared - result.set_aside) == every at in 0..leader.parts.size {
     if has_enough(leader, rival, at, fewest) { beats(rival.parts[at], leader.parts[at]) }
   }
 
-  var shared = 0, set_aside = 0, opposed = 0, tied = 0
+  var counts = SubgroupCounts {}
   for at, part in leader.parts {
-    invariant (shared, set_aside, opposed, tied) == counts_in(leader, rival, at, fewest)
-    invariant shared - set_aside
+    invariant are_counts_of(counts, leader, rival, at, fewest)
+    invariant counts.shared - counts.set_aside
       == range_list(0, at).count(done => has_enough(leader, rival, done, fewest))
-    invariant (opposed == shared - set_aside) == every done in 0..at {
+    invariant (counts.opposed == counts.shared - counts.set_aside) == every done in 0..at {
       if has_enough(leader, rival, done, fewest) { beats(rival.parts[done], leader.parts[done]) }
     }
 
     order = part.against(rival.parts[at])
-    if order != :unknown { shared += 1 }
+    if order != :unknown { counts.shared += 1 }
     if is_set_aside(part, rival.parts[at], fewest) {
-      set_aside += 1
+      counts.set_aside += 1
       continue
     }
 
-    if order == :behind { opposed += 1 }
-    if order == :tied { tied += 1 }
+    if order == :behind { counts.opposed += 1 }
+    if order == :tied { counts.tied += 1 }
   }
 
-  (shared, set_aside, opposed, tied)
+  counts
 }
 
 // This takes in the subgroups that are set aside, so that hiding one can't make a full reversal.
@@ -251,8 +247,8 @@ spec fn either_reverses(split: Split, first: Int, second: Int, fewest: Fewest) -
 fn is_stronger(split: Split, next: Duel, best: Duel) -> Bool {
   if next.verdict != best.verdict { return next.verdict.strength > best.verdict.strength }
   if next.breadth() != best.breadth() { return next.breadth() > best.breadth() }
-  if next.verdict == :partial and next.opposed != best.opposed {
-    return next.opposed > best.opposed
+  if next.verdict == :partial and next.subgroups.opposed != best.subgroups.opposed {
+    return next.subgroups.opposed > best.subgroups.opposed
   }
 
   lead(split, next) > lead(split, best)

@@ -1,3 +1,4 @@
+import ./duel { SubgroupCounts }
 import ./examples { Example }
 import ./helpers/values { study_of }
 import ./sheet { Sheet }
@@ -9,7 +10,13 @@ fn names_at(found: Study, step: Step) -> List<Text> {
 test "the page finds the column that reverses, and the pair with the widest lead" {
   found = study_of(Example.bakers.original())
   expect found.column == "Loaf"
-  expect found.duel == Duel { leader: 0, rival: 4, verdict: :full, shared: 4, opposed: 4, tied: 0 }
+  expect found.duel == Duel {
+    leader: 0,
+    rival: 4,
+    verdict: :full,
+    subgroups: SubgroupCounts { shared: 4, opposed: 4, tied: 0 },
+  }
+
   expect found.runners.map(runner => runner.tone) == [0, 2, 5, 8, 11]
 }
 

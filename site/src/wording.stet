@@ -1,6 +1,6 @@
 // Says in words what a study found.
 import unicode
-import ./duel { Duel, is_set_aside }
+import ./duel { Duel, SubgroupCounts, is_set_aside }
 import ./reversal { has_full_reversal, is_full_reversal }
 import ./shares { shares }
 import ./sheet { Sheet }
@@ -20,7 +20,7 @@ pub fn announce(study: Study) -> Announcement {
       study.runners[pair.leader].name,
       study.runners[pair.rival].name,
       kind,
-      pair,
+      pair.subgroups,
       study.split.subgroups.size,
     )
   }
@@ -39,19 +39,25 @@ pub fn announce(study: Study) -> Announcement {
 }
 
 // It only says "every loaf", with nothing after it, if the pair are compared in them all.
-spec fn reversal_headline(leader: Str, rival: Str, kind: Str, pair: Duel, subgroups: Int) -> [u8] {
+spec fn reversal_headline(
+  leader: Str,
+  rival: Str,
+  kind: Str,
+  found: SubgroupCounts,
+  subgroups: Int,
+) -> [u8] {
   start = "{leader} did better overall, yet {rival} did better for ".bytes
-  if pair.set_aside > 0 {
-    if pair.shared - pair.set_aside == 1 {
+  if found.set_aside > 0 {
+    if found.shared - found.set_aside == 1 {
       return start + "the only {kind} with enough attempts.".bytes
     }
 
     return start + "every {kind} with enough attempts.".bytes
   }
 
-  if pair.shared == 1 { return start + "the only {kind} that both tried.".bytes }
+  if found.shared == 1 { return start + "the only {kind} that both tried.".bytes }
   start
-    + if pair.shared == subgroups {
+    + if found.shared == subgroups {
       "every {kind}.".bytes
     } else {
       "every {kind} that both tried.".bytes
@@ -73,7 +79,7 @@ pub proof fn an_announced_reversal_is_real(sheet: Sheet, choice: Choice, fewest:
         and is_full_reversal(sheet.records, at, leader, rival, fewest)
         and is_full_reversal(sheet.records, at, leader, rival, 1)
         and said.headline
-          == reversal_headline(leader, rival, kind, pair, shown.split.subgroups.size)
+          == reversal_headline(leader, rival, kind, pair.subgroups, shown.split.subgroups.size)
     }
   }
 }
@@ -90,6 +96,7 @@ pub proof fn a_real_reversal_is_announced(sheet: Sheet, column: Size, fewest: Fe
 
 fn headline(study: Study, pair: Duel) -> Text {
   (leader, rival) = (study.split.cards[pair.leader], study.split.cards[pair.rival])
+  found = pair.subgroups
   kind = in_a_sentence(study.column)
   ahead = "{leader.name} did better overall"
   match pair.verdict {
@@ -99,20 +106,20 @@ fn headline(study: Study, pair: Duel) -> Text {
     :nothing_shared => "{ahead}, but has no {kind} in common with {rival.name}."
     :too_few =>
       "{ahead}, but no {kind} has enough attempts to compare {leader.name} with {rival.name}."
-    :holds if pair.set_aside > 0 =>
+    :holds if found.set_aside > 0 =>
       "{ahead}, and no {kind} with enough attempts puts {rival.name} ahead."
     :holds => "{ahead}, and splitting by {kind} never puts {rival.name} ahead."
-    :partial if pair.compared() == 1 =>
+    :partial if found.compared() == 1 =>
       "{ahead}, but {rival.name} did better in the only subgroup with enough attempts."
-    :partial if pair.set_aside > 0 => "{ahead}, but {rival.name} did better in {pair.opposed} of the {pair.compared()} subgroups with enough attempts."
-    :partial => "{ahead}, but {rival.name} did better in {pair.opposed} of the {pair.shared} subgroups that they share."
-    :full if pair.shared == 1 =>
+    :partial if found.set_aside > 0 => "{ahead}, but {rival.name} did better in {found.opposed} of the {found.compared()} subgroups with enough attempts."
+    :partial => "{ahead}, but {rival.name} did better in {found.opposed} of the {found.shared} subgroups that they share."
+    :full if found.shared == 1 =>
       "{ahead}, yet {rival.name} did better for the only {kind} that both tried."
-    :full if pair.compared() == 1 =>
+    :full if found.compared() == 1 =>
       "{ahead}, yet {rival.name} did better for the only {kind} with enough attempts."
-    :full if pair.set_aside > 0 =>
+    :full if found.set_aside > 0 =>
       "{ahead}, yet {rival.name} did better for every {kind} with enough attempts."
-    :full if pair.shared < study.split.subgroups.size =>
+    :full if found.shared < study.split.subgroups.size =>
       "{ahead}, yet {rival.name} did better for every {kind} that both tried."
     :full => "{ahead}, yet {rival.name} did better for every {kind}."
   }
@@ -120,23 +127,24 @@ fn headline(study: Study, pair: Duel) -> Text {
 
 fn detail(study: Study, pair: Duel) -> Text {
   (leader, rival) = (study.split.cards[pair.leader], study.split.cards[pair.rival])
+  found = pair.subgroups
   var text = "{leader.name}: {counts(leader.overall)}. {rival.name}: {counts(rival.overall)}."
-  if pair.tied > 0 {
-    text.add(" They tied in {pair.tied.with_noun("subgroup", "subgroups")}.")
+  if found.tied > 0 {
+    text.add(" They tied in {found.tied.with_noun("subgroup", "subgroups")}.")
   }
 
-  if pair.set_aside > 0 {
+  if found.set_aside > 0 {
     text.add(
-      " {pair.set_aside.with_noun("subgroup was", "subgroups were")} set aside for too few attempts."
+      " {found.set_aside.with_noun("subgroup was", "subgroups were")} set aside for too few attempts."
     )
   }
 
   // Without this, "2 of the 2 subgroups" would seem to have the wrong verdict.
-  if pair.verdict == :partial and pair.opposed == pair.compared() {
+  if pair.verdict == :partial and found.opposed == found.compared() {
     text.add(" A full reversal would need {rival.name} ahead in every subgroup that both tried.")
   }
 
-  unshared = study.split.subgroups.size - pair.shared
+  unshared = study.split.subgroups.size - found.shared
   if unshared > 0 {
     text.add(
       " {unshared.with_noun("subgroup is", "subgroups are")} unknown for at least one of them, and counted neither way."
@@ -195,7 +203,7 @@ pub fn remark_on(study: Study, subgroup: Size) -> Remark? {
 pub fn mix_note(study: Study) -> Text {
   if study.runners.all(runner => runner.own is none) { return "" }
   if not study.can_mix() {
-    hint = if (study.duel?.shared else 0) > 0 {
+    hint = if (study.duel?.subgroups.shared else 0) > 0 {
       " Turn on “Only these two” to even out the pair’s."
     } else {
       ""
