@@ -1,7 +1,7 @@
 // Shows what the search found in each column, and lets the teacher choose a column and a pair.
 import ./fewest_field { FewestEntry, FewestField }
+import ./search { Finding }
 import ./study { Choice, Study }
-import ./survey { Finding }
 import ./wording { summary }
 
 pub view Chooser(findings: [Finding], study: Study, edit choice: Choice, edit fewest: FewestEntry) {

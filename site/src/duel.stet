@@ -1,4 +1,4 @@
-// Judges two competitors against each other, and searches a split for the most reversed pair.
+// Judges two competitors against each other.
 import ./split { Scorecard, Split }
 import ./tally { Fewest, Tally, beats }
 
@@ -22,11 +22,6 @@ pub fn SubgroupCounts.compared(self) -> Int { @shared - @set_aside }
 
 // `leader` and `rival` are positions among a split's cards. The leader is never behind overall.
 pub data Duel { leader: Size, rival: Size, verdict: Verdict, subgroups: SubgroupCounts }
-
-// How many subgroups with enough attempts bear out a full reversal. It's 0 for any other verdict.
-pub fn Duel.breadth(self) -> Int {
-  if @verdict == :full { @subgroups.compared() } else { 0 }
-}
 
 pub spec fn is_shared(first: Scorecard, second: Scorecard, at: Int) -> Bool {
   first.parts[at].attempts > 0 and second.parts[at].attempts > 0
@@ -52,23 +47,7 @@ pub spec fn reverses(leader: Scorecard, rival: Scorecard, fewest: Fewest) -> Boo
     }
 }
 
-// Whether `found` is a full reversal if the split has any, and none has more subgroups with enough
-// attempts.
-pub spec fn is_broadest(found: Duel?, split: Split, fewest: Fewest) -> Bool {
-  every leader in split.cards {
-    every rival in split.cards { covers(found, leader, rival, fewest) }
-  }
-}
-
-spec fn covers(found: Duel?, leader: Scorecard, rival: Scorecard, fewest: Fewest) -> Bool {
-  if reverses(leader, rival, fewest) {
-    found is some(pair)
-      and pair.verdict == :full
-      and pair.subgroups.shared - pair.subgroups.set_aside >= count_enough(leader, rival, fewest)
-  }
-}
-
-spec fn count_enough(first: Scorecard, second: Scorecard, fewest: Fewest) -> Int {
+pub spec fn count_enough(first: Scorecard, second: Scorecard, fewest: Fewest) -> Int {
   range_list(0, first.parts.size).count(at => has_enough(first, second, at, fewest))
 }
 
@@ -204,87 +183,4 @@ fn all_shared_oppose(leader: Scorecard, rival: Scorecard) -> Bool {
   }
 
   true
-}
-
-// Of all the pairs, the one that comes closest to a full reversal.
-pub fn strongest_duel(split: Split, fewest: Fewest) -> Duel? {
-  claim (result is none) == (split.cards.size < 2)
-  claim if result is some(found) { is_judged(split, found, fewest) }
-  claim is_broadest(result, split, fewest)
-
-  var best: Duel? = none
-  for second in 0..split.cards.size {
-    for first in 0..second {
-      invariant every later in 0..second {
-        every earlier in 0..later { covers_both(best, split, earlier, later, fewest) }
-      }
-
-      invariant every earlier in 0..first { covers_both(best, split, earlier, second, fewest) }
-
-      next = duel(split, first, second, fewest)
-      prove covers_both(next, split, first, second, fewest)
-
-      if best is some(so_far) and not is_stronger(split, next, so_far) { continue }
-      best = next
-    }
-  }
-
-  best
-}
-
-spec fn covers_both(found: Duel?, split: Split, first: Int, second: Int, fewest: Fewest) -> Bool {
-  covers(found, split.cards[first], split.cards[second], fewest)
-    and covers(found, split.cards[second], split.cards[first], fewest)
-}
-
-spec fn either_reverses(split: Split, first: Int, second: Int, fewest: Fewest) -> Bool {
-  reverses(split.cards[first], split.cards[second], fewest)
-    or reverses(split.cards[second], split.cards[first], fewest)
-}
-
-// Between equal verdicts, the one in more subgroups is better evidence. After that, the one that
-// overturns the wider overall lead is more of a surprise.
-fn is_stronger(split: Split, next: Duel, best: Duel) -> Bool {
-  if next.verdict != best.verdict { return next.verdict.strength > best.verdict.strength }
-  if next.breadth() != best.breadth() { return next.breadth() > best.breadth() }
-  if next.verdict == :partial and next.subgroups.opposed != best.subgroups.opposed {
-    return next.subgroups.opposed > best.subgroups.opposed
-  }
-
-  lead(split, next) > lead(split, best)
-}
-
-fn lead(split: Split, pair: Duel) -> F64 {
-  leader = split.cards[pair.leader].overall.rough_rate() else return 0.0
-  rival = split.cards[pair.rival].overall.rough_rate() else return 0.0
-  leader - rival
-}
-
-// How many pairs of competitors reverse fully.
-pub fn count_reversals(split: Split, fewest: Fewest) -> Int {
-  claim result == reversals_among(split, split.cards.size, fewest)
-
-  var count = 0
-  for second in 0..split.cards.size {
-    invariant count == reversals_among(split, second, fewest)
-
-    for first in 0..second {
-      invariant count
-        == reversals_among(split, second, fewest)
-          + range_list(0, first).count(earlier => either_reverses(split, earlier, second, fewest))
-
-      if duel(split, first, second, fewest).verdict == :full { count += 1 }
-    }
-  }
-
-  count
-}
-
-// The pairs that reverse among the first `count` cards.
-pub spec fn reversals_among(split: Split, count: Int, fewest: Fewest) -> Int {
-  require count <= split.cards.size
-
-  range_list(0, count).sum(
-    second => range_list(0, second).count(first => either_reverses(split, first, second, fewest))
-  )
 }

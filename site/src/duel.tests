@@ -45,20 +45,6 @@ expect judge([(8, 10), (0, 0)], [(0, 0), (1, 10)]).verdict == :nothing_shared
 expect judge([(0, 0)], [(1, 10)]).verdict == :unknown
 expect judge([(6, 8), (0, 2)], [(2, 2), (4, 8)]).verdict == :level
 
-test "the search prefers a full reversal to a wider lead that holds" {
-  found = split_of([[(0, 10), (0, 10)], [(9, 10), (20, 100)], [(80, 100), (1, 10)]])
-  expect strongest_duel(found, 1) == Duel {
-    leader: 2,
-    rival: 1,
-    verdict: :full,
-    subgroups: SubgroupCounts { shared: 2, opposed: 2, tied: 0 },
-  }
-
-  expect count_reversals(found, 1) == 1
-}
-
-expect strongest_duel(split_of([[(1, 2)]]), 1) is none
-
 test "a subgroup in which either is thin is set aside, and neither opposes nor ties" {
   expect judge([(45, 50), (6, 10), (1, 2)], [(30, 50), (1, 1), (5, 10)], fewest: 3) == Duel {
     leader: 0,
@@ -84,15 +70,4 @@ test "there are too few to tell only if one is ahead, and they share something" 
   expect judge([(8, 10)], [(1, 2)], fewest: 3).verdict == :too_few
   expect judge([(5, 10)], [(1, 2)], fewest: 3).verdict == :level
   expect judge([(8, 10), (0, 0)], [(0, 0), (1, 2)], fewest: 3).verdict == :nothing_shared
-}
-
-test "the search puts too few to tell above nothing shared, and below level" {
-  expect strongest_duel(
-    split_of([[(9, 9), (0, 0)], [(0, 0), (0, 2)], [(0, 0), (1, 2)]]),
-    3,
-  )?.verdict == :too_few
-  expect strongest_duel(
-    split_of([[(4, 8), (0, 0)], [(0, 0), (0, 2)], [(0, 0), (1, 2)]]),
-    3,
-  )?.verdict == :level
 }

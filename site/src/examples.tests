@@ -1,4 +1,4 @@
-import ./duel { count_reversals }
+import ./search { count_reversals }
 import ./split { split }
 
 fn totals(example: Example) -> List<Text> {

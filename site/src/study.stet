@@ -1,5 +1,5 @@
 // Everything that the page shows about one sheet, split one way.
-import ./duel { Duel, duel, is_broadest, is_judged }
+import ./duel { Duel, duel, is_judged }
 import ./mix {
   Step, blend, everyone_tried, is_blend, is_rate_on, is_same_mix, last_step, rate_on, same_mix,
   same_mix_has_what_everyone_tried, same_mix_rates_everyone, same_mix_uncovers_reversal,
@@ -7,9 +7,10 @@ import ./mix {
 import ./ranking { Standing, goes_before, is_ranking_of, ranking }
 import ./rate { Rate, exceeds, is_rate_of, rate_of }
 import ./reversal { cards_reverse_with_records, has_full_reversal, is_full_reversal }
+import ./search { Finding, is_broadest, most_telling }
 import ./sheet { Record }
 import ./split { Scorecard, Split, is_split_of, is_true_to, split_pair }
-import ./survey { Finding, Survey, is_finding_of, most_telling }
+import ./survey { Survey, is_finding_of }
 import ./tally { Fewest, Tally }
 
 // What the teacher has chosen to look at. The page chooses whatever is none, or is no longer in the

@@ -1,18 +1,10 @@
 // Looks for a reversal in every grouping column.
-import ./duel {
-  Duel, Verdict, count_reversals, is_broadest, is_judged, reversals_among, strongest_duel,
-}
+import ./duel { is_judged }
 import ./reversal { has_full_reversal, split_reverses_with_records }
+import ./search { Finding, count_reversals, is_broadest, reversals_among, strongest_duel }
 import ./sheet { Record, Sheet }
-import ./split { Split, is_split_of, split }
+import ./split { is_split_of, split }
 import ./tally { Fewest }
-
-// What one column showed. `reversals` counts the pairs that reverse fully.
-pub data Finding { key column: Text, split: Split, strongest: Duel?, reversals: Int }
-
-pub fn Finding.verdict(self) -> Verdict { @strongest?.verdict else :unknown }
-
-pub fn Finding.breadth(self) -> Int { @strongest?.breadth() else 0 }
 
 // Whether a finding is what there is to find in this column of the records.
 pub spec fn is_finding_of(
@@ -45,11 +37,11 @@ pub fn survey(sheet: Sheet, fewest: Fewest) -> Survey {
   claim identical(result.sheet, sheet) and result.fewest == fewest
 
   var findings = List<Finding>()
-  for at, column in sheet.columns { findings.push(search(sheet.records, at, column, fewest)) }
+  for at, column in sheet.columns { findings.push(finding_in(sheet.records, at, column, fewest)) }
   Survey { sheet, fewest, findings }
 }
 
-fn search(records: [Record], column: Size, heading: Str, fewest: Fewest) -> Finding {
+fn finding_in(records: [Record], column: Size, heading: Str, fewest: Fewest) -> Finding {
   claim result.column == heading and is_finding_of(result, records, column, fewest)
 
   found = split(records, column)
@@ -60,25 +52,4 @@ fn search(records: [Record], column: Size, heading: Str, fewest: Fewest) -> Find
     reversals: count_reversals(found, fewest),
     split: found,
   }
-}
-
-// The position of the column to show if the teacher hasn't chosen one.
-pub fn most_telling(findings: [Finding]) -> Size {
-  require findings.size > 0
-  claim result < findings.size
-  claim every finding in findings {
-    if finding.verdict() == :full {
-      findings[result].verdict() == :full and findings[result].breadth() >= finding.breadth()
-    }
-  }
-
-  var best: Size = 0
-  for at, finding in findings {
-    if (finding.verdict().strength, finding.breadth(), finding.reversals)
-        > (findings[best].verdict().strength, findings[best].breadth(), findings[best].reversals) {
-      best = at
-    }
-  }
-
-  best
 }

@@ -2,10 +2,11 @@
 import unicode
 import ./duel { Duel, SubgroupCounts, is_set_aside }
 import ./reversal { has_full_reversal, is_full_reversal }
+import ./search { Finding }
 import ./shares { shares }
 import ./sheet { Sheet }
 import ./study { Choice, Study, study }
-import ./survey { Finding, survey }
+import ./survey { survey }
 import ./tally { Fewest, Tally, beats }
 
 // `label` names the verdict in a few words, and `detail` gives the numbers behind the headline.
