@@ -61,6 +61,8 @@ pub spec fn Split.has_card(self, name: Str) -> Bool {
   any card in @cards { card.name == name }
 }
 
+pub fn Split.find_card(self, name: Str) -> Size? { @cards.find_where(card => card.name == name) }
+
 // Whether the cards and subgroups are just those that the records mention, with the right counts.
 pub spec fn is_split_of(split: Split, records: [Record], column: Size) -> Bool {
   (every record in records { split.has_card(record.competitor) })

@@ -70,7 +70,7 @@ pub spec fn is_study_of(study: Study, records: [Record], column: Size, choice: C
         study.fewest,
       )
     })
-    and if choice.pair is some((first, second)) and is_pair_in(records, first, second) {
+    and if chosen_pair(choice, records) is some((first, second)) {
       study.duel is some(pair)
         and is_between(study.split, pair, first, second)
         and study.is_pair_only == choice.is_pair_only
@@ -83,10 +83,16 @@ pub spec fn is_study_of(study: Study, records: [Record], column: Size, choice: C
     }
 }
 
-pub spec fn is_pair_in(records: [Record], first: Str, second: Str) -> Bool {
-  first != second
-    and (any record in records { record.competitor == first })
-    and any record in records { record.competitor == second }
+// The pair that was chosen, if they're two competitors who are both still in the records.
+spec fn chosen_pair(choice: Choice, records: [Record]) -> (Text, Text)? {
+  (first, second) = try choice.pair
+  if first != second
+      and (any record in records { record.competitor == first })
+      and (any record in records { record.competitor == second }) {
+    choice.pair
+  } else {
+    none
+  }
 }
 
 spec fn is_between(split: Split, pair: Duel, first: Str, second: Str) -> Bool {
@@ -98,17 +104,19 @@ spec fn is_between(split: Split, pair: Duel, first: Str, second: Str) -> Bool {
 
 pub fn study(survey: Survey, choice: Choice) -> Study {
   spec sheet = survey.sheet
+  spec is_column_chosen = choice.column is some(column) and sheet.columns.has(column)
+  spec is_pair_chosen = chosen_pair(choice, sheet.records) is not none
+
   claim result.fewest == survey.fewest
   claim any at, column in sheet.columns {
     result.column == column and is_study_of(result, sheet.records, at, choice)
   }
 
-  claim if choice.column is some(column) and sheet.columns.has(column) { result.column == column }
+  claim if is_column_chosen { result.column == choice.column }
 
   // Left to itself, the page shows a full reversal if any column has one. So it does when what was
   // chosen has since gone from the sheet.
-  claim if not (choice.column is some(column) and sheet.columns.has(column))
-      and not (choice.pair is some((first, second)) and is_pair_in(sheet.records, first, second)) {
+  claim if not is_column_chosen and not is_pair_chosen {
     every at in 0..sheet.columns.size {
       if has_full_reversal(sheet.records, at, survey.fewest) { result.duel?.verdict == :full }
     }
@@ -116,10 +124,9 @@ pub fn study(survey: Survey, choice: Choice) -> Study {
 
   // With no pair chosen, no full reversal has more subgroups with enough attempts than the one
   // that's shown. That's among all the columns, unless one is chosen.
-  claim if not (choice.pair is some((first, second)) and is_pair_in(sheet.records, first, second)) {
+  claim if not is_pair_chosen {
     every finding in survey.findings {
-      if finding.column == result.column
-          or not (choice.column is some(column) and sheet.columns.has(column)) {
+      if finding.column == result.column or not is_column_chosen {
         is_broadest(result.duel, finding.split, survey.fewest)
       }
     }
@@ -140,14 +147,12 @@ fn study_column(
   proved require is_finding_of(finding, records, column, fewest)
   claim result.fewest == fewest
   claim result.column == finding.column and is_study_of(result, records, column, choice)
-  claim if not (choice.pair is some((first, second)) and is_pair_in(records, first, second)) {
-    result.duel == finding.strongest
-  }
+  claim if chosen_pair(choice, records) is none { result.duel == finding.strongest }
 
-  chosen = chosen_duel(finding.split, choice, fewest)
+  chosen = chosen_among(finding.split, choice)
   is_pair_only = choice.is_pair_only and chosen is not none
 
-  shown = if is_pair_only and choice.pair is some((first, second)) {
+  shown = if is_pair_only and chosen is some((first, second)) {
     split_pair(records, column, first, second)
   } else {
     copy finding.split
@@ -162,7 +167,13 @@ fn study_column(
     same: rate_on(card.parts, mix),
   })
 
-  pair = if chosen is none { finding.strongest } else { chosen_duel(shown, choice, fewest) }
+  // A duel has positions among the cards, so a chosen pair are judged in the split that's shown.
+  pair = if chosen is some((first, second)) {
+    some(duel_between(shown, first, second, fewest))
+  } else {
+    finding.strongest
+  }
+
   if pair is some(it) {
     proof cards_reverse_with_records(
       shown.cards[it.leader],
@@ -196,26 +207,32 @@ fn in_order_of(names: [Text], all: [Text]) -> List<Size> {
   List.filled_by(names.size, at => Size(at)).sorted_by(at => places[names[at]])
 }
 
-fn chosen_duel(among: Split, choice: Choice, fewest: Fewest) -> Duel? {
+// The chosen pair's names, if both have a card.
+fn chosen_among(split: Split, choice: Choice) -> (Text, Text)? {
   claim if choice.pair is some((first, second))
       and first != second
-      and among.has_card(first)
-      and among.has_card(second) {
-    result is some(pair)
-      and is_judged(among, pair, fewest)
-      and is_between(among, pair, first, second)
+      and split.has_card(first)
+      and split.has_card(second) {
+    result == choice.pair
   } else {
     result is none
   }
 
   (first, second) = try choice.pair
-  if first == second { return none }
-  duel(
-    among,
-    try among.cards.find_where(card => card.name == first),
-    try among.cards.find_where(card => card.name == second),
-    fewest,
-  )
+  if first == second or split.find_card(first) is none or split.find_card(second) is none {
+    return none
+  }
+
+  choice.pair
+}
+
+fn duel_between(split: Split, first: Str, second: Str, fewest: Fewest) -> Duel {
+  proved require first != second and split.has_card(first) and split.has_card(second)
+  claim is_judged(split, result, fewest) and is_between(split, result, first, second)
+
+  (some(one), some(other)) =
+    (split.find_card(first), split.find_card(second)) else panic("both have a card")
+  duel(split, one, other, fewest)
 }
 
 // Colors follow the overall ranking, so the records as they stand always make a proper rainbow, and
