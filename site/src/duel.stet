@@ -15,7 +15,7 @@ pub table Verdict | strength: Int | label: Str {
 
 // How a pair's subgroups came out. Of the `shared` ones, which both tried, one of the pair is thin
 // in `set_aside`. Of the rest, the rival did better in `opposed` and just as well in `tied`.
-pub data SubgroupCounts { shared: Int = 0, set_aside: Int = 0, opposed: Int = 0, tied: Int = 0 }
+pub data SubgroupCounts { shared: Size = 0, set_aside: Size = 0, opposed: Size = 0, tied: Size = 0 }
 
 // The number of subgroups in which both have enough attempts.
 pub fn SubgroupCounts.compared(self) -> Int { @shared - @set_aside }
