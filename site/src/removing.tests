@@ -65,6 +65,34 @@ test "one press removes one column" {
   expect column_names(tab) == ["Loaf", "Day"]
 }
 
+test "F2 removes a record as it's let go, unless something else came first" {
+  set_time_limit(120s)
+  tab = open_example("kidney")
+  before = rows(tab)
+  tab.click(cell_at(1, 4))
+  tab.press("right")
+  tab.key_down("f2")
+  expect rows(tab) == before
+
+  meanwhile = each("nothing", "another key", "lost focus", "double click")
+  match meanwhile {
+    "another key" => tab.press("shift")
+    "lost focus" => {
+      tab.focus("Columns")
+      tab.click(cell_at(1, 4))
+    }
+    "double click" => {
+      // This is beside the button, so the grid opens the cell.
+      tab.point_at(cell_at(2, 5), 2.0, 10.0)
+      tab.double_click(cell_at(2, 5))
+    }
+    else => {}
+  }
+
+  tab.key_up("f2")
+  expect rows(tab) == if meanwhile == "nothing" { before[1..] } else { before }
+}
+
 test "Tab and then Enter keeps the record that was just edited" {
   tab = open_example("kidney")
   before = rows(tab)
