@@ -2,5 +2,5 @@
    double click would land on another row. */
 .record-grid:hover :global([role="grid"]) { scroll-margin-block: -9999rem }
 
-/* The grid says that it has changed cells, even if the sheet then turns them down. */
-.refused ~ :global(.grid-news) { visibility: hidden }
+/* See refusal_notice, in record_grid.stet. */
+.hides-news ~ :global(.grid-news) { visibility: hidden }

@@ -75,13 +75,40 @@ fn columns(sheet: Sheet) -> List<data_table.Column> {
   found
 }
 
-pub view RecordGrid(book: notebook) {
-  // The grid opens a Remove cell for F2, but also for its repeats and for a double click, which
-  // would take the next record too, and for Enter, which people press after Tab as they type. So a
-  // record that's opened goes only when F2 is let go.
+// Removes a record by F2 on its Remove cell. The grid opens that cell for F2, but also for its
+// repeats and for a double click, which would take the next record too, and for Enter, which people
+// press after Tab as they type. So a record that's opened goes only if F2 is the next key let go.
+helper removal_by_f2(on.remove: Int) {
   var opened: Int? = none
+
+  pub fn open(id: Int) { @opened = id }
+
+  pub fn listen_to(element: HTMLElement) {
+    element.on_keyup(up => if @opened.take() is some(id) and up.key == "F2" { on.remove(id) })
+    element.on_focusout(_ => @opened = none)
+    element.on_dblclick(_ => @opened = none)
+  }
+}
+
+// Says why an edit or a paste was refused, and keeps the grid from saying otherwise. The grid's own
+// news is "Changed 8 cells" once it has passed edits on, whatever becomes of them, and it stays up
+// if a paste is stopped. It can't be cleared from outside, so record_grid.css hides it.
+helper refusal_notice() {
   var was_refused = false
 
+  // `problem` is none for a change that was accepted.
+  pub fn show(problem: Text?) {
+    @was_refused = problem is not none
+    report(problem)
+  }
+
+  // Other news, such as that a paste doesn't fit, is still true.
+  pub fn contradicts(news: Str) -> Bool { @was_refused and news.starts_with("Changed") }
+}
+
+pub view RecordGrid(book: notebook) {
+  live removal = removal_by_f2(on.remove: remove(value))
+  live notice = refusal_notice()
   live table = data_table.table(
     book.sheet.records.map(record => row_of(record)),
     row => "{row.id}",
@@ -92,21 +119,21 @@ pub view RecordGrid(book: notebook) {
     @table,
     can_edit: (_, field) => field != "actions",
     on.edit: save(value),
-    on.open: @opened = value.id,
+    on.open: @removal.open(value.id),
   )
 
   fn save(edits: [grid.Edit<Row>]) {
     width = book.sheet.columns.size
     made = edits.map(it => Edit { seen: it.before.record(width), changed: it.after.record(width) })
-    problem = book.change(sheet => sheet.update(made))
-    @was_refused = problem is not none
-    report(problem)
+    @notice.show(book.change(sheet => sheet.update(made)))
   }
 
-  fn screen(paste: ClipboardEvent) {
-    problem = refuse_joined_rows(paste) else return
-    @was_refused = true
-    report(problem)
+  // The grid has acted on a paste by the time that it bubbles, so this captures it on its way in.
+  fn stop_pastes_that_join_rows(element: HTMLElement) {
+    element.on_paste(
+      paste => if refuse_joined_rows(paste) is some(problem) { @notice.show(problem) },
+      capture: true,
+    )
   }
 
   fn remove(id: Int) { report(book.change(sheet => sheet.remove(id))) }
@@ -116,14 +143,13 @@ pub view RecordGrid(book: notebook) {
     cursor={@cursor}
     label="Records"
     class="record-grid"
-    class.refused={@was_refused and @cursor.news.starts_with("Changed")}
+    class.hides-news={@notice.contradicts(@cursor.news)}
     style.max-height="26rem"
-    // The grid has acted on a paste by the time that it bubbles up to here.
-    on.mount={element.on_paste(paste => screen(paste), capture: true)}
+    on.mount={
+      stop_pastes_that_join_rows(element)
+      @removal.listen_to(element)
+    }
     on.paste={warn_of_joined_lines(event)}
-    on.keyup={if @opened.take() is some(id) and event.key == "F2" { remove(id) }}
-    on.focusout={@opened = none}
-    on.dblclick={@opened = none}
   >
     view cell(row, field) {
       if field == "actions" {
