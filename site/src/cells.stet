@@ -1,6 +1,7 @@
 // A table as it was pasted, before anyone has said what its columns are.
 import csv
 import unicode
+import ./sheet { unlabeled }
 
 // Why an import is refused, in words that say what to mend.
 pub data Unreadable { message: Text }
@@ -62,7 +63,7 @@ pub fn Row.cell(self, at: Size) -> Str { @cells.get(at) else "" }
 pub data Value { key id: Text, spelling: Text }
 
 pub fn Value.name(self) -> Str {
-  if @spelling.is_empty() { "(blank)" } else { @spelling }
+  if @spelling.is_empty() { unlabeled } else { @spelling }
 }
 
 pub fn Row.value_id(self, at: Size) -> Text { unicode.name_key(@cell(at)) }

@@ -72,29 +72,38 @@ view RoleCard(source: Table, column: Column, role: Role?, on.choose: Role) {
     <small>
       if @samples.is_empty() { "No values" } else { {@samples.map(it => it.spelling).join(" · ")} }
     </small>
-    <select
+    <Picker
       aria-label="Role of {column.name()}"
-      aria-invalid={role is none}
-      value={Text(role?.name else "")}
-      on.change={if Role.from_name(value) is some(chosen) { on.choose(chosen) }}
-    >
-      if role is none { <option value="">"Choose…"</option> }
-      for it in Role.all { <option value={it.name}>{it.label}</option> }
-    </select>
+      options={Role.all.map(it => Option { name: it.name, label: it.label })}
+      chosen={role?.name}
+      on.choose={if Role.from_name(value) is some(chosen) { on.choose(chosen) }}
+    />
   </li>
 }
 
 view MarkCard(outcome: Value, mark: Mark?, on.choose: Mark) {
   <li>
     <b>{outcome.name()}</b>
-    <select
+    <Picker
       aria-label="Mark for {outcome.name()}"
-      aria-invalid={mark is none}
-      value={Text(mark?.name else "")}
-      on.change={if Mark.from_name(value) is some(chosen) { on.choose(chosen) }}
-    >
-      if mark is none { <option value="">"Choose…"</option> }
-      for it in Mark.all { <option value={it.name}>{it.label}</option> }
-    </select>
+      options={Mark.all.map(it => Option { name: it.name, label: it.label })}
+      chosen={mark?.name}
+      on.choose={if Mark.from_name(value) is some(chosen) { on.choose(chosen) }}
+    />
   </li>
+}
+
+data Option { key name: Text, label: Text }
+
+// A select that asks for a choice until it has one. It's given and sends an option's name.
+view Picker(options: [Option], chosen: Str?, on.choose: Text, ...select) {
+  <select
+    aria-invalid={chosen is none}
+    value={Text(chosen else "")}
+    on.change={on.choose(value)}
+    ...
+  >
+    if chosen is none { <option value="">"Choose…"</option> }
+    for it in options { <option value={it.name}>{it.label}</option> }
+  </select>
 }

@@ -9,7 +9,7 @@ import ./rate { rate_of }
 import ./sheet { Sheet }
 import ./split { split }
 import ./ticks { TickList }
-import ./wording { counts }
+import ./wording { counts, unknown_counts }
 
 pub fn warnings_for(source: Table, lists: [TickList], choices: Choices) -> List<Text> {
   var warnings = List<Text>()
@@ -52,7 +52,7 @@ fn lines(sheet: Sheet) -> List<Line> {
   ranking(cards.map(card => rate_of(card.overall))).sorted_by(it => it.who).map(it => {
     card = cards[it.who]
     result = if card.overall.is_empty() {
-      "unknown (0 tried)"
+      unknown_counts
     } else {
       "{counts(card.overall)} ({it.percent})"
     }

@@ -3,7 +3,7 @@ import fields
 import extra/data_table
 import ./study { Study }
 import ./tally { Tally }
-import ./wording { counts }
+import ./wording { counts, unknown_counts }
 
 // `cells` has the counts of each competitor in turn.
 data Line { id: Int, name: Text, cells: List<Text>, is_total: Bool = false }
@@ -21,7 +21,7 @@ fn lines(study: Study) -> List<Line> {
 }
 
 fn cell_text(tally: Tally) -> Text {
-  if tally.is_empty() { "unknown (0 tried)" } else { counts(tally) }
+  if tally.is_empty() { unknown_counts } else { counts(tally) }
 }
 
 // A competitor's column has their position for its field.

@@ -257,6 +257,9 @@ pub fn counts(tally: Tally) -> Text {
   "{tally.successes.with_commas()} of {tally.attempts.with_commas()}"
 }
 
+// What a table has in place of the counts where there were no attempts.
+pub const unknown_counts = "unknown (0 tried)"
+
 // "Stone size" loses its capital, but a heading such as "ZIP code" is left as it is.
 pub fn in_a_sentence(heading: Str) -> Text {
   claim result == heading or result == unicode.lower(heading)
