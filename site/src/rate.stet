@@ -1,5 +1,5 @@
-// Success rates as exact fractions. An average over several subgroups has the product of their
-// attempts for its denominator, which soon outgrows an Int.
+// Exact fractions from 0 to 1, for success rates and for shares of a mix. An average over several
+// subgroups has the product of their attempts for its denominator, which soon outgrows an Int.
 import big { Integer }
 import ./tally { Tally }
 
@@ -36,7 +36,8 @@ pub fn Rate.is_above(self, other: Rate) -> Bool {
   @top.mul(other.bottom).compare(other.top.mul(@bottom)) > 0
 }
 
-// The nearest float, for drawing.
+// The nearest float. It decides no ranking or verdict. It's for drawing, and for `imbalance` in
+// wording.stet, which chooses the subgroup that the note under the slider points to.
 pub fn Rate.rough(self) -> F64 {
   @top.divide_to_float(@bottom) else panic("a rate is between 0 and 1")
 }

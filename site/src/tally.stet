@@ -55,7 +55,8 @@ pub fn Tally.against(self, other: Tally) -> Order {
   if ours > theirs { :ahead } else if ours < theirs { :behind } else { :tied }
 }
 
-// The rate from 0 to 1, for drawing. No ranking or verdict is decided by it.
+// The rate from 0 to 1, as a float. It decides no ranking, and no pair's verdict. It's for drawing,
+// and for `lead` in search.stet, which chooses among pairs whose verdicts are equally strong.
 pub fn Tally.rough_rate(self) -> F64? {
   if @is_empty() { none } else { F64(@successes) / F64(@attempts) }
 }

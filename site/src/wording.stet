@@ -232,7 +232,9 @@ pub fn mix_note(study: Study) -> Text {
   text
 }
 
-// Points to the subgroup where the leader's mix most outweighs the rival's.
+// Points to the subgroup where the leader's mix most outweighs the rival's. Rounding can break a
+// tie, so the shares are made percentages first, in which round ones mostly stay tied and the first
+// wins. As floats, 30 - 20 equals 20 - 10, but 0.3 - 0.2 is less than 0.2 - 0.1.
 fn imbalance(study: Study, pair: Duel) -> Text {
   (leaders, rivals) = (shares(study, pair.leader, 0), shares(study, pair.rival, 0))
   at = List

@@ -50,6 +50,11 @@ expect note("Al,Bun,2,2 Bo,Bun,1,2 Bo,Rye,2,4")
 expect note("Al,Bun,2,2 Bo,Bun,1,2 Cy,Rye,2,4")
   .ends_with("Turn on “Only these two” to even out the pair’s.")
 
+test "of two subgroups that outweigh the rival's by 10 points each, the note has the first" {
+  expect note("Al,Bun,24,30 Al,Rye,16,20 Al,Pita,5,50 Bo,Bun,18,20 Bo,Rye,9,10 Bo,Pita,14,70")
+    .contains("“Bun” made up 30% of the attempts for Al, and 20% for Bo.")
+}
+
 fn remarks(rows: Str) -> List<Text> {
   found = bakery(rows)
   List.filled_by(found.split.subgroups.size, at => remark_on(found, at)?.text else "")
