@@ -1,6 +1,9 @@
-import test_tabs { css, open_tab }
-import ./helpers/driving { open_example, slider }
-import ./helpers/reading { adjusted, headline, recorded, reversed_count, verdict }
+import test_tabs { css, open_tab, wait }
+import ./helpers/driving { import_box, open_example, slider }
+import ./helpers/reading {
+  adjusted, bar, headline, note, preview, recorded, reversed_count, verdict,
+}
+import ./helpers/tables { classic }
 
 with test_tabs
 
@@ -41,4 +44,24 @@ test "every set of records fits a phone" {
   tab = open_example(each("bakers", "airlines", "mine"))
   tab.resize(360, 740)
   expect not tab.overflows_horizontally(css("html"))
+}
+
+test "README.md's example goes as it says" {
+  tab = open_tab("/")
+  tab.set_frame_rate(4)
+  tab.click("My records")
+  tab.click("Import")
+  tab.paste(import_box, classic)
+  expect preview(tab)[1..] == ["Al 82 of 110 (74.5%)", "Bo 39 of 110 (35.5%)"]
+  tab.click("Look for a reversal")
+  expect verdict(tab) == "Full reversal"
+  expect recorded(tab) == ["1 Al 74.5%", "2 Bo 35.5%"] and adjusted(tab) == recorded(tab)
+  expect note(tab).ends_with("By 80% of the way to the same mix, Bo will have passed Al.")
+
+  tab.click("Even out the mix")
+  wait(5s)
+  expect tab.is_visible("On the same mix") and adjusted(tab) == ["1 Bo 60.0%", "2 Al 50.0%"]
+  expect bar(tab, "adjusted", 0) == ["Buns: 50% of the mix", "Rye: 50% of the mix"]
+  expect headline(tab) == "Al did better overall, yet Bo did better for every loaf."
+  expect tab.is_visible("As recorded") and recorded(tab) == ["1 Al 74.5%", "2 Bo 35.5%"]
 }
