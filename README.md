@@ -27,7 +27,7 @@ The page says "Full reversal", over the headline "Al did better overall, yet Bo 
 
 4. Press **Even out the mix**, or drag the slider all the way to the right.
 
-The stripes cross 80% of the way along. At the end, each baker is scored on half buns and half rye, and the list headed "On the same mix" has Bo first with 60.0%, and Al second with 50.0%. The headline and the list headed "As recorded" still describe the records as they are.
+Bo passes Al when the slider is 80% of the way along, and their stripes cross. At the end, each baker is scored on half buns and half rye, and the list headed "On the same mix" has Bo first with 60.0%, and Al second with 50.0%. The headline and the list headed "As recorded" still describe the records as they are.
 
 You can also type records in one at a time, or open a CSV file. They're saved in your browser, and sent nowhere.
 
